@@ -1,0 +1,66 @@
+// The buckets, and the few edits that may be made to them. What to edit is decided elsewhere.
+
+import ./boxes { Span }
+import ./volume { Volume }
+
+// A bucket's own region is its box without the boxes of the buckets nested in it. Its `count`
+// records are taken to be spread evenly over that region, which is never empty.
+pub type Bucket {
+  pub readonly box: List<Span>,
+  pub readonly count: Int,
+  // The position of the smallest bucket around this one. Only the first bucket has none.
+  pub readonly parent: Size?,
+  internal own_volume: Volume,
+}
+
+// The first bucket's box is the whole domain, and each bucket comes after its parent.
+pub type Tree { pub readonly buckets: List<Bucket> }
+  claim @buckets.size >= 1
+  claim every bucket in @buckets { bucket.count >= 0 }
+
+// The piece of one bucket's own region that lies in some box. `share` is its fraction of the
+// region.
+pub data Part { index: Size, volume: Volume, share: F64 }
+
+pub fn Tree.new(domain: [Span]) -> Tree {
+  claim result.buckets.size == 1 and result.total() == 0
+
+  root = Bucket { box: domain, count: 0, parent: none, own_volume: boxes.volume_of(domain) }
+  Tree { buckets: [root] }
+}
+
+pub fn Tree.domain(self) -> [Span] { @buckets[0].box }
+
+pub fn Tree.total(self) -> Int { @buckets.sum(bucket => bucket.count) }
+
+// Divides a box among the buckets' own regions. The parts are in the buckets' order.
+pub fn Tree.parts(self, box: [Span]) -> List<Part> {
+  var volumes = @buckets.map(bucket => boxes.shared_volume(bucket.box, box))
+  for index, bucket in @buckets {
+    // A bucket's children come after it, so its volume is still that of its whole box.
+    if bucket.parent is some(parent) { volumes[parent] = volumes[parent].minus(volumes[index]) }
+  }
+
+  var parts = List<Part>()
+  for index, volume in volumes {
+    if volume.is_empty() { continue }
+    share = volume.to_float() / @buckets[index].own_volume.to_float()
+    parts.push(Part { index, volume, share })
+  }
+
+  parts
+}
+
+// Says whether a part is all of its bucket's own region. Its share can round to 1 when it isn't.
+pub fn Tree.is_whole(self, part: Part) -> Bool { part.volume == @buckets[part.index].own_volume }
+
+pub fn Tree.estimate_of(self, part: Part) -> F64 { F64(@buckets[part.index].count) * part.share }
+
+pub fn Tree.estimate(self, parts: [Part]) -> F64 { parts.sum(part => @estimate_of(part)) }
+
+pub fn Tree.set_count(edit self, index: Size, count: Int) {
+  proved require count >= 0
+  claim @buckets.size == old @buckets.size
+
+  @buckets[index].count = count
+}
