@@ -48,13 +48,17 @@ CountError is Shown {
 
 pub data Prediction { count: Int }
 
-pub type Histogram { tree: Tree }
+// The most buckets that a histogram may have, counting the one for the whole domain.
+pub type Budget = Int where it >= 1
+
+pub type Histogram { tree: Tree, pub readonly budget: Budget }
+  claim @tree.buckets.size <= @budget
 
 // Makes a histogram that has one empty bucket. Every record has to lie in `domain`.
-pub fn Histogram.new(domain: [Span]) -> Histogram fails DomainError {
+pub fn Histogram.new(domain: [Span], budget: Budget) -> Histogram fails DomainError {
   if domain.is_empty() or boxes.is_empty(domain) { fail :empty }
   if boxes.volume_of(domain).to_float() > max_domain_volume { fail :too_large }
-  Histogram { tree: Tree.new(domain) }
+  Histogram { tree: Tree.new(domain), budget }
 }
 
 // The first bucket's box is the whole domain, and each bucket comes after those around it.
@@ -82,7 +86,7 @@ pub fn Histogram.learn(edit self, box: [Span], count: Int) fails WrongDimensions
     return  // This says nothing about where the records are.
   }
 
-  if @estimate(clipped) != count { learning.teach(edit @tree, clipped, count) }
+  if @estimate(clipped) != count { learning.teach(edit @tree, clipped, count, @budget) }
 }
 
 fn Histogram.clip(self, box: [Span]) -> List<Span> fails WrongDimensions {

@@ -17,3 +17,11 @@ pub fn apportion(amount: Int, weights: [F64]) -> List<Int> {
   portions.push(amount - given)
   portions
 }
+
+// Returns a fraction of a whole number, rounded to the nearest.
+pub fn portion_of(amount: Int, fraction: F64) -> Int {
+  require amount >= 0
+  claim 0 <= result <= amount
+
+  (F64(amount) * fraction).round().to_int_clamped(0, amount)
+}

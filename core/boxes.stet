@@ -5,6 +5,8 @@ import ./volume { Volume }
 // The whole numbers from `low` to `high`, including both. An end that's left out is open.
 pub data Span { low: Int = Int.min_value(), high: Int = Int.max_value() }
 
+fn Span.width(self) -> i128 { i128(@high) - @low + 1 }
+
 pub fn is_empty(box: [Span]) -> Bool { box.any(span => span.low > span.high) }
 
 pub fn contains(outer: [Span], inner: [Span]) -> Bool {
@@ -39,6 +41,37 @@ fn common_span(a: Span, b: Span) -> Span {
   Span { low: max(a.low, b.low), high: min(a.high, b.high) }
 }
 
+// Cuts a box in two, along the face of `obstacle` that leaves the most of it clear of the obstacle.
+// Returns the clear piece and then the other. The boxes have to cross.
+pub fn cut_around(box: [Span], obstacle: [Span]) -> (List<Span>, List<Span>) {
+  require box.size == obstacle.size
+  claim result.0.size == box.size and result.1.size == box.size
+
+  var cuts = List<Cut>()
+  for axis, span in box {
+    blocked = obstacle[axis]
+    if span.low < blocked.low {
+      clear = Span { ..span, high: blocked.low - 1 }
+      cuts.push(Cut { axis, clear, rest: Span { ..span, low: blocked.low } })
+    }
+
+    if blocked.high < span.high {
+      clear = Span { ..span, low: blocked.high + 1 }
+      cuts.push(Cut { axis, clear, rest: Span { ..span, high: blocked.high } })
+    }
+  }
+
+  best = cuts.max_by(cut => F64(cut.clear.width()) / F64(box[cut.axis].width()))
+    else panic("a box sticks out of one that it crosses")
+  (with_span(box, best.axis, best.clear), with_span(box, best.axis, best.rest))
+}
+
+type Cut { axis: Size, clear: Span, rest: Span }
+
+fn with_span(box: [Span], axis: Size, span: Span) -> List<Span> {
+  List.filled_by(box.size, at => if at == axis { span } else { box[at] })
+}
+
 pub fn volume_of(box: [Span]) -> Volume { shared_volume(box, box) }
 
 // Returns the number of points that are in both boxes.
@@ -49,7 +82,7 @@ pub fn shared_volume(a: [Span], b: [Span]) -> Volume {
   for axis in 0..a.size {
     span = common_span(a[axis], b[axis])
     if span.low > span.high { return volume.empty }
-    product = product.times(i128(span.high) - span.low + 1)
+    product = product.times(span.width())
   }
 
   product

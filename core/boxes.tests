@@ -23,3 +23,15 @@ test "open spans have every Int" {
   expect volume_of([Span {}]) == :small(1 << 64)
   expect volume_of([Span {}, Span {}, Span {}]).to_float() == 2.0.powi(192)
 }
+
+test "a cut divides a box, and leaves one piece clear" (first: Corners, second: Corners) {
+  if not cross(first.box(), second.box()) { return }
+  (clear, rest) = cut_around(first.box(), second.box())
+  expect not is_empty(clear) and are_apart(clear, second.box()) and are_apart(clear, rest)
+  expect points(clear).union(points(rest)) == points(first.box())
+}
+
+test "a cut keeps as much clear as it can" {
+  expect cut_around(rectangle(0, 7, 0, 7), rectangle(6, 9, 2, 9))
+    == (rectangle(0, 5, 0, 7), rectangle(6, 7, 0, 7))
+}

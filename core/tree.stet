@@ -13,10 +13,16 @@ pub type Bucket {
   internal own_volume: Volume,
 }
 
+pub Bucket is Equal
+
 // The first bucket's box is the whole domain, and each bucket comes after its parent.
 pub type Tree { pub readonly buckets: List<Bucket> }
   claim @buckets.size >= 1
   claim every bucket in @buckets { bucket.count >= 0 }
+  claim every bucket in @buckets { bucket.box.size == @buckets[0].box.size }
+  claim every a in @buckets {
+    every b in @buckets { not boxes.cross(a.box, b.box) }
+  }
 
 // The piece of one bucket's own region that lies in some box. `share` is its fraction of the
 // region.
@@ -44,7 +50,7 @@ pub fn Tree.parts(self, box: [Span]) -> List<Part> {
   var parts = List<Part>()
   for index, volume in volumes {
     if volume.is_empty() { continue }
-    share = volume.to_float() / @buckets[index].own_volume.to_float()
+    share = volume.fraction_of(@buckets[index].own_volume)
     parts.push(Part { index, volume, share })
   }
 
@@ -60,7 +66,50 @@ pub fn Tree.estimate(self, parts: [Part]) -> F64 { parts.sum(part => @estimate_o
 
 pub fn Tree.set_count(edit self, index: Size, count: Int) {
   proved require count >= 0
-  claim @buckets.size == old @buckets.size
+  claim @buckets.size == old @buckets.size and @buckets[index].count == count
 
   @buckets[index].count = count
+}
+
+// Returns how much of a bucket's own region is in `box`, which has to be within the bucket's box.
+pub fn Tree.own_volume_in(self, index: Size, box: [Span]) -> Volume {
+  var left = boxes.volume_of(box)
+  for bucket in @buckets[index + 1..] {
+    if bucket.parent == index { left = left.minus(boxes.shared_volume(bucket.box, box)) }
+  }
+
+  left
+}
+
+// Finds a bucket that keeps `box` from being one. No bucket around the one that's found crosses it.
+pub fn Tree.find_crossing(self, box: [Span]) -> Size? {
+  require box.size == @domain().size
+  claim (result is none) == every bucket in @buckets { not boxes.cross(bucket.box, box) }
+
+  @buckets.find_where(bucket => boxes.cross(bucket.box, box))
+}
+
+// Makes a new bucket inside `parent`, and moves `count` of the parent's records to it. It goes
+// right after its parent, and adopts the parent's children that are inside it.
+pub fn Tree.carve(edit self, parent: Size, take box: List<Span>, count: Int) {
+  proved require parent < @buckets.size and 0 <= count <= @buckets[parent].count
+  proved require box.size == @domain().size
+  proved require every bucket in @buckets { not boxes.cross(bucket.box, box) }
+  claim @buckets.size == old @buckets.size + 1 and @total() == (old self).total()
+  claim @buckets[parent].count == old @buckets[parent].count - count
+
+  own_volume = @own_volume_in(parent, box)
+  hole = parent + 1
+  for edit bucket in @buckets {
+    around = bucket.parent else continue
+    if around > parent {
+      bucket.parent = around + 1
+    } else if around == parent and boxes.contains(box, bucket.box) {
+      bucket.parent = hole
+    }
+  }
+
+  @buckets[parent].count -= count
+  @buckets[parent].own_volume = @buckets[parent].own_volume.minus(own_volume)
+  @buckets.insert(hole, Bucket { box, count, parent, own_volume })
 }

@@ -54,3 +54,5 @@ pub fn Volume.to_float(self) -> F64 {
     :large(number) => number.to_float() else F64.infinity()
   }
 }
+
+pub fn Volume.fraction_of(self, whole: Volume) -> F64 { @to_float() / whole.to_float() }
