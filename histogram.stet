@@ -5,6 +5,7 @@ pub module
 
 import ./core/boxes
 import ./core/learning
+import ./core/merging
 import ./core/tree { Tree }
 
 // A box is a list of spans, with one for each dimension.
@@ -86,7 +87,27 @@ pub fn Histogram.learn(edit self, box: [Span], count: Int) fails WrongDimensions
     return  // This says nothing about where the records are.
   }
 
-  if @estimate(clipped) != count { learning.teach(edit @tree, clipped, count, @budget) }
+  if @estimate(clipped) != count { @tree = @corrected_tree(clipped, count) }
+}
+
+// Changes the budget, and merges buckets if there are now too many.
+pub fn Histogram.set_budget(edit self, budget: Budget) {
+  claim @budget == budget and @buckets().size == min((old self).buckets().size, budget)
+  claim @total() == (old self).total()
+
+  merging.shrink_to(edit @tree, budget)
+  @budget = budget
+}
+
+// This works on a copy, so that an answer that's refused changes nothing.
+fn Histogram.corrected_tree(self, box: [Span], count: Int) -> Tree fails CountError {
+  require count >= 0
+
+  var next = copy @tree
+  learning.teach(edit next, box, count, @budget)
+  if next.total() > max_records { fail :too_many_records }
+  merging.shrink_to(edit next, @budget)
+  next
 }
 
 fn Histogram.clip(self, box: [Span]) -> List<Span> fails WrongDimensions {

@@ -47,7 +47,7 @@ test "a wrong estimate carves a bucket, and the rest keep what's left" {
   expect histogram.predict(rectangle(4, 7, 0, 7)).count == 100
 
   histogram.learn(rectangle(0, 1, 0, 1), 900)
-  expect histogram.buckets().map(bucket => (bucket.box, bucket.count))
+  expect outline(histogram)
     == [(whole(), 100), (rectangle(0, 3, 0, 7), 0), (rectangle(0, 1, 0, 1), 900)]
 }
 
@@ -74,4 +74,56 @@ test "a sliver of a huge domain keeps its records" {
   histogram.learn([Span {}, Span {}, Span {}], 1000)
   histogram.learn([Span { low: 100 }, Span {}, Span {}], 900)
   expect histogram.predict([Span { high: 49 }, Span {}, Span {}]).count == 50
+}
+
+fn line(low: Int, high: Int) -> List<Span> { [Span { low, high }] }
+
+fn outline(histogram: Histogram) -> List<(List<Span>, Int)> {
+  histogram.buckets().map(bucket => (bucket.box, bucket.count))
+}
+
+test "when it runs out of room, the bucket that's most like its parent is merged" {
+  var histogram = Histogram.new(line(0, 99), budget: 3)
+  histogram.learn(line(0, 99), 1000)
+  histogram.learn(line(0, 9), 110)
+  histogram.learn(line(40, 49), 0)
+  histogram.learn(line(80, 89), 300)
+  expect outline(histogram) == [(line(0, 99), 700), (line(80, 89), 300), (line(40, 49), 0)]
+
+  histogram.set_budget(1)
+  expect outline(histogram) == [(line(0, 99), 1000)]
+}
+
+test "an answer that there's no room for doesn't add up when it's repeated" {
+  var histogram = Histogram.new(line(0, 999_999), budget: 1)
+  histogram.learn(line(0, 999_999), 1000)
+  for _ in 0..500 { histogram.learn(line(7, 7), 900) }
+  expect histogram.total() == 1000
+}
+
+test "an answer that would take the total too high changes nothing" {
+  var histogram = Histogram.new(line(0, 9), budget: 10)
+  histogram.learn(line(0, 4), max_records)
+  before = outline(histogram)
+  expect histogram.learn(line(5, 6), 1) fails CountError.too_many_records
+  expect outline(histogram) == before
+}
+
+test "two siblings that are alike become one, along with the gap between them" {
+  var histogram = Histogram.new(line(0, 99), budget: 3)
+  histogram.learn(line(0, 99), 1079)
+  histogram.learn(line(10, 19), 500)
+  histogram.learn(line(21, 31), 500)
+  histogram.set_budget(2)
+  expect outline(histogram) == [(line(0, 99), 78), (line(10, 31), 1001)]
+}
+
+test "siblings aren't joined across another bucket" {
+  var histogram = Histogram.new(rectangle(0, 99, 0, 99), budget: 4)
+  histogram.learn(rectangle(0, 9, 0, 9), 500)
+  histogram.learn(rectangle(11, 20, 0, 9), 500)
+  histogram.learn(rectangle(10, 10, 0, 50), 9000)
+  histogram.set_budget(3)
+  expect histogram.buckets().all(bucket => bucket.box != rectangle(0, 20, 0, 9))
+  expect histogram.total() == 10_000
 }

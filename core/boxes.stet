@@ -37,6 +37,17 @@ pub fn intersection(a: [Span], b: [Span]) -> List<Span> {
   List.filled_by(a.size, axis => common_span(a[axis], b[axis]))
 }
 
+// Returns the smallest box that contains both.
+pub fn hull(a: [Span], b: [Span]) -> List<Span> {
+  require a.size == b.size
+  claim result.size == a.size
+
+  List.filled_by(a.size, axis => Span {
+    low: min(a[axis].low, b[axis].low),
+    high: max(a[axis].high, b[axis].high),
+  })
+}
+
 fn common_span(a: Span, b: Span) -> Span {
   Span { low: max(a.low, b.low), high: min(a.high, b.high) }
 }

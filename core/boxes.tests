@@ -35,3 +35,5 @@ test "a cut keeps as much clear as it can" {
   expect cut_around(rectangle(0, 7, 0, 7), rectangle(6, 9, 2, 9))
     == (rectangle(0, 5, 0, 7), rectangle(6, 7, 0, 7))
 }
+
+expect hull(rectangle(0, 1, 4, 5), rectangle(3, 6, 2, 2)) == rectangle(0, 6, 2, 5)

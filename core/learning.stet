@@ -4,10 +4,13 @@ import ./apportion { apportion, portion_of }
 import ./boxes { Span }
 import ./tree { Part, Tree }
 
-// Gives a box `count` records, and carves buckets that fit it, as far as the budget allows.
+// Once the budget is used up, each hole has to be paid for by a merge, and carving more than this
+// from one bucket was measured to take longer without predicting better.
+const holes_when_full = 3
+
+// Gives a box `count` records, and carves buckets that fit it. This may go over the budget.
 pub fn teach(edit tree: Tree, box: [Span], count: Int, budget: Int) {
   require count >= 0
-  claim tree.buckets.size <= max(old tree.buckets.size, budget)
 
   parts = tree.parts(box)
   portions = apportion(count, weights(tree, parts, is_growing: F64(count) > tree.estimate(parts)))
@@ -26,7 +29,6 @@ pub fn teach(edit tree: Tree, box: [Span], count: Int, budget: Int) {
 // crosses the bucket's children. The records of any piece that isn't carved stay in the bucket.
 fn carve_part(edit tree: Tree, box: [Span], part: Part, portion: Int, budget: Int) {
   require portion >= 0
-  claim tree.buckets.size <= max(old tree.buckets.size, budget)
 
   // Earlier answers say how many records a bucket has, and this one says where they are. So the
   // rest of the bucket keeps what's left. If the box's records were simply added, a bucket would
@@ -34,8 +36,8 @@ fn carve_part(edit tree: Tree, box: [Span], part: Part, portion: Int, budget: In
   tree.set_count(part.index, max(tree.buckets[part.index].count, portion))
 
   var pieces: List<List<Span>> = [boxes.intersection(tree.buckets[part.index].box, box)]
-  var volume_left = part.volume, records_left = portion
-  while tree.buckets.size < budget {
+  var volume_left = part.volume, records_left = portion, holes = 0
+  while tree.buckets.size < budget or holes < holes_when_full {
     piece = pieces.pop() else break
     volume = tree.own_volume_in(part.index, piece)
     if volume.is_empty() { continue }
@@ -48,6 +50,7 @@ fn carve_part(edit tree: Tree, box: [Span], part: Part, portion: Int, budget: In
 
     records = portion_of(records_left, volume.fraction_of(volume_left))
     tree.carve(part.index, piece, records)
+    holes += 1
     records_left -= records
     volume_left = volume_left.minus(volume)
   }

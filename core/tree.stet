@@ -18,6 +18,10 @@ pub Bucket is Equal
 // The first bucket's box is the whole domain, and each bucket comes after its parent.
 pub type Tree { pub readonly buckets: List<Bucket> }
   claim @buckets.size >= 1
+  claim every index, bucket in @buckets {
+    if bucket.parent is some(parent) { parent < index } else { index == 0 }
+  }
+
   claim every bucket in @buckets { bucket.count >= 0 }
   claim every bucket in @buckets { bucket.box.size == @buckets[0].box.size }
   claim every a in @buckets {
@@ -29,7 +33,7 @@ pub type Tree { pub readonly buckets: List<Bucket> }
 pub data Part { index: Size, volume: Volume, share: F64 }
 
 pub fn Tree.new(domain: [Span]) -> Tree {
-  claim result.buckets.size == 1 and result.total() == 0
+  claim result.buckets.size == 1 and result.exact_total() == 0
 
   root = Bucket { box: domain, count: 0, parent: none, own_volume: boxes.volume_of(domain) }
   Tree { buckets: [root] }
@@ -37,7 +41,20 @@ pub fn Tree.new(domain: [Span]) -> Tree {
 
 pub fn Tree.domain(self) -> [Span] { @buckets[0].box }
 
-pub fn Tree.total(self) -> Int { @buckets.sum(bucket => bucket.count) }
+pub spec fn Tree.exact_total(self) -> Int { @buckets.sum(bucket => bucket.count) }
+
+pub fn Tree.total(self) -> Int {
+  claim result == @exact_total()
+
+  @buckets.sum(bucket => bucket.count)
+}
+
+pub fn Tree.parent_of(self, index: Size) -> Size {
+  require index >= 1
+  claim result < index and @buckets[index].parent == result
+
+  @buckets[index].parent else panic("only the first bucket has no parent")
+}
 
 // Divides a box among the buckets' own regions. The parts are in the buckets' order.
 pub fn Tree.parts(self, box: [Span]) -> List<Part> {
@@ -81,10 +98,14 @@ pub fn Tree.own_volume_in(self, index: Size, box: [Span]) -> Volume {
   left
 }
 
+pub spec fn Tree.has_place_for(self, box: [Span]) -> Bool {
+  box.size == @domain().size and every bucket in @buckets { not boxes.cross(bucket.box, box) }
+}
+
 // Finds a bucket that keeps `box` from being one. No bucket around the one that's found crosses it.
 pub fn Tree.find_crossing(self, box: [Span]) -> Size? {
   require box.size == @domain().size
-  claim (result is none) == every bucket in @buckets { not boxes.cross(bucket.box, box) }
+  claim (result is none) == @has_place_for(box)
 
   @buckets.find_where(bucket => boxes.cross(bucket.box, box))
 }
@@ -93,9 +114,8 @@ pub fn Tree.find_crossing(self, box: [Span]) -> Size? {
 // right after its parent, and adopts the parent's children that are inside it.
 pub fn Tree.carve(edit self, parent: Size, take box: List<Span>, count: Int) {
   proved require parent < @buckets.size and 0 <= count <= @buckets[parent].count
-  proved require box.size == @domain().size
-  proved require every bucket in @buckets { not boxes.cross(bucket.box, box) }
-  claim @buckets.size == old @buckets.size + 1 and @total() == (old self).total()
+  proved require @has_place_for(box)
+  claim @buckets.size == old @buckets.size + 1 and @exact_total() == (old self).exact_total()
   claim @buckets[parent].count == old @buckets[parent].count - count
 
   own_volume = @own_volume_in(parent, box)
@@ -112,4 +132,23 @@ pub fn Tree.carve(edit self, parent: Size, take box: List<Span>, count: Int) {
   @buckets[parent].count -= count
   @buckets[parent].own_volume = @buckets[parent].own_volume.minus(own_volume)
   @buckets.insert(hole, Bucket { box, count, parent, own_volume })
+}
+
+// Merges a bucket into its parent, which gets its records, its region and its children.
+pub fn Tree.fold(edit self, index: Size) {
+  proved require 1 <= index < @buckets.size
+  claim @buckets.size == old @buckets.size - 1 and @exact_total() == (old self).exact_total()
+
+  parent = @parent_of(index)
+  folded = @buckets.remove(index)
+  @buckets[parent].count += folded.count
+  @buckets[parent].own_volume = @buckets[parent].own_volume.plus(folded.own_volume)
+  for edit bucket in @buckets {
+    around = bucket.parent else continue
+    if around == index {
+      bucket.parent = parent
+    } else if around > index {
+      bucket.parent = around - 1
+    }
+  }
 }

@@ -1,7 +1,7 @@
 // Checks the histogram point by point, on a grid, against what its buckets are said to mean.
 
 import histogram { Bucket, Histogram, Span }
-import ../core/grid { Corners, points, whole }
+import ../core/grid { Corners, points, rectangle, whole }
 
 type Point = (Int, Int)
 type SmallBudget = Int where 1 <= it <= 20
@@ -82,4 +82,69 @@ test "feedback that matches the prediction changes no bucket" (
   before = copy histogram
   histogram.learn(probe.box(), histogram.predict(probe.box()).count)
   expect histogram.buckets() == before.buckets()
+}
+
+test "merging keeps the buckets sound, and the total" (stream: List<Feedback>) {
+  var histogram = Histogram.new(whole(), budget: 20)
+  for feedback in stream { histogram.learn(feedback.corners.box(), feedback.count) }
+
+  total = histogram.total()
+  for budget in reverse 1..histogram.buckets().size {
+    histogram.set_budget(budget)
+    expect_sound(histogram)
+    expect histogram.buckets().size == budget
+    expect histogram.buckets().sum(bucket => bucket.count) == total
+    expect histogram.predict(whole()).count == total
+  }
+}
+
+// Returns how many records move if some regions, each a count and a size, share one density.
+fn misplaced(regions: [(F64, F64)]) -> F64 {
+  density = regions.sum(region => region.0) / regions.sum(region => region.1)
+  regions.sum(((count, size)) => (count - size * density).abs())
+}
+
+// Tries every merge, and returns each one's cost with the boxes that it removes.
+fn plain_merges(buckets: [Bucket]) -> List<(F64, List<List<Span>>)> {
+  own = buckets.map(bucket => own_points(buckets, bucket))
+  regions = List.filled_by(buckets.size, at => (F64(buckets[at].count), F64(own[at].size)))
+  var merges = List<(F64, List<List<Span>>)>()
+  for i, a in buckets {
+    parent = a.parent else continue
+    merges.push((misplaced([regions[i], regions[parent]]), [a.box]))
+
+    for j, b in buckets[..i] {
+      if b.parent != parent { continue }
+      both = points(a.box).union(points(b.box)).keys()
+      xs = both.map(point => point.0).sorted()
+      ys = both.map(point => point.1).sorted()
+      joined = points(rectangle(xs[0], xs[xs.size - 1], ys[0], ys[ys.size - 1]))
+      is_blocked = buckets.any(bucket => {
+        other = points(bucket.box)
+        other.has_any(joined) and not other.has_all(joined) and not joined.has_all(other)
+      })
+
+      if is_blocked or joined.has_all(own[parent]) { continue }
+      gap_size = F64(own[parent].intersection(joined).size)
+      gap = (regions[parent].0 * gap_size / regions[parent].1, gap_size)
+      merges.push((misplaced([regions[i], regions[j], gap]), [b.box, a.box]))
+    }
+  }
+
+  merges
+}
+
+test "each merge is one that misplaces the fewest records" (stream: List<Feedback>) {
+  var histogram = Histogram.new(whole(), budget: 12)
+  for feedback in stream { histogram.learn(feedback.corners.box(), feedback.count) }
+
+  for budget in reverse 1..histogram.buckets().size {
+    merges = plain_merges(histogram.buckets())
+    before = histogram.buckets().map(bucket => bucket.box)
+    histogram.set_budget(budget)
+
+    removed = before.filter(box => histogram.buckets().all(bucket => bucket.box != box))
+    (cost, _) = merges.first_where(merge => merge.1 == removed) else panic("an unknown merge")
+    expect merges.all(merge => cost <= merge.0 + 1e-6)
+  }
 }

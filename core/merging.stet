@@ -1,0 +1,118 @@
+// Makes room by merging the buckets that are most alike.
+//
+// The cost of a merge is how many records it misplaces: the sum, over the regions that it joins, of
+// how far each one's estimate moves. So buckets of equal density merge for nothing.
+
+import ./apportion { portion_of }
+import ./boxes { Span }
+import ./tree { Tree }
+
+// A bucket's own region, or a piece of one.
+data Region { count: F64, volume: F64 }
+
+pub fn shrink_to(edit tree: Tree, budget: Int) {
+  require budget >= 1
+  claim tree.buckets.size == min(old tree.buckets.size, budget)
+  claim tree.exact_total() == (old tree).exact_total()
+
+  while tree.buckets.size > budget {
+    invariant tree.exact_total() == (old tree).exact_total()
+    decreases tree.buckets.size
+
+    regions = tree.buckets.map(bucket => Region {
+      count: F64(bucket.count),
+      volume: bucket.own_volume.to_float(),
+    })
+
+    fold = cheapest_fold(tree, regions)
+    if cheapest_join(tree, regions, below: fold.cost) is some(join) {
+      apply_join(edit tree, join)
+    } else {
+      tree.fold(fold.index)
+    }
+  }
+}
+
+data Fold { index: Size, cost: F64 }
+
+// Finds the bucket that's most like its parent.
+fn cheapest_fold(tree: Tree, regions: [Region]) -> Fold {
+  require tree.buckets.size >= 2
+  claim 1 <= result.index < tree.buckets.size
+
+  var best = Fold { index: 1, cost: F64.infinity() }
+  for index in 1..tree.buckets.size {
+    cost = merge_cost([regions[index], regions[tree.parent_of(index)]])
+    if cost < best.cost { best = Fold { index, cost } }
+  }
+
+  best
+}
+
+// Two siblings that become one bucket, whose box is the smallest around both. That box can take in
+// a gap, which is a piece of their parent's own region.
+data Join { first: Size, second: Size, box: List<Span>, gap_count: Int, cost: F64 }
+
+spec fn can_apply(tree: Tree, join: Join) -> Bool {
+  1 <= join.first < join.second < tree.buckets.size
+    and tree.buckets[join.first].parent is some(parent)
+    and 0 <= join.gap_count <= tree.buckets[parent].count
+    and tree.has_place_for(join.box)
+}
+
+// Finds the two siblings that are most alike, if joining them costs less than `below`.
+fn cheapest_join(tree: Tree, regions: [Region], below: F64) -> Join? {
+  claim if result is some(join) { can_apply(tree, join) }
+
+  var best: Join? = none, limit = below
+  for second in 2..tree.buckets.size {
+    parent = tree.parent_of(second)
+    for first in parent + 1..second {
+      if tree.buckets[first].parent != parent { continue }
+
+      // A gap can only add to the cost, so most pairs are ruled out without looking at their boxes.
+      if merge_cost([regions[first], regions[second]]) >= limit { continue }
+      join = plan_join(tree, regions, first, second) else continue
+      if join.cost < limit {
+        limit = join.cost
+        best = join
+      }
+    }
+  }
+
+  best
+}
+
+// Returns none if the joined box would cross a bucket, or leave the parent no region of its own.
+fn plan_join(tree: Tree, regions: [Region], first: Size, second: Size) -> Join? {
+  require 1 <= first < second < tree.buckets.size
+  claim if result is some(join) { can_apply(tree, join) }
+
+  box = boxes.hull(tree.buckets[first].box, tree.buckets[second].box)
+  if tree.find_crossing(box) is not none { return none }
+
+  parent = tree.parent_of(first)
+  gap_volume = tree.own_volume_in(parent, box)
+  if gap_volume == tree.buckets[parent].own_volume { return none }
+
+  share = gap_volume.fraction_of(tree.buckets[parent].own_volume)
+  gap = Region { count: regions[parent].count * share, volume: gap_volume.to_float() }
+  cost = merge_cost([regions[first], regions[second], gap])
+  Join { first, second, box, gap_count: portion_of(tree.buckets[parent].count, share), cost }
+}
+
+fn apply_join(edit tree: Tree, join: Join) {
+  proved require can_apply(tree, join)
+  claim tree.buckets.size == old tree.buckets.size - 1
+    and tree.exact_total() == (old tree).exact_total()
+
+  // The new bucket goes before the two siblings, and becomes their parent.
+  tree.carve(tree.parent_of(join.first), join.box, join.gap_count)
+  tree.fold(join.second + 1)
+  tree.fold(join.first + 1)
+}
+
+fn merge_cost(regions: [Region]) -> F64 {
+  density = regions.sum(region => region.count) / regions.sum(region => region.volume)
+  regions.sum(region => (region.count - density * region.volume).abs())
+}
