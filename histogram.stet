@@ -4,6 +4,7 @@
 pub module
 
 import ./core/boxes
+import ./core/history { Answer, History }
 import ./core/learning
 import ./core/merging
 import ./core/tree { Tree }
@@ -11,6 +12,7 @@ import ./core/tree { Tree }
 // A box is a list of spans, with one for each dimension.
 pub type Span = boxes.Span
 pub type Bucket = tree.Bucket
+pub type RecentError = history.RecentError
 
 // Estimates are worked out in floats, which can't tell larger counts apart or hold larger volumes.
 pub const max_records = 1 << 53
@@ -52,14 +54,18 @@ pub data Prediction { count: Int }
 // The most buckets that a histogram may have, counting the one for the whole domain.
 pub type Budget = Int where it >= 1
 
-pub type Histogram { tree: Tree, pub readonly budget: Budget }
+// How many of the latest answers a histogram remembers.
+pub type Memory = Int where it >= 1
+
+pub type Histogram { tree: Tree, history: History, pub readonly budget: Budget }
   claim @tree.buckets.size <= @budget
 
 // Makes a histogram that has one empty bucket. Every record has to lie in `domain`.
-pub fn Histogram.new(domain: [Span], budget: Budget) -> Histogram fails DomainError {
+pub fn Histogram.new(domain: [Span], budget: Budget, memory: Memory = 128) -> Histogram
+    fails DomainError {
   if domain.is_empty() or boxes.is_empty(domain) { fail :empty }
   if boxes.volume_of(domain).to_float() > max_domain_volume { fail :too_large }
-  Histogram { tree: Tree.new(domain), budget }
+  Histogram { tree: Tree.new(domain), history: History.new(memory), budget }
 }
 
 // The first bucket's box is the whole domain, and each bucket comes after those around it.
@@ -87,8 +93,14 @@ pub fn Histogram.learn(edit self, box: [Span], count: Int) fails WrongDimensions
     return  // This says nothing about where the records are.
   }
 
-  if @estimate(clipped) != count { @tree = @corrected_tree(clipped, count) }
+  predicted = @estimate(clipped)
+  if predicted != count { @tree = @corrected_tree(clipped, count) }
+  @history.record(Answer { box: clipped, count, predicted })
 }
+
+// Says how far off the predictions for the remembered answers were, before each was learned.
+// Returns none until there's an answer.
+pub fn Histogram.recent_error(self) -> RecentError? { @history.recent_error() }
 
 // Changes the budget, and merges buckets if there are now too many.
 pub fn Histogram.set_budget(edit self, budget: Budget) {

@@ -127,3 +127,22 @@ test "siblings aren't joined across another bucket" {
   expect histogram.buckets().all(bucket => bucket.box != rectangle(0, 20, 0, 9))
   expect histogram.total() == 10_000
 }
+
+test "the recent error is of predictions made before learning, and forgets old ones" {
+  var histogram = Histogram.new(line(0, 99), budget: 10, memory: 2)
+  histogram.learn(line(200, 300), 0)
+  expect histogram.recent_error() is none
+
+  histogram.learn(line(0, 99), 800)  // This was predicted to be 0.
+  expect histogram.recent_error()?.worst_factor == 800.0
+
+  histogram.learn(line(0, 49), 100)   // This was predicted to be 400.
+  histogram.learn(line(50, 99), 700)  // This was predicted exactly.
+  error = histogram.recent_error() else panic("there are answers")
+  expect error.answers == 2 and error.mean_records == 150.0 and error.worst_factor == 4.0
+  expect (error.typical_factor - 2.0).abs() < 1e-12
+
+  histogram.learn(line(0, 49), 100)
+  expect histogram.recent_error()
+    == RecentError { answers: 2, mean_records: 0.0, typical_factor: 1.0, worst_factor: 1.0 }
+}
