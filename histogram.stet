@@ -49,7 +49,10 @@ CountError is Shown {
   }
 }
 
-pub data Prediction { count: Int }
+// `support` is how many remembered answers the count rests on. An answer for the same box adds 1,
+// one that overlaps it adds the fraction of their joint volume that they share, and others add
+// nothing.
+pub data Prediction { count: Int, support: F64 }
 
 // The most buckets that a histogram may have, counting the one for the whole domain.
 pub type Budget = Int where it >= 1
@@ -78,7 +81,8 @@ pub fn Histogram.total(self) -> Int { @tree.total() }
 pub fn Histogram.predict(self, box: [Span]) -> Prediction fails WrongDimensions {
   claim if succeeds { result.count >= 0 }
 
-  Prediction { count: @estimate(@clip(box)) }
+  clipped = @clip(box)
+  Prediction { count: @estimate(clipped), support: @history.support(clipped) }
 }
 
 // Tells the histogram that a search of `box` found `count` records.

@@ -146,3 +146,35 @@ test "the recent error is of predictions made before learning, and forgets old o
   expect histogram.recent_error()
     == RecentError { answers: 2, mean_records: 0.0, typical_factor: 1.0, worst_factor: 1.0 }
 }
+
+test "support counts the answers that overlap a box, whether or not they were surprises" {
+  var histogram = Histogram.new(line(0, 99), budget: 10, memory: 3)
+  expect histogram.predict(line(0, 9)).support == 0.0
+
+  histogram.learn(line(0, 9), 50)
+  histogram.learn(line(0, 9), 50)
+  expect histogram.predict(line(0, 9)) == Prediction { count: 50, support: 2.0 }
+  expect histogram.predict(line(0, 4)).support == 1.0
+  expect histogram.predict(line(5, 19)).support == 0.5
+  expect histogram.predict(line(10, 99)).support == 0.0
+  expect histogram.predict(line(6, 3)) == Prediction { count: 0, support: 0.0 }
+
+  for _ in 0..3 { histogram.learn(line(50, 59), 0) }
+  expect histogram.predict(line(0, 9)) == Prediction { count: 50, support: 0.0 }
+}
+
+test "an answer that a later one contradicts supports nothing" {
+  var histogram = Histogram.new(line(0, 99), budget: 10)
+  histogram.learn(line(0, 9), 50)
+  histogram.learn(line(0, 9), 60)
+  expect histogram.predict(line(0, 9)).support == 1.0
+
+  histogram.learn(line(0, 19), 59)
+  expect histogram.predict(line(0, 9)).support == 0.5
+
+  histogram.learn(line(10, 19), 59)
+  expect histogram.predict(line(0, 9)).support == 0.5
+
+  histogram.learn(line(15, 19), 70)
+  expect histogram.predict(line(0, 9)).support == 0.0
+}

@@ -2,7 +2,9 @@
 
 import ./boxes { Span }
 
-pub data Answer { box: List<Span>, count: Int, predicted: Int }
+// An answer is outdated once a later one has shown that the records changed. It then only counts
+// toward the recent error.
+pub data Answer { box: List<Span>, count: Int, predicted: Int, is_outdated: Bool = false }
 
 // The oldest answer is first.
 pub type History { capacity: Int, answers: List<Answer> }
@@ -25,7 +27,28 @@ pub fn History.new(capacity: Int) -> History {
 
 pub fn History.record(edit self, take answer: Answer) {
   if @answers.size == @capacity { _ = @answers.remove(0) }
+  for edit earlier in @answers {
+    if earlier.conflicts_with(answer) { earlier.is_outdated = true }
+  }
+
   @answers.push(answer)
+}
+
+// Says whether two answers can't both be true, as a box can't have more records than one around it.
+fn Answer.conflicts_with(self, other: Answer) -> Bool {
+  (@count > other.count and boxes.contains(other.box, @box))
+    or (other.count > @count and boxes.contains(@box, other.box))
+}
+
+// Counts the answers that bear on a box. Each counts as the volume that's in both boxes, over the
+// volume that's in either, which is 1 for the same box and 0 for one that's apart.
+pub fn History.support(self, box: [Span]) -> F64 {
+  box_volume = boxes.volume_of(box)
+  @answers.sum(answer => {
+    if answer.is_outdated or boxes.are_apart(answer.box, box) { return 0.0 }
+    shared = boxes.shared_volume(answer.box, box)
+    shared.fraction_of(boxes.volume_of(answer.box).plus(box_volume).minus(shared))
+  })
 }
 
 pub fn History.recent_error(self) -> RecentError? {
