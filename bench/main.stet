@@ -1,0 +1,44 @@
+// Times a full histogram at several sizes, and reports how well it predicts.
+
+import histogram { Histogram, Span }
+import ../demo/sample { Sample }
+
+const rows = 20_000
+const searches = 1_000
+
+// Each coordinate is multiplied by `scale`. A large one makes volumes that don't fit in 128 bits.
+fn measure(columns: Size, budget: Int, scale: Int = 1) {
+  var sample = Sample.new(columns, rows, seed: 1)
+  stream = List.filled_by(2 * searches, _ => {
+    box = sample.next_search()
+    (scaled(box, scale), sample.count(box))
+  })
+
+  var histogram = Histogram.new(scaled(sample.domain, scale), budget, memory: 128)
+  histogram.learn(scaled(sample.domain, scale), rows)
+  for (box, count) in stream[..searches] { histogram.learn(box, count) }
+
+  predicting = Clock.monotonic()
+  missed = stream[searches..].sum(((box, count)) => (histogram.predict(box).count - count).abs())
+  learning = Clock.monotonic()
+  for (box, count) in stream[searches..] { histogram.learn(box, count) }
+  end = Clock.monotonic()
+
+  found = stream[searches..].sum(((_, count)) => count)
+  error = (100.0 * F64(missed) / F64(found)).to_fixed(1)
+  times = "predict {(learning - predicting) / searches}, learn {(end - learning) / searches}"
+  Console.print("{columns} columns, scale {scale}, budget {budget}: {times}, error {error}%")
+}
+
+fn scaled(box: [Span], scale: Int) -> List<Span> {
+  box.map(span => Span { low: span.low * scale, high: (span.high + 1) * scale - 1 })
+}
+
+fn main() {
+  measure(columns: 2, budget: 100)
+  measure(columns: 4, budget: 100)
+  measure(columns: 8, budget: 100)
+  measure(columns: 4, budget: 100, scale: 1 << 50)
+  measure(columns: 2, budget: 1_000)
+  measure(columns: 4, budget: 1_000)
+}
