@@ -14,8 +14,9 @@ pub type Span = boxes.Span
 pub type Bucket = tree.Bucket
 pub type RecentError = history.RecentError
 
-// Estimates are worked out in floats, which can't tell larger counts apart or hold larger volumes.
-pub const max_records = 1 << 53
+pub const max_records = learning.max_records
+
+// A volume has to fit in a float, with room to spare for rounding.
 const max_domain_volume = 1e300
 
 pub type DomainError = empty | too_large
@@ -62,6 +63,7 @@ pub type Memory = Int where it >= 1
 
 pub type Histogram { tree: Tree, history: History, pub readonly budget: Budget }
   claim @tree.buckets.size <= @budget
+  claim @tree.exact_total() <= max_records
 
 // Makes a histogram that has one empty bucket. Every record has to lie in `domain`.
 pub fn Histogram.new(domain: [Span], budget: Budget, memory: Memory = 128) -> Histogram
@@ -97,9 +99,9 @@ pub fn Histogram.learn(edit self, box: [Span], count: Int) fails WrongDimensions
     return  // This says nothing about where the records are.
   }
 
-  predicted = @estimate(clipped)
-  if predicted != count { @tree = @corrected_tree(clipped, count) }
-  @history.record(Answer { box: clipped, count, predicted })
+  answer = Answer { box: clipped, count, predicted: @estimate(clipped) }
+  if answer.predicted != count { @tree = @corrected_tree(answer) }
+  @history.record(answer)
 }
 
 // Says how far off the predictions for the remembered answers were, before each was learned.
@@ -116,12 +118,16 @@ pub fn Histogram.set_budget(edit self, budget: Budget) {
 }
 
 // This works on a copy, so that an answer that's refused changes nothing.
-fn Histogram.corrected_tree(self, box: [Span], count: Int) -> Tree fails CountError {
-  require count >= 0
+fn Histogram.corrected_tree(self, answer: Answer) -> Tree fails CountError {
+  require answer.count >= 0
 
   var next = copy @tree
-  learning.teach(edit next, box, count, @budget)
-  if next.total() > max_records { fail :too_many_records }
+  learning.teach(edit next, answer.box, answer.count, @budget)
+
+  // That disturbed what earlier answers taught, and its new buckets may let them fit better.
+  var answers = @history.still_holding(after: answer)
+  answers.push(answer)
+  learning.reconcile(edit next, answers) catch _ { fail :too_many_records }
   merging.shrink_to(edit next, @budget)
   next
 }

@@ -178,3 +178,27 @@ test "an answer that a later one contradicts supports nothing" {
   histogram.learn(line(15, 19), 70)
   expect histogram.predict(line(0, 9)).support == 0.0
 }
+
+test "a new answer is reconciled with earlier ones" {
+  var histogram = Histogram.new(line(0, 99), budget: 10)
+  histogram.learn(line(0, 59), 600)
+  histogram.learn(line(40, 99), 60)
+
+  // Three regions have to meet both answers, so the overlap can't keep its third of the 600.
+  expect histogram.predict(line(40, 99)).count == 60
+  expect histogram.predict(line(0, 59)).count == 600
+
+  histogram.learn(line(0, 39), 550)
+  expect histogram.predict(line(0, 39)).count == 550
+  expect (histogram.predict(line(0, 59)).count - 600).abs() <= 15
+}
+
+test "an answer that's been contradicted doesn't hold the buckets back" {
+  var histogram = Histogram.new(line(0, 99), budget: 10)
+  histogram.learn(line(0, 99), 1000)
+  histogram.learn(line(0, 49), 900)
+  histogram.learn(line(0, 49), 5000)
+  histogram.learn(line(0, 9), 10)
+  expect histogram.predict(line(0, 49)).count == 5000
+  expect histogram.predict(line(50, 99)).count == 100
+}

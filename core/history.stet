@@ -27,17 +27,23 @@ pub fn History.new(capacity: Int) -> History {
 
 pub fn History.record(edit self, take answer: Answer) {
   if @answers.size == @capacity { _ = @answers.remove(0) }
-  for edit earlier in @answers {
-    if earlier.conflicts_with(answer) { earlier.is_outdated = true }
-  }
+  for edit earlier in @answers { earlier.is_outdated = not earlier.still_holds(after: answer) }
 
   @answers.push(answer)
 }
 
-// Says whether two answers can't both be true, as a box can't have more records than one around it.
-fn Answer.conflicts_with(self, other: Answer) -> Bool {
-  (@count > other.count and boxes.contains(other.box, @box))
-    or (other.count > @count and boxes.contains(@box, other.box))
+// Returns the answers that aren't outdated, and won't be once `after` is recorded.
+pub fn History.still_holding(self, after: Answer) -> List<Answer> {
+  @answers.filter(answer => answer.still_holds(after))
+}
+
+fn Answer.still_holds(self, after: Answer) -> Bool {
+  not (@is_outdated or @rules_out(after) or after.rules_out(self))
+}
+
+// A box can't have more records than one around it.
+fn Answer.rules_out(self, inner: Answer) -> Bool {
+  inner.count > @count and boxes.contains(@box, inner.box)
 }
 
 // Counts the answers that bear on a box. Each counts as the volume that's in both boxes, over the

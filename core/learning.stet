@@ -2,11 +2,23 @@
 
 import ./apportion { apportion, portion_of }
 import ./boxes { Span }
+import ./history { Answer }
 import ./tree { Part, Tree }
+
+// Estimates are worked out in floats, which can't tell larger counts apart.
+pub const max_records = 1 << 53
+
+pub data TooManyRecords {}
+
+// About how many refits `reconcile` may spend on a short list of answers.
+const refits_to_settle = 128
 
 // Once the budget is used up, each hole has to be paid for by a merge, and carving more than this
 // from one bucket was measured to take longer without predicting better.
 const holes_when_full = 3
+
+// A part is a sliver if it's less than this share of its bucket's own region.
+const sliver_share = 0.01
 
 // Gives a box `count` records, and carves buckets that fit it. This may go over the budget.
 pub fn teach(edit tree: Tree, box: [Span], count: Int, budget: Int) {
@@ -20,20 +32,31 @@ pub fn teach(edit tree: Tree, box: [Span], count: Int, budget: Int) {
     if tree.is_whole(part) {
       tree.set_count(part.index, portions[at])
     } else {
+      outside = records_outside(tree, part, portions[at], is_only_part: parts.size == 1)
+      tree.set_count(part.index, outside + portions[at])
       carve_part(edit tree, box, part, portions[at], budget)
     }
   }
 }
 
+// Decides how many records the rest of a bucket has, once a part of it has been given `portion`.
+//
+// If the box is all in one bucket, the answer says where that bucket's records are, so the rest
+// keeps what's left. The same goes for a sliver, or a bucket would grow each time that one was
+// carved from it and merged back. Otherwise the portion is only a guess, which mustn't disturb the
+// rest.
+fn records_outside(tree: Tree, part: Part, portion: Int, is_only_part: Bool) -> Int {
+  claim result >= 0
+
+  held = tree.buckets[part.index].count
+  if is_only_part or part.share < sliver_share { return max(held - portion, 0) }
+  portion_of(held, 1.0 - part.share)
+}
+
 // Carves a part out of its bucket, with `portion` records. That takes several holes if the box
 // crosses the bucket's children. The records of any piece that isn't carved stay in the bucket.
 fn carve_part(edit tree: Tree, box: [Span], part: Part, portion: Int, budget: Int) {
-  require portion >= 0
-
-  // Earlier answers say how many records a bucket has, and this one says where they are. So the
-  // rest of the bucket keeps what's left. If the box's records were simply added, a bucket would
-  // grow each time that a hole was carved from it and merged back.
-  tree.set_count(part.index, max(tree.buckets[part.index].count, portion))
+  proved require part.index < tree.buckets.size and 0 <= portion <= tree.buckets[part.index].count
 
   var pieces: List<List<Span>> = [boxes.intersection(tree.buckets[part.index].box, box)]
   var volume_left = part.volume, records_left = portion, holes = 0
@@ -54,6 +77,59 @@ fn carve_part(edit tree: Tree, box: [Span], part: Part, portion: Int, budget: In
     records_left -= records
     volume_left = volume_left.minus(volume)
   }
+}
+
+// Refits the buckets to some answers in turn, so that the last has the last word. Each refit
+// disturbs the others, so if there are only a few, this goes over them until nothing changes.
+pub fn reconcile(edit tree: Tree, answers: [Answer]) fails TooManyRecords {
+  require answers.size >= 1
+  claim if succeeds { tree.exact_total() <= max_records }
+
+  check_total(tree)
+  for _ in 0..max(1, refits_to_settle / answers.size) {
+    invariant tree.exact_total() <= max_records
+
+    var has_changed = false
+    for answer in answers {
+      invariant tree.exact_total() <= max_records
+
+      if refit(edit tree, answer.box, answer.count) { has_changed = true }
+      check_total(tree)
+    }
+
+    if not has_changed { return }
+  }
+}
+
+fn check_total(tree: Tree) fails TooManyRecords {
+  if tree.total() > max_records { fail TooManyRecords {} }
+}
+
+// Moves the buckets' counts toward an answer, without carving any. Returns false if none moved.
+fn refit(edit tree: Tree, box: [Span], count: Int) -> Bool {
+  parts = tree.parts(box)
+  shortfall = F64(count) - tree.estimate(parts)
+  if shortfall.abs() < 0.5 { return false }
+
+  // A change to a bucket is spread over all of its region. So the more that the buckets reach
+  // outside the box, the less of the shortfall is made up. Otherwise a small, dense box whose
+  // bucket was merged away would pump records into the large one around it, each time it was
+  // refitted.
+  part_weights = weights(tree, parts, is_growing: shortfall > 0.0)
+  var weight_inside = 0.0
+  for at, part in parts { weight_inside += part_weights[at] * part.share }
+  change = (shortfall.abs() * (weight_inside / part_weights.sum())).round().to_int(low: 0)
+    else panic("a change is no more than the shortfall")
+
+  for at, portion in apportion(change, part_weights) {
+    index = parts[at].index
+    held = tree.buckets[index].count
+
+    // Rounding can ask a bucket for one more record than it has.
+    tree.set_count(index, if shortfall > 0.0 { held + portion } else { held - min(portion, held) })
+  }
+
+  change > 0
 }
 
 // An answer doesn't say where in its box the records are, so they go where they're already thought
