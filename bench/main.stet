@@ -30,6 +30,19 @@ fn measure(columns: Size, budget: Int, scale: Int = 1) {
   Console.print("{columns} columns, scale {scale}, budget {budget}: {times}, error {error}%")
 }
 
+// Lookups by key make many siblings that are all alike, which is the hardest case for merging.
+fn measure_lookups(budget: Int) {
+  var histogram = Histogram.new([Span { low: 0 }], budget)
+  for key in 0..budget { histogram.learn([Span { low: key * 10, high: key * 10 }], 1) }
+
+  start = Clock.monotonic()
+  for key in budget..budget + searches {
+    histogram.learn([Span { low: key * 10, high: key * 10 }], 1)
+  }
+
+  Console.print("lookups, budget {budget}: learn {(Clock.monotonic() - start) / searches}")
+}
+
 fn scaled(box: [Span], scale: Int) -> List<Span> {
   box.map(span => Span { low: span.low * scale, high: (span.high + 1) * scale - 1 })
 }
@@ -41,4 +54,5 @@ fn main() {
   measure(columns: 4, budget: 100, scale: 1 << 50)
   measure(columns: 2, budget: 1_000)
   measure(columns: 4, budget: 1_000)
+  measure_lookups(budget: 1_000)
 }

@@ -7,6 +7,9 @@ pub data Span { low: Int = Int.min_value(), high: Int = Int.max_value() }
 
 fn Span.width(self) -> i128 { i128(@high) - @low + 1 }
 
+// This is much faster than converting an i128. The span can't be empty.
+fn Span.float_width(self) -> F64 { F64(u64.wrap(@high) -% u64.wrap(@low)) + 1.0 }
+
 pub fn is_empty(box: [Span]) -> Bool { box.any(span => span.low > span.high) }
 
 pub fn contains(outer: [Span], inner: [Span]) -> Bool {
@@ -42,10 +45,25 @@ pub fn hull(a: [Span], b: [Span]) -> List<Span> {
   require a.size == b.size
   claim result.size == a.size
 
-  List.filled_by(a.size, axis => Span {
-    low: min(a[axis].low, b[axis].low),
-    high: max(a[axis].high, b[axis].high),
-  })
+  List.filled_by(a.size, axis => covering_span(a[axis], b[axis]))
+}
+
+// Returns roughly how much of two boxes' hull is in neither of them. They have to be apart.
+pub fn space_between(a: [Span], b: [Span]) -> F64 {
+  require a.size == b.size
+
+  var a_volume = 1.0, b_volume = 1.0, hull_volume = 1.0
+  for axis in 0..a.size {
+    a_volume *= a[axis].float_width()
+    b_volume *= b[axis].float_width()
+    hull_volume *= covering_span(a[axis], b[axis]).float_width()
+  }
+
+  hull_volume - a_volume - b_volume
+}
+
+fn covering_span(a: Span, b: Span) -> Span {
+  Span { low: min(a.low, b.low), high: max(a.high, b.high) }
 }
 
 fn common_span(a: Span, b: Span) -> Span {
@@ -72,7 +90,7 @@ pub fn cut_around(box: [Span], obstacle: [Span]) -> (List<Span>, List<Span>) {
     }
   }
 
-  best = cuts.max_by(cut => F64(cut.clear.width()) / F64(box[cut.axis].width()))
+  best = cuts.max_by(cut => cut.clear.float_width() / box[cut.axis].float_width())
     else panic("a box sticks out of one that it crosses")
   (with_span(box, best.axis, best.clear), with_span(box, best.axis, best.rest))
 }

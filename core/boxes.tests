@@ -37,3 +37,5 @@ test "a cut keeps as much clear as it can" {
 }
 
 expect hull(rectangle(0, 1, 4, 5), rectangle(3, 6, 2, 2)) == rectangle(0, 6, 2, 5)
+expect space_between(rectangle(0, 1, 4, 5), rectangle(3, 6, 2, 2)) == 20.0
+expect space_between([Span { high: -1 }], [Span { low: 0 }]) == 0.0

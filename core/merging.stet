@@ -60,19 +60,20 @@ spec fn can_apply(tree: Tree, join: Join) -> Bool {
     and tree.has_place_for(join.box)
 }
 
-// Finds the two siblings that are most alike, if joining them costs less than `below`.
+// Finds the neighbors that are most alike, if joining them costs less than `below`.
 fn cheapest_join(tree: Tree, regions: [Region], below: F64) -> Join? {
   claim if result is some(join) { can_apply(tree, join) }
 
   var best: Join? = none, limit = below
-  for second in 2..tree.buckets.size {
-    parent = tree.parent_of(second)
-    for first in parent + 1..second {
-      if tree.buckets[first].parent != parent { continue }
-
-      // A gap can only add to the cost, so most pairs are ruled out without looking at their boxes.
+  for siblings in tree.children() {
+    for (first, second) in nearest_alike(tree, regions, siblings, below) {
       if merge_cost([regions[first], regions[second]]) >= limit { continue }
-      join = plan_join(tree, regions, first, second) else continue
+
+      // Most joins are blocked, and looking at just the siblings is the quickest way to find out.
+      box = boxes.hull(tree.buckets[first].box, tree.buckets[second].box)
+      if siblings.any(sibling => boxes.cross(tree.buckets[sibling].box, box)) { continue }
+
+      join = plan_join(tree, regions, first, second, box) else continue
       if join.cost < limit {
         limit = join.cost
         best = join
@@ -83,12 +84,52 @@ fn cheapest_join(tree: Tree, regions: [Region], below: F64) -> Join? {
   best
 }
 
+data Neighbor { at: Size, distance: F64 }
+
+// Pairs each sibling with the nearest of those that are alike enough to join for less than `below`.
+// Planning a join looks at every bucket, so planning one for every pair would take cubic time.
+fn nearest_alike(
+  tree: Tree,
+  regions: [Region],
+  siblings: [Size],
+  below: F64,
+) -> List<(Size, Size)> {
+  var nearest = List<Neighbor?>.filled(siblings.size, none)
+  for j, second in siblings {
+    for i, first in siblings[..j] {
+      // A gap could only add to this cost.
+      if merge_cost([regions[first], regions[second]]) >= below { continue }
+      distance = boxes.space_between(tree.buckets[first].box, tree.buckets[second].box)
+      keep_nearer(edit nearest[i], Neighbor { at: j, distance })
+      keep_nearer(edit nearest[j], Neighbor { at: i, distance })
+    }
+  }
+
+  var pairs = List<(Size, Size)>()
+  for i, neighbor in nearest {
+    j = neighbor?.at else continue
+    is_repeat = j < i and nearest[j]?.at == i
+    if not is_repeat { pairs.push((siblings[min(i, j)], siblings[max(i, j)])) }
+  }
+
+  pairs
+}
+
+fn keep_nearer(edit nearest: Neighbor?, other: Neighbor) {
+  if other.distance < (nearest?.distance else F64.infinity()) { nearest = other }
+}
+
 // Returns none if the joined box would cross a bucket, or leave the parent no region of its own.
-fn plan_join(tree: Tree, regions: [Region], first: Size, second: Size) -> Join? {
+fn plan_join(
+  tree: Tree,
+  regions: [Region],
+  first: Size,
+  second: Size,
+  take box: List<Span>,
+) -> Join? {
   require 1 <= first < second < tree.buckets.size
   claim if result is some(join) { can_apply(tree, join) }
 
-  box = boxes.hull(tree.buckets[first].box, tree.buckets[second].box)
   if tree.find_crossing(box) is not none { return none }
 
   parent = tree.parent_of(first)

@@ -56,6 +56,13 @@ pub fn Tree.parent_of(self, index: Size) -> Size {
   @buckets[index].parent else panic("only the first bucket has no parent")
 }
 
+// Returns the positions of each bucket's children, in order.
+pub fn Tree.children(self) -> List<List<Size>> {
+  var children = List.filled(@buckets.size, List<Size>())
+  for index in 1..@buckets.size { children[@parent_of(index)].push(index) }
+  children
+}
+
 // Divides a box among the buckets' own regions. The parts are in the buckets' order.
 pub fn Tree.parts(self, box: [Span]) -> List<Part> {
   var volumes = @buckets.map(bucket => boxes.shared_volume(bucket.box, box))

@@ -104,21 +104,37 @@ fn misplaced(regions: [(F64, F64)]) -> F64 {
   regions.sum(((count, size)) => (count - size * density).abs())
 }
 
-// Tries every merge, and returns each one's cost with the boxes that it removes.
-fn plain_merges(buckets: [Bucket]) -> List<(F64, List<List<Span>>)> {
+fn points_around(a: Bucket, b: Bucket) -> Set<Point> {
+  both = points(a.box).union(points(b.box)).keys()
+  xs = both.map(point => point.0).sorted()
+  ys = both.map(point => point.1).sorted()
+  points(rectangle(xs[0], xs[xs.size - 1], ys[0], ys[ys.size - 1]))
+}
+
+fn points_between(a: Bucket, b: Bucket) -> Int {
+  points_around(a, b).size - points(a.box).size - points(b.box).size
+}
+
+fn is_nearest_sibling(buckets: [Bucket], from: Bucket, to: Bucket) -> Bool {
+  others = buckets.filter(other => other.parent == from.parent and other != from and other != to)
+  others.all(other => points_between(from, to) < points_between(from, other))
+}
+
+// A merge has to be considered if it's with a parent, or with a bucket's nearest sibling.
+data Merge { cost: F64, removed: List<List<Span>>, must_be_considered: Bool }
+
+fn every_merge(buckets: [Bucket]) -> List<Merge> {
   own = buckets.map(bucket => own_points(buckets, bucket))
   regions = List.filled_by(buckets.size, at => (F64(buckets[at].count), F64(own[at].size)))
-  var merges = List<(F64, List<List<Span>>)>()
+  var merges = List<Merge>()
   for i, a in buckets {
     parent = a.parent else continue
-    merges.push((misplaced([regions[i], regions[parent]]), [a.box]))
+    cost = misplaced([regions[i], regions[parent]])
+    merges.push(Merge { cost, removed: [a.box], must_be_considered: true })
 
     for j, b in buckets[..i] {
       if b.parent != parent { continue }
-      both = points(a.box).union(points(b.box)).keys()
-      xs = both.map(point => point.0).sorted()
-      ys = both.map(point => point.1).sorted()
-      joined = points(rectangle(xs[0], xs[xs.size - 1], ys[0], ys[ys.size - 1]))
+      joined = points_around(a, b)
       is_blocked = buckets.any(bucket => {
         other = points(bucket.box)
         other.has_any(joined) and not other.has_all(joined) and not joined.has_all(other)
@@ -127,24 +143,28 @@ fn plain_merges(buckets: [Bucket]) -> List<(F64, List<List<Span>>)> {
       if is_blocked or joined.has_all(own[parent]) { continue }
       gap_size = F64(own[parent].intersection(joined).size)
       gap = (regions[parent].0 * gap_size / regions[parent].1, gap_size)
-      merges.push((misplaced([regions[i], regions[j], gap]), [b.box, a.box]))
+      merges.push(Merge {
+        cost: misplaced([regions[i], regions[j], gap]),
+        removed: [b.box, a.box],
+        must_be_considered: is_nearest_sibling(buckets, a, b) or is_nearest_sibling(buckets, b, a),
+      })
     }
   }
 
   merges
 }
 
-test "each merge is one that misplaces the fewest records" (stream: List<Feedback>) {
+test "no parent or nearest sibling is more alike than the two that merge" (stream: List<Feedback>) {
   var histogram = Histogram.new(whole(), budget: 12)
   for feedback in stream { histogram.learn(feedback.corners.box(), feedback.count) }
 
   for budget in reverse 1..histogram.buckets().size {
-    merges = plain_merges(histogram.buckets())
+    merges = every_merge(histogram.buckets())
     before = histogram.buckets().map(bucket => bucket.box)
     histogram.set_budget(budget)
 
     removed = before.filter(box => histogram.buckets().all(bucket => bucket.box != box))
-    (cost, _) = merges.first_where(merge => merge.1 == removed) else panic("an unknown merge")
-    expect merges.all(merge => cost <= merge.0 + 1e-6)
+    chosen = merges.first_where(merge => merge.removed == removed) else panic("an unknown merge")
+    expect merges.all(merge => not merge.must_be_considered or chosen.cost <= merge.cost + 1e-6)
   }
 }
