@@ -74,13 +74,26 @@ pub fn Histogram.new(domain: [Span], budget: Budget, memory: Memory = 128) -> Hi
 }
 
 // The first bucket's box is the whole domain, and each bucket comes after those around it.
-pub fn Histogram.buckets(self) -> [Bucket] { @tree.buckets }
+pub fn Histogram.buckets(self) -> [Bucket] {
+  claim 1 <= result.size <= @budget
+  claim every bucket in result { bucket.count >= 0 }
+  claim every a in result {
+    every b in result { not boxes.cross(a.box, b.box) }
+  }
+
+  @tree.buckets
+}
 
 // Returns the sum of the buckets' counts.
-pub fn Histogram.total(self) -> Int { @tree.total() }
+pub fn Histogram.total(self) -> Int {
+  claim result == @buckets().sum(bucket => bucket.count)
+
+  @tree.total()
+}
 
 // Predicts how many records are in a box. The box may reach outside the domain, or be empty.
 pub fn Histogram.predict(self, box: [Span]) -> Prediction fails WrongDimensions {
+  claim fails == (box.size != @tree.domain().size)
   claim if succeeds { result.count >= 0 }
 
   clipped = @clip(box)
@@ -90,6 +103,17 @@ pub fn Histogram.predict(self, box: [Span]) -> Prediction fails WrongDimensions 
 // Tells the histogram that a search of `box` found `count` records.
 pub fn Histogram.learn(edit self, box: [Span], count: Int) fails WrongDimensions | CountError {
   claim if fails { identical(self, old self) }
+  claim @budget == old @budget
+
+  // Feedback that matches the prediction leaves the buckets just as they were.
+  claim if (old self).predict(box) returns prediction {
+    if prediction.count == count { identical(@buckets(), (old self).buckets()) }
+  }
+
+  // Feedback that could be true is only refused if the total would be too large.
+  claim if (old self).clip(box) returns clipped {
+    if count >= 0 and not boxes.is_empty(clipped) { succeeds or fails CountError.too_many_records }
+  }
 
   clipped = @clip(box)
   if count < 0 { fail CountError.negative }
