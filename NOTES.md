@@ -4,6 +4,7 @@
 - **What is a coordinate?** The spec doesn't say. Here it's a whole number, and a range includes both of its ends, as SQL's BETWEEN does. A caller scales prices or times to whole numbers.
 - **When does feedback "match" the estimate?** Here, when the count equals the prediction, which is the estimate rounded to a whole number. There's no tolerance beyond that.
 - **Is the total fixed?** Here it isn't. It starts at 0 and is learned like any other count, since the package is only given boxes and counts. Only merging has to preserve it.
+- **Which feedback "supports" a prediction?** Here, only the answers that are still remembered. The buckets keep what older ones taught, but a box that nobody has searched lately has a support of 0.
 
 ## Rules that must always hold
 1. Any two buckets nest or stay apart.
@@ -12,3 +13,13 @@
 4. Feedback that matches the current estimate creates no new bucket.
 5. Merging buckets preserves the whole-number total exactly.
 6. Feedback that's refused changes nothing.
+
+## Other rules that a user would notice
+- A box is clipped to the domain. One that's then empty is predicted to have 0 records, with no support.
+- A count of 0 for such a box is ignored, and doesn't count toward the recent error. A count above 0 is refused.
+- A box with the wrong number of spans, a negative count, and an answer that would take the total past 2^53 at any step of learning it are all refused.
+- If an answer's box lies in one bucket's own region, or takes in less than 1% of one, the rest of that bucket keeps what's left of its count. Otherwise the box's gain or loss changes the total.
+- After a wrong prediction, the buckets are refitted to the remembered answers, newest last. So predictions for other boxes can move too.
+- An answer is outdated once a later one contradicts it, by giving a box more records than one around it, or the same box another count. It's then neither refitted nor counted as support, but stays in the recent error.
+- "Most alike" means the merge that misplaces the fewest records. A bucket may merge with its parent, or with the nearest sibling that's alike enough, if the box around the two crosses no other bucket.
+- Once the budget is full, an answer may be learned only roughly, or its buckets merged away at once.
