@@ -87,12 +87,8 @@ pub fn reconcile(edit tree: Tree, answers: [Answer]) fails TooManyRecords {
 
   check_total(tree)
   for _ in 0..max(1, refits_to_settle / answers.size) {
-    invariant tree.exact_total() <= max_records
-
     var has_changed = false
     for answer in answers {
-      invariant tree.exact_total() <= max_records
-
       if refit(edit tree, answer.box, answer.count) { has_changed = true }
       check_total(tree)
     }

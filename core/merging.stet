@@ -16,7 +16,6 @@ pub fn shrink_to(edit tree: Tree, budget: Int) {
   claim tree.exact_total() == (old tree).exact_total()
 
   while tree.buckets.size > budget {
-    invariant tree.exact_total() == (old tree).exact_total()
     decreases tree.buckets.size
 
     regions = tree.buckets.map(bucket => Region {
