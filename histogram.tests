@@ -147,6 +147,28 @@ test "the recent error is of predictions made before learning, and forgets old o
     == RecentError { answers: 2, mean_records: 0.0, typical_factor: 1.0, worst_factor: 1.0 }
 }
 
+test "a factor treats a count of 0 as 1, whether it was found or predicted" {
+  var histogram = Histogram.new(line(0, 99), budget: 10, memory: 1)
+  histogram.learn(line(0, 99), 0)
+  expect histogram.recent_error()
+    == RecentError { answers: 1, mean_records: 0.0, typical_factor: 1.0, worst_factor: 1.0 }
+
+  histogram.learn(line(0, 99), 800)
+  expect histogram.recent_error()?.worst_factor == 800.0
+
+  histogram.learn(line(0, 49), 0)  // This was predicted to be 400.
+  expect histogram.recent_error()?.worst_factor == 400.0
+}
+
+test "an outdated answer stays in the recent error" {
+  var histogram = Histogram.new(line(0, 99), budget: 10)
+  histogram.learn(line(0, 9), 50)   // This was predicted to be 0.
+  histogram.learn(line(0, 9), 100)  // This was predicted to be 50, and contradicts that answer.
+  error = histogram.recent_error() else panic("there are answers")
+  expect error.answers == 2 and error.mean_records == 50.0 and error.worst_factor == 50.0
+  expect (error.typical_factor - 10.0).abs() < 1e-12
+}
+
 test "support counts the answers that overlap a box, whether or not they were surprises" {
   var histogram = Histogram.new(line(0, 99), budget: 10, memory: 3)
   expect histogram.predict(line(0, 9)).support == 0.0
@@ -161,6 +183,23 @@ test "support counts the answers that overlap a box, whether or not they were su
 
   for _ in 0..3 { histogram.learn(line(50, 59), 0) }
   expect histogram.predict(line(0, 9)) == Prediction { count: 50, support: 0.0 }
+}
+
+test "support is shared volume over joint volume, in all the columns" {
+  var histogram = Histogram.new(whole(), budget: 10)
+  histogram.learn(rectangle(0, 3, 0, 3), 50)
+  expect histogram.predict(rectangle(0, 3, 0, 1)).support == 0.5
+  expect histogram.predict(rectangle(2, 5, 2, 5)).support == 4.0 / 28.0
+  expect histogram.predict(rectangle(0, 3, 4, 7)).support == 0.0
+}
+
+test "what's outside the domain doesn't thin out support" {
+  var histogram = Histogram.new(line(0, 99), budget: 10)
+  histogram.learn(line(0, 9), 50)
+  expect histogram.predict([Span { high: 9 }]).support == 1.0
+
+  histogram.learn([Span { low: 90 }], 50)
+  expect histogram.predict(line(90, 99)).support == 1.0
 }
 
 test "an answer that a later one contradicts supports nothing" {

@@ -1,0 +1,111 @@
+// Checks support and the recent error against a plain list of every answer, point by point, in
+// three columns and with boxes that may be empty or reach outside the domain.
+
+import histogram { CountError, Histogram, Span }
+
+type Point = (Int, Int, Int)
+type End = Int where -1 <= it <= 4
+type Small = Int where 1 <= it <= 6
+
+// Counts come from a short range, so that they're often 0, or tie, or contradict each other.
+type Count = Int where 0 <= it <= 9
+
+const top = 3
+const domain: List<Span> = List.filled(3, Span { low: 0, high: top })
+
+data Search { ends: [(End, End); 3] }
+
+fn Search.box(self) -> List<Span> {
+  @ends.map(((a, b)) => Span { low: min(a, b), high: max(a, b) })
+}
+
+// Returns the points of the domain that are in a box.
+fn points(box: [Span]) -> Set<Point> {
+  var found = Set<Point>()
+  for x in max(box[0].low, 0)..=min(box[0].high, top) {
+    for y in max(box[1].low, 0)..=min(box[1].high, top) {
+      for z in max(box[2].low, 0)..=min(box[2].high, top) { found.add((x, y, z)) }
+    }
+  }
+
+  found
+}
+
+data Told { points: Set<Point>, count: Int, predicted: Int }
+
+fn contradict(a: Told, b: Told) -> Bool {
+  (a.points.has_all(b.points) and b.count > a.count)
+    or (b.points.has_all(a.points) and a.count > b.count)
+}
+
+fn plain_support(remembered: [Told], box: [Span]) -> F64 {
+  asked = points(box)
+  var support = 0.0
+  for at, told in remembered {
+    if remembered[at + 1..].any(later => contradict(told, later)) { continue }
+    support += F64(told.points.intersection(asked).size) / F64(told.points.union(asked).size)
+  }
+
+  support
+}
+
+fn expect_recent_error(histogram: Histogram, remembered: [Told]) {
+  error = histogram.recent_error() else {
+    expect remembered.is_empty()
+    return
+  }
+
+  var missed = 0, product = 1.0, worst = 1.0
+  for told in remembered {
+    missed += (told.count - told.predicted).abs()
+    ratio = F64(max(told.count, 1)) / F64(max(told.predicted, 1))
+    factor = if ratio < 1.0 { 1.0 / ratio } else { ratio }
+    product *= factor
+    worst = max(worst, factor)
+  }
+
+  expect error.answers == remembered.size
+  expect error.mean_records == F64(missed) / F64(remembered.size)
+  expect (error.typical_factor.powi(remembered.size) / product - 1.0).abs() < 1e-12
+  expect (error.worst_factor - worst).abs() < 1e-12
+}
+
+type Step = learn(Search, Count) | confirm(Search) | refuse(Search) | set_budget(Small)
+
+fn tell(edit histogram: Histogram, edit told: List<Told>, box: [Span], count: Int) {
+  if points(box).is_empty() and count > 0 {
+    expect histogram.learn(box, count) fails CountError.outside_domain
+    return
+  }
+
+  predicted = histogram.predict(box).count
+  histogram.learn(box, count)
+  if not points(box).is_empty() { told.push(Told { points: points(box), count, predicted }) }
+}
+
+test "support and the recent error follow from the last few answers" (
+  memory: Small,
+  steps: List<Step>,
+  probe: Search,
+  unordered: [(End, End); 3],
+) {
+  var histogram = Histogram.new(domain, budget: 6, memory), told = List<Told>()
+  maybe_empty: List<Span> = unordered.map(((low, high)) => Span { low, high })
+  for step in steps {
+    match step {
+      :learn(search, count) => tell(edit histogram, edit told, search.box(), count)
+      :confirm(search) => {
+        count = histogram.predict(search.box()).count
+        tell(edit histogram, edit told, search.box(), count)
+      }
+      :refuse(search) => expect histogram.learn(search.box(), -1) fails CountError.negative
+      :set_budget(budget) => histogram.set_budget(budget)
+    }
+
+    remembered = told.last_items(memory)
+    expect_recent_error(histogram, remembered)
+    for box in [probe.box(), maybe_empty, [Span {}, Span {}, Span {}]] {
+      expect (histogram.predict(box).support - plain_support(remembered, box)).abs() < 1e-12
+    }
+  }
+}
