@@ -94,6 +94,47 @@ test "when it runs out of room, the bucket that's most like its parent is merged
   expect outline(histogram) == [(line(0, 99), 1000)]
 }
 
+test "a new budget leaves the remembered answers, and any buckets that fit, as they were" {
+  var histogram = Histogram.new(line(0, 99), budget: 3)
+  histogram.learn(line(0, 9), 50)
+  histogram.learn(line(20, 29), 70)
+  before = copy histogram
+
+  budget = each(1, 3, 50)
+  histogram.set_budget(budget)
+  expect histogram.budget == budget
+  expect histogram.recent_error() == before.recent_error()
+  expect histogram.predict(line(0, 9)).support == 1.0
+  expect (histogram.buckets() == before.buckets()) == (budget >= 3)
+}
+
+test "a histogram remembers 128 answers unless it's told otherwise" {
+  var histogram = Histogram.new(line(0, 99), budget: 10)
+  histogram.learn(line(0, 9), 50)
+  for _ in 0..127 { histogram.learn(line(50, 59), 0) }
+  expect histogram.predict(line(0, 9)).support == 1.0
+
+  histogram.learn(line(50, 59), 0)
+  expect histogram.predict(line(0, 9)).support == 0.0
+  expect histogram.recent_error()?.answers == 128
+}
+
+// Makes two buckets of 10,000 points and 10,000 records each. Then it finds that a box over
+// `width` points of each has no records, and returns the total that's left.
+fn total_after_emptying(width: Int) -> Int {
+  var histogram = Histogram.new(line(0, 19_999), budget: 10, memory: 1)
+  histogram.learn(line(0, 9_999), 10_000)
+  histogram.learn(line(10_000, 19_999), 10_000)
+  histogram.learn(line(0, 0), 1)  // This pushes the others out, so that they aren't refitted.
+  histogram.learn(line(10_000 - width, 9_999 + width), 0)
+  histogram.total()
+}
+
+test "a box that takes in less than 1% of each bucket moves records, and doesn't lose them" {
+  expect total_after_emptying(width: 99) == 20_000
+  expect total_after_emptying(width: 100) == 19_800
+}
+
 test "an answer that there's no room for doesn't add up when it's repeated" {
   var histogram = Histogram.new(line(0, 999_999), budget: 1)
   histogram.learn(line(0, 999_999), 1000)
