@@ -1,0 +1,115 @@
+// Checks the buckets and their predictions in three columns of any Int.
+//
+// That's too many points to visit. But if every box ends at one of a few edges, the domain falls
+// into cells that no box divides, and those can be visited and counted exactly.
+
+import big { Integer }
+import histogram { Bucket, CountError, Histogram, Span, max_records }
+
+// Slivers of one point lie between bands that are too wide for a float to count exactly.
+const bands: List<Span> = [
+  Span { high: Int.min_value() },
+  Span { low: Int.min_value() + 1, high: -1 },
+  Span { low: 0, high: 0 },
+  Span { low: 1, high: 1_000 },
+  Span { low: 1_001 },
+]
+
+type Band = Int where 0 <= it <= 4
+type SmallBudget = Int where 1 <= it <= 20
+type Count = Int where 0 <= it <= max_records
+
+data Corners { ends: [(Band, Band); 3] }
+
+fn Corners.box(self) -> List<Span> {
+  @ends.map(((a, b)) => Span { low: bands[min(a, b)].low, high: bands[max(a, b)].high })
+}
+
+fn covers(outer: [Span], inner: [Span]) -> Bool {
+  every axis, span in outer {
+    span.low <= inner[axis].low and inner[axis].high <= span.high
+  }
+}
+
+fn size_of(box: [Span]) -> Integer {
+  var size = Integer.from_int(1)
+  for span in box {
+    size = size.mul(Integer.from_i128(i128(span.high) - span.low + 1))
+  }
+
+  size
+}
+
+data Cell { box: List<Span>, owner: Size }
+
+// Gives each cell to the smallest bucket that has it.
+fn cells_of(buckets: [Bucket]) -> List<Cell> {
+  var cells = List<Cell>()
+  for box in bands.flat_map(x => bands.flat_map(y => bands.map(z => [x, y, z]))) {
+    var owner: Size = 0
+    for at, bucket in buckets {
+      if not covers(bucket.box, box) { continue }
+
+      // The buckets that have a cell nest, and the outermost comes first.
+      expect covers(buckets[owner].box, bucket.box)
+      owner = at
+    }
+
+    cells.push(Cell { box, owner })
+  }
+
+  cells
+}
+
+fn expect_sound(buckets: [Bucket], cells: [Cell]) {
+  expect buckets[0].box == [Span {}, Span {}, Span {}]
+  for index, bucket in buckets {
+    expect cells.any(cell => cell.owner == index)
+    expect buckets.count(other => other.box == bucket.box) == 1
+    expect bucket.parent == buckets[..index].find_last_where(other => covers(other.box, bucket.box))
+  }
+}
+
+fn plain_estimate(buckets: [Bucket], cells: [Cell], box: [Span]) -> F64 {
+  var own = List.filled(buckets.size, Integer.from_int(0)), inside = copy own
+  for cell in cells {
+    own[cell.owner] = own[cell.owner].add(size_of(cell.box))
+    if covers(box, cell.box) {
+      inside[cell.owner] = inside[cell.owner].add(size_of(cell.box))
+    }
+  }
+
+  var estimate = 0.0
+  for at, bucket in buckets {
+    estimate += inside[at].mul_int(bucket.count).divide_to_float(own[at])
+      else panic("no region is empty")
+  }
+
+  estimate
+}
+
+type Step = learn(Corners, Count) | learn_few(Corners, u8) | set_budget(SmallBudget)
+
+test "buckets stay sound in a huge domain, and predictions follow from them" (
+  steps: List<Step>,
+  probe: Corners,
+) {
+  var histogram = Histogram.new([Span {}, Span {}, Span {}], budget: 20, memory: 8)
+  for step in steps {
+    match step {
+      :learn(corners, count) => {
+        histogram.learn(corners.box(), count) catch CountError(:too_many_records) {}
+      }
+      :learn_few(corners, count) => {
+        histogram.learn(corners.box(), count) catch CountError(:too_many_records) {}
+      }
+      :set_budget(budget) => histogram.set_budget(budget)
+    }
+
+    cells = cells_of(histogram.buckets())
+    expect_sound(histogram.buckets(), cells)
+
+    estimate = plain_estimate(histogram.buckets(), cells, probe.box())
+    expect (F64(histogram.predict(probe.box()).count) - estimate).abs() <= 0.5 + 1e-14 * estimate
+  }
+}
