@@ -1,5 +1,6 @@
 // The geometry of boxes. A box is a list of spans, with one for each dimension.
 
+import ./points { shared_points }
 import ./volume { Volume }
 
 // The whole numbers from `low` to `high`, including both. An end that's left out is open.
@@ -101,14 +102,22 @@ fn with_span(box: [Span], axis: Size, span: Span) -> List<Span> {
   List.filled_by(box.size, at => if at == axis { span } else { box[at] })
 }
 
-pub fn volume_of(box: [Span]) -> Volume { shared_volume(box, box) }
+pub fn volume_of(box: [Span]) -> Volume {
+  claim result.value() == shared_points(box, box)
+
+  shared_volume(box, box)
+}
 
 // Returns the number of points that are in both boxes.
 pub fn shared_volume(a: [Span], b: [Span]) -> Volume {
   require a.size == b.size
+  claim result.value() == shared_points(a, b)
 
+  proof points.widths_multiply(a, b)
   var product = Volume.small(1)
   for axis in 0..a.size {
+    invariant product.value() == points.width_product(a, b, axis)
+
     span = common_span(a[axis], b[axis])
     if span.low > span.high { return volume.empty }
     product = product.times(span.width())
