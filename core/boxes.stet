@@ -1,6 +1,6 @@
 // The geometry of boxes. A box is a list of spans, with one for each dimension.
 
-import ./points { shared_points }
+import ./points { disjoint, encloses, has_points, shared_points }
 import ./volume { Volume }
 
 // The whole numbers from `low` to `high`, including both. An end that's left out is open.
@@ -11,10 +11,15 @@ fn Span.width(self) -> i128 { i128(@high) - @low + 1 }
 // This is much faster than converting an i128. The span can't be empty.
 fn Span.float_width(self) -> F64 { F64(u64.wrap(@high) -% u64.wrap(@low)) + 1.0 }
 
-pub fn is_empty(box: [Span]) -> Bool { box.any(span => span.low > span.high) }
+pub fn is_empty(box: [Span]) -> Bool {
+  claim result == not has_points(box)
+
+  box.any(span => span.low > span.high)
+}
 
 pub fn contains(outer: [Span], inner: [Span]) -> Bool {
   require outer.size == inner.size
+  claim result == encloses(outer, inner)
 
   every axis in 0..outer.size {
     outer[axis].low <= inner[axis].low and inner[axis].high <= outer[axis].high
@@ -23,6 +28,7 @@ pub fn contains(outer: [Span], inner: [Span]) -> Bool {
 
 pub fn are_apart(a: [Span], b: [Span]) -> Bool {
   require a.size == b.size
+  claim result == disjoint(a, b)
 
   any axis in 0..a.size { a[axis].high < b[axis].low or b[axis].high < a[axis].low }
 }
@@ -30,13 +36,14 @@ pub fn are_apart(a: [Span], b: [Span]) -> Bool {
 // Says whether two boxes overlap without either containing the other, as buckets never may.
 pub fn cross(a: [Span], b: [Span]) -> Bool {
   require a.size == b.size
+  claim result == not (disjoint(a, b) or encloses(a, b) or encloses(b, a))
 
   not (are_apart(a, b) or contains(a, b) or contains(b, a))
 }
 
 pub fn intersection(a: [Span], b: [Span]) -> List<Span> {
   require a.size == b.size
-  claim result.size == a.size
+  claim result.size == a.size and encloses(a, result) and encloses(b, result)
 
   List.filled_by(a.size, axis => common_span(a[axis], b[axis]))
 }
@@ -44,7 +51,10 @@ pub fn intersection(a: [Span], b: [Span]) -> List<Span> {
 // Returns the smallest box that contains both.
 pub fn hull(a: [Span], b: [Span]) -> List<Span> {
   require a.size == b.size
-  claim result.size == a.size
+  claim result.size == a.size and encloses(result, a) and encloses(result, b)
+  claim every other: List<Span> {
+    if encloses(other, a) and encloses(other, b) { encloses(other, result) }
+  }
 
   List.filled_by(a.size, axis => covering_span(a[axis], b[axis]))
 }
@@ -75,10 +85,13 @@ fn common_span(a: Span, b: Span) -> Span {
 // Returns the clear piece and then the other. The boxes have to cross.
 pub fn cut_around(box: [Span], obstacle: [Span]) -> (List<Span>, List<Span>) {
   require box.size == obstacle.size
-  claim result.0.size == box.size and result.1.size == box.size
+  proved require not (disjoint(box, obstacle) or encloses(obstacle, box))
+  claim encloses(box, result.0) and encloses(box, result.1)
 
   var cuts = List<Cut>()
   for axis, span in box {
+    invariant every cut in cuts { cut.divides(box) }
+
     blocked = obstacle[axis]
     if span.low < blocked.low {
       clear = Span { ..span, high: blocked.low - 1 }
@@ -97,6 +110,17 @@ pub fn cut_around(box: [Span], obstacle: [Span]) -> (List<Span>, List<Span>) {
 }
 
 type Cut { axis: Size, clear: Span, rest: Span }
+
+spec fn Cut.divides(self, box: [Span]) -> Bool {
+  box.get(@axis) is some(span)
+    and (meet_to_make(span, @clear, @rest) or meet_to_make(span, @rest, @clear))
+}
+
+spec fn meet_to_make(whole: Span, lower: Span, upper: Span) -> Bool {
+  whole.low == lower.low <= lower.high
+    and lower.high + 1 == upper.low
+    and upper.low <= upper.high == whole.high
+}
 
 fn with_span(box: [Span], axis: Size, span: Span) -> List<Span> {
   List.filled_by(box.size, at => if at == axis { span } else { box[at] })

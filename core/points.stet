@@ -2,7 +2,30 @@
 
 import ./boxes { Span }
 
+pub spec fn has_points(box: [Span]) -> Bool {
+  opaque
+
+  every axis in 0..box.size { box[axis].low <= box[axis].high }
+}
+
+pub spec fn encloses(outer: [Span], inner: [Span]) -> Bool {
+  opaque
+
+  outer.size == inner.size and every axis in 0..outer.size {
+    outer[axis].low <= inner[axis].low and inner[axis].high <= outer[axis].high
+  }
+}
+
+pub spec fn disjoint(a: [Span], b: [Span]) -> Bool {
+  opaque
+
+  a.size == b.size
+    and any axis in 0..a.size { a[axis].high < b[axis].low or b[axis].high < a[axis].low }
+}
+
 pub spec fn holds(box: [Span], point: [Int]) -> Bool {
+  opaque
+
   point.size == box.size and holds_start(box, point)
 }
 
@@ -33,6 +56,50 @@ pub spec fn shared_points(a: [Span], b: [Span]) -> Int {
   opaque
 
   space(a.size).count(point => holds(a, point) and holds(b, point))
+}
+
+pub proof fn encloses_itself(box: [Span]) {
+  about encloses(box, box)
+  claim encloses(box, box)
+}
+
+pub proof fn enclosing_is_transitive(a: [Span], b: [Span], c: [Span]) {
+  about encloses(a, b), encloses(b, c)
+  claim if encloses(a, b) and encloses(b, c) { encloses(a, c) }
+}
+
+pub proof fn enclosing_keeps_size(outer: [Span], inner: [Span]) {
+  about encloses(outer, inner)
+  claim if encloses(outer, inner) { outer.size == inner.size }
+}
+
+pub proof fn disjoint_is_symmetric(a: [Span], b: [Span]) {
+  about disjoint(a, b)
+  claim disjoint(a, b) == disjoint(b, a)
+}
+
+pub proof fn inner_stays_disjoint(other: [Span], outer: [Span], inner: [Span]) {
+  about disjoint(other, outer), encloses(outer, inner)
+  claim if disjoint(other, outer) and encloses(outer, inner) { disjoint(other, inner) }
+}
+
+pub proof fn inner_is_not_disjoint(outer: [Span], inner: [Span]) {
+  about encloses(outer, inner)
+  claim if encloses(outer, inner) and has_points(inner) { not disjoint(outer, inner) }
+}
+
+pub proof fn outer_holds_too(outer: [Span], inner: [Span], point: [Int]) {
+  about encloses(outer, inner), holds(inner, point)
+  claim if encloses(outer, inner) and holds(inner, point) { holds(outer, point) }
+}
+
+pub proof fn disjoint_share_nothing(a: [Span], b: [Span], point: [Int]) {
+  about disjoint(a, b), holds(a, point)
+  claim not (disjoint(a, b) and holds(a, point) and holds(b, point))
+}
+
+pub proof fn holder_has_points(box: [Span], point: [Int]) {
+  claim if holds(box, point) { has_points(box) }
 }
 
 spec fn shared_width(a: Span, b: Span) -> Int {
