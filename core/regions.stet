@@ -1,0 +1,365 @@
+// Which points are in each bucket's own region, and how carving and folding move them. This is only
+// for claims.
+
+import ./boxes { Span }
+import ./nesting { are_nested, fits_in, is_carving, is_folding, pair_is_nested, parent_is_right }
+import ./points { disjoint, encloses, holds, shared_points, space }
+import ./tree { Bucket }
+
+// A point belongs to the last bucket that holds it, which is the smallest.
+pub spec fn owns(buckets: [Bucket], index: Int, point: [Int]) -> Bool {
+  keeps(buckets, index, buckets.size, point)
+}
+
+// Says whether a bucket holds a point that none after it does, up to `end`.
+spec fn keeps(buckets: [Bucket], index: Int, end: Int, point: [Int]) -> Bool {
+  0 <= index < end <= buckets.size
+    and holds(buckets[index].box, point)
+    and every later in index + 1..end { not holds(buckets[later].box, point) }
+}
+
+// Counts the points of a bucket's own region that are in `box`.
+pub spec fn own_points_in(buckets: [Bucket], index: Int, box: [Span]) -> Int {
+  opaque
+
+  claim result >= 0
+
+  space(box.size).count(point => holds(box, point) and owns(buckets, index, point))
+}
+
+// Counts the same, as if the buckets from `end` on weren't there.
+pub spec fn kept_points_in(buckets: [Bucket], index: Int, end: Int, box: [Span]) -> Int {
+  opaque
+
+  space(box.size).count(point => holds(box, point) and keeps(buckets, index, end, point))
+}
+
+proof fn counts_add(
+  all: [List<Int>],
+  whole: fn(List<Int>) -> Bool,
+  a: fn(List<Int>) -> Bool,
+  b: fn(List<Int>) -> Bool,
+) {
+  require every point in all { Int(whole(point)) == Int(a(point)) + Int(b(point)) }
+  decreases all.size
+  claim all.count(whole) == all.count(a) + all.count(b)
+
+  if all.size > 0 { counts_add(all[..all.size - 1], whole, a, b) }
+}
+
+proof fn count_is_at_most(all: [List<Int>], a: fn(List<Int>) -> Bool, b: fn(List<Int>) -> Bool) {
+  require every point in all { not a(point) or b(point) }
+  decreases all.size
+  claim all.count(a) <= all.count(b)
+
+  if all.size > 0 { count_is_at_most(all[..all.size - 1], a, b) }
+}
+
+// A region's volume is worked out by starting with its bucket's box, and taking away each child's.
+pub proof fn starts_with_whole_box(buckets: [Bucket], index: Int, box: [Span]) {
+  require 0 <= index < buckets.size, buckets[index].box.size == box.size
+  claim kept_points_in(buckets, index, index + 1, box) == shared_points(buckets[index].box, box)
+  claim if encloses(buckets[index].box, box) {
+    kept_points_in(buckets, index, index + 1, box) == shared_points(box, box)
+  }
+
+  count_same(
+    space(box.size),
+    point => holds(box, point) and keeps(buckets, index, index + 1, point),
+    point => holds(buckets[index].box, point) and holds(box, point),
+  )
+  if encloses(buckets[index].box, box) {
+    count_same(
+      space(box.size),
+      point => holds(box, point) and keeps(buckets, index, index + 1, point),
+      point => holds(box, point) and holds(box, point),
+    )
+  }
+}
+
+pub proof fn loses_each_child(buckets: [Bucket], index: Int, next: Int, box: [Span]) {
+  require are_nested(buckets), 0 <= index < next < buckets.size, buckets[next].box.size == box.size
+  claim kept_points_in(buckets, index, next + 1, box)
+    == kept_points_in(buckets, index, next, box)
+      - if buckets[next].parent == index { shared_points(buckets[next].box, box) } else { 0 }
+
+  prove every point in space(box.size) {
+    (keeps(buckets, index, next, point) and holds(buckets[next].box, point))
+      == (buckets[next].parent == index and holds(buckets[next].box, point))
+  } by {
+    only_child_takes(buckets, index, next, point)
+  }
+
+  child = buckets[next].box
+  if buckets[next].parent == index {
+    counts_add(
+      space(box.size),
+      point => holds(box, point) and keeps(buckets, index, next, point),
+      point => holds(box, point) and keeps(buckets, index, next + 1, point),
+      point => holds(child, point) and holds(box, point),
+    )
+  } else {
+    count_same(
+      space(box.size),
+      point => holds(box, point) and keeps(buckets, index, next, point),
+      point => holds(box, point) and keeps(buckets, index, next + 1, point),
+    )
+  }
+}
+
+proof fn only_child_takes(buckets: [Bucket], index: Int, next: Int, point: [Int]) {
+  require are_nested(buckets), 0 <= index < next < buckets.size
+  claim if holds(buckets[next].box, point) {
+    keeps(buckets, index, next, point) == (buckets[next].parent == index)
+  }
+
+  parent_is_right(buckets, next)
+}
+
+pub proof fn ends_with_own_region(buckets: [Bucket], index: Int, box: [Span]) {
+  claim kept_points_in(buckets, index, buckets.size, box) == own_points_in(buckets, index, box)
+}
+
+// A box that has some of a bucket's own region isn't inside any later bucket.
+pub proof fn is_not_inside_later(buckets: [Bucket], index: Int, box: [Span]) {
+  require own_points_in(buckets, index, box) > 0
+  claim points.has_points(box) and 0 <= index < buckets.size
+  claim every later in index + 1..buckets.size { not encloses(buckets[later].box, box) }
+
+  count_range(space(box.size), point => holds(box, point) and owns(buckets, index, point))
+  if space(box.size).first_where(point => holds(box, point) and owns(buckets, index, point))
+      is some(found) {
+    points.holder_has_points(box, found)
+  }
+}
+
+pub proof fn larger_box_has_more(buckets: [Bucket], index: Int, outer: [Span], inner: [Span]) {
+  require encloses(outer, inner)
+  claim own_points_in(buckets, index, inner) <= own_points_in(buckets, index, outer)
+
+  count_is_at_most(
+    space(outer.size),
+    point => holds(inner, point) and owns(buckets, index, point),
+    point => holds(outer, point) and owns(buckets, index, point),
+  )
+}
+
+pub proof fn own_box_has_most(buckets: [Bucket], index: Int, box: [Span]) {
+  require 0 <= index < buckets.size, buckets[index].box.size == box.size
+
+  spec all = own_points_in(buckets, index, buckets[index].box)
+  claim own_points_in(buckets, index, box) <= all
+  claim if encloses(box, buckets[index].box) { own_points_in(buckets, index, box) == all }
+
+  own_box = buckets[index].box
+  count_is_at_most(
+    space(box.size),
+    point => holds(box, point) and owns(buckets, index, point),
+    point => holds(own_box, point) and owns(buckets, index, point),
+  )
+  if encloses(box, buckets[index].box) {
+    larger_box_has_more(buckets, index, box, buckets[index].box)
+  }
+}
+
+// Every point of the domain is in some bucket's own region.
+pub proof fn has_an_owner(buckets: [Bucket], box: [Span]) {
+  require buckets.size >= 1, points.has_points(box), encloses(buckets[0].box, box)
+  claim any index in 0..buckets.size { own_points_in(buckets, index, box) > 0 }
+
+  points.widths_multiply(box, box)
+  count_range(space(box.size), point => holds(box, point) and holds(box, point))
+  if space(box.size).first_where(point => holds(box, point)) is some(found) {
+    owner = last_holder(buckets, buckets.size, found)
+    count_range(space(box.size), point => holds(box, point) and owns(buckets, owner, point))
+    prove own_points_in(buckets, owner, box) > 0
+  }
+}
+
+spec fn last_holder(buckets: [Bucket], end: Int, point: [Int]) -> Int {
+  decreases end
+  claim if 1 <= end <= buckets.size and holds(buckets[0].box, point) {
+    keeps(buckets, result, end, point)
+  }
+
+  if not (1 < end <= buckets.size) { return 0 }
+  if holds(buckets[end - 1].box, point) { end - 1 } else { last_holder(buckets, end - 1, point) }
+}
+
+// Says whether a bucket has the same own region in two lists, perhaps at different positions.
+spec fn is_same_region(before: [Bucket], from: Int, after: [Bucket], to: Int, size: Int) -> Bool {
+  every point in space(size) { owns(before, from, point) == owns(after, to, point) }
+}
+
+proof fn same_region_counts(before: [Bucket], from: Int, after: [Bucket], to: Int, box: [Span]) {
+  require is_same_region(before, from, after, to, box.size)
+  claim own_points_in(after, to, box) == own_points_in(before, from, box)
+
+  count_same(
+    space(box.size),
+    point => holds(box, point) and owns(before, from, point),
+    point => holds(box, point) and owns(after, to, point),
+  )
+}
+
+pub proof fn same_layout_keeps_region(before: [Bucket], after: [Bucket], index: Int, box: [Span]) {
+  require nesting.have_same_layout(before, after)
+  claim own_points_in(after, index, box) == own_points_in(before, index, box)
+
+  same_region_counts(before, index, after, index, box)
+}
+
+pub spec fn is_valid_carving(before: [Bucket], after: [Bucket], parent: Int, hole: [Span]) -> Bool {
+  are_nested(before) and fits_in(before, parent, hole) and is_carving(before, after, parent, hole)
+}
+
+proof fn carving_moves_point(
+  before: [Bucket],
+  after: [Bucket],
+  parent: Int,
+  hole: [Span],
+  index: Int,
+  point: [Int],
+) {
+  require is_valid_carving(before, after, parent, hole), 0 <= index < before.size
+  claim if index < parent { owns(after, index, point) == owns(before, index, point) }
+  claim if index > parent { owns(after, index + 1, point) == owns(before, index, point) }
+  claim owns(after, parent, point) == (owns(before, parent, point) and not holds(hole, point))
+  claim owns(after, parent + 1, point) == (owns(before, parent, point) and holds(hole, point))
+
+  prove every at in parent + 1..before.size {
+    holds(before[at].box, point) == holds(after[at + 1].box, point)
+  }
+
+  prove every at in 0..=parent { holds(before[at].box, point) == holds(after[at].box, point) }
+  prove if holds(hole, point) { holds(before[parent].box, point) }
+}
+
+pub proof fn carving_keeps_other_region(
+  before: [Bucket],
+  after: [Bucket],
+  parent: Int,
+  hole: [Span],
+  index: Int,
+  box: [Span],
+) {
+  require is_valid_carving(before, after, parent, hole), 0 <= index < before.size, index != parent
+
+  spec moved = if index < parent { index } else { index + 1 }
+  claim own_points_in(after, moved, box) == own_points_in(before, index, box)
+
+  prove every point in space(box.size) {
+    owns(before, index, point) == owns(after, moved, point)
+  } by {
+    carving_moves_point(before, after, parent, hole, index, point)
+  }
+
+  same_region_counts(before, index, after, moved, box)
+}
+
+pub proof fn carving_divides_region(
+  before: [Bucket],
+  after: [Bucket],
+  parent: Int,
+  hole: [Span],
+  box: [Span],
+) {
+  require is_valid_carving(before, after, parent, hole), encloses(box, hole)
+  claim own_points_in(after, parent + 1, box) == own_points_in(before, parent, hole)
+  claim own_points_in(after, parent, box)
+    == own_points_in(before, parent, box) - own_points_in(before, parent, hole)
+
+  prove every point in space(box.size) {
+    owns(after, parent, point) == (owns(before, parent, point) and not holds(hole, point))
+      and owns(after, parent + 1, point) == (owns(before, parent, point) and holds(hole, point))
+  } by {
+    carving_moves_point(before, after, parent, hole, parent, point)
+  }
+
+  count_same(
+    space(box.size),
+    point => holds(box, point) and owns(after, parent + 1, point),
+    point => holds(hole, point) and owns(before, parent, point),
+  )
+  counts_add(
+    space(box.size),
+    point => holds(box, point) and owns(before, parent, point),
+    point => holds(box, point) and owns(after, parent, point),
+    point => holds(hole, point) and owns(before, parent, point),
+  )
+}
+
+proof fn folding_moves_point(
+  before: [Bucket],
+  after: [Bucket],
+  folded: Int,
+  parent: Int,
+  index: Int,
+  point: [Int],
+) {
+  require are_nested(before), is_folding(before, after, folded, parent), 0 <= index < before.size
+  claim if index < folded and index != parent {
+    owns(after, index, point) == owns(before, index, point)
+  }
+
+  claim if index > folded { owns(after, index - 1, point) == owns(before, index, point) }
+  claim Int(owns(after, parent, point))
+    == Int(owns(before, parent, point)) + Int(owns(before, folded, point))
+
+  parent_is_right(before, folded)
+  prove every at in folded + 1..before.size {
+    holds(before[at].box, point) == holds(after[at - 1].box, point)
+  }
+
+  prove every at in 0..folded { holds(before[at].box, point) == holds(after[at].box, point) }
+  prove if holds(before[folded].box, point) { keeps(before, parent, folded, point) }
+}
+
+pub proof fn folding_keeps_other_region(
+  before: [Bucket],
+  after: [Bucket],
+  folded: Int,
+  parent: Int,
+  index: Int,
+  box: [Span],
+) {
+  require are_nested(before), is_folding(before, after, folded, parent)
+  require 0 <= index < before.size, index != parent, index != folded
+
+  spec moved = if index < folded { index } else { index - 1 }
+  claim own_points_in(after, moved, box) == own_points_in(before, index, box)
+
+  prove every point in space(box.size) {
+    owns(before, index, point) == owns(after, moved, point)
+  } by {
+    folding_moves_point(before, after, folded, parent, index, point)
+  }
+
+  same_region_counts(before, index, after, moved, box)
+}
+
+pub proof fn folding_joins_regions(
+  before: [Bucket],
+  after: [Bucket],
+  folded: Int,
+  parent: Int,
+  box: [Span],
+) {
+  require are_nested(before), is_folding(before, after, folded, parent)
+  claim own_points_in(after, parent, box)
+    == own_points_in(before, parent, box) + own_points_in(before, folded, box)
+
+  prove every point in space(box.size) {
+    Int(owns(after, parent, point))
+      == Int(owns(before, parent, point)) + Int(owns(before, folded, point))
+  } by {
+    folding_moves_point(before, after, folded, parent, parent, point)
+  }
+
+  counts_add(
+    space(box.size),
+    point => holds(box, point) and owns(after, parent, point),
+    point => holds(box, point) and owns(before, parent, point),
+    point => holds(box, point) and owns(before, folded, point),
+  )
+}
