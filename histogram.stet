@@ -7,6 +7,7 @@ import ./core/boxes
 import ./core/history { Answer, History }
 import ./core/learning
 import ./core/merging
+import ./core/nesting
 import ./core/tree { Tree }
 
 // A box is a list of spans, with one for each dimension.
@@ -64,6 +65,7 @@ pub type Memory = Int where it >= 1
 pub type Histogram { tree: Tree, history: History, pub readonly budget: Budget }
   claim @tree.buckets.size <= @budget
   claim @tree.exact_total() <= max_records
+  claim @history.is_within(@tree.domain())
 
 // Makes a histogram that has one empty bucket. Every record has to lie in `domain`.
 pub fn Histogram.new(domain: [Span], budget: Budget, memory: Memory = 128) -> Histogram
@@ -81,6 +83,7 @@ pub fn Histogram.buckets(self) -> [Bucket] {
     every b in result { not boxes.cross(a.box, b.box) }
   }
 
+  proof nesting.none_cross(@tree.buckets)
   @tree.buckets
 }
 
@@ -144,6 +147,8 @@ pub fn Histogram.set_budget(edit self, budget: Budget) {
 // This works on a copy, so that an answer that's refused changes nothing.
 fn Histogram.corrected_tree(self, answer: Answer) -> Tree fails CountError {
   require answer.count >= 0
+  proved require answer.is_within(@tree.domain())
+  claim if succeeds { result.domain() == @tree.domain() }
 
   var next = copy @tree
   learning.teach(edit next, answer.box, answer.count, @budget)
@@ -166,6 +171,8 @@ fn Histogram.clip(self, box: [Span]) -> List<Span> fails WrongDimensions {
 }
 
 fn Histogram.estimate(self, box: [Span]) -> Int {
+  proved require box.size == @tree.domain().size
+
   estimate = @tree.estimate(@tree.parts(box))
   estimate.round().to_int(low: 0) else panic("an estimate is between 0 and the total")
 }

@@ -36,7 +36,7 @@ pub fn are_apart(a: [Span], b: [Span]) -> Bool {
 // Says whether two boxes overlap without either containing the other, as buckets never may.
 pub fn cross(a: [Span], b: [Span]) -> Bool {
   require a.size == b.size
-  claim result == not (disjoint(a, b) or encloses(a, b) or encloses(b, a))
+  claim result == not points.nest_or_stay_apart(a, b)
 
   not (are_apart(a, b) or contains(a, b) or contains(b, a))
 }

@@ -1,13 +1,18 @@
 // The last few answers, and what was predicted for each before it was learned.
 
 import ./boxes { Span }
+import ./points { encloses, has_points }
 
 // An answer is outdated once a later one has shown that the records changed. It then only counts
 // toward the recent error.
 pub data Answer { box: List<Span>, count: Int, predicted: Int, is_outdated: Bool = false }
 
+pub spec fn Answer.is_within(self, domain: [Span]) -> Bool {
+  has_points(@box) and encloses(domain, @box)
+}
+
 // The oldest answer is first.
-pub type History { capacity: Int, answers: List<Answer> }
+pub type History { pub readonly capacity: Int, pub readonly answers: List<Answer> }
   claim @answers.size <= @capacity and @capacity >= 1
 
 // A factor says how many times too high or too low a prediction was, so 1 is perfect. It treats a
@@ -21,11 +26,20 @@ pub data RecentError {
 
 pub fn History.new(capacity: Int) -> History {
   require capacity >= 1
+  claim result.answers.is_empty()
 
   History { capacity, answers: [] }
 }
 
+pub spec fn History.is_within(self, domain: [Span]) -> Bool {
+  every answer in @answers { answer.is_within(domain) }
+}
+
 pub fn History.record(edit self, take answer: Answer) {
+  claim every domain: List<Span> {
+    if (old self).is_within(domain) and (old answer).is_within(domain) { @is_within(domain) }
+  }
+
   if @answers.size == @capacity { _ = @answers.remove(0) }
   for edit earlier in @answers { earlier.is_outdated = not earlier.still_holds(after: answer) }
 

@@ -3,6 +3,8 @@
 import ./apportion { apportion, portion_of }
 import ./boxes { Span }
 import ./history { Answer }
+import ./points { encloses }
+import ./regions { own_points_in }
 import ./tree { Part, Tree }
 
 // Estimates are worked out in floats, which can't tell larger counts apart.
@@ -23,12 +25,18 @@ const sliver_share = 0.01
 // Gives a box `count` records, and carves buckets that fit it. This may go over the budget.
 pub fn teach(edit tree: Tree, box: [Span], count: Int, budget: Int) {
   require count >= 0
+  proved require box.size == tree.domain().size
+  claim tree.domain() == (old tree).domain()
 
   parts = tree.parts(box)
   portions = apportion(count, weights(tree, parts, is_growing: F64(count) > tree.estimate(parts)))
 
   // Carving from a bucket moves only those after it, so going backward keeps the positions right.
   for at, part in reverse parts {
+    invariant tree.domain() == (old tree).domain()
+    invariant every left in 0..at { tree.is_part_of(parts[left], box) }
+
+    proof tree.has_at_most_own_volume(part.index, box)
     if tree.is_whole(part) {
       tree.set_count(part.index, portions[at])
     } else {
@@ -53,14 +61,29 @@ fn records_outside(tree: Tree, part: Part, portion: Int, is_only_part: Bool) -> 
   portion_of(held, 1.0 - part.share)
 }
 
+// Says whether a bucket's own region has a point that isn't in `box`.
+spec fn reaches_outside(tree: Tree, index: Size, box: [Span]) -> Bool {
+  index < tree.buckets.size
+    and own_points_in(tree.buckets, index, box) < tree.buckets[index].own_volume.value()
+}
+
 // Carves a part out of its bucket, with `portion` records. That takes several holes if the box
 // crosses the bucket's children. The records of any piece that isn't carved stay in the bucket.
 fn carve_part(edit tree: Tree, box: [Span], part: Part, portion: Int, budget: Int) {
   proved require part.index < tree.buckets.size and 0 <= portion <= tree.buckets[part.index].count
+  proved require box.size == tree.domain().size and reaches_outside(tree, part.index, box)
+  claim tree.domain() == (old tree).domain() and tree.starts_like(old tree, part.index, box)
 
   var pieces: List<List<Span>> = [boxes.intersection(tree.buckets[part.index].box, box)]
   var volume_left = part.volume, records_left = portion, holes = 0
   while tree.buckets.size < budget or holes < holes_when_full {
+    invariant tree.domain() == (old tree).domain() and tree.starts_like(old tree, part.index, box)
+    invariant reaches_outside(tree, part.index, box)
+    invariant 0 <= records_left <= tree.buckets[part.index].count
+    invariant every waiting in pieces {
+      encloses(tree.buckets[part.index].box, waiting) and encloses(box, waiting)
+    }
+
     piece = pieces.pop() else break
     volume = tree.own_volume_in(part.index, piece)
     if volume.is_empty() { continue }
@@ -72,6 +95,7 @@ fn carve_part(edit tree: Tree, box: [Span], part: Part, portion: Int, budget: In
     }
 
     records = portion_of(records_left, volume.fraction_of(volume_left))
+    proof regions.larger_box_has_more(tree.buckets, part.index, box, piece)
     tree.carve(part.index, piece, records)
     holes += 1
     records_left -= records
@@ -83,7 +107,9 @@ fn carve_part(edit tree: Tree, box: [Span], part: Part, portion: Int, budget: In
 // disturbs the others, so if there are only a few, this goes over them until nothing changes.
 pub fn reconcile(edit tree: Tree, answers: [Answer]) fails TooManyRecords {
   require answers.size >= 1
+  proved require every answer in answers { answer.is_within(tree.domain()) }
   claim if succeeds { tree.exact_total() <= max_records }
+  claim tree.domain() == (old tree).domain()
 
   check_total(tree)
   for _ in 0..max(1, refits_to_settle / answers.size) {
@@ -103,6 +129,9 @@ fn check_total(tree: Tree) fails TooManyRecords {
 
 // Moves the buckets' counts toward an answer, without carving any. Returns false if none moved.
 fn refit(edit tree: Tree, box: [Span], count: Int) -> Bool {
+  proved require box.size == tree.domain().size
+  claim tree.domain() == (old tree).domain()
+
   parts = tree.parts(box)
   shortfall = F64(count) - tree.estimate(parts)
   if shortfall.abs() < 0.5 { return false }

@@ -5,6 +5,9 @@
 
 import ./apportion { portion_of }
 import ./boxes { Span }
+import ./nesting
+import ./points { encloses }
+import ./regions { own_points_in }
 import ./tree { Tree }
 
 // A bucket's own region, or a piece of one.
@@ -14,6 +17,7 @@ pub fn shrink_to(edit tree: Tree, budget: Int) {
   require budget >= 1
   claim tree.buckets.size == min(old tree.buckets.size, budget)
   claim tree.exact_total() == (old tree).exact_total()
+  claim tree.domain() == (old tree).domain()
 
   while tree.buckets.size > budget {
     decreases tree.buckets.size
@@ -53,10 +57,14 @@ fn cheapest_fold(tree: Tree, regions: [Region]) -> Fold {
 data Join { first: Size, second: Size, box: List<Span>, gap_count: Int, cost: F64 }
 
 spec fn can_apply(tree: Tree, join: Join) -> Bool {
-  1 <= join.first < join.second < tree.buckets.size
+  tree.are_siblings(join.first, join.second)
     and tree.buckets[join.first].parent is some(parent)
+    and parent < join.first
     and 0 <= join.gap_count <= tree.buckets[parent].count
     and tree.has_place_for(join.box)
+    and encloses(tree.buckets[parent].box, join.box)
+    and encloses(join.box, tree.buckets[join.first].box)
+    and own_points_in(tree.buckets, parent, join.box) < tree.buckets[parent].own_volume.value()
 }
 
 // Finds the neighbors that are most alike, if joining them costs less than `below`.
@@ -64,7 +72,8 @@ fn cheapest_join(tree: Tree, regions: [Region], below: F64) -> Join? {
   claim if result is some(join) { can_apply(tree, join) }
 
   var best: Join? = none, limit = below
-  for siblings in tree.children() {
+  for parent, siblings in tree.children() {
+    prove tree.are_children(siblings, parent, tree.buckets.size)
     for (first, second) in nearest_alike(tree, regions, siblings, below) {
       if merge_cost([regions[first], regions[second]]) >= limit { continue }
 
@@ -93,9 +102,19 @@ fn nearest_alike(
   siblings: [Size],
   below: F64,
 ) -> List<(Size, Size)> {
+  proved require every j in 0..siblings.size {
+    every i in 0..j { tree.are_siblings(siblings[i], siblings[j]) }
+  }
+
+  claim every pair in result { tree.are_siblings(pair.0, pair.1) }
+
   var nearest = List<Neighbor?>.filled(siblings.size, none)
   for j, second in siblings {
+    invariant nearest.size == siblings.size and name_others(nearest)
+
     for i, first in siblings[..j] {
+      invariant nearest.size == siblings.size and name_others(nearest)
+
       // A gap could only add to this cost.
       if merge_cost([regions[first], regions[second]]) >= below { continue }
       distance = boxes.space_between(tree.buckets[first].box, tree.buckets[second].box)
@@ -106,12 +125,20 @@ fn nearest_alike(
 
   var pairs = List<(Size, Size)>()
   for i, neighbor in nearest {
+    invariant every pair in pairs { tree.are_siblings(pair.0, pair.1) }
+
     j = neighbor?.at else continue
     is_repeat = j < i and nearest[j]?.at == i
     if not is_repeat { pairs.push((siblings[min(i, j)], siblings[max(i, j)])) }
   }
 
   pairs
+}
+
+spec fn name_others(nearest: [Neighbor?]) -> Bool {
+  every i in 0..nearest.size {
+    if nearest[i] is some(neighbor) { neighbor.at < nearest.size and neighbor.at != i }
+  }
 }
 
 fn keep_nearer(edit nearest: Neighbor?, other: Neighbor) {
@@ -126,13 +153,17 @@ fn plan_join(
   second: Size,
   take box: List<Span>,
 ) -> Join? {
-  require 1 <= first < second < tree.buckets.size
+  proved require tree.are_siblings(first, second)
+  proved require box == boxes.hull(tree.buckets[first].box, tree.buckets[second].box)
   claim if result is some(join) { can_apply(tree, join) }
 
   if tree.find_crossing(box) is not none { return none }
 
   parent = tree.parent_of(first)
+  proof nesting.parent_is_right(tree.buckets, second)
   gap_volume = tree.own_volume_in(parent, box)
+  proof gap_volume.equals_by_value(tree.buckets[parent].own_volume)
+  proof tree.has_at_most_own_volume(parent, box)
   if gap_volume == tree.buckets[parent].own_volume { return none }
 
   share = gap_volume.fraction_of(tree.buckets[parent].own_volume)
@@ -145,11 +176,17 @@ fn apply_join(edit tree: Tree, join: Join) {
   proved require can_apply(tree, join)
   claim tree.buckets.size == old tree.buckets.size - 1
     and tree.exact_total() == (old tree).exact_total()
+  claim tree.domain() == (old tree).domain()
 
-  // The new bucket goes before the two siblings, and becomes their parent.
-  tree.carve(tree.parent_of(join.first), join.box, join.gap_count)
-  tree.fold(join.second + 1)
-  tree.fold(join.first + 1)
+  parent = tree.parent_of(join.first)
+  count = tree.buckets[join.first].count + tree.buckets[join.second].count + join.gap_count
+
+  // The siblings go first. Carving first could make a bucket that has no region of its own.
+  proof tree.has_at_most_own_volume(join.second, join.box)
+  tree.fold(join.second)
+  proof tree.has_at_most_own_volume(join.first, join.box)
+  tree.fold(join.first)
+  tree.carve(parent, join.box, count)
 }
 
 fn merge_cost(regions: [Region]) -> F64 {

@@ -43,6 +43,15 @@ pub proof fn pair_is_nested(buckets: [Bucket], outer: Int, inner: Int) {
     != disjoint(buckets[outer].box, buckets[inner].box)
 }
 
+pub proof fn none_cross(buckets: [Bucket]) {
+  require are_nested(buckets)
+  claim every a in 0..buckets.size {
+    every b in 0..buckets.size { points.nest_or_stay_apart(buckets[a].box, buckets[b].box) }
+  } by {
+    if a != b { pair_is_nested(buckets, min(a, b), max(a, b)) }
+  }
+}
+
 pub proof fn parent_is_right(buckets: [Bucket], index: Int) {
   require are_nested(buckets), 0 <= index < buckets.size
   claim has_points(buckets[index].box)

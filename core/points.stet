@@ -23,6 +23,10 @@ pub spec fn disjoint(a: [Span], b: [Span]) -> Bool {
     and any axis in 0..a.size { a[axis].high < b[axis].low or b[axis].high < a[axis].low }
 }
 
+pub spec fn nest_or_stay_apart(a: [Span], b: [Span]) -> Bool {
+  disjoint(a, b) or encloses(a, b) or encloses(b, a)
+}
+
 pub spec fn holds(box: [Span], point: [Int]) -> Bool {
   opaque
 

@@ -363,3 +363,92 @@ pub proof fn folding_joins_regions(
     point => holds(box, point) and owns(before, folded, point),
   )
 }
+
+// Each bucket's `own_volume` is the number of points in its own region, and there's at least one.
+pub spec fn have_exact_volumes(buckets: [Bucket]) -> Bool {
+  opaque
+
+  every index in 0..buckets.size { has_exact_volume(buckets, index) }
+}
+
+pub spec fn has_exact_volume(buckets: [Bucket], index: Int) -> Bool {
+  buckets.get(index) is some(bucket)
+    and bucket.own_volume.value() == own_points_in(buckets, index, bucket.box)
+    and bucket.own_volume.value() > 0
+}
+
+pub proof fn volume_is_exact(buckets: [Bucket], index: Int) {
+  require have_exact_volumes(buckets), 0 <= index < buckets.size
+  claim has_exact_volume(buckets, index)
+}
+
+pub proof fn same_layout_keeps_volumes(before: [Bucket], after: [Bucket]) {
+  require have_exact_volumes(before), nesting.have_same_layout(before, after)
+  require every at in 0..after.size {
+    after[at].own_volume.value() == before[at].own_volume.value()
+  }
+
+  claim have_exact_volumes(after)
+
+  prove every at in 0..after.size { has_exact_volume(after, at) } by {
+    volume_is_exact(before, at)
+    same_layout_keeps_region(before, after, at, after[at].box)
+  }
+}
+
+pub proof fn carving_keeps_volumes(before: [Bucket], after: [Bucket], parent: Int, hole: [Span]) {
+  require have_exact_volumes(before), is_valid_carving(before, after, parent, hole)
+
+  spec taken = own_points_in(before, parent, hole)
+
+  require 0 < taken < before[parent].own_volume.value()
+  require after[parent + 1].own_volume.value() == taken
+  require after[parent].own_volume.value() == before[parent].own_volume.value() - taken
+  require every at in 0..parent {
+    after[at].own_volume.value() == before[at].own_volume.value()
+  }
+
+  require every at in parent + 2..after.size {
+    after[at].own_volume.value() == before[at - 1].own_volume.value()
+  }
+
+  claim have_exact_volumes(after)
+
+  prove every at in 0..after.size { has_exact_volume(after, at) } by {
+    from = if at <= parent { at } else { at - 1 }
+    volume_is_exact(before, from)
+    if from == parent {
+      carving_divides_region(before, after, parent, hole, after[at].box)
+    } else {
+      carving_keeps_other_region(before, after, parent, hole, from, after[at].box)
+    }
+  }
+}
+
+pub proof fn folding_keeps_volumes(before: [Bucket], after: [Bucket], folded: Int, parent: Int) {
+  require have_exact_volumes(before), are_nested(before), is_folding(before, after, folded, parent)
+  require after[parent].own_volume.value()
+    == before[parent].own_volume.value() + before[folded].own_volume.value()
+  require every at in 0..folded {
+    at == parent or after[at].own_volume.value() == before[at].own_volume.value()
+  }
+
+  require every at in folded..after.size {
+    after[at].own_volume.value() == before[at + 1].own_volume.value()
+  }
+
+  claim have_exact_volumes(after)
+
+  prove every at in 0..after.size { has_exact_volume(after, at) } by {
+    from = if at < folded { at } else { at + 1 }
+    volume_is_exact(before, from)
+    if at == parent {
+      parent_is_right(before, folded)
+      volume_is_exact(before, folded)
+      own_box_has_most(before, folded, after[at].box)
+      folding_joins_regions(before, after, folded, parent, after[at].box)
+    } else {
+      folding_keeps_other_region(before, after, folded, parent, from, after[at].box)
+    }
+  }
+}

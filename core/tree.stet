@@ -1,6 +1,9 @@
 // The buckets, and the few edits that may be made to them. What to edit is decided elsewhere.
 
 import ./boxes { Span }
+import ./nesting
+import ./points { encloses, has_points, shared_points }
+import ./regions { kept_points_in, own_points_in }
 import ./volume { Volume }
 
 // A bucket's own region is its box without the boxes of the buckets nested in it. Its `count`
@@ -18,24 +21,24 @@ pub Bucket is Equal
 // The first bucket's box is the whole domain, and each bucket comes after its parent.
 pub type Tree { pub readonly buckets: List<Bucket> }
   claim @buckets.size >= 1
-  claim every index, bucket in @buckets {
-    if bucket.parent is some(parent) { parent < index } else { index == 0 }
-  }
-
   claim every bucket in @buckets { bucket.count >= 0 }
   claim every bucket in @buckets { bucket.box.size == @buckets[0].box.size }
-  claim every a in @buckets {
-    every b in @buckets { not boxes.cross(a.box, b.box) }
-  }
+  claim nesting.are_nested(@buckets)
+  claim regions.have_exact_volumes(@buckets)
 
 // The piece of one bucket's own region that lies in some box. `share` is its fraction of the
 // region.
 pub data Part { index: Size, volume: Volume, share: F64 }
 
 pub fn Tree.new(domain: [Span]) -> Tree {
-  claim result.buckets.size == 1 and result.exact_total() == 0
+  proved require has_points(domain)
+  claim result.buckets.size == 1 and result.exact_total() == 0 and result.domain() == domain
 
   root = Bucket { box: domain, count: 0, parent: none, own_volume: boxes.volume_of(domain) }
+  proof points.widths_multiply(domain, domain)
+  proof regions.starts_with_whole_box([root], 0, domain)
+  proof regions.ends_with_own_region([root], 0, domain)
+  prove nesting.has_right_parent([root], 0)
   Tree { buckets: [root] }
 }
 
@@ -50,29 +53,110 @@ pub fn Tree.total(self) -> Int {
 }
 
 pub fn Tree.parent_of(self, index: Size) -> Size {
-  require index >= 1
+  proved require 1 <= index < @buckets.size
   claim result < index and @buckets[index].parent == result
+  claim encloses(@buckets[result].box, @buckets[index].box)
 
+  proof nesting.parent_is_right(@buckets, index)
   @buckets[index].parent else panic("only the first bucket has no parent")
+}
+
+pub spec fn Tree.are_siblings(self, first: Int, second: Int) -> Bool {
+  1 <= first < second < @buckets.size and @buckets[first].parent == @buckets[second].parent
+}
+
+// Says whether a list has only children of `parent` that come before `end`, in order.
+pub spec fn Tree.are_children(self, list: [Size], parent: Int, end: Int) -> Bool {
+  end <= @buckets.size
+    and (every at in 0..list.size { 1 <= list[at] < end and @buckets[list[at]].parent == parent })
+    and every later in 0..list.size {
+      every earlier in 0..later { list[earlier] < list[later] }
+    }
 }
 
 // Returns the positions of each bucket's children, in order.
 pub fn Tree.children(self) -> List<List<Size>> {
+  claim every parent in 0..result.size { @are_children(result[parent], parent, @buckets.size) }
+
   var children = List.filled(@buckets.size, List<Size>())
-  for index in 1..@buckets.size { children[@parent_of(index)].push(index) }
+  for index in 1..@buckets.size {
+    invariant children.size == @buckets.size
+    invariant every parent in 0..children.size { @are_children(children[parent], parent, index) }
+
+    children[@parent_of(index)].push(index)
+  }
+
   children
 }
 
-// Divides a box among the buckets' own regions. The parts are in the buckets' order.
-pub fn Tree.parts(self, box: [Span]) -> List<Part> {
+// Returns how much of each bucket's own region is in `box`.
+fn Tree.own_volumes_in(self, box: [Span]) -> List<Volume> {
+  proved require box.size == @domain().size
+  claim result.size == @buckets.size
+  claim every index in 0..result.size {
+    result[index].value() == own_points_in(@buckets, index, box)
+  }
+
   var volumes = @buckets.map(bucket => boxes.shared_volume(bucket.box, box))
   for index, bucket in @buckets {
+    invariant volumes.size == @buckets.size
+    invariant every at in 0..index {
+      volumes[at].value() == kept_points_in(@buckets, at, index, box)
+    }
+
+    invariant every at in index..volumes.size {
+      volumes[at].value() == shared_points(@buckets[at].box, box)
+    }
+
+    proof nesting.parent_is_right(@buckets, index)
+    proof regions.starts_with_whole_box(@buckets, index, box)
+    prove every at in 0..index {
+      kept_points_in(@buckets, at, index + 1, box)
+        == kept_points_in(@buckets, at, index, box)
+          - if bucket.parent == at { volumes[index].value() } else { 0 }
+    } by {
+      regions.loses_each_child(@buckets, at, index, box)
+    }
+
     // A bucket's children come after it, so its volume is still that of its whole box.
     if bucket.parent is some(parent) { volumes[parent] = volumes[parent].minus(volumes[index]) }
   }
 
+  prove every at in 0..volumes.size { volumes[at].value() == own_points_in(@buckets, at, box) } by {
+    regions.ends_with_own_region(@buckets, at, box)
+  }
+
+  volumes
+}
+
+pub spec fn Tree.is_part_of(self, part: Part, box: [Span]) -> Bool {
+  part.index < @buckets.size and 0 < part.volume.value() == own_points_in(@buckets, part.index, box)
+}
+
+// Divides a box among the buckets' own regions. The parts are in the buckets' order.
+pub fn Tree.parts(self, box: [Span]) -> List<Part> {
+  proved require box.size == @domain().size
+  claim every part in result { @is_part_of(part, box) }
+  claim every later in 0..result.size {
+    every earlier in 0..later { result[earlier].index < result[later].index }
+  }
+
+  claim every index in 0..@buckets.size {
+    if own_points_in(@buckets, index, box) > 0 { result.any(part => part.index == index) }
+  }
+
+  volumes = @own_volumes_in(box)
   var parts = List<Part>()
   for index, volume in volumes {
+    invariant every part in parts { part.index < index and @is_part_of(part, box) }
+    invariant every later in 0..parts.size {
+      every earlier in 0..later { parts[earlier].index < parts[later].index }
+    }
+
+    invariant every at in 0..index {
+      if own_points_in(@buckets, at, box) > 0 { parts.any(part => part.index == at) }
+    }
+
     if volume.is_empty() { continue }
     share = volume.fraction_of(@buckets[index].own_volume)
     parts.push(Part { index, volume, share })
@@ -82,52 +166,127 @@ pub fn Tree.parts(self, box: [Span]) -> List<Part> {
 }
 
 // Says whether a part is all of its bucket's own region. Its share can round to 1 when it isn't.
-pub fn Tree.is_whole(self, part: Part) -> Bool { part.volume == @buckets[part.index].own_volume }
+pub fn Tree.is_whole(self, part: Part) -> Bool {
+  proved require part.index < @buckets.size
+  claim result == (part.volume.value() == @buckets[part.index].own_volume.value())
+
+  proof part.volume.equals_by_value(@buckets[part.index].own_volume)
+  part.volume == @buckets[part.index].own_volume
+}
 
 pub fn Tree.estimate_of(self, part: Part) -> F64 { F64(@buckets[part.index].count) * part.share }
 
 pub fn Tree.estimate(self, parts: [Part]) -> F64 { parts.sum(part => @estimate_of(part)) }
 
+// Says whether each bucket before `end` has as much of `box` in its own region in both trees.
+pub spec fn Tree.starts_like(self, other: Tree, end: Int, box: [Span]) -> Bool {
+  end <= min(@buckets.size, other.buckets.size) and every at in 0..end {
+    own_points_in(@buckets, at, box) == own_points_in(other.buckets, at, box)
+  }
+}
+
 pub fn Tree.set_count(edit self, index: Size, count: Int) {
-  proved require count >= 0
+  proved require index < @buckets.size and count >= 0
   claim @buckets.size == old @buckets.size and @buckets[index].count == count
+  claim identical(@buckets[index].own_volume, (old @buckets)[index].own_volume)
+  claim @domain() == (old self).domain()
+  claim every box: List<Span> { @starts_like(old self, @buckets.size, box) }
 
   @buckets[index].count = count
+  proof nesting.same_layout_is_nested(old @buckets, @buckets)
+  proof regions.same_layout_keeps_volumes(old @buckets, @buckets)
+  prove every box: List<Span> {
+    every at in 0..@buckets.size {
+      own_points_in(@buckets, at, box) == own_points_in(old @buckets, at, box)
+    }
+  } by {
+    regions.same_layout_keeps_region(old @buckets, @buckets, at, box)
+  }
 }
 
 // Returns how much of a bucket's own region is in `box`, which has to be within the bucket's box.
 pub fn Tree.own_volume_in(self, index: Size, box: [Span]) -> Volume {
+  proved require index < @buckets.size and encloses(@buckets[index].box, box)
+  claim result.value() == own_points_in(@buckets, index, box)
+
+  proof regions.starts_with_whole_box(@buckets, index, box)
+  proof regions.ends_with_own_region(@buckets, index, box)
   var left = boxes.volume_of(box)
-  for bucket in @buckets[index + 1..] {
+  for at, bucket in @buckets[index + 1..] {
+    invariant left.value() == kept_points_in(@buckets, index, index + 1 + at, box)
+
+    proof regions.loses_each_child(@buckets, index, index + 1 + at, box)
     if bucket.parent == index { left = left.minus(boxes.shared_volume(bucket.box, box)) }
   }
 
   left
 }
 
+pub proof fn Tree.has_at_most_own_volume(self, index: Size, box: [Span]) {
+  require index < @buckets.size, box.size == @domain().size
+
+  spec own = @buckets[index].own_volume.value()
+  claim 0 < own and own_points_in(@buckets, index, box) <= own
+  claim if encloses(box, @buckets[index].box) { own_points_in(@buckets, index, box) == own }
+
+  regions.volume_is_exact(@buckets, index)
+  regions.own_box_has_most(@buckets, index, box)
+}
+
 pub spec fn Tree.has_place_for(self, box: [Span]) -> Bool {
-  box.size == @domain().size and every bucket in @buckets { not boxes.cross(bucket.box, box) }
+  every bucket in @buckets { points.nest_or_stay_apart(bucket.box, box) }
 }
 
 // Finds a bucket that keeps `box` from being one. No bucket around the one that's found crosses it.
 pub fn Tree.find_crossing(self, box: [Span]) -> Size? {
   require box.size == @domain().size
   claim (result is none) == @has_place_for(box)
+  claim if result is some(index) {
+    index < @buckets.size and not points.nest_or_stay_apart(@buckets[index].box, box)
+  }
 
   @buckets.find_where(bucket => boxes.cross(bucket.box, box))
 }
 
 // Makes a new bucket inside `parent`, and moves `count` of the parent's records to it. It goes
 // right after its parent, and adopts the parent's children that are inside it.
-pub fn Tree.carve(edit self, parent: Size, take box: List<Span>, count: Int) {
+pub fn Tree.carve(edit self, parent: Size, box: [Span], count: Int) {
   proved require parent < @buckets.size and 0 <= count <= @buckets[parent].count
-  proved require @has_place_for(box)
+  proved require @has_place_for(box) and encloses(@buckets[parent].box, box)
+  proved require 0 < own_points_in(@buckets, parent, box) < @buckets[parent].own_volume.value()
   claim @buckets.size == old @buckets.size + 1 and @exact_total() == (old self).exact_total()
   claim @buckets[parent].count == old @buckets[parent].count - count
+  claim @domain() == (old self).domain() and @buckets[parent].box == old @buckets[parent].box
+  claim every other: List<Span> { @starts_like(old self, parent, other) }
+
+  // The parent loses as many points as the hole gets, and all of them are in the hole.
+  spec taken = own_points_in(old @buckets, parent, box)
+  claim @buckets[parent].own_volume.value() == (old @buckets)[parent].own_volume.value() - taken
+  claim every outer: List<Span> {
+    if encloses(outer, box) {
+      own_points_in(@buckets, parent, outer) == own_points_in(old @buckets, parent, outer) - taken
+    }
+  }
+
+  spec before = @buckets
+  proof regions.is_not_inside_later(before, parent, box)
+  prove nesting.fits_in(before, parent, box)
+  prove every at in 0..before.size {
+    if before[at].parent is some(around) { around < at }
+  } by {
+    nesting.parent_is_right(before, at)
+  }
 
   own_volume = @own_volume_in(parent, box)
   hole = parent + 1
-  for edit bucket in @buckets {
+  for done, edit bucket in @buckets {
+    invariant @buckets.size == before.size
+    invariant every at in done..before.size { identical(@buckets[at], before[at]) }
+    invariant every at in 0..done {
+      has_same_contents(@buckets[at], before[at])
+        and @buckets[at].parent == nesting.parent_after_carving(before[at], parent, box)
+    }
+
     around = bucket.parent else continue
     if around > parent {
       bucket.parent = around + 1
@@ -139,23 +298,87 @@ pub fn Tree.carve(edit self, parent: Size, take box: List<Span>, count: Int) {
   @buckets[parent].count -= count
   @buckets[parent].own_volume = @buckets[parent].own_volume.minus(own_volume)
   @buckets.insert(hole, Bucket { box, count, parent, own_volume })
+
+  prove nesting.is_carving(before, @buckets, parent, box)
+  proof nesting.carving_keeps_nesting(before, @buckets, parent, box)
+  proof regions.carving_keeps_volumes(before, @buckets, parent, box)
+  prove every other: List<Span> {
+    every at in 0..parent {
+      own_points_in(@buckets, at, other) == own_points_in(before, at, other)
+    }
+  } by {
+    regions.carving_keeps_other_region(before, @buckets, parent, box, at, other)
+  }
+
+  prove every outer: List<Span> {
+    if encloses(outer, box) {
+      own_points_in(@buckets, parent, outer) == own_points_in(before, parent, outer) - taken
+    }
+  } by {
+    regions.carving_divides_region(before, @buckets, parent, box, outer)
+  }
+}
+
+spec fn has_same_contents(a: Bucket, b: Bucket) -> Bool {
+  identical(a.box, b.box) and a.count == b.count and identical(a.own_volume, b.own_volume)
 }
 
 // Merges a bucket into its parent, which gets its records, its region and its children.
 pub fn Tree.fold(edit self, index: Size) {
   proved require 1 <= index < @buckets.size
   claim @buckets.size == old @buckets.size - 1 and @exact_total() == (old self).exact_total()
+  claim @domain() == (old self).domain()
+  claim every box: List<Span> {
+    if (old self).has_place_for(box) { @has_place_for(box) }
+  }
+
+  // Only the parent changes, among the buckets before this one.
+  spec before = old @buckets
+  spec heir = before[index].parent else 0
+  claim every at in 0..index { at == heir or identical(@buckets[at], before[at]) }
+  claim @buckets[heir].box == before[heir].box
+  claim @buckets[heir].count == before[heir].count + before[index].count
+  claim @buckets[heir].own_volume.value()
+    == before[heir].own_volume.value() + before[index].own_volume.value()
+  claim every box: List<Span> {
+    own_points_in(@buckets, heir, box)
+      == own_points_in(before, heir, box) + own_points_in(before, index, box)
+  }
+
+  prove every at in 0..before.size {
+    if before[at].parent is some(around) { around < at }
+  } by {
+    nesting.parent_is_right(before, at)
+  }
 
   parent = @parent_of(index)
   folded = @buckets.remove(index)
   @buckets[parent].count += folded.count
   @buckets[parent].own_volume = @buckets[parent].own_volume.plus(folded.own_volume)
-  for edit bucket in @buckets {
+  spec merged = @buckets
+  for done, edit bucket in @buckets {
+    invariant @buckets.size == merged.size
+    invariant every at in done..merged.size { identical(@buckets[at], merged[at]) }
+    invariant every at in 0..done {
+      has_same_contents(@buckets[at], merged[at])
+        and @buckets[at].parent == nesting.parent_after_folding(merged[at], index, parent)
+    }
+
     around = bucket.parent else continue
     if around == index {
       bucket.parent = parent
     } else if around > index {
       bucket.parent = around - 1
     }
+  }
+
+  prove nesting.is_folding(before, @buckets, index, parent)
+  proof nesting.folding_keeps_nesting(before, @buckets, index, parent)
+  proof regions.folding_keeps_volumes(before, @buckets, index, parent)
+  prove every box: List<Span> {
+    own_points_in(@buckets, parent, box)
+      == own_points_in(before, parent, box) + own_points_in(before, index, box)
+  } by {
+    regions.folding_joins_regions(before, @buckets, index, parent, box)
   }
 }
