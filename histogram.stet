@@ -8,6 +8,7 @@ import ./core/history { Answer, History }
 import ./core/learning
 import ./core/merging
 import ./core/nesting
+import ./core/regions
 import ./core/tree { Tree }
 
 // A box is a list of spans, with one for each dimension.
@@ -82,6 +83,9 @@ pub fn Histogram.buckets(self) -> [Bucket] {
   claim every a in result {
     every b in result { not boxes.cross(a.box, b.box) }
   }
+
+  // proved.stet says what these mean for a bucket's box and its `parent`.
+  claim nesting.are_nested(result) and regions.have_exact_volumes(result)
 
   proof nesting.none_cross(@tree.buckets)
   @tree.buckets

@@ -2,6 +2,9 @@
 
 import ./histogram { Histogram, Span }
 import ./core/boxes
+import ./core/nesting
+import ./core/points
+import ./core/regions
 
 spec fn holds(box: [Span], point: [Int]) -> Bool {
   point.size == box.size and every axis, span in box { span.low <= point[axis] <= span.high }
@@ -26,5 +29,80 @@ pub proof fn buckets_never_partly_overlap(
       and holds(a, only_first)
       and holds(b, only_second) {
     holds(b, only_first) or holds(a, only_second)
+  }
+}
+
+// Says whether `inner` is within `outer` in each dimension.
+spec fn is_around(outer: [Span], inner: [Span]) -> Bool {
+  outer.size == inner.size and every axis, span in outer {
+    span.low <= inner[axis].low and inner[axis].high <= span.high
+  }
+}
+
+pub proof fn no_two_buckets_have_the_same_box(histogram: Histogram, first: Size, second: Size) {
+  require first < second < histogram.buckets().size
+
+  spec buckets = histogram.buckets()
+  claim buckets[first].box != buckets[second].box
+
+  // Not only that, but a bucket comes after all those around it.
+  claim not is_around(buckets[second].box, buckets[first].box)
+
+  regions.volume_is_exact(buckets, first)
+  regions.is_not_inside_later(buckets, first, buckets[first].box)
+}
+
+// Every other bucket that's around this one is around its parent too.
+pub proof fn a_parent_is_the_smallest_bucket_around(
+  histogram: Histogram,
+  index: Size,
+  other: Size,
+) {
+  require index < histogram.buckets().size and other < histogram.buckets().size
+
+  spec buckets = histogram.buckets()
+  claim (buckets[index].parent is none) == (index == 0)
+  claim if buckets[index].parent is some(parent) {
+    parent < index
+      and is_around(buckets[parent].box, buckets[index].box)
+      and if other != index and is_around(buckets[other].box, buckets[index].box) {
+        is_around(buckets[other].box, buckets[parent].box)
+      }
+  }
+
+  nesting.parent_is_right(buckets, index)
+  if index < other { no_two_buckets_have_the_same_box(histogram, index, other) }
+  if buckets[index].parent is some(parent) and other < parent {
+    nesting.pair_is_nested(buckets, other, parent)
+  }
+}
+
+// A bucket has a point that's in no bucket inside it.
+pub proof fn no_own_region_is_empty(histogram: Histogram, index: Size) {
+  require index < histogram.buckets().size
+
+  spec buckets = histogram.buckets()
+  claim any point in points.space(buckets[index].box.size) {
+    holds(buckets[index].box, point) and every other in 0..buckets.size {
+      if other != index and is_around(buckets[index].box, buckets[other].box) {
+        not holds(buckets[other].box, point)
+      }
+    }
+  }
+
+  regions.volume_is_exact(buckets, index)
+  spec box = buckets[index].box
+  count_range(
+    points.space(box.size),
+    point => points.holds(box, point) and regions.owns(buckets, index, point),
+  )
+  prove every other in 0..index { not is_around(box, buckets[other].box) } by {
+    no_two_buckets_have_the_same_box(histogram, other, index)
+  }
+
+  if points.space(box.size).first_where(point => regions.owns(buckets, index, point)) is some(own) {
+    prove every other in 0..buckets.size {
+      holds(buckets[other].box, own) == points.holds(buckets[other].box, own)
+    }
   }
 }
