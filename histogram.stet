@@ -3,6 +3,9 @@
 
 pub module
 
+// A planner can't afford a hang.
+must terminate
+
 import ./core/boxes
 import ./core/history { Answer, History }
 import ./core/learning

@@ -1,6 +1,6 @@
 // The geometry of boxes. A box is a list of spans, with one for each dimension.
 
-import ./points { disjoint, encloses, has_points, shared_points }
+import ./points { disjoint, encloses, has_points, meet_to_make, shared_points }
 import ./volume { Volume }
 
 // The whole numbers from `low` to `high`, including both. An end that's left out is open.
@@ -85,8 +85,12 @@ fn common_span(a: Span, b: Span) -> Span {
 // Returns the clear piece and then the other. The boxes have to cross.
 pub fn cut_around(box: [Span], obstacle: [Span]) -> (List<Span>, List<Span>) {
   require box.size == obstacle.size
-  proved require not (disjoint(box, obstacle) or encloses(obstacle, box))
+  proved require has_points(box) and not (disjoint(box, obstacle) or encloses(obstacle, box))
   claim encloses(box, result.0) and encloses(box, result.1)
+
+  spec clear_size = shared_points(result.0, result.0)
+  spec rest_size = shared_points(result.1, result.1)
+  claim clear_size > 0 and rest_size > 0 and clear_size + rest_size == shared_points(box, box)
 
   var cuts = List<Cut>()
   for axis, span in box {
@@ -106,7 +110,9 @@ pub fn cut_around(box: [Span], obstacle: [Span]) -> (List<Span>, List<Span>) {
 
   best = cuts.max_by(cut => cut.clear.float_width() / box[cut.axis].float_width())
     else panic("a box sticks out of one that it crosses")
-  (with_span(box, best.axis, best.clear), with_span(box, best.axis, best.rest))
+  pieces = (with_span(box, best.axis, best.clear), with_span(box, best.axis, best.rest))
+  proof points.cut_divides_points(box, best.axis, pieces.0, pieces.1)
+  pieces
 }
 
 type Cut { axis: Size, clear: Span, rest: Span }
@@ -114,12 +120,6 @@ type Cut { axis: Size, clear: Span, rest: Span }
 spec fn Cut.divides(self, box: [Span]) -> Bool {
   box.get(@axis) is some(span)
     and (meet_to_make(span, @clear, @rest) or meet_to_make(span, @rest, @clear))
-}
-
-spec fn meet_to_make(whole: Span, lower: Span, upper: Span) -> Bool {
-  whole.low == lower.low <= lower.high
-    and lower.high + 1 == upper.low
-    and upper.low <= upper.high == whole.high
 }
 
 fn with_span(box: [Span], axis: Size, span: Span) -> List<Span> {

@@ -67,6 +67,10 @@ spec fn reaches_outside(tree: Tree, index: Size, box: [Span]) -> Bool {
     and own_points_in(tree.buckets, index, box) < tree.buckets[index].own_volume.value()
 }
 
+// Each pass of `carve_part` drops a piece or cuts it in two. So at worst, a piece of n points takes
+// n - 1 cuts and n drops.
+spec fn work_for(piece: [Span]) -> Int { max(2 * points.shared_points(piece, piece) - 1, 1) }
+
 // Carves a part out of its bucket, with `portion` records. That takes several holes if the box
 // crosses the bucket's children. The records of any piece that isn't carved stay in the bucket.
 fn carve_part(edit tree: Tree, box: [Span], part: Part, portion: Int, budget: Int) {
@@ -84,10 +88,13 @@ fn carve_part(edit tree: Tree, box: [Span], part: Part, portion: Int, budget: In
       encloses(tree.buckets[part.index].box, waiting) and encloses(box, waiting)
     }
 
+    decreases pieces.sum(waiting => work_for(waiting))
+
     piece = pieces.pop() else break
     volume = tree.own_volume_in(part.index, piece)
     if volume.is_empty() { continue }
     if tree.find_crossing(piece) is some(child) {
+      proof regions.is_not_inside_later(tree.buckets, part.index, piece)
       (clear, rest) = boxes.cut_around(piece, tree.buckets[child].box)
       pieces.push(rest)
       pieces.push(clear)

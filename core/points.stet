@@ -106,6 +106,72 @@ pub proof fn holder_has_points(box: [Span], point: [Int]) {
   claim if holds(box, point) { has_points(box) }
 }
 
+pub proof fn counts_add(
+  all: [List<Int>],
+  whole: fn(List<Int>) -> Bool,
+  a: fn(List<Int>) -> Bool,
+  b: fn(List<Int>) -> Bool,
+) {
+  require every point in all { Int(whole(point)) == Int(a(point)) + Int(b(point)) }
+  decreases all.size
+  claim all.count(whole) == all.count(a) + all.count(b)
+
+  if all.size > 0 { counts_add(all[..all.size - 1], whole, a, b) }
+}
+
+pub proof fn count_is_at_most(
+  all: [List<Int>],
+  a: fn(List<Int>) -> Bool,
+  b: fn(List<Int>) -> Bool,
+) {
+  require every point in all { not a(point) or b(point) }
+  decreases all.size
+  claim all.count(a) <= all.count(b)
+
+  if all.size > 0 { count_is_at_most(all[..all.size - 1], a, b) }
+}
+
+// Says whether two spans are the lower and upper parts of a third, and neither is empty.
+pub spec fn meet_to_make(whole: Span, lower: Span, upper: Span) -> Bool {
+  whole.low == lower.low <= lower.high
+    and lower.high + 1 == upper.low
+    and upper.low <= upper.high == whole.high
+}
+
+// Says whether `a` and `b` are the two pieces of a box that's cut across one axis.
+pub spec fn is_cut(box: [Span], axis: Int, a: [Span], b: [Span]) -> Bool {
+  0 <= axis < box.size
+    and box.size == a.size == b.size
+    and (meet_to_make(box[axis], a[axis], b[axis]) or meet_to_make(box[axis], b[axis], a[axis]))
+    and every at in 0..box.size { at == axis or (a[at] == box[at] and b[at] == box[at]) }
+}
+
+pub proof fn cut_divides_points(box: [Span], axis: Int, a: [Span], b: [Span]) {
+  require is_cut(box, axis, a, b), has_points(box)
+  claim shared_points(a, a) + shared_points(b, b) == shared_points(box, box)
+  claim shared_points(a, a) > 0 and shared_points(b, b) > 0
+
+  widths_multiply(a, a)
+  widths_multiply(b, b)
+  prove every point in space(box.size) {
+    Int(holds(box, point)) == Int(holds(a, point)) + Int(holds(b, point))
+  } by {
+    cut_divides_point(box, axis, a, b, point)
+  }
+
+  counts_add(
+    space(box.size),
+    point => holds(box, point) and holds(box, point),
+    point => holds(a, point) and holds(a, point),
+    point => holds(b, point) and holds(b, point),
+  )
+}
+
+proof fn cut_divides_point(box: [Span], axis: Int, a: [Span], b: [Span], point: [Int]) {
+  require is_cut(box, axis, a, b)
+  claim Int(holds(box, point)) == Int(holds(a, point)) + Int(holds(b, point))
+}
+
 spec fn shared_width(a: Span, b: Span) -> Int {
   max(min(a.high, b.high) - max(a.low, b.low) + 1, 0)
 }

@@ -3,7 +3,7 @@
 
 import ./boxes { Span }
 import ./nesting { are_nested, fits_in, is_carving, is_folding, pair_is_nested, parent_is_right }
-import ./points { disjoint, encloses, holds, shared_points, space }
+import ./points { count_is_at_most, counts_add, disjoint, encloses, holds, shared_points, space }
 import ./tree { Bucket }
 
 // A point belongs to the last bucket that holds it, which is the smallest.
@@ -32,27 +32,6 @@ pub spec fn kept_points_in(buckets: [Bucket], index: Int, end: Int, box: [Span])
   opaque
 
   space(box.size).count(point => holds(box, point) and keeps(buckets, index, end, point))
-}
-
-proof fn counts_add(
-  all: [List<Int>],
-  whole: fn(List<Int>) -> Bool,
-  a: fn(List<Int>) -> Bool,
-  b: fn(List<Int>) -> Bool,
-) {
-  require every point in all { Int(whole(point)) == Int(a(point)) + Int(b(point)) }
-  decreases all.size
-  claim all.count(whole) == all.count(a) + all.count(b)
-
-  if all.size > 0 { counts_add(all[..all.size - 1], whole, a, b) }
-}
-
-proof fn count_is_at_most(all: [List<Int>], a: fn(List<Int>) -> Bool, b: fn(List<Int>) -> Bool) {
-  require every point in all { not a(point) or b(point) }
-  decreases all.size
-  claim all.count(a) <= all.count(b)
-
-  if all.size > 0 { count_is_at_most(all[..all.size - 1], a, b) }
 }
 
 // A region's volume is worked out by starting with its bucket's box, and taking away each child's.
