@@ -3,7 +3,8 @@
 
 pub module
 
-// A planner can't afford a hang.
+// A planner can't afford a crash or a hang.
+must not panic
 must terminate
 
 import ./core/boxes
@@ -19,7 +20,7 @@ pub type Span = boxes.Span
 pub type Bucket = tree.Bucket
 pub type RecentError = history.RecentError
 
-pub const max_records = learning.max_records
+pub const max_records = tree.max_records
 
 // A volume has to fit in a float, with room to spare for rounding.
 const max_domain_volume = 1e300
@@ -153,7 +154,6 @@ pub fn Histogram.set_budget(edit self, budget: Budget) {
 
 // This works on a copy, so that an answer that's refused changes nothing.
 fn Histogram.corrected_tree(self, answer: Answer) -> Tree fails CountError {
-  require answer.count >= 0
   proved require answer.is_within(@tree.domain())
   claim if succeeds { result.domain() == @tree.domain() }
 
@@ -177,9 +177,11 @@ fn Histogram.clip(self, box: [Span]) -> List<Span> fails WrongDimensions {
   boxes.intersection(box, domain)
 }
 
-fn Histogram.estimate(self, box: [Span]) -> Int {
+fn Histogram.estimate(self, box: [Span]) -> Size {
   proved require box.size == @tree.domain().size
 
-  estimate = @tree.estimate(@tree.parts(box))
-  estimate.round().to_int(low: 0) else panic("an estimate is between 0 and the total")
+  // Each part is proved to be no more than its region, so an estimate is between 0 and the total.
+  // The prover can't follow that through floats, so core/learning.tests checks it before this
+  // clamp.
+  @tree.estimate(@tree.parts(box)).round().to_int_clamped(0, max_records)
 }

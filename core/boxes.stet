@@ -95,6 +95,9 @@ pub fn cut_around(box: [Span], obstacle: [Span]) -> (List<Span>, List<Span>) {
   var cuts = List<Cut>()
   for axis, span in box {
     invariant every cut in cuts { cut.divides(box) }
+    invariant cuts.size > 0 or every at in 0..axis {
+      obstacle[at].low <= box[at].low and box[at].high <= obstacle[at].high
+    }
 
     blocked = obstacle[axis]
     if span.low < blocked.low {
@@ -109,7 +112,7 @@ pub fn cut_around(box: [Span], obstacle: [Span]) -> (List<Span>, List<Span>) {
   }
 
   best = cuts.max_by(cut => cut.clear.float_width() / box[cut.axis].float_width())
-    else panic("a box sticks out of one that it crosses")
+    else never  // A box sticks out of one that it crosses.
   pieces = (with_span(box, best.axis, best.clear), with_span(box, best.axis, best.rest))
   proof points.cut_divides_points(box, best.axis, pieces.0, pieces.1)
   pieces

@@ -2,13 +2,14 @@
 
 import ./boxes { Span }
 import ./points { encloses, has_points }
+import ./tree { max_records }
 
 // An answer is outdated once a later one has shown that the records changed. It then only counts
 // toward the recent error.
-pub data Answer { box: List<Span>, count: Int, predicted: Int, is_outdated: Bool = false }
+pub data Answer { box: List<Span>, count: Size, predicted: Size, is_outdated: Bool = false }
 
 pub spec fn Answer.is_within(self, domain: [Span]) -> Bool {
-  has_points(@box) and encloses(domain, @box)
+  has_points(@box) and encloses(domain, @box) and @count <= max_records
 }
 
 // The oldest answer is first.
@@ -35,7 +36,12 @@ pub spec fn History.is_within(self, domain: [Span]) -> Bool {
   every answer in @answers { answer.is_within(domain) }
 }
 
+pub spec fn History.has_dimensions(self, size: Int) -> Bool {
+  every answer in @answers { answer.box.size == size }
+}
+
 pub fn History.record(edit self, take answer: Answer) {
+  proved require @has_dimensions(answer.box.size)
   claim every domain: List<Span> {
     if (old self).is_within(domain) and (old answer).is_within(domain) { @is_within(domain) }
   }
@@ -48,21 +54,29 @@ pub fn History.record(edit self, take answer: Answer) {
 
 // Returns the answers that aren't outdated, and won't be once `after` is recorded.
 pub fn History.still_holding(self, after: Answer) -> List<Answer> {
+  proved require @has_dimensions(after.box.size)
+
   @answers.filter(answer => answer.still_holds(after))
 }
 
 fn Answer.still_holds(self, after: Answer) -> Bool {
+  require @box.size == after.box.size
+
   not (@is_outdated or @rules_out(after) or after.rules_out(self))
 }
 
 // A box can't have more records than one around it.
 fn Answer.rules_out(self, inner: Answer) -> Bool {
+  require @box.size == inner.box.size
+
   inner.count > @count and boxes.contains(@box, inner.box)
 }
 
 // Counts the answers that bear on a box. Each counts as the volume that's in both boxes, over the
 // volume that's in either, which is 1 for the same box and 0 for one that's apart.
 pub fn History.support(self, box: [Span]) -> F64 {
+  proved require @has_dimensions(box.size)
+
   box_volume = boxes.volume_of(box)
   @answers.sum(answer => {
     if answer.is_outdated or boxes.are_apart(answer.box, box) { return 0.0 }

@@ -5,10 +5,7 @@ import ./boxes { Span }
 import ./history { Answer }
 import ./points { encloses }
 import ./regions { own_points_in }
-import ./tree { Part, Tree }
-
-// Estimates are worked out in floats, which can't tell larger counts apart.
-pub const max_records = 1 << 53
+import ./tree { Part, Tree, max_records }
 
 pub data TooManyRecords {}
 
@@ -24,8 +21,9 @@ const sliver_share = 0.01
 
 // Gives a box `count` records, and carves buckets that fit it. This may go over the budget.
 pub fn teach(edit tree: Tree, box: [Span], count: Int, budget: Int) {
-  require count >= 0
-  proved require box.size == tree.domain().size
+  proved require 0 <= count <= max_records and tree.exact_total() <= max_records
+  proved require tree.is_within_domain(box)
+  claim tree.exact_total() <= (old tree).exact_total() + count
   claim tree.domain() == (old tree).domain()
 
   parts = tree.parts(box)
@@ -34,6 +32,7 @@ pub fn teach(edit tree: Tree, box: [Span], count: Int, budget: Int) {
   // Carving from a bucket moves only those after it, so going backward keeps the positions right.
   for at, part in reverse parts {
     invariant tree.domain() == (old tree).domain()
+    invariant tree.exact_total() <= (old tree).exact_total() + portions[at..].sum()
     invariant every left in 0..at { tree.is_part_of(parts[left], box) }
 
     proof tree.has_at_most_own_volume(part.index, box)
@@ -54,7 +53,8 @@ pub fn teach(edit tree: Tree, box: [Span], count: Int, budget: Int) {
 // carved from it and merged back. Otherwise the portion is only a guess, which mustn't disturb the
 // rest.
 fn records_outside(tree: Tree, part: Part, portion: Int, is_only_part: Bool) -> Int {
-  claim result >= 0
+  proved require part.index < tree.buckets.size and portion >= 0
+  claim 0 <= result <= tree.buckets[part.index].count
 
   held = tree.buckets[part.index].count
   if is_only_part or part.share < sliver_share { return max(held - portion, 0) }
@@ -77,11 +77,13 @@ fn carve_part(edit tree: Tree, box: [Span], part: Part, portion: Int, budget: In
   proved require part.index < tree.buckets.size and 0 <= portion <= tree.buckets[part.index].count
   proved require box.size == tree.domain().size and reaches_outside(tree, part.index, box)
   claim tree.domain() == (old tree).domain() and tree.starts_like(old tree, part.index, box)
+  claim tree.exact_total() == (old tree).exact_total()
 
   var pieces: List<List<Span>> = [boxes.intersection(tree.buckets[part.index].box, box)]
   var volume_left = part.volume, records_left = portion, holes = 0
   while tree.buckets.size < budget or holes < holes_when_full {
     invariant tree.domain() == (old tree).domain() and tree.starts_like(old tree, part.index, box)
+    invariant tree.exact_total() == (old tree).exact_total() and 0 <= holes <= tree.buckets.size
     invariant reaches_outside(tree, part.index, box)
     invariant 0 <= records_left <= tree.buckets[part.index].count
     invariant every waiting in pieces {
@@ -136,24 +138,27 @@ fn check_total(tree: Tree) fails TooManyRecords {
 
 // Moves the buckets' counts toward an answer, without carving any. Returns false if none moved.
 fn refit(edit tree: Tree, box: [Span], count: Int) -> Bool {
-  proved require box.size == tree.domain().size
+  proved require 0 <= count <= max_records and tree.exact_total() <= max_records
+  proved require tree.is_within_domain(box)
+  claim tree.exact_total() <= (old tree).exact_total() + count
   claim tree.domain() == (old tree).domain()
 
   parts = tree.parts(box)
   shortfall = F64(count) - tree.estimate(parts)
   if shortfall.abs() < 0.5 { return false }
 
-  // A change to a bucket is spread over all of its region. So the more that the buckets reach
-  // outside the box, the less of the shortfall is made up. Otherwise a small, dense box whose
-  // bucket was merged away would pump records into the large one around it, each time it was
-  // refitted.
+  // A change is no more than the shortfall. The prover can't follow that through floats, so
+  // learning.tests checks it before this clamp.
   part_weights = weights(tree, parts, is_growing: shortfall > 0.0)
-  var weight_inside = 0.0
-  for at, part in parts { weight_inside += part_weights[at] * part.share }
-  change = (shortfall.abs() * (weight_inside / part_weights.sum())).round().to_int(low: 0)
-    else panic("a change is no more than the shortfall")
+  most = if shortfall > 0.0 { count } else { max_records }
+  change = (shortfall.abs() * share_inside(parts, part_weights)).round().to_int_clamped(0, most)
 
-  for at, portion in apportion(change, part_weights) {
+  portions = apportion(change, part_weights)
+  for at, portion in portions {
+    invariant tree.domain() == (old tree).domain() and tree.buckets.size == old tree.buckets.size
+    invariant tree.exact_total()
+      <= (old tree).exact_total() + if shortfall > 0.0 { portions[..at].sum() } else { 0 }
+
     index = parts[at].index
     held = tree.buckets[index].count
 
@@ -164,10 +169,25 @@ fn refit(edit tree: Tree, box: [Span], count: Int) -> Bool {
   change > 0
 }
 
+// Says how much of a shortfall to make up. A change to a bucket is spread over all of its region.
+// So the more that the buckets reach outside the box, the less is made up. Otherwise a small, dense
+// box whose bucket was merged away would pump records into the large one around it, each time it
+// was refitted.
+fn share_inside(parts: [Part], part_weights: [F64]) -> F64 {
+  require part_weights.size == parts.size
+
+  var weight_inside = 0.0
+  for at, part in parts { weight_inside += part_weights[at] * part.share }
+  weight_inside / part_weights.sum()
+}
+
 // An answer doesn't say where in its box the records are, so they go where they're already thought
 // to be. When there are more than expected, one record's weight is also spread evenly over the box,
 // or a bucket that was once empty could never fill.
 fn weights(tree: Tree, parts: [Part], is_growing: Bool) -> List<F64> {
+  proved require every part in parts { part.index < tree.buckets.size }
+  claim result.size == parts.size
+
   if not is_growing { return parts.map(part => tree.estimate_of(part)) }
   box_volume = parts.sum(part => part.volume.to_float())
   parts.map(part => tree.estimate_of(part) + part.volume.to_float() / box_volume)

@@ -40,7 +40,7 @@ data Fold { index: Size, cost: F64 }
 
 // Finds the bucket that's most like its parent.
 fn cheapest_fold(tree: Tree, regions: [Region]) -> Fold {
-  require tree.buckets.size >= 2
+  require tree.buckets.size >= 2, regions.size == tree.buckets.size
   claim 1 <= result.index < tree.buckets.size
 
   var best = Fold { index: 1, cost: F64.infinity() }
@@ -69,6 +69,7 @@ spec fn can_apply(tree: Tree, join: Join) -> Bool {
 
 // Finds the neighbors that are most alike, if joining them costs less than `below`.
 fn cheapest_join(tree: Tree, regions: [Region], below: F64) -> Join? {
+  require regions.size == tree.buckets.size
   claim if result is some(join) { can_apply(tree, join) }
 
   var best: Join? = none, limit = below
@@ -102,6 +103,7 @@ fn nearest_alike(
   siblings: [Size],
   below: F64,
 ) -> List<(Size, Size)> {
+  require regions.size == tree.buckets.size
   proved require every j in 0..siblings.size {
     every i in 0..j { tree.are_siblings(siblings[i], siblings[j]) }
   }
@@ -153,6 +155,7 @@ fn plan_join(
   second: Size,
   take box: List<Span>,
 ) -> Join? {
+  require regions.size == tree.buckets.size
   proved require tree.are_siblings(first, second)
   proved require box == boxes.hull(tree.buckets[first].box, tree.buckets[second].box)
   claim if result is some(join) { can_apply(tree, join) }

@@ -6,6 +6,9 @@ import ./points { encloses, has_points, shared_points }
 import ./regions { kept_points_in, own_points_in }
 import ./volume { Volume }
 
+// Estimates are worked out in floats, which can't tell larger counts apart.
+pub const max_records = 1 << 53
+
 // A bucket's own region is its box without the boxes of the buckets nested in it. Its `count`
 // records are taken to be spread evenly over that region, which is never empty.
 pub type Bucket {
@@ -23,6 +26,8 @@ pub type Tree { pub readonly buckets: List<Bucket> }
   claim @buckets.size >= 1
   claim every bucket in @buckets { bucket.count >= 0 }
   claim every bucket in @buckets { bucket.box.size == @buckets[0].box.size }
+  // An answer may take the total past the limit, until that's noticed and the answer is refused.
+  claim @buckets.sum(bucket => bucket.count) <= 2 * max_records
   claim nesting.are_nested(@buckets)
   claim regions.have_exact_volumes(@buckets)
 
@@ -49,7 +54,15 @@ pub spec fn Tree.exact_total(self) -> Int { @buckets.sum(bucket => bucket.count)
 pub fn Tree.total(self) -> Int {
   claim result == @exact_total()
 
-  @buckets.sum(bucket => bucket.count)
+  var total = 0
+  for at, bucket in @buckets {
+    invariant total == @buckets[..at].sum(earlier => earlier.count)
+
+    proof sum_join(@buckets[..at + 1], @buckets[at + 1..], any_bucket => any_bucket.count)
+    total += bucket.count
+  }
+
+  total
 }
 
 pub fn Tree.parent_of(self, index: Size) -> Size {
@@ -58,7 +71,7 @@ pub fn Tree.parent_of(self, index: Size) -> Size {
   claim encloses(@buckets[result].box, @buckets[index].box)
 
   proof nesting.parent_is_right(@buckets, index)
-  @buckets[index].parent else panic("only the first bucket has no parent")
+  @buckets[index].parent else never
 }
 
 pub spec fn Tree.are_siblings(self, first: Int, second: Int) -> Bool {
@@ -136,6 +149,7 @@ pub spec fn Tree.is_part_of(self, part: Part, box: [Span]) -> Bool {
 // Divides a box among the buckets' own regions. The parts are in the buckets' order.
 pub fn Tree.parts(self, box: [Span]) -> List<Part> {
   proved require box.size == @domain().size
+  claim if @is_within_domain(box) { result.size >= 1 }
   claim every part in result { @is_part_of(part, box) }
   claim every later in 0..result.size {
     every earlier in 0..later { result[earlier].index < result[later].index }
@@ -145,6 +159,7 @@ pub fn Tree.parts(self, box: [Span]) -> List<Part> {
     if own_points_in(@buckets, index, box) > 0 { result.any(part => part.index == index) }
   }
 
+  proof if @is_within_domain(box) { regions.has_an_owner(@buckets, box) }
   volumes = @own_volumes_in(box)
   var parts = List<Part>()
   for index, volume in volumes {
@@ -174,9 +189,17 @@ pub fn Tree.is_whole(self, part: Part) -> Bool {
   part.volume == @buckets[part.index].own_volume
 }
 
-pub fn Tree.estimate_of(self, part: Part) -> F64 { F64(@buckets[part.index].count) * part.share }
+pub fn Tree.estimate_of(self, part: Part) -> F64 {
+  proved require part.index < @buckets.size
 
-pub fn Tree.estimate(self, parts: [Part]) -> F64 { parts.sum(part => @estimate_of(part)) }
+  F64(@buckets[part.index].count) * part.share
+}
+
+pub fn Tree.estimate(self, parts: [Part]) -> F64 {
+  proved require every part in parts { part.index < @buckets.size }
+
+  parts.sum(part => @estimate_of(part))
+}
 
 // Says whether each bucket before `end` has as much of `box` in its own region in both trees.
 pub spec fn Tree.starts_like(self, other: Tree, end: Int, box: [Span]) -> Bool {
@@ -187,6 +210,8 @@ pub spec fn Tree.starts_like(self, other: Tree, end: Int, box: [Span]) -> Bool {
 
 pub fn Tree.set_count(edit self, index: Size, count: Int) {
   proved require index < @buckets.size and count >= 0
+  proved require @exact_total() - @buckets[index].count + count <= 2 * max_records
+  claim @exact_total() == (old self).exact_total() - (old @buckets)[index].count + count
   claim @buckets.size == old @buckets.size and @buckets[index].count == count
   claim identical(@buckets[index].own_volume, (old @buckets)[index].own_volume)
   claim @domain() == (old self).domain()
@@ -231,6 +256,10 @@ pub proof fn Tree.has_at_most_own_volume(self, index: Size, box: [Span]) {
 
   regions.volume_is_exact(@buckets, index)
   regions.own_box_has_most(@buckets, index, box)
+}
+
+pub spec fn Tree.is_within_domain(self, box: [Span]) -> Bool {
+  has_points(box) and encloses(@domain(), box)
 }
 
 pub spec fn Tree.has_place_for(self, box: [Span]) -> Bool {
