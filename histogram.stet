@@ -75,6 +75,15 @@ pub type Histogram { tree: Tree, history: History, pub readonly budget: Budget }
 // Makes a histogram that has one empty bucket. Every record has to lie in `domain`.
 pub fn Histogram.new(domain: [Span], budget: Budget, memory: Memory = 128) -> Histogram
     fails DomainError {
+  claim if succeeds {
+    result.buckets().size == 1
+      and result.buckets()[0].box == domain
+      and result.total() == 0
+      and result.budget == budget
+      and result.history.capacity == memory
+      and result.history.answers.is_empty()
+  }
+
   if domain.is_empty() or boxes.is_empty(domain) { fail :empty }
   if boxes.volume_of(domain).to_float() > max_domain_volume { fail :too_large }
   Histogram { tree: Tree.new(domain), history: History.new(memory), budget }
@@ -114,7 +123,20 @@ pub fn Histogram.predict(self, box: [Span]) -> Prediction fails WrongDimensions 
 // Tells the histogram that a search of `box` found `count` records.
 pub fn Histogram.learn(edit self, box: [Span], count: Int) fails WrongDimensions | CountError {
   claim if fails { identical(self, old self) }
-  claim @budget == old @budget
+  claim @budget == old @budget and @buckets()[0].box == (old self).buckets()[0].box
+
+  // An answer is remembered with its clipped box and what was predicted, unless that box is empty.
+  claim if succeeds and (old self).clip(box) returns clipped {
+    if boxes.is_empty(clipped) {
+      count == 0 and identical(self, old self)
+    } else {
+      count >= 0 and @history.follows(old @history, Answer {
+        box: clipped,
+        count,
+        predicted: (old self).predict(box).count,
+      })
+    }
+  }
 
   // Feedback that matches the prediction leaves the buckets just as they were.
   claim if (old self).predict(box) returns prediction {
@@ -147,6 +169,8 @@ pub fn Histogram.recent_error(self) -> RecentError? { @history.recent_error() }
 pub fn Histogram.set_budget(edit self, budget: Budget) {
   claim @budget == budget and @buckets().size == min((old self).buckets().size, budget)
   claim @total() == (old self).total()
+  claim identical(@history, old @history) and @buckets()[0].box == (old self).buckets()[0].box
+  claim if (old self).buckets().size <= budget { identical(@buckets(), (old self).buckets()) }
 
   merging.shrink_to(edit @tree, budget)
   @budget = budget
@@ -169,6 +193,9 @@ fn Histogram.corrected_tree(self, answer: Answer) -> Tree fails CountError {
 }
 
 fn Histogram.clip(self, box: [Span]) -> List<Span> fails WrongDimensions {
+  claim fails == (box.size != @tree.buckets[0].box.size)
+  claim if succeeds { result == boxes.intersection(box, @tree.buckets[0].box) }
+
   domain = @tree.domain()
   if box.size != domain.size {
     fail WrongDimensions { expected: domain.size, found: box.size }

@@ -44,6 +44,10 @@ pub fn cross(a: [Span], b: [Span]) -> Bool {
 pub fn intersection(a: [Span], b: [Span]) -> List<Span> {
   require a.size == b.size
   claim result.size == a.size and encloses(a, result) and encloses(b, result)
+  claim every axis in 0..a.size {
+    result[axis].low == max(a[axis].low, b[axis].low)
+      and result[axis].high == min(a[axis].high, b[axis].high)
+  }
 
   List.filled_by(a.size, axis => common_span(a[axis], b[axis]))
 }

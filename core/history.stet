@@ -27,7 +27,7 @@ pub data RecentError {
 
 pub fn History.new(capacity: Int) -> History {
   require capacity >= 1
-  claim result.answers.is_empty()
+  claim result.answers.is_empty() and result.capacity == capacity
 
   History { capacity, answers: [] }
 }
@@ -40,8 +40,28 @@ pub spec fn History.has_dimensions(self, size: Int) -> Bool {
   every answer in @answers { answer.box.size == size }
 }
 
+// Says whether this has the last few of `earlier`'s answers and then `answer`. Only those that
+// `answer` contradicts have become outdated.
+pub spec fn History.follows(self, earlier: History, answer: Answer) -> Bool {
+  size = min(earlier.answers.size + 1, earlier.capacity)
+  forgotten = earlier.answers.size + 1 - size
+  @capacity == earlier.capacity
+    and @answers.size == size
+    and @answers[size - 1] == answer
+    and every at in 0..size - 1 {
+      is_kept(earlier.answers[at + forgotten], @answers[at], answer)
+    }
+}
+
+spec fn is_kept(before: Answer, after: Answer, latest: Answer) -> Bool {
+  is_contradicted = (encloses(before.box, latest.box) and latest.count > before.count)
+    or (encloses(latest.box, before.box) and before.count > latest.count)
+  after == Answer { ..before, is_outdated: before.is_outdated or is_contradicted }
+}
+
 pub fn History.record(edit self, take answer: Answer) {
   proved require @has_dimensions(answer.box.size)
+  claim @follows(old self, old answer)
   claim every domain: List<Span> {
     if (old self).is_within(domain) and (old answer).is_within(domain) { @is_within(domain) }
   }

@@ -18,6 +18,7 @@ pub fn shrink_to(edit tree: Tree, budget: Int) {
   claim tree.buckets.size == min(old tree.buckets.size, budget)
   claim tree.exact_total() == (old tree).exact_total()
   claim tree.domain() == (old tree).domain()
+  claim if old tree.buckets.size <= budget { identical(tree, old tree) }
 
   while tree.buckets.size > budget {
     decreases tree.buckets.size
