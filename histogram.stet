@@ -143,9 +143,13 @@ pub fn Histogram.learn(edit self, box: [Span], count: Int) fails WrongDimensions
     if prediction.count == count { identical(@buckets(), (old self).buckets()) }
   }
 
-  // Feedback that could be true is only refused if the total would be too large.
+  // Feedback that could be true is only refused if the total would be too large, and that takes
+  // counts that come near the limit.
+  spec has_room = (old self).has_room_for(count)
   claim if (old self).clip(box) returns clipped {
-    if count >= 0 and not boxes.is_empty(clipped) { succeeds or fails CountError.too_many_records }
+    if count >= 0 and not boxes.is_empty(clipped) {
+      succeeds or (not has_room and fails CountError.too_many_records)
+    }
   }
 
   clipped = @clip(box)
@@ -176,10 +180,16 @@ pub fn Histogram.set_budget(edit self, budget: Budget) {
   @budget = budget
 }
 
+// Learning adds an answer's count once at most, and then each remembered count at most 128 times.
+spec fn Histogram.has_room_for(self, count: Int) -> Bool {
+  @tree.exact_total() + 129 * (count + @history.total_count()) <= max_records
+}
+
 // This works on a copy, so that an answer that's refused changes nothing.
 fn Histogram.corrected_tree(self, answer: Answer) -> Tree fails CountError {
   proved require answer.is_within(@tree.domain())
   claim if succeeds { result.domain() == @tree.domain() }
+  claim if @has_room_for(answer.count) { succeeds }
 
   var next = copy @tree
   learning.teach(edit next, answer.box, answer.count, @budget)

@@ -36,6 +36,8 @@ pub spec fn History.is_within(self, domain: [Span]) -> Bool {
   every answer in @answers { answer.is_within(domain) }
 }
 
+pub spec fn History.total_count(self) -> Int { @answers.sum(answer => answer.count) }
+
 pub spec fn History.has_dimensions(self, size: Int) -> Bool {
   every answer in @answers { answer.box.size == size }
 }
@@ -75,6 +77,7 @@ pub fn History.record(edit self, take answer: Answer) {
 // Returns the answers that aren't outdated, and won't be once `after` is recorded.
 pub fn History.still_holding(self, after: Answer) -> List<Answer> {
   proved require @has_dimensions(after.box.size)
+  claim result.sum(answer => answer.count) <= @total_count()
 
   @answers.filter(answer => answer.still_holds(after))
 }

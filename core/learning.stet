@@ -118,12 +118,22 @@ pub fn reconcile(edit tree: Tree, answers: [Answer]) fails TooManyRecords {
   require answers.size >= 1
   proved require every answer in answers { answer.is_within(tree.domain()) }
   claim if succeeds { tree.exact_total() <= max_records }
+
+  spec told = answers.sum(answer => answer.count)
+  claim if (old tree).exact_total() + refits_to_settle * told <= max_records { succeeds }
   claim tree.domain() == (old tree).domain()
 
   check_total(tree)
-  for _ in 0..max(1, refits_to_settle / answers.size) {
+  for pass in 0..max(1, refits_to_settle / answers.size) {
+    invariant tree.exact_total() <= (old tree).exact_total() + pass * told
+
+    proof mul_monotonic(pass + 1, refits_to_settle, told)
     var has_changed = false
-    for answer in answers {
+    for at, answer in answers {
+      invariant tree.exact_total()
+        <= (old tree).exact_total() + pass * told + answers[..at].sum(done => done.count)
+
+      proof sum_join(answers[..at + 1], answers[at + 1..], other => other.count)
       if refit(edit tree, answer.box, answer.count) { has_changed = true }
       check_total(tree)
     }
