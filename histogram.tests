@@ -28,6 +28,26 @@ test "a domain has to have points, but not more than a float can count" {
   expect Histogram.new(List.filled(15, Span {}), budget: 10).total() == 0
 }
 
+test "the limits are 10^300 points and 2^53 records" {
+  digits = List.filled(300, Span { low: 0, high: 9 })
+  expect Histogram.new(digits[1..] + line(0, 10), budget: 10) fails :too_large
+
+  var histogram = Histogram.new(digits, budget: 10)
+  expect histogram.learn(digits, 9_007_199_254_740_993) fails CountError.too_many_records
+  histogram.learn(digits, 9_007_199_254_740_992)
+  expect histogram.predict(digits[1..] + line(0, 4)).count == 4_503_599_627_370_496
+}
+
+test "a refusal says what was wrong" {
+  wrong_size = WrongDimensions { expected: 2, found: 1 }
+  expect "{wrong_size}" == "the box has 1 span, but the domain has 2"
+  expect "{DomainError.empty}".contains("at least one span")
+  expect "{DomainError.too_large}".contains("10^300 points")
+  expect "{CountError.negative}".contains("can't be negative")
+  expect "{CountError.too_many_records}".contains("2^53 records")
+  expect "{CountError.outside_domain}".contains("no point of the domain")
+}
+
 test "feedback that can't be true is refused" {
   var histogram = Histogram.new(whole(), budget: 10)
   expect histogram.predict([Span {}]) fails WrongDimensions { expected: 2, found: 1 }
