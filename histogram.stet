@@ -100,7 +100,6 @@ pub fn Histogram.buckets(self) -> [Bucket] {
   // proved.stet says what these mean for a bucket's box and its `parent`.
   claim nesting.are_nested(result) and regions.have_exact_volumes(result)
 
-  proof nesting.none_cross(@tree.buckets)
   @tree.buckets
 }
 

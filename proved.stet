@@ -48,7 +48,6 @@ pub proof fn no_two_buckets_have_the_same_box(histogram: Histogram, first: Size,
   // Not only that, but a bucket comes after all those around it.
   claim not is_around(buckets[second].box, buckets[first].box)
 
-  regions.volume_is_exact(buckets, first)
   regions.is_not_inside_later(buckets, first, buckets[first].box)
 }
 
@@ -72,9 +71,6 @@ pub proof fn a_parent_is_the_smallest_bucket_around(
 
   nesting.parent_is_right(buckets, index)
   if index < other { no_two_buckets_have_the_same_box(histogram, index, other) }
-  if buckets[index].parent is some(parent) and other < parent {
-    nesting.pair_is_nested(buckets, other, parent)
-  }
 }
 
 // A bucket has a point that's in no bucket inside it.
@@ -90,7 +86,6 @@ pub proof fn no_own_region_is_empty(histogram: Histogram, index: Size) {
     }
   }
 
-  regions.volume_is_exact(buckets, index)
   spec box = buckets[index].box
   count_range(
     points.space(box.size),
@@ -98,11 +93,5 @@ pub proof fn no_own_region_is_empty(histogram: Histogram, index: Size) {
   )
   prove every other in 0..index { not is_around(box, buckets[other].box) } by {
     no_two_buckets_have_the_same_box(histogram, other, index)
-  }
-
-  if points.space(box.size).first_where(point => regions.owns(buckets, index, point)) is some(own) {
-    prove every other in 0..buckets.size {
-      holds(buckets[other].box, own) == points.holds(buckets[other].box, own)
-    }
   }
 }

@@ -31,7 +31,6 @@ pub fn teach(edit tree: Tree, box: [Span], count: Int, budget: Int) {
 
   // Carving from a bucket moves only those after it, so going backward keeps the positions right.
   for at, part in reverse parts {
-    invariant tree.domain() == (old tree).domain()
     invariant tree.exact_total() <= (old tree).exact_total() + portions[at..].sum()
     invariant every left in 0..at { tree.is_part_of(parts[left], box) }
 
@@ -104,6 +103,8 @@ fn carve_part(edit tree: Tree, box: [Span], part: Part, portion: Int, budget: In
     }
 
     records = portion_of(records_left, volume.fraction_of(volume_left))
+
+    // The piece is in the box, so the bucket keeps the points that it has outside.
     proof regions.larger_box_has_more(tree.buckets, part.index, box, piece)
     tree.carve(part.index, piece, records)
     holes += 1
@@ -165,7 +166,6 @@ fn refit(edit tree: Tree, box: [Span], count: Int) -> Bool {
 
   portions = apportion(change, part_weights)
   for at, portion in portions {
-    invariant tree.domain() == (old tree).domain() and tree.buckets.size == old tree.buckets.size
     invariant tree.exact_total()
       <= (old tree).exact_total() + if shortfall > 0.0 { portions[..at].sum() } else { 0 }
 

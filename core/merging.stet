@@ -74,8 +74,7 @@ fn cheapest_join(tree: Tree, regions: [Region], below: F64) -> Join? {
   claim if result is some(join) { can_apply(tree, join) }
 
   var best: Join? = none, limit = below
-  for parent, siblings in tree.children() {
-    prove tree.are_children(siblings, parent, tree.buckets.size)
+  for siblings in tree.children() {
     for (first, second) in nearest_alike(tree, regions, siblings, below) {
       if merge_cost([regions[first], regions[second]]) >= limit { continue }
 
@@ -116,8 +115,6 @@ fn nearest_alike(
     invariant nearest.size == siblings.size and name_others(nearest)
 
     for i, first in siblings[..j] {
-      invariant nearest.size == siblings.size and name_others(nearest)
-
       // A gap could only add to this cost.
       if merge_cost([regions[first], regions[second]]) >= below { continue }
       distance = boxes.space_between(tree.buckets[first].box, tree.buckets[second].box)
@@ -128,8 +125,6 @@ fn nearest_alike(
 
   var pairs = List<(Size, Size)>()
   for i, neighbor in nearest {
-    invariant every pair in pairs { tree.are_siblings(pair.0, pair.1) }
-
     j = neighbor?.at else continue
     is_repeat = j < i and nearest[j]?.at == i
     if not is_repeat { pairs.push((siblings[min(i, j)], siblings[max(i, j)])) }

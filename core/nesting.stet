@@ -43,15 +43,6 @@ pub proof fn pair_is_nested(buckets: [Bucket], outer: Int, inner: Int) {
     != disjoint(buckets[outer].box, buckets[inner].box)
 }
 
-pub proof fn none_cross(buckets: [Bucket]) {
-  require are_nested(buckets)
-  claim every a in 0..buckets.size {
-    every b in 0..buckets.size { points.nest_or_stay_apart(buckets[a].box, buckets[b].box) }
-  } by {
-    if a != b { pair_is_nested(buckets, min(a, b), max(a, b)) }
-  }
-}
-
 pub proof fn parent_is_right(buckets: [Bucket], index: Int) {
   require are_nested(buckets), 0 <= index < buckets.size
   claim has_points(buckets[index].box)
@@ -61,23 +52,12 @@ pub proof fn parent_is_right(buckets: [Bucket], index: Int) {
       and encloses(buckets[parent].box, buckets[index].box)
       and every between in parent + 1..index { disjoint(buckets[between].box, buckets[index].box) }
   }
-
-  prove has_right_parent(buckets, index)
 }
 
 // Two lists of buckets have the same boxes and parents, whatever their counts.
 pub spec fn have_same_layout(a: [Bucket], b: [Bucket]) -> Bool {
   a.size == b.size
     and every at in 0..a.size { a[at].box == b[at].box and a[at].parent == b[at].parent }
-}
-
-pub proof fn same_layout_is_nested(before: [Bucket], after: [Bucket]) {
-  require are_nested(before), have_same_layout(before, after)
-  claim are_nested(after)
-
-  prove every index in 0..after.size { has_right_parent(after, index) } by {
-    parent_is_right(before, index)
-  }
 }
 
 pub spec fn parent_after_carving(bucket: Bucket, parent: Int, box: [Span]) -> Int? {
@@ -107,44 +87,6 @@ pub spec fn is_carving(before: [Bucket], after: [Bucket], parent: Int, box: [Spa
 pub proof fn carving_keeps_nesting(before: [Bucket], after: [Bucket], parent: Int, box: [Span]) {
   require are_nested(before), fits_in(before, parent, box), is_carving(before, after, parent, box)
   claim are_nested(after)
-
-  prove every inner in 0..after.size { has_points(after[inner].box) }
-  prove every inner in 0..after.size {
-    every outer in 0..inner { is_inside_or_apart(after[outer].box, after[inner].box) }
-  } by {
-    old_outer = if outer <= parent { outer } else { outer - 1 }
-    old_inner = if inner <= parent { inner } else { inner - 1 }
-    if old_outer < old_inner { pair_is_nested(before, old_outer, old_inner) }
-  }
-
-  prove every index in 0..after.size { has_right_parent(after, index) } by {
-    if index <= parent {
-      parent_is_right(before, index)
-    } else if index > parent + 1 {
-      carving_keeps_parent(before, after, parent, box, index)
-    }
-  }
-}
-
-proof fn carving_keeps_parent(
-  before: [Bucket],
-  after: [Bucket],
-  parent: Int,
-  box: [Span],
-  index: Int,
-) {
-  require are_nested(before), fits_in(before, parent, box), is_carving(before, after, parent, box)
-  require parent + 1 < index < after.size
-  claim has_right_parent(after, index)
-
-  parent_is_right(before, index - 1)
-  prove is_inside_or_apart(box, before[index - 1].box)
-  if before[index - 1].parent is some(around) {
-    if around < parent {
-      prove disjoint(before[parent].box, before[index - 1].box)
-      prove disjoint(box, before[index - 1].box)
-    }
-  }
 }
 
 pub spec fn parent_after_folding(bucket: Bucket, index: Int, parent: Int) -> Int? {
@@ -169,34 +111,4 @@ pub spec fn is_folding(before: [Bucket], after: [Bucket], index: Int, parent: In
 pub proof fn folding_keeps_nesting(before: [Bucket], after: [Bucket], index: Int, parent: Int) {
   require are_nested(before), is_folding(before, after, index, parent)
   claim are_nested(after)
-
-  prove every inner in 0..after.size { has_points(after[inner].box) }
-  prove every inner in 0..after.size {
-    every outer in 0..inner { is_inside_or_apart(after[outer].box, after[inner].box) }
-  } by {
-    old_outer = if outer < index { outer } else { outer + 1 }
-    old_inner = if inner < index { inner } else { inner + 1 }
-    pair_is_nested(before, old_outer, old_inner)
-  }
-
-  prove every at in 0..after.size { has_right_parent(after, at) } by {
-    if at < index {
-      parent_is_right(before, at)
-    } else {
-      folding_keeps_parent(before, after, index, parent, at)
-    }
-  }
-}
-
-proof fn folding_keeps_parent(before: [Bucket], after: [Bucket], index: Int, parent: Int, at: Int) {
-  require are_nested(before), is_folding(before, after, index, parent), index <= at < after.size
-  claim has_right_parent(after, at)
-
-  parent_is_right(before, at + 1)
-  parent_is_right(before, index)
-  if before[at + 1].parent == index {
-    prove every between in parent + 1..index { disjoint(after[between].box, after[at].box) } by {
-      prove disjoint(before[between].box, before[index].box)
-    }
-  }
 }

@@ -102,10 +102,6 @@ pub proof fn disjoint_share_nothing(a: [Span], b: [Span], point: [Int]) {
   claim not (disjoint(a, b) and holds(a, point) and holds(b, point))
 }
 
-pub proof fn holder_has_points(box: [Span], point: [Int]) {
-  claim if holds(box, point) { has_points(box) }
-}
-
 pub proof fn counts_add(
   all: [List<Int>],
   whole: fn(List<Int>) -> Bool,
@@ -117,18 +113,6 @@ pub proof fn counts_add(
   claim all.count(whole) == all.count(a) + all.count(b)
 
   if all.size > 0 { counts_add(all[..all.size - 1], whole, a, b) }
-}
-
-pub proof fn count_is_at_most(
-  all: [List<Int>],
-  a: fn(List<Int>) -> Bool,
-  b: fn(List<Int>) -> Bool,
-) {
-  require every point in all { not a(point) or b(point) }
-  decreases all.size
-  claim all.count(a) <= all.count(b)
-
-  if all.size > 0 { count_is_at_most(all[..all.size - 1], a, b) }
 }
 
 // Says whether two spans are the lower and upper parts of a third, and neither is empty.
@@ -155,21 +139,7 @@ pub proof fn cut_divides_points(box: [Span], axis: Int, a: [Span], b: [Span]) {
   widths_multiply(b, b)
   prove every point in space(box.size) {
     Int(holds(box, point)) == Int(holds(a, point)) + Int(holds(b, point))
-  } by {
-    cut_divides_point(box, axis, a, b, point)
   }
-
-  counts_add(
-    space(box.size),
-    point => holds(box, point) and holds(box, point),
-    point => holds(a, point) and holds(a, point),
-    point => holds(b, point) and holds(b, point),
-  )
-}
-
-proof fn cut_divides_point(box: [Span], axis: Int, a: [Span], b: [Span], point: [Int]) {
-  require is_cut(box, axis, a, b)
-  claim Int(holds(box, point)) == Int(holds(a, point)) + Int(holds(b, point))
 }
 
 spec fn shared_width(a: Span, b: Span) -> Int {
@@ -276,8 +246,5 @@ proof fn count_on_line(a: [Span], b: [Span], start: [Int], end: Int) {
   claim line_through(start, end).count(point => both_hold(a, b, point))
     == if both_hold(a, b, start) { max(min(high + 1, end) - low, 0) } else { 0 }
 
-  if end > Int.min_value() {
-    count_on_line(a, b, start, end - 1)
-    prove both_hold(a, b, start + [end - 1]) == (both_hold(a, b, start) and low <= end - 1 <= high)
-  }
+  if end > Int.min_value() { count_on_line(a, b, start, end - 1) }
 }

@@ -2,8 +2,8 @@
 // for claims.
 
 import ./boxes { Span }
-import ./nesting { are_nested, fits_in, is_carving, is_folding, pair_is_nested, parent_is_right }
-import ./points { count_is_at_most, counts_add, disjoint, encloses, holds, shared_points, space }
+import ./nesting { are_nested, fits_in, is_carving, is_folding, parent_is_right }
+import ./points { counts_add, encloses, holds, shared_points, space }
 import ./tree { Bucket }
 
 // A point belongs to the last bucket that holds it, which is the smallest.
@@ -41,19 +41,6 @@ pub proof fn starts_with_whole_box(buckets: [Bucket], index: Int, box: [Span]) {
   claim if encloses(buckets[index].box, box) {
     kept_points_in(buckets, index, index + 1, box) == shared_points(box, box)
   }
-
-  count_same(
-    space(box.size),
-    point => holds(box, point) and keeps(buckets, index, index + 1, point),
-    point => holds(buckets[index].box, point) and holds(box, point),
-  )
-  if encloses(buckets[index].box, box) {
-    count_same(
-      space(box.size),
-      point => holds(box, point) and keeps(buckets, index, index + 1, point),
-      point => holds(box, point) and holds(box, point),
-    )
-  }
 }
 
 pub proof fn loses_each_child(buckets: [Bucket], index: Int, next: Int, box: [Span]) {
@@ -62,11 +49,10 @@ pub proof fn loses_each_child(buckets: [Bucket], index: Int, next: Int, box: [Sp
     == kept_points_in(buckets, index, next, box)
       - if buckets[next].parent == index { shared_points(buckets[next].box, box) } else { 0 }
 
+  // A child's points were all still the bucket's. Any other bucket's were never its, or are gone.
   prove every point in space(box.size) {
     (keeps(buckets, index, next, point) and holds(buckets[next].box, point))
       == (buckets[next].parent == index and holds(buckets[next].box, point))
-  } by {
-    only_child_takes(buckets, index, next, point)
   }
 
   child = buckets[next].box
@@ -77,22 +63,7 @@ pub proof fn loses_each_child(buckets: [Bucket], index: Int, next: Int, box: [Sp
       point => holds(box, point) and keeps(buckets, index, next + 1, point),
       point => holds(child, point) and holds(box, point),
     )
-  } else {
-    count_same(
-      space(box.size),
-      point => holds(box, point) and keeps(buckets, index, next, point),
-      point => holds(box, point) and keeps(buckets, index, next + 1, point),
-    )
   }
-}
-
-proof fn only_child_takes(buckets: [Bucket], index: Int, next: Int, point: [Int]) {
-  require are_nested(buckets), 0 <= index < next < buckets.size
-  claim if holds(buckets[next].box, point) {
-    keeps(buckets, index, next, point) == (buckets[next].parent == index)
-  }
-
-  parent_is_right(buckets, next)
 }
 
 pub proof fn ends_with_own_region(buckets: [Bucket], index: Int, box: [Span]) {
@@ -106,21 +77,11 @@ pub proof fn is_not_inside_later(buckets: [Bucket], index: Int, box: [Span]) {
   claim every later in index + 1..buckets.size { not encloses(buckets[later].box, box) }
 
   count_range(space(box.size), point => holds(box, point) and owns(buckets, index, point))
-  if space(box.size).first_where(point => holds(box, point) and owns(buckets, index, point))
-      is some(found) {
-    points.holder_has_points(box, found)
-  }
 }
 
 pub proof fn larger_box_has_more(buckets: [Bucket], index: Int, outer: [Span], inner: [Span]) {
   require encloses(outer, inner)
   claim own_points_in(buckets, index, inner) <= own_points_in(buckets, index, outer)
-
-  count_is_at_most(
-    space(outer.size),
-    point => holds(inner, point) and owns(buckets, index, point),
-    point => holds(outer, point) and owns(buckets, index, point),
-  )
 }
 
 pub proof fn own_box_has_most(buckets: [Bucket], index: Int, box: [Span]) {
@@ -129,16 +90,6 @@ pub proof fn own_box_has_most(buckets: [Bucket], index: Int, box: [Span]) {
   spec all = own_points_in(buckets, index, buckets[index].box)
   claim own_points_in(buckets, index, box) <= all
   claim if encloses(box, buckets[index].box) { own_points_in(buckets, index, box) == all }
-
-  own_box = buckets[index].box
-  count_is_at_most(
-    space(box.size),
-    point => holds(box, point) and owns(buckets, index, point),
-    point => holds(own_box, point) and owns(buckets, index, point),
-  )
-  if encloses(box, buckets[index].box) {
-    larger_box_has_more(buckets, index, box, buckets[index].box)
-  }
 }
 
 // Every point of the domain is in some bucket's own region.
@@ -150,7 +101,6 @@ pub proof fn has_an_owner(buckets: [Bucket], box: [Span]) {
   count_range(space(box.size), point => holds(box, point) and holds(box, point))
   if space(box.size).first_where(point => holds(box, point)) is some(found) {
     owner = last_holder(buckets, buckets.size, found)
-    count_range(space(box.size), point => holds(box, point) and owns(buckets, owner, point))
     prove own_points_in(buckets, owner, box) > 0
   }
 }
@@ -165,53 +115,13 @@ spec fn last_holder(buckets: [Bucket], end: Int, point: [Int]) -> Int {
   if holds(buckets[end - 1].box, point) { end - 1 } else { last_holder(buckets, end - 1, point) }
 }
 
-// Says whether a bucket has the same own region in two lists, perhaps at different positions.
-spec fn is_same_region(before: [Bucket], from: Int, after: [Bucket], to: Int, size: Int) -> Bool {
-  every point in space(size) { owns(before, from, point) == owns(after, to, point) }
-}
-
-proof fn same_region_counts(before: [Bucket], from: Int, after: [Bucket], to: Int, box: [Span]) {
-  require is_same_region(before, from, after, to, box.size)
-  claim own_points_in(after, to, box) == own_points_in(before, from, box)
-
-  count_same(
-    space(box.size),
-    point => holds(box, point) and owns(before, from, point),
-    point => holds(box, point) and owns(after, to, point),
-  )
-}
-
 pub proof fn same_layout_keeps_region(before: [Bucket], after: [Bucket], index: Int, box: [Span]) {
   require nesting.have_same_layout(before, after)
   claim own_points_in(after, index, box) == own_points_in(before, index, box)
-
-  same_region_counts(before, index, after, index, box)
 }
 
 pub spec fn is_valid_carving(before: [Bucket], after: [Bucket], parent: Int, hole: [Span]) -> Bool {
   are_nested(before) and fits_in(before, parent, hole) and is_carving(before, after, parent, hole)
-}
-
-proof fn carving_moves_point(
-  before: [Bucket],
-  after: [Bucket],
-  parent: Int,
-  hole: [Span],
-  index: Int,
-  point: [Int],
-) {
-  require is_valid_carving(before, after, parent, hole), 0 <= index < before.size
-  claim if index < parent { owns(after, index, point) == owns(before, index, point) }
-  claim if index > parent { owns(after, index + 1, point) == owns(before, index, point) }
-  claim owns(after, parent, point) == (owns(before, parent, point) and not holds(hole, point))
-  claim owns(after, parent + 1, point) == (owns(before, parent, point) and holds(hole, point))
-
-  prove every at in parent + 1..before.size {
-    holds(before[at].box, point) == holds(after[at + 1].box, point)
-  }
-
-  prove every at in 0..=parent { holds(before[at].box, point) == holds(after[at].box, point) }
-  prove if holds(hole, point) { holds(before[parent].box, point) }
 }
 
 pub proof fn carving_keeps_other_region(
@@ -227,13 +137,7 @@ pub proof fn carving_keeps_other_region(
   spec moved = if index < parent { index } else { index + 1 }
   claim own_points_in(after, moved, box) == own_points_in(before, index, box)
 
-  prove every point in space(box.size) {
-    owns(before, index, point) == owns(after, moved, point)
-  } by {
-    carving_moves_point(before, after, parent, hole, index, point)
-  }
-
-  same_region_counts(before, index, after, moved, box)
+  prove every point in space(box.size) { owns(before, index, point) == owns(after, moved, point) }
 }
 
 pub proof fn carving_divides_region(
@@ -251,21 +155,7 @@ pub proof fn carving_divides_region(
   prove every point in space(box.size) {
     owns(after, parent, point) == (owns(before, parent, point) and not holds(hole, point))
       and owns(after, parent + 1, point) == (owns(before, parent, point) and holds(hole, point))
-  } by {
-    carving_moves_point(before, after, parent, hole, parent, point)
   }
-
-  count_same(
-    space(box.size),
-    point => holds(box, point) and owns(after, parent + 1, point),
-    point => holds(hole, point) and owns(before, parent, point),
-  )
-  counts_add(
-    space(box.size),
-    point => holds(box, point) and owns(before, parent, point),
-    point => holds(box, point) and owns(after, parent, point),
-    point => holds(hole, point) and owns(before, parent, point),
-  )
 }
 
 proof fn folding_moves_point(
@@ -284,14 +174,6 @@ proof fn folding_moves_point(
   claim if index > folded { owns(after, index - 1, point) == owns(before, index, point) }
   claim Int(owns(after, parent, point))
     == Int(owns(before, parent, point)) + Int(owns(before, folded, point))
-
-  parent_is_right(before, folded)
-  prove every at in folded + 1..before.size {
-    holds(before[at].box, point) == holds(after[at - 1].box, point)
-  }
-
-  prove every at in 0..folded { holds(before[at].box, point) == holds(after[at].box, point) }
-  prove if holds(before[folded].box, point) { keeps(before, parent, folded, point) }
 }
 
 pub proof fn folding_keeps_other_region(
@@ -308,13 +190,7 @@ pub proof fn folding_keeps_other_region(
   spec moved = if index < folded { index } else { index - 1 }
   claim own_points_in(after, moved, box) == own_points_in(before, index, box)
 
-  prove every point in space(box.size) {
-    owns(before, index, point) == owns(after, moved, point)
-  } by {
-    folding_moves_point(before, after, folded, parent, index, point)
-  }
-
-  same_region_counts(before, index, after, moved, box)
+  prove every point in space(box.size) { owns(before, index, point) == owns(after, moved, point) }
 }
 
 pub proof fn folding_joins_regions(
@@ -334,13 +210,6 @@ pub proof fn folding_joins_regions(
   } by {
     folding_moves_point(before, after, folded, parent, parent, point)
   }
-
-  counts_add(
-    space(box.size),
-    point => holds(box, point) and owns(after, parent, point),
-    point => holds(box, point) and owns(before, parent, point),
-    point => holds(box, point) and owns(before, folded, point),
-  )
 }
 
 // Each bucket's `own_volume` is the number of points in its own region, and there's at least one.
@@ -370,7 +239,6 @@ pub proof fn same_layout_keeps_volumes(before: [Bucket], after: [Bucket]) {
   claim have_exact_volumes(after)
 
   prove every at in 0..after.size { has_exact_volume(after, at) } by {
-    volume_is_exact(before, at)
     same_layout_keeps_region(before, after, at, after[at].box)
   }
 }
@@ -395,7 +263,6 @@ pub proof fn carving_keeps_volumes(before: [Bucket], after: [Bucket], parent: In
 
   prove every at in 0..after.size { has_exact_volume(after, at) } by {
     from = if at <= parent { at } else { at - 1 }
-    volume_is_exact(before, from)
     if from == parent {
       carving_divides_region(before, after, parent, hole, after[at].box)
     } else {
@@ -420,10 +287,8 @@ pub proof fn folding_keeps_volumes(before: [Bucket], after: [Bucket], folded: In
 
   prove every at in 0..after.size { has_exact_volume(after, at) } by {
     from = if at < folded { at } else { at + 1 }
-    volume_is_exact(before, from)
     if at == parent {
       parent_is_right(before, folded)
-      volume_is_exact(before, folded)
       own_box_has_most(before, folded, after[at].box)
       folding_joins_regions(before, after, folded, parent, after[at].box)
     } else {

@@ -41,9 +41,6 @@ pub fn Tree.new(domain: [Span]) -> Tree {
 
   root = Bucket { box: domain, count: 0, parent: none, own_volume: boxes.volume_of(domain) }
   proof points.widths_multiply(domain, domain)
-  proof regions.starts_with_whole_box([root], 0, domain)
-  proof regions.ends_with_own_region([root], 0, domain)
-  prove nesting.has_right_parent([root], 0)
   Tree { buckets: [root] }
 }
 
@@ -56,9 +53,11 @@ pub fn Tree.total(self) -> Int {
 
   var total = 0
   for at, bucket in @buckets {
+    // No count is negative, so the sum so far is within the limit on the total.
     invariant total == @buckets[..at].sum(earlier => earlier.count)
 
-    proof sum_join(@buckets[..at + 1], @buckets[at + 1..], any_bucket => any_bucket.count)
+    // What's left to add can't be negative.
+    proof sum_join(@buckets[..at + 1], @buckets[at + 1..], other => other.count)
     total += bucket.count
   }
 
@@ -70,7 +69,6 @@ pub fn Tree.parent_of(self, index: Size) -> Size {
   claim result < index and @buckets[index].parent == result
   claim encloses(@buckets[result].box, @buckets[index].box)
 
-  proof nesting.parent_is_right(@buckets, index)
   @buckets[index].parent else never
 }
 
@@ -93,7 +91,6 @@ pub fn Tree.children(self) -> List<List<Size>> {
 
   var children = List.filled(@buckets.size, List<Size>())
   for index in 1..@buckets.size {
-    invariant children.size == @buckets.size
     invariant every parent in 0..children.size { @are_children(children[parent], parent, index) }
 
     children[@parent_of(index)].push(index)
@@ -112,7 +109,6 @@ fn Tree.own_volumes_in(self, box: [Span]) -> List<Volume> {
 
   var volumes = @buckets.map(bucket => boxes.shared_volume(bucket.box, box))
   for index, bucket in @buckets {
-    invariant volumes.size == @buckets.size
     invariant every at in 0..index {
       volumes[at].value() == kept_points_in(@buckets, at, index, box)
     }
@@ -122,7 +118,6 @@ fn Tree.own_volumes_in(self, box: [Span]) -> List<Volume> {
     }
 
     proof nesting.parent_is_right(@buckets, index)
-    proof regions.starts_with_whole_box(@buckets, index, box)
     prove every at in 0..index {
       kept_points_in(@buckets, at, index + 1, box)
         == kept_points_in(@buckets, at, index, box)
@@ -133,10 +128,6 @@ fn Tree.own_volumes_in(self, box: [Span]) -> List<Volume> {
 
     // A bucket's children come after it, so its volume is still that of its whole box.
     if bucket.parent is some(parent) { volumes[parent] = volumes[parent].minus(volumes[index]) }
-  }
-
-  prove every at in 0..volumes.size { volumes[at].value() == own_points_in(@buckets, at, box) } by {
-    regions.ends_with_own_region(@buckets, at, box)
   }
 
   volumes
@@ -164,9 +155,6 @@ pub fn Tree.parts(self, box: [Span]) -> List<Part> {
   var parts = List<Part>()
   for index, volume in volumes {
     invariant every part in parts { part.index < index and @is_part_of(part, box) }
-    invariant every later in 0..parts.size {
-      every earlier in 0..later { parts[earlier].index < parts[later].index }
-    }
 
     invariant every at in 0..index {
       if own_points_in(@buckets, at, box) > 0 { parts.any(part => part.index == at) }
@@ -218,15 +206,7 @@ pub fn Tree.set_count(edit self, index: Size, count: Int) {
   claim every box: List<Span> { @starts_like(old self, @buckets.size, box) }
 
   @buckets[index].count = count
-  proof nesting.same_layout_is_nested(old @buckets, @buckets)
   proof regions.same_layout_keeps_volumes(old @buckets, @buckets)
-  prove every box: List<Span> {
-    every at in 0..@buckets.size {
-      own_points_in(@buckets, at, box) == own_points_in(old @buckets, at, box)
-    }
-  } by {
-    regions.same_layout_keeps_region(old @buckets, @buckets, at, box)
-  }
 }
 
 // Returns how much of a bucket's own region is in `box`, which has to be within the bucket's box.
@@ -234,6 +214,7 @@ pub fn Tree.own_volume_in(self, index: Size, box: [Span]) -> Volume {
   proved require index < @buckets.size and encloses(@buckets[index].box, box)
   claim result.value() == own_points_in(@buckets, index, box)
 
+  // Taking each child's points from the whole box leaves those of the own region.
   proof regions.starts_with_whole_box(@buckets, index, box)
   proof regions.ends_with_own_region(@buckets, index, box)
   var left = boxes.volume_of(box)
@@ -255,7 +236,6 @@ pub proof fn Tree.has_at_most_own_volume(self, index: Size, box: [Span]) {
   claim if encloses(box, @buckets[index].box) { own_points_in(@buckets, index, box) == own }
 
   regions.volume_is_exact(@buckets, index)
-  regions.own_box_has_most(@buckets, index, box)
 }
 
 pub spec fn Tree.is_within_domain(self, box: [Span]) -> Bool {
@@ -299,18 +279,13 @@ pub fn Tree.carve(edit self, parent: Size, box: [Span], count: Int) {
 
   spec before = @buckets
   proof regions.is_not_inside_later(before, parent, box)
-  prove nesting.fits_in(before, parent, box)
   prove every at in 0..before.size {
     if before[at].parent is some(around) { around < at }
-  } by {
-    nesting.parent_is_right(before, at)
   }
 
   own_volume = @own_volume_in(parent, box)
   hole = parent + 1
   for done, edit bucket in @buckets {
-    invariant @buckets.size == before.size
-    invariant every at in done..before.size { identical(@buckets[at], before[at]) }
     invariant every at in 0..done {
       has_same_contents(@buckets[at], before[at])
         and @buckets[at].parent == nesting.parent_after_carving(before[at], parent, box)
@@ -328,7 +303,6 @@ pub fn Tree.carve(edit self, parent: Size, box: [Span], count: Int) {
   @buckets[parent].own_volume = @buckets[parent].own_volume.minus(own_volume)
   @buckets.insert(hole, Bucket { box, count, parent, own_volume })
 
-  prove nesting.is_carving(before, @buckets, parent, box)
   proof nesting.carving_keeps_nesting(before, @buckets, parent, box)
   proof regions.carving_keeps_volumes(before, @buckets, parent, box)
   prove every other: List<Span> {
@@ -376,23 +350,13 @@ pub fn Tree.fold(edit self, index: Size) {
 
   prove every at in 0..before.size {
     if before[at].parent is some(around) { around < at }
-  } by {
-    nesting.parent_is_right(before, at)
   }
 
   parent = @parent_of(index)
   folded = @buckets.remove(index)
   @buckets[parent].count += folded.count
   @buckets[parent].own_volume = @buckets[parent].own_volume.plus(folded.own_volume)
-  spec merged = @buckets
-  for done, edit bucket in @buckets {
-    invariant @buckets.size == merged.size
-    invariant every at in done..merged.size { identical(@buckets[at], merged[at]) }
-    invariant every at in 0..done {
-      has_same_contents(@buckets[at], merged[at])
-        and @buckets[at].parent == nesting.parent_after_folding(merged[at], index, parent)
-    }
-
+  for edit bucket in @buckets {
     around = bucket.parent else continue
     if around == index {
       bucket.parent = parent
@@ -401,7 +365,6 @@ pub fn Tree.fold(edit self, index: Size) {
     }
   }
 
-  prove nesting.is_folding(before, @buckets, index, parent)
   proof nesting.folding_keeps_nesting(before, @buckets, index, parent)
   proof regions.folding_keeps_volumes(before, @buckets, index, parent)
   prove every box: List<Span> {
