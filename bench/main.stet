@@ -43,6 +43,18 @@ fn measure_lookups(budget: Int) {
   Console.print("lookups, budget {budget}: learn {(Clock.monotonic() - start) / searches}")
 }
 
+// A box that crosses every bucket of a full histogram needs about as many merges as the budget.
+fn measure_crossing(budget: Int) {
+  var histogram = Histogram.new([Span { low: 0 }, Span { low: 0 }], budget)
+  for key in 1..budget {
+    histogram.learn([Span { low: key * 10, high: key * 10 + 4 }, Span {}], 1_000)
+  }
+
+  start = Clock.monotonic()
+  histogram.learn([Span {}, Span { low: 500, high: 600 }], 10_000_000)
+  Console.print("one crossing box, budget {budget}: learn {Clock.monotonic() - start}")
+}
+
 fn scaled(box: [Span], scale: Int) -> List<Span> {
   box.map(span => Span { low: span.low * scale, high: (span.high + 1) * scale - 1 })
 }
@@ -55,4 +67,5 @@ fn main() {
   measure(columns: 2, budget: 1_000)
   measure(columns: 4, budget: 1_000)
   measure_lookups(budget: 1_000)
+  for budget in [100, 300, 1_000] { measure_crossing(budget) }
 }
