@@ -5,6 +5,7 @@
 - **When does feedback "match" the estimate?** Here, when the count equals the prediction, which is the estimate rounded to a whole number. There's no tolerance beyond that.
 - **Is the total fixed?** Here it isn't. It starts at 0 and is learned like any other count, since the package is only given boxes and counts. Only merging has to preserve it.
 - **Which feedback "supports" a prediction?** Here, only the answers that are still remembered. The buckets keep what older ones taught, but a box that nobody has searched lately has a support of 0.
+- **How long may one `learn` take?** The spec sets no limit, and there's none here. A box that crosses every bucket takes time that grows with the cube of the budget, as README.md shows. Limiting the buckets that one answer may carve would bound that, but would change what's learned.
 
 ## Rules that must always hold
 1. Any two buckets nest or stay apart.
@@ -13,6 +14,8 @@
 4. Feedback that matches the current estimate creates no new bucket.
 5. Merging buckets preserves the whole-number total exactly.
 6. Feedback that's refused changes nothing.
+7. Each bucket's `parent` is the smallest bucket around it, no two buckets have the same box, and no bucket's own region is empty.
+8. No call panics or runs forever.
 
 ## Other rules that a user would notice
 - A box is clipped to the domain. One that's then empty is predicted to have 0 records, with no support.
@@ -22,4 +25,6 @@
 - After a wrong prediction, the buckets are refitted to the remembered answers, newest last. So predictions for other boxes can move too.
 - An answer is outdated once a later one contradicts it, by giving a box more records than one around it, or the same box another count. It's then neither refitted nor counted as support, but stays in the recent error.
 - "Most alike" means the merge that misplaces the fewest records. A bucket may merge with its parent, or with the nearest sibling that's alike enough, if the box around the two crosses no other bucket.
+- Changing the budget leaves the remembered answers alone.
+- The recent error's factors treat a count of 0 as 1, whether it was found or predicted.
 - Once the budget is full, an answer may be learned only roughly, or its buckets merged away at once.

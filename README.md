@@ -41,7 +41,7 @@ To watch it learn a table, and see the two drawn side by side, run `stet run dem
 
 ## Speed
 
-These are from bench/main.stet, on clustered tables of 20,000 rows. The error is on new searches after 1,000 answers, as a share of the rows that they find. The time to predict grows with the budget, and the time to learn with about its square, so budgets in the hundreds suit it best.
+These are from bench/main.stet, on clustered tables of 20,000 rows. The error is on new searches after 1,000 answers, as a share of the rows that they find. The time to predict grows with the budget, and the usual time to learn with about its square, so budgets in the hundreds suit it best.
 
 | Columns | Budget | Predict | Learn | Error |
 |-|-|-|-|-|
@@ -50,19 +50,40 @@ These are from bench/main.stet, on clustered tables of 20,000 rows. The error is
 | 8 | 100 | 4 µs | 0.6 ms | 24% |
 | 4 | 1,000 | 20 µs | 27 ms | 5% |
 
+**The slowest answers take time that grows with the cube of the budget.** A box that crosses every bucket of a full histogram needs about as many merges as there are buckets. In the benchmark, one such `learn` takes 30 ms at a budget of 100, 0.7 s at 300 and 27 s at 1,000. A `set_budget` from 1,000 down to 1 can take seconds too. So with a large budget, don't make a query wait for either.
+
 ## What's proved
 
-These hold for every call that returns:
-- Any two buckets nest or stay apart.
-- No bucket's count is negative.
-- There are never more buckets than the budget.
+These hold for any domain, any number of columns and any series of calls.
+
+**Calls**
+- No call panics, and every call ends.
+- Feedback that's refused changes nothing.
+- A count of 0 or more, for a box that reaches into the domain, is only refused for making too many records. It's always accepted if the total, plus 129 times the sum of its count and the remembered ones, is at most 2^53.
 - Feedback that matches the prediction leaves every bucket as it was.
+- Each accepted answer for a box that reaches into the domain is remembered, with its clipped box and what was predicted. Only the oldest is forgotten, when the memory is full, and only those that it contradicts become outdated.
 - Merging keeps the total exactly, whether `learn` or `set_budget` asks for it.
-- Feedback that's refused changes nothing. A count of 0 or more, for a box that reaches into the domain, is only refused for making too many records.
+- `set_budget` leaves the remembered answers alone, and the buckets too if they fit.
 
-That a prediction isn't negative is checked on every call. Indexes and sums that aren't proved safe are checked at run time too.
+**Buckets**
+- Any two nest or stay apart, and no two have the same box. The first one's box is the domain.
+- Each `parent` is the smallest bucket around.
+- Each bucket has a point of its own, which is in no bucket inside it.
+- No count is negative, and there are never more buckets than the budget.
+- A prediction starts from the exact number of points that its box has in each bucket's own region, and the exact size of that region.
 
-The rest is only tested:
-- Predictions, each bucket's `parent` and the choice of which buckets merge are compared with a point-by-point model on a small grid.
+### Where the proofs stop
+- **They stop at floats.** An estimate, and the change that a refit makes, are worked out in floats and then clamped to a range. So "no prediction is negative" and "no call panics" hold whatever the floats do. That the clamps never have to act is only tested.
+- They don't say how long a call takes, or that there's enough memory for it.
+- A budget or a memory below 1 is the caller's mistake, which panics at the call unless the caller's code is proved to avoid it.
+- They rely on the claims of Stet's own `big` and std.
+- This package has `must not panic`, but Stet doesn't carry that proof over to a program that imports it. Such a program can't put its calls of `learn` or `predict` under that line.
+
+### What's only tested
+- The counts that predictions give are compared with exact models, on an 8 by 8 grid and in three columns of any Int. The choice of which buckets merge is compared on the grid.
 - While there's room in the budget, an answer of up to 10^12 is predicted exactly right after it's learned, even for a sliver of a huge domain.
-- Support and the recent error are tested on examples. Accuracy, and catching up when the records change, are tested on made-up tables.
+- The values of support and the recent error are compared with a plain list of answers, in three columns.
+- How an answer's records are shared among the buckets, which domains and boxes are refused, and the default memory are tested on examples.
+- Accuracy, and catching up when the records change, are tested on made-up tables.
+
+The claims are on the calls in histogram.stet, and in proved.stet. core/points.stet, core/nesting.stet and core/regions.stet define their terms.
