@@ -162,6 +162,19 @@ test "an answer that there's no room for doesn't add up when it's repeated" {
   expect histogram.total() == 1000
 }
 
+test "three answers that there's no room for don't add up when they take turns" {
+  var histogram = Histogram.new(line(0, 999_999), budget: 2)
+  histogram.learn(line(0, 999_999), 2700)
+  for _ in 0..200 {
+    histogram.learn(line(8, 8), 0)
+    histogram.learn(line(5, 6), 1700)
+    histogram.learn(line(0, 9), 2700)
+  }
+
+  // The table's size is forgotten after 128 answers, and then no search covers the rest.
+  expect histogram.total() < 2 * 2700
+}
+
 test "an answer that would take the total too high changes nothing" {
   var histogram = Histogram.new(line(0, 9), budget: 10)
   histogram.learn(line(0, 4), max_records)
