@@ -35,7 +35,7 @@ To watch it learn a table, and see the two drawn side by side, run `stet run dem
 | `buckets()`, `total()` | Return each bucket's `box`, `count` and `parent`, and the sum of the counts. A bucket's count leaves out the buckets inside it. |
 
 - **Support** counts the remembered answers that bear on a box. One for the same box adds 1, and one that overlaps it adds the fraction of their joint volume that they share. At 0, the prediction rests on older answers or on none.
-- **If you know the table's size, teach it now and then,** with `learn(domain, rows)`. The total is an estimate like any other. Searches that all land on dense spots make it drift high, by 10% to 50% on our four-column tables.
+- **If you know the table's size, teach it now and then,** with `learn(domain, rows)`. The total is an estimate like any other. Searches that all land on dense spots make it drift high. After 40,000 of them at a budget of 100, it was about 25% too high on a table of four columns, and 2.6 times the size on one of eight. Once the budget is full, it may not fall when the table shrinks.
 - **Coordinates are Ints,** so scale prices and times to whole numbers. Every record has to lie in the domain, and a tight one is learned faster.
 - **Limits** come from the floats that estimates are made in: 2^53 records, and a domain of 10^300 points, which is 15 columns of any Int.
 
@@ -47,7 +47,7 @@ These are from bench/main.stet, on clustered tables of 20,000 rows. The error is
 |-|-|-|-|-|
 | 2 | 100 | 4 µs | 0.5 ms | 2% |
 | 4 | 100 | 4 µs | 0.6 ms | 9% |
-| 8 | 100 | 4 µs | 0.6 ms | 24% |
+| 8 | 100 | 4 µs | 0.6 ms | 25% |
 | 4 | 1,000 | 20 µs | 27 ms | 5% |
 
 **The slowest answers take time that grows with the cube of the budget.** A box that crosses every bucket of a full histogram needs about as many merges as there are buckets. In the benchmark, one such `learn` takes 30 ms at a budget of 100, 0.7 s at 300 and 27 s at 1,000. A `set_budget` from 1,000 down to 1 can take seconds too. So with a large budget, don't make a query wait for either.
@@ -84,6 +84,6 @@ These hold for any domain, any number of columns and any series of calls.
 - While there's room in the budget, an answer of up to 10^12 is predicted exactly right after it's learned, even for a sliver of a huge domain.
 - The values of support and the recent error are compared with a plain list of answers, in three columns.
 - How an answer's records are shared among the buckets, which domains and boxes are refused, and the default memory are tested on examples.
-- Accuracy, and catching up when the records change, are tested on made-up tables.
+- Accuracy, catching up when the records change, and how far the total drifts over long runs are tested on made-up tables.
 
 The claims are on the calls in histogram.stet, and in proved.stet. core/points.stet, core/nesting.stet and core/regions.stet define their terms.

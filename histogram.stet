@@ -197,6 +197,10 @@ fn Histogram.corrected_tree(self, answer: Answer) -> Tree fails CountError {
   var answers = @history.still_holding(after: answer)
   answers.push(answer)
   learning.reconcile(edit next, answers) catch _ { fail :too_many_records }
+  if next.buckets.size >= @budget {
+    learning.restore_total(edit next, @tree.total(), answer.box, answers)
+  }
+
   merging.shrink_to(edit next, @budget)
   next
 }

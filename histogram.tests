@@ -175,6 +175,62 @@ test "three answers that there's no room for don't add up when they take turns" 
   expect histogram.total() < 2 * 2700
 }
 
+// Makes three buckets: 100 records at 0 to 9, 200 at 20 to 29, and 700 in the rest of 0 to 999. The
+// answers that taught it are forgotten.
+fn three_buckets(budget: Budget) -> Histogram {
+  var histogram = Histogram.new(line(0, 999), budget, memory: 8)
+  histogram.learn(line(0, 999), 1000)
+  histogram.learn(line(0, 9), 100)
+  for _ in 0..8 { histogram.learn(line(20, 29), 200) }
+  histogram
+}
+
+fn counts(histogram: Histogram) -> List<Int> { histogram.buckets().map(bucket => bucket.count) }
+
+test "with a full budget, the bucket around a box makes up its gain or loss, as far as it can" {
+  var histogram = three_buckets(budget: 3)
+  histogram.learn(line(0, 9), 150)
+  expect counts(histogram) == [650, 200, 150]
+
+  histogram.learn(line(0, 9), 30)
+  expect counts(histogram) == [770, 200, 30]
+
+  histogram.learn(line(0, 9), 5000)
+  expect counts(histogram) == [0, 200, 5000]
+
+  histogram.learn(line(0, 9), 30)
+  expect counts(histogram) == [0, 200, 30]
+}
+
+test "of the buckets around a box, the fullest makes up its gain" {
+  middle = each(300, 800)
+  var histogram = Histogram.new(line(0, 999), budget: 3, memory: 1)
+  histogram.learn(line(0, 999), 1000)
+  histogram.learn(line(0, 499), middle)
+  for _ in 0..2 { histogram.learn(line(0, 9), 100) }
+
+  histogram.learn(line(0, 9), 150)
+  expect counts(histogram) == if middle == 300 { [650, 200, 150] } else { [200, 650, 150] }
+}
+
+test "while there's room, a bucket's gain changes the total" {
+  var histogram = three_buckets(budget: 4)
+  histogram.learn(line(0, 9), 150)
+  expect counts(histogram) == [700, 200, 150]
+}
+
+test "a bucket makes up nothing once half of it has been searched, and repeats don't count" {
+  var histogram = three_buckets(budget: 3)
+  for _ in 0..4 { histogram.learn(line(100, 379), 200) }
+  histogram.learn(line(0, 9), 150)
+  expect counts(histogram) == [650, 200, 150]
+
+  // That makes 490 of its 980 points.
+  histogram.learn(line(400, 609), histogram.predict(line(400, 609)).count)
+  histogram.learn(line(0, 9), 250)
+  expect histogram.total() >= 1100
+}
+
 test "an answer that would take the total too high changes nothing" {
   var histogram = Histogram.new(line(0, 9), budget: 10)
   histogram.learn(line(0, 4), max_records)
