@@ -362,6 +362,28 @@ test "a new answer is reconciled with earlier ones" {
   expect (histogram.predict(line(0, 59)).count - 600).abs() <= 15
 }
 
+test "where answers can't all be true, a newer one wins over an older" {
+  var histogram = Histogram.new(line(0, 99), budget: 10)
+  histogram.learn(line(0, 49), 100)
+  histogram.learn(line(0, 24), 80)
+  histogram.learn(line(25, 49), 80)
+
+  // No two of those contradict each other, so this refits to all three.
+  histogram.learn(line(90, 99), 7)
+  expect histogram.predict(line(0, 24)).count == 80
+  expect histogram.predict(line(25, 49)).count == 80
+}
+
+test "records that are found among empty buckets are spread evenly" {
+  var histogram = Histogram.new(line(0, 99), budget: 10)
+  histogram.learn(line(0, 9), 5)
+  histogram.learn(line(0, 99), 0)
+  expect counts(histogram) == [0, 0]
+
+  histogram.learn(line(0, 99), 1000)
+  expect counts(histogram) == [900, 100]
+}
+
 test "an answer that's been contradicted doesn't hold the buckets back" {
   var histogram = Histogram.new(line(0, 99), budget: 10)
   histogram.learn(line(0, 99), 1000)
