@@ -7,6 +7,7 @@
 - **Should the total follow a table that shrinks?** With a full budget it often doesn't, until the size is taught again. A box's loss looks just like the ups and downs of learning, so it goes to an unexplored bucket around the box. Letting the total move freely instead makes it grow without end on a table that never changes.
 - **Is it acceptable that the total can still drift?** It keeps the highest value that the searched places ever needed. Records can also still leak into a large bucket that the searches overlap but don't lie inside, mostly with a small budget or memory. Taking them back from there would keep a growing table from being learned. The alternative is to hold the total at the last size that was taught, which is wrong once the table changes.
 - **Which feedback "supports" a prediction?** Here, only the answers that are still remembered. The buckets keep what older ones taught, but a box that nobody has searched lately has a support of 0.
+- **Should an answer that disagrees with a prediction support it?** Here it does. At a budget of 1, a point that's been found 128 times to have 900 records can be predicted to have 0, with a support of 128. The alternative is to weigh each answer by how well the buckets fit it, which would take an estimate for each overlapping answer in every `predict`.
 - **How long may one `learn` take?** The spec sets no limit, and there's none here. A box that crosses every bucket takes time that grows with the cube of the budget, as README.md shows. Limiting the buckets that one answer may carve would bound that, but would change what's learned.
 
 ## Rules that must always hold
@@ -25,7 +26,7 @@
 - A box with the wrong number of spans, a negative count, and an answer that would take the total past 2^53 at any step of learning it are all refused.
 - If an answer's box lies in one bucket's own region, or takes in less than 1% of one, the rest of that bucket keeps what's left of its count. Otherwise the box's gain or loss changes the total, apart from the next rule.
 - Once the budget is full, whatever an answer and its refits would add to the total, or take from it, is made up by the fullest unexplored bucket around its box. That bucket can't go below 0, and an empty one isn't used. A bucket is unexplored if the remembered boxes' shares of its own region, each counted once, add up to less than half.
-- After a wrong prediction, the buckets are refitted to the remembered answers, newest last. So predictions for other boxes can move too.
+- After a wrong prediction, the buckets are refitted to the remembered answers, newest last. That includes the one that's about to be forgotten. So predictions for other boxes can move too.
 - An answer is outdated once a later one contradicts it, by giving a box more records than one around it, or the same box another count. It's then neither refitted nor counted as support, but stays in the recent error.
 - "Most alike" means the merge that misplaces the fewest records. A bucket may merge with its parent, or with the nearest sibling that's alike enough, if the box around the two crosses no other bucket.
 - Changing the budget leaves the remembered answers alone.

@@ -34,7 +34,7 @@ To watch it learn a table, and see the two drawn side by side, run `stet run dem
 | `set_budget(budget)` | Changes the budget, and merges buckets to fit. |
 | `buckets()`, `total()` | Return each bucket's `box`, `count` and `parent`, and the sum of the counts. A bucket's count leaves out the buckets inside it. |
 
-- **Support** counts the remembered answers that bear on a box. One for the same box adds 1, and one that overlaps it adds the fraction of their joint volume that they share. At 0, the prediction rests on older answers or on none.
+- **Support** counts the remembered answers that bear on a box. One for the same box adds 1, and one that overlaps it adds the fraction of their joint volume that they share. At 0, the prediction rests on older answers or on none. Support doesn't check that those answers agree with the prediction, and with a full budget they may not.
 - **If you know the table's size, teach it now and then,** with `learn(domain, rows)`. The total is an estimate like any other. Searches that all land on dense spots make it drift high. After 40,000 of them at a budget of 100, it was about 25% too high on a table of four columns, and 2.6 times the size on one of eight. Once the budget is full, it may not fall when the table shrinks.
 - **Coordinates are Ints,** so scale prices and times to whole numbers. Every record has to lie in the domain, and a tight one is learned faster.
 - **Limits** come from the floats that estimates are made in: 2^53 records, and a domain of 10^300 points, which is 15 columns of any Int.
@@ -70,10 +70,11 @@ These hold for any domain, any number of columns and any series of calls.
 - Each `parent` is the smallest bucket around.
 - Each bucket has a point of its own, which is in no bucket inside it.
 - No count is negative, and there are never more buckets than the budget.
-- A prediction starts from the exact number of points that its box has in each bucket's own region, and the exact size of that region.
+- The size of each bucket's own region, and how many of a box's points are in it, are counted exactly. Turning those into a prediction is only tested.
 
 ### Where the proofs stop
 - **They stop at floats.** An estimate, and the change that a refit makes, are worked out in floats and then clamped to a range. So "no prediction is negative" and "no call panics" hold whatever the floats do. That the clamps never have to act is only tested.
+- **They don't say that anything is learned.** A `learn` that only remembered its answers, or a `predict` that always said 0, would meet them. The tests below cover that.
 - They don't say how long a call takes, or that there's enough memory for it.
 - A budget or a memory below 1 is the caller's mistake, which panics at the call unless the caller's code is proved to avoid it.
 - They rely on the claims of Stet's own `big` and std.

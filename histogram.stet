@@ -56,9 +56,9 @@ CountError is Shown {
   }
 }
 
-// `support` is how many remembered answers the count rests on. An answer for the same box adds 1,
-// one that overlaps it adds the fraction of their joint volume that they share, and others add
-// nothing.
+// `support` is how many remembered answers bear on the box, whether or not they agree with the
+// count. An answer for the same box adds 1, one that overlaps it adds the fraction of their joint
+// volume that they share, and others add nothing.
 pub data Prediction { count: Int, support: F64 }
 
 // The most buckets that a histogram may have, counting the one for the whole domain.
