@@ -9,3 +9,10 @@ test "each portion is within 1 of its exact share" (amount: u32, first: u8, othe
     expect (F64(portion) - F64(amount) * weights[index] / weights.sum()).abs() < 1.0
   }
 }
+
+// Drawn weights seldom tie, so these are made to, on both sides of the middle share.
+test "a whole share between two halves is given exactly" (before: u16, middle: u16, after: u16) {
+  shares = [F64(before) + 0.5, F64(middle), F64(after) + 0.5]
+  portions = apportion(Int(before) + middle + after + 1, shares)
+  expect portions[1] == middle
+}
