@@ -7,9 +7,10 @@ pub fn apportion(amount: Int, weights: [F64]) -> List<Int> {
   whole = weights.sum()
   var portions = List<Int>(), weight_so_far = 0.0, given = 0
   for weight in weights[..weights.size - 1] {
-    // Rounding the running total, and not each portion, keeps the errors from adding up.
+    // Rounding the running total, and not each portion, keeps the errors from adding up. Dividing
+    // last keeps an exact half exact, so that ties all round the same way.
     weight_so_far += weight
-    due = (F64(amount) * (weight_so_far / whole)).round().to_int_clamped(given, amount)
+    due = (F64(amount) * weight_so_far / whole).round().to_int_clamped(given, amount)
     portions.push(due - given)
     given = due
   }
