@@ -1,10 +1,10 @@
 # Notes
 
 ## Open questions about the spec
+- **Should a run also protect the total from an answer that there's no room for?** Here it only stops the making up. A full histogram still carves at most three holes from a bucket, and still merges. So a box that crosses most of the buckets is learned roughly, and each refit to it moves records outside it too. In one two-column case, emptying a tenth of a table during a run took the total from 1,049,000 to 578,000, where a copy with room said 948,000, and 50 answers later it was 87,000. Carving without that limit only put this off by a few answers, and made an eight-column purge take 6 s in place of 0.3 ms.
 - **What is a coordinate?** The spec doesn't say. Here it's a whole number, and a range includes both of its ends, as SQL's BETWEEN does. A caller scales prices or times to whole numbers.
 - **When does feedback "match" the estimate?** Here, when the count equals the prediction, which is the estimate rounded to a whole number. There's no tolerance beyond that.
 - **Is the total fixed?** Here it isn't. It starts at 0 and is learned like any other count, since the package is only given boxes and counts. Only merging has to preserve it.
-- **Should the total follow a table that shrinks?** With a full budget it often doesn't, until the size is taught again. A box's loss looks just like the ups and downs of learning, so it goes to an unexplored bucket around the box. Letting the total move freely instead makes it grow without end on a table that never changes.
 - **Is it acceptable that the total can still drift?** It keeps the highest value that the searched places ever needed. Records can also still leak into a large bucket that the searches overlap but don't lie inside, mostly with a small budget or memory. Taking them back from there would keep a growing table from being learned. The alternative is to hold the total at the last size that was taught, which is wrong once the table changes.
 - **Which feedback "supports" a prediction?** Here, only the answers that are still remembered. The buckets keep what older ones taught, but a box that nobody has searched lately has a support of 0.
 - **Should an answer that disagrees with a prediction support it?** Here it does. At a budget of 1, a point that's been found 128 times to have 900 records can be predicted to have 0, with a support of 128. The alternative is to weigh each answer by how well the buckets fit it, which would take an estimate for each overlapping answer in every `predict`.
@@ -16,16 +16,19 @@
 3. There are never more buckets than the budget.
 4. Feedback that matches the current estimate creates no new bucket.
 5. Merging buckets preserves the whole-number total exactly.
-6. Feedback that's refused changes nothing.
+6. Feedback that's refused changes nothing, including how later answers are learned.
 7. Each bucket's `parent` is the smallest bucket around it, no two buckets have the same box, and no bucket's own region is empty.
 8. No call panics or runs forever.
+9. During the run after a shown change, no gain or loss is made up elsewhere just because the budget is full.
 
 ## Other rules that a user would notice
 - A box is clipped to the domain. One that's then empty is predicted to have 0 records, with no support.
 - A count of 0 for such a box is ignored, and doesn't count toward the recent error. A count above 0 is refused.
 - A box with the wrong number of spans, a negative count, and an answer that would take the total past 2^53 at any step of learning it are all refused.
 - If an answer's box lies in one bucket's own region, or takes in less than 1% of one, the rest of that bucket keeps what's left of its count. Otherwise the box's gain or loss changes the total, apart from the next rule.
-- Once the budget is full, whatever an answer and its refits would add to the total, or take from it, is made up by the fullest unexplored bucket around its box. That bucket can't go below 0, and an empty one isn't used. A bucket is unexplored if the remembered boxes' shares of its own region, each counted once, add up to less than half.
+- Outside a run, once the budget is full, whatever an answer and its refits would add to the total, or take from it, is made up by the fullest unexplored bucket around its box. That bucket can't go below 0, and an empty one isn't used. A bucket is unexplored if the remembered boxes' shares of its own region, each counted once, add up to less than half.
+- An answer can show a change even if it matches its prediction, or the budget has room. The answer that it contradicts may be the one that's about to be forgotten.
+- Each answer that's remembered uses up one place in a run. Refused or ignored feedback neither starts a run nor uses it up, and changing the budget leaves it alone.
 - After a wrong prediction, the buckets are refitted to the remembered answers, newest last. That includes the one that's about to be forgotten. So predictions for other boxes can move too.
 - An answer is outdated once a later one contradicts it, by giving a box more records than one around it, or the same box another count. It's then neither refitted nor counted as support, but stays in the recent error.
 - "Most alike" means the merge that misplaces the fewest records. A bucket may merge with its parent, or with the nearest sibling that's alike enough, if the box around the two crosses no other bucket.

@@ -67,7 +67,15 @@ pub type Budget = Int where it >= 1
 // How many of the latest answers a histogram remembers.
 pub type Memory = Int where it >= 1
 
-pub type Histogram { tree: Tree, history: History, pub readonly budget: Budget }
+pub type Histogram {
+  tree: Tree,
+  history: History,
+  pub readonly budget: Budget,
+  // An answer that shows a change starts a run, in which gains and losses are taken to be real.
+  // This many more answers are in the run.
+  run_left: Int = 0,
+}
+  claim 0 <= @run_left < @history.capacity
   claim @tree.buckets.size <= @budget
   claim @tree.exact_total() <= max_records
   claim @history.is_within(@tree.domain())
@@ -82,6 +90,7 @@ pub fn Histogram.new(domain: [Span], budget: Budget, memory: Memory = 128) -> Hi
       and result.budget == budget
       and result.history.capacity == memory
       and result.history.answers.is_empty()
+      and result.run_left == 0
   }
 
   if domain.is_empty() or boxes.is_empty(domain) { fail :empty }
@@ -142,6 +151,16 @@ pub fn Histogram.learn(edit self, box: [Span], count: Int) fails WrongDimensions
     if prediction.count == count { identical(@buckets(), (old self).buckets()) }
   }
 
+  // An answer that shows a change starts a run, and each that's remembered uses one place in it.
+  spec shows_change = (old self).clip(box) returns clipped
+    and (old @history).is_upset_by(clipped, count, (old self).total())
+  claim if succeeds and (old self).clip(box) returns clipped and not boxes.is_empty(clipped) {
+    @run_left == if shows_change { @history.capacity - 1 } else { max(old @run_left - 1, 0) }
+  }
+
+  // During a run, no other bucket makes up a gain or loss.
+  claim if shows_change or old @run_left > 0 { learning.restore_total never called }
+
   // Feedback that could be true is only refused if the total would be too large, and that takes
   // counts that come near the limit.
   spec has_room = (old self).has_room_for(count)
@@ -160,8 +179,10 @@ pub fn Histogram.learn(edit self, box: [Span], count: Int) fails WrongDimensions
   }
 
   answer = Answer { box: clipped, count, predicted: @estimate(clipped) }
-  if answer.predicted != count { @tree = @corrected_tree(answer) }
+  run = if @history.shows_change(answer, @total()) { @history.capacity } else { @run_left }
+  if answer.predicted != count { @tree = @corrected_tree(answer, is_in_run: run > 0) }
   @history.record(answer)
+  @run_left = max(run - 1, 0)
 }
 
 // Says how far off the predictions for the remembered answers were, before each was learned.
@@ -171,7 +192,7 @@ pub fn Histogram.recent_error(self) -> RecentError? { @history.recent_error() }
 // Changes the budget, and merges buckets if there are now too many.
 pub fn Histogram.set_budget(edit self, budget: Budget) {
   claim @budget == budget and @buckets().size == min((old self).buckets().size, budget)
-  claim @total() == (old self).total()
+  claim @total() == (old self).total() and @run_left == old @run_left
   claim identical(@history, old @history) and @buckets()[0].box == (old self).buckets()[0].box
   claim if (old self).buckets().size <= budget { identical(@buckets(), (old self).buckets()) }
 
@@ -185,9 +206,13 @@ spec fn Histogram.has_room_for(self, count: Int) -> Bool {
 }
 
 // This works on a copy, so that an answer that's refused changes nothing.
-fn Histogram.corrected_tree(self, answer: Answer) -> Tree fails CountError {
+fn Histogram.corrected_tree(self, answer: Answer, is_in_run: Bool) -> Tree fails CountError {
   proved require answer.is_within(@tree.domain())
   claim if succeeds { result.domain() == @tree.domain() }
+  claim if succeeds {
+    result.buckets.size <= @budget and result.exact_total() <= max_records
+  }
+
   claim if @has_room_for(answer.count) { succeeds }
 
   var next = copy @tree
@@ -197,7 +222,7 @@ fn Histogram.corrected_tree(self, answer: Answer) -> Tree fails CountError {
   var answers = @history.still_holding(after: answer)
   answers.push(answer)
   learning.reconcile(edit next, answers) catch _ { fail :too_many_records }
-  if next.buckets.size >= @budget {
+  if next.buckets.size >= @budget and not is_in_run {
     learning.restore_total(edit next, @tree.total(), answer.box, answers)
   }
 

@@ -187,17 +187,27 @@ fn three_buckets(budget: Budget) -> Histogram {
 
 fn counts(histogram: Histogram) -> List<Int> { histogram.buckets().map(bucket => bucket.count) }
 
+// Fills a memory of up to 8 with answers that change nothing, so that the next contradicts none.
+fn forget_answers(edit histogram: Histogram) {
+  for _ in 0..8 {
+    histogram.learn(line(999, 999), histogram.predict(line(999, 999)).count)
+  }
+}
+
 test "with a full budget, the bucket around a box makes up its gain or loss, as far as it can" {
   var histogram = three_buckets(budget: 3)
   histogram.learn(line(0, 9), 150)
   expect counts(histogram) == [650, 200, 150]
 
+  forget_answers(edit histogram)
   histogram.learn(line(0, 9), 30)
   expect counts(histogram) == [770, 200, 30]
 
+  forget_answers(edit histogram)
   histogram.learn(line(0, 9), 5000)
   expect counts(histogram) == [0, 200, 5000]
 
+  forget_answers(edit histogram)
   histogram.learn(line(0, 9), 30)
   expect counts(histogram) == [0, 200, 30]
 }
@@ -207,7 +217,8 @@ test "of the buckets around a box, the fullest makes up its gain" {
   var histogram = Histogram.new(line(0, 999), budget: 3, memory: 1)
   histogram.learn(line(0, 999), 1000)
   histogram.learn(line(0, 499), middle)
-  for _ in 0..2 { histogram.learn(line(0, 9), 100) }
+  histogram.learn(line(0, 9), 100)
+  forget_answers(edit histogram)
 
   histogram.learn(line(0, 9), 150)
   expect counts(histogram) == if middle == 300 { [650, 200, 150] } else { [200, 650, 150] }
@@ -225,9 +236,13 @@ test "a bucket makes up nothing once half of it has been searched, and repeats d
   histogram.learn(line(0, 9), 150)
   expect counts(histogram) == [650, 200, 150]
 
-  // That makes 490 of its 980 points.
-  histogram.learn(line(400, 609), histogram.predict(line(400, 609)).count)
-  histogram.learn(line(0, 9), 250)
+  // That makes 490 of its 980 points. It also pushes out the answers for 20 to 29, so that the next
+  // one shows no change.
+  for _ in 0..3 {
+    histogram.learn(line(400, 609), histogram.predict(line(400, 609)).count)
+  }
+
+  histogram.learn(line(20, 29), 300)
   expect histogram.total() >= 1100
 }
 

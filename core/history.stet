@@ -56,9 +56,21 @@ pub spec fn History.follows(self, earlier: History, answer: Answer) -> Bool {
 }
 
 spec fn is_kept(before: Answer, after: Answer, latest: Answer) -> Bool {
-  is_contradicted = (encloses(before.box, latest.box) and latest.count > before.count)
-    or (encloses(latest.box, before.box) and before.count > latest.count)
+  is_contradicted = before.is_contradicted_by(latest.box, latest.count)
   after == Answer { ..before, is_outdated: before.is_outdated or is_contradicted }
+}
+
+spec fn Answer.is_contradicted_by(self, box: [Span], count: Int) -> Bool {
+  (encloses(@box, box) and count > @count) or (encloses(box, @box) and @count > count)
+}
+
+// Says whether a count contradicts an answer that isn't outdated, by more than 1% of `total`.
+pub spec fn History.is_upset_by(self, box: [Span], count: Int, total: Int) -> Bool {
+  any earlier in @answers {
+    not earlier.is_outdated
+      and earlier.is_contradicted_by(box, count)
+      and 100 * (earlier.count - count).abs() > total
+  }
 }
 
 pub fn History.record(edit self, take answer: Answer) {
@@ -80,6 +92,18 @@ pub fn History.still_holding(self, after: Answer) -> List<Answer> {
   claim result.sum(answer => answer.count) <= @total_count()
 
   @answers.filter(answer => answer.still_holds(after))
+}
+
+// Says whether a new answer shows that the table has changed. `total` is as it stood before.
+pub fn History.shows_change(self, answer: Answer, total: Int) -> Bool {
+  proved require @has_dimensions(answer.box.size) and total >= 0
+  claim result == @is_upset_by(answer.box, answer.count, total)
+
+  @answers.any(earlier => {
+    not earlier.is_outdated
+      and (earlier.count - answer.count).abs() > total / 100
+      and not earlier.still_holds(after: answer)
+  })
 }
 
 fn Answer.still_holds(self, after: Answer) -> Bool {
