@@ -421,6 +421,31 @@ test "an answer that a later one contradicts supports nothing" {
   expect histogram.predict(line(0, 9)).support == 0.0
 }
 
+fn is_near(support: F64, expected: F64) -> Bool { (support - expected).abs() < 1e-12 }
+
+test "an answer that there's no room for gives little support" {
+  var histogram = Histogram.new(line(0, 999), budget: 1)
+  histogram.learn(line(0, 999), 1000)
+  for _ in 0..3 { histogram.learn(line(5, 5), 900) }
+
+  prediction = histogram.predict(line(5, 5))
+  expect prediction.count == 1 and is_near(prediction.support, 3.0 / 900.0 + 1.0 / 1000.0)
+}
+
+test "support follows the buckets when a smaller budget merges them" {
+  var histogram = Histogram.new(line(0, 99), budget: 10)
+  histogram.learn(line(0, 99), 1000)
+  histogram.learn(line(0, 9), 400)
+  expect histogram.predict(line(0, 9)).count == 400
+  expect is_near(histogram.predict(line(0, 9)).support, 1.1)
+
+  histogram.set_budget(1)
+  expect histogram.predict(line(0, 9)).count == 100
+  expect is_near(histogram.predict(line(0, 9)).support, 0.35)
+  expect histogram.predict(line(0, 4)).count == 50
+  expect is_near(histogram.predict(line(0, 4)).support, 0.175)
+}
+
 test "a new answer is reconciled with earlier ones" {
   var histogram = Histogram.new(line(0, 99), budget: 10)
   histogram.learn(line(0, 59), 600)
