@@ -66,6 +66,23 @@ test "any box can be predicted" (stream: List<(Corners, OrdinaryCount)>, probe: 
   expect 0.0 <= prediction.support <= F64(stream.size)
 }
 
+// With a memory of 1, all the support is from the last answer.
+test "an answer only counts in full if its count is what's now predicted" (
+  budgets: (SmallBudget, SmallBudget),
+  stream: List<(Corners, Count)>,
+) {
+  var histogram = Histogram.new(everything, budgets.0, memory: 1)
+  for (corners, count) in stream {
+    histogram.learn(corners.box(), count) catch CountError(:too_many_records) { continue }
+    for budget in [budgets.1, budgets.0] {
+      prediction = histogram.predict(corners.box())
+      expect 0.0 < prediction.support <= 1.0
+      expect (prediction.support == 1.0) == (max(prediction.count, 1) == max(count, 1))
+      histogram.set_budget(budget)
+    }
+  }
+}
+
 test "the largest domain holds the largest count in one point" {
   domain = List.filled(15, Span {})
   point = List.filled(15, Span { low: 7, high: 7 })

@@ -31,19 +31,25 @@ fn points(box: [Span]) -> Set<Point> {
   found
 }
 
-data Told { points: Set<Point>, count: Int, predicted: Int }
+data Told { box: List<Span>, points: Set<Point>, count: Int, predicted: Int }
 
 fn contradict(a: Told, b: Told) -> Bool {
   (a.points.has_all(b.points) and b.count > a.count)
     or (b.points.has_all(a.points) and a.count > b.count)
 }
 
-fn plain_support(remembered: [Told], box: [Span]) -> F64 {
+fn plain_fit(histogram: Histogram, told: Told) -> F64 {
+  ratio = F64(max(told.count, 1)) / F64(max(histogram.predict(told.box).count, 1))
+  if ratio > 1.0 { 1.0 / ratio } else { ratio }
+}
+
+fn plain_support(histogram: Histogram, remembered: [Told], box: [Span]) -> F64 {
   asked = points(box)
   var support = 0.0
   for at, told in remembered {
     if remembered[at + 1..].any(later => contradict(told, later)) { continue }
-    support += F64(told.points.intersection(asked).size) / F64(told.points.union(asked).size)
+    overlap = F64(told.points.intersection(asked).size) / F64(told.points.union(asked).size)
+    support += overlap * plain_fit(histogram, told)
   }
 
   support
@@ -80,10 +86,12 @@ fn tell(edit histogram: Histogram, edit told: List<Told>, box: [Span], count: In
 
   predicted = histogram.predict(box).count
   histogram.learn(box, count)
-  if not points(box).is_empty() { told.push(Told { points: points(box), count, predicted }) }
+  if not points(box).is_empty() {
+    told.push(Told { box, points: points(box), count, predicted })
+  }
 }
 
-test "support and the recent error follow from the last few answers" (
+test "support and the recent error follow from the last few answers, and the buckets" (
   memory: Small,
   steps: List<Step>,
   probe: Search,
@@ -105,7 +113,8 @@ test "support and the recent error follow from the last few answers" (
     remembered = told.last_items(memory)
     expect_recent_error(histogram, remembered)
     for box in [probe.box(), maybe_empty, [Span {}, Span {}, Span {}]] {
-      expect (histogram.predict(box).support - plain_support(remembered, box)).abs() < 1e-12
+      expect (histogram.predict(box).support - plain_support(histogram, remembered, box)).abs()
+        < 1e-12
     }
   }
 }
