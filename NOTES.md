@@ -7,7 +7,6 @@
 - **Is the total fixed?** Here it isn't. It starts at 0 and is learned like any other count, since the package is only given boxes and counts. Only merging has to preserve it.
 - **Is it acceptable that the total can still drift?** It keeps the highest value that the searched places ever needed. Records can also still leak into a large bucket that the searches overlap but don't lie inside, mostly with a small budget or memory. Taking them back from there would keep a growing table from being learned. The alternative is to hold the total at the last size that was taught, which is wrong once the table changes.
 - **Which feedback "supports" a prediction?** Here, only the answers that are still remembered. The buckets keep what older ones taught, but a box that nobody has searched lately has a support of 0.
-- **Should an answer that disagrees with a prediction support it?** Here it does. At a budget of 1, a point that's been found 128 times to have 900 records can be predicted to have 0, with a support of 128. The alternative is to weigh each answer by how well the buckets fit it, which would take an estimate for each overlapping answer in every `predict`.
 - **How long may one `learn` take?** The spec sets no limit, and there's none here. A box that crosses every bucket takes time that grows with the cube of the budget, as README.md shows. Limiting the buckets that one answer may carve would bound that, but would change what's learned.
 
 ## Rules that must always hold
@@ -20,6 +19,7 @@
 7. Each bucket's `parent` is the smallest bucket around it, no two buckets have the same box, and no bucket's own region is empty.
 8. No call panics or runs forever.
 9. During the run after a shown change, no gain or loss is made up elsewhere just because the budget is full.
+10. An answer adds its full overlap to support only if the buckets now predict its count, with 0 treated as 1.
 
 ## Other rules that a user would notice
 - A box is clipped to the domain. One that's then empty is predicted to have 0 records, with no support.
@@ -32,6 +32,6 @@
 - After a wrong prediction, the buckets are refitted to the remembered answers, newest last. That includes the one that's about to be forgotten. So predictions for other boxes can move too.
 - An answer is outdated once a later one contradicts it, by giving a box more records than one around it, or the same box another count. It's then neither refitted nor counted as support, but stays in the recent error.
 - "Most alike" means the merge that misplaces the fewest records. A bucket may merge with its parent, or with the nearest sibling that's alike enough, if the box around the two crosses no other bucket.
-- Changing the budget leaves the remembered answers alone.
+- Changing the budget leaves the remembered answers alone, though their fits follow the merged buckets. Fit changes no predicted count, and no recent error.
 - The recent error's factors treat a count of 0 as 1, whether it was found or predicted.
 - Once the budget is full, an answer may be learned only roughly, or its buckets merged away at once.

@@ -34,7 +34,7 @@ To watch it learn a table, and see the two drawn side by side, run `stet run dem
 | `set_budget(budget)` | Changes the budget, and merges buckets to fit. |
 | `buckets()`, `total()` | Return each bucket's `box`, `count` and `parent`, and the sum of the counts. A bucket's count leaves out the buckets inside it. |
 
-- **Support** counts the remembered answers that bear on a box. One for the same box adds 1, and one that overlaps it adds the fraction of their joint volume that they share. At 0, the prediction rests on older answers or on none. Support doesn't check that those answers agree with the prediction, and with a full budget they may not.
+- **Support** counts the remembered answers that bear on a box. One for the same box adds 1, and one that overlaps it adds the fraction of their joint volume that they share. Each is multiplied by its *fit*, which is the smaller over the larger of its own count and the one that's now predicted for its box, with 0 treated as 1. An answer that a later one has contradicted is *outdated*, and adds nothing. At 0, the prediction rests on older answers or on none.
 - **If you know the table's size, teach it now and then,** with `learn(domain, rows)`. The total is an estimate like any other. Searches that all land on dense spots make it drift high. After 40,000 of them at a budget of 100, it was about 25% too high on a table of four columns, and 2.6 times the size on one of eight.
 - **When the table changes, repeat a search that shows it.** With a full budget, a box's gain or loss is normally made up by an unexplored bucket around it, so that the ups and downs of learning don't add up. An answer *shows a change* if it contradicts a remembered one that isn't outdated, by more than 1% of the total as it stood. That starts a *run* of as many answers as the memory holds, counting that one, and each further change starts it again. During a run nothing is made up, so the total moves as it does while there's room. This has two limits:
   - **A change that no answer shows is still made up elsewhere.** New rows that are only searched by a window that moves on each day contradict nothing, so they're taken from the old ones.
@@ -66,8 +66,9 @@ These hold for any domain, any number of columns and any series of calls.
 - Feedback that matches the prediction leaves every bucket as it was.
 - Each accepted answer for a box that reaches into the domain is remembered, with its clipped box and what was predicted. Only the oldest is forgotten, when the memory is full, and only those that it contradicts become outdated.
 - A run starts at each accepted answer that shows a change, and at no other. It lasts for as many answers as the memory holds, and in it, the step that makes up a gain or loss is never taken. What the total then does is only tested.
+- The prediction that's kept for an answer's fit is never stale, after `learn` or `set_budget`, unless the answer is outdated. Turning it into support is only tested.
 - Merging keeps the total exactly, whether `learn` or `set_budget` asks for it.
-- `set_budget` leaves the remembered answers and any run alone, and the buckets too if they fit.
+- `set_budget` leaves any run alone, and the remembered answers apart from their fits. It leaves the buckets alone too if there's room for them.
 
 **Buckets**
 - Any two nest or stay apart, and no two have the same box. The first one's box is the domain.
@@ -87,7 +88,7 @@ These hold for any domain, any number of columns and any series of calls.
 ### What's only tested
 - The counts that predictions give are compared with exact models, on an 8 by 8 grid and in three columns of any Int. The choice of which buckets merge is compared on the grid.
 - While there's room in the budget, an answer of up to 10^12 is predicted exactly right after it's learned, even for a sliver of a huge domain.
-- The values of support and the recent error are compared with a plain list of answers, in three columns.
+- The values of support and the recent error are compared with a plain list of answers, in three columns. That an answer counts in full only if its count is predicted is tested for counts up to 2^53.
 - How an answer's records are shared among the buckets, which domains and boxes are refused, and the default memory are tested on examples.
 - In one column, a full histogram's total is compared with that of a copy that has room during a run, and with what it was before outside one. Records that nobody touches are checked to stay put while others change.
 - Accuracy, catching up when the records change, and how far the total drifts over long runs are tested on made-up tables.

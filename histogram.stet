@@ -56,9 +56,9 @@ CountError is Shown {
   }
 }
 
-// `support` is how many remembered answers bear on the box, whether or not they agree with the
-// count. An answer for the same box adds 1, one that overlaps it adds the fraction of their joint
-// volume that they share, and others add nothing.
+// `support` is how many remembered answers bear on the box. An answer for the same box adds 1, one
+// that overlaps it adds the fraction of their joint volume that they share, and others add nothing.
+// Each is multiplied by its fit, which is 1 only if its own count is what's now predicted.
 pub data Prediction { count: Int, support: F64 }
 
 // The most buckets that a histogram may have, counting the one for the whole domain.
@@ -79,6 +79,7 @@ pub type Histogram {
   claim @tree.buckets.size <= @budget
   claim @tree.exact_total() <= max_records
   claim @history.is_within(@tree.domain())
+  claim @history.is_current(@tree)
 
 // Makes a histogram that has one empty bucket. Every record has to lie in `domain`.
 pub fn Histogram.new(domain: [Span], budget: Budget, memory: Memory = 128) -> Histogram
@@ -125,7 +126,7 @@ pub fn Histogram.predict(self, box: [Span]) -> Prediction fails WrongDimensions 
   claim if succeeds { result.count >= 0 }
 
   clipped = @clip(box)
-  Prediction { count: @estimate(clipped), support: @history.support(clipped) }
+  Prediction { count: @tree.predict(clipped), support: @history.support(clipped) }
 }
 
 // Tells the histogram that a search of `box` found `count` records.
@@ -142,6 +143,7 @@ pub fn Histogram.learn(edit self, box: [Span], count: Int) fails WrongDimensions
         box: clipped,
         count,
         predicted: (old self).predict(box).count,
+        predicted_now: @predict(box).count,
       })
     }
   }
@@ -178,10 +180,17 @@ pub fn Histogram.learn(edit self, box: [Span], count: Int) fails WrongDimensions
     return  // This says nothing about where the records are.
   }
 
-  answer = Answer { box: clipped, count, predicted: @estimate(clipped) }
+  predicted = @tree.predict(clipped)
+  answer = Answer { box: clipped, count, predicted, predicted_now: predicted }
   run = if @history.shows_change(answer, @total()) { @history.capacity } else { @run_left }
-  if answer.predicted != count { @tree = @corrected_tree(answer, is_in_run: run > 0) }
-  @history.record(answer)
+  if predicted == count {
+    @history.record(answer)
+  } else {
+    @tree = @corrected_tree(answer, is_in_run: run > 0)
+    @history.record(answer)
+    @history.predict_again(@tree)
+  }
+
   @run_left = max(run - 1, 0)
 }
 
@@ -193,10 +202,14 @@ pub fn Histogram.recent_error(self) -> RecentError? { @history.recent_error() }
 pub fn Histogram.set_budget(edit self, budget: Budget) {
   claim @budget == budget and @buckets().size == min((old self).buckets().size, budget)
   claim @total() == (old self).total() and @run_left == old @run_left
-  claim identical(@history, old @history) and @buckets()[0].box == (old self).buckets()[0].box
+  claim @history.remembers_same(old @history) and @buckets()[0].box == (old self).buckets()[0].box
   claim if (old self).buckets().size <= budget { identical(@buckets(), (old self).buckets()) }
 
-  merging.shrink_to(edit @tree, budget)
+  if @tree.buckets.size > budget {
+    merging.shrink_to(edit @tree, budget)
+    @history.predict_again(@tree)
+  }
+
   @budget = budget
 }
 
@@ -240,13 +253,4 @@ fn Histogram.clip(self, box: [Span]) -> List<Span> fails WrongDimensions {
   }
 
   boxes.intersection(box, domain)
-}
-
-fn Histogram.estimate(self, box: [Span]) -> Size {
-  proved require box.size == @tree.domain().size
-
-  // Each part is proved to be no more than its region, so an estimate is between 0 and the total.
-  // The prover can't follow that through floats, so core/learning.tests checks it before this
-  // clamp.
-  @tree.estimate(@tree.parts(box)).round().to_int_clamped(0, max_records)
 }

@@ -1,15 +1,33 @@
-// The last few answers, and what was predicted for each before it was learned.
+// The last few answers, and what was predicted for each, both before it was learned and now.
 
 import ./boxes { Span }
 import ./points { encloses, has_points }
-import ./tree { max_records }
+import ./tree { Tree, max_records }
 
 // An answer is outdated once a later one has shown that the records changed. It then only counts
 // toward the recent error.
-pub data Answer { box: List<Span>, count: Size, predicted: Size, is_outdated: Bool = false }
+pub data Answer {
+  box: List<Span>,
+  count: Size,
+  predicted: Size,
+  // This is kept so that support doesn't need an estimate for each answer. It's no longer updated
+  // once the answer is outdated.
+  predicted_now: Size,
+  is_outdated: Bool = false,
+}
+
+// Says whether two answers are the same, apart from what's now predicted for them.
+spec fn Answer.is_same(self, other: Answer) -> Bool {
+  self == Answer { ..other, predicted_now: @predicted_now }
+}
 
 pub spec fn Answer.is_within(self, domain: [Span]) -> Bool {
   has_points(@box) and encloses(domain, @box) and @count <= max_records
+}
+
+pub spec fn Answer.is_current(self, tree: Tree) -> Bool {
+  @box.size == tree.domain().size
+    and if not @is_outdated and tree.predict(@box) returns count { @predicted_now == count }
 }
 
 // The oldest answer is first.
@@ -42,6 +60,16 @@ pub spec fn History.has_dimensions(self, size: Int) -> Bool {
   every answer in @answers { answer.box.size == size }
 }
 
+pub spec fn History.is_current(self, tree: Tree) -> Bool {
+  every answer in @answers { answer.is_current(tree) }
+}
+
+pub spec fn History.remembers_same(self, other: History) -> Bool {
+  @capacity == other.capacity
+    and @answers.size == other.answers.size
+    and every at, answer in @answers { answer.is_same(other.answers[at]) }
+}
+
 // Says whether this has the last few of `earlier`'s answers and then `answer`. Only those that
 // `answer` contradicts have become outdated.
 pub spec fn History.follows(self, earlier: History, answer: Answer) -> Bool {
@@ -57,7 +85,7 @@ pub spec fn History.follows(self, earlier: History, answer: Answer) -> Bool {
 
 spec fn is_kept(before: Answer, after: Answer, latest: Answer) -> Bool {
   is_contradicted = before.is_contradicted_by(latest.box, latest.count)
-  after == Answer { ..before, is_outdated: before.is_outdated or is_contradicted }
+  after.is_same(Answer { ..before, is_outdated: before.is_outdated or is_contradicted })
 }
 
 spec fn Answer.is_contradicted_by(self, box: [Span], count: Int) -> Bool {
@@ -80,10 +108,25 @@ pub fn History.record(edit self, take answer: Answer) {
     if (old self).is_within(domain) and (old answer).is_within(domain) { @is_within(domain) }
   }
 
+  spec forgotten = if old @answers.size == old @capacity { 1 } else { 0 }
+  claim every at in 0..@answers.size - 1 {
+    @answers[at].predicted_now == (old @answers)[at + forgotten].predicted_now
+  }
+
   if @answers.size == @capacity { _ = @answers.remove(0) }
   for edit earlier in @answers { earlier.is_outdated = not earlier.still_holds(after: answer) }
 
   @answers.push(answer)
+}
+
+// This has to be called whenever the buckets change.
+pub fn History.predict_again(edit self, tree: Tree) {
+  proved require @has_dimensions(tree.domain().size)
+  claim @is_current(tree) and @remembers_same(old self)
+
+  for edit answer in @answers {
+    if not answer.is_outdated { answer.predicted_now = tree.predict(answer.box) }
+  }
 }
 
 // Returns the answers that aren't outdated, and won't be once `after` is recorded.
@@ -120,7 +163,7 @@ fn Answer.rules_out(self, inner: Answer) -> Bool {
 }
 
 // Counts the answers that bear on a box. Each counts as the volume that's in both boxes, over the
-// volume that's in either, which is 1 for the same box and 0 for one that's apart.
+// volume that's in either, which is 1 for the same box and 0 for one that's apart, times its fit.
 pub fn History.support(self, box: [Span]) -> F64 {
   proved require @has_dimensions(box.size)
 
@@ -128,8 +171,16 @@ pub fn History.support(self, box: [Span]) -> F64 {
   @answers.sum(answer => {
     if answer.is_outdated or boxes.are_apart(answer.box, box) { return 0.0 }
     shared = boxes.shared_volume(answer.box, box)
-    shared.fraction_of(boxes.volume_of(answer.box).plus(box_volume).minus(shared))
+    shared.fraction_of(boxes.volume_of(answer.box).plus(box_volume).minus(shared)) * answer.fit()
   })
+}
+
+// Says how well the buckets agree with an answer, from near 0 up to 1. A count of 0 is treated
+// as 1.
+fn Answer.fit(self) -> F64 {
+  count = max(@count, 1)
+  predicted = max(@predicted_now, 1)
+  F64(min(count, predicted)) / F64(max(count, predicted))
 }
 
 pub fn History.recent_error(self) -> RecentError? {

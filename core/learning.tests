@@ -43,7 +43,13 @@ test "floats are in range before they're clamped" (
 ) {
   var tree = Tree.new(List.filled(columns, Span {})), answers = List<Answer>()
   for (corners, scale) in stream {
-    answers.push(Answer { box: corners.box(), count: (1 << scale) - 1, predicted: 0 })
+    answers.push(Answer {
+      box: corners.box(),
+      count: (1 << scale) - 1,
+      predicted: 0,
+      predicted_now: 0,
+    })
+
     teach(edit tree, corners.box(), (1 << scale) - 1, budget)
     reconcile(edit tree, answers.last_items(4)) catch TooManyRecords(_) { return }
     merging.shrink_to(edit tree, budget)

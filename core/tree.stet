@@ -189,6 +189,15 @@ pub fn Tree.estimate(self, parts: [Part]) -> F64 {
   parts.sum(part => @estimate_of(part))
 }
 
+// Returns the estimate for a box, rounded to a whole number.
+pub fn Tree.predict(self, box: [Span]) -> Size {
+  proved require box.size == @domain().size
+
+  // Each part is proved to be no more than its region, so an estimate is between 0 and the total.
+  // The prover can't follow that through floats, so learning.tests checks it before this clamp.
+  @estimate(@parts(box)).round().to_int_clamped(0, max_records)
+}
+
 // Says whether each bucket before `end` has as much of `box` in its own region in both trees.
 pub spec fn Tree.starts_like(self, other: Tree, end: Int, box: [Span]) -> Bool {
   end <= min(@buckets.size, other.buckets.size) and every at in 0..end {
