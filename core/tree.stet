@@ -126,6 +126,9 @@ fn Tree.own_volumes_in(self, box: [Span]) -> List<Volume> {
       regions.loses_each_child(@buckets, at, index, box)
     }
 
+    // Most buckets are apart from the box, and skipping them was measured to be faster.
+    if volumes[index].is_empty() { continue }
+
     // A bucket's children come after it, so its volume is still that of its whole box.
     if bucket.parent is some(parent) { volumes[parent] = volumes[parent].minus(volumes[index]) }
   }
