@@ -2,6 +2,7 @@
 
 ## Open questions about the spec
 - **Should a run also protect the total from an answer that there's no room for?** Here it only stops the making up. A full histogram still carves at most three holes from a bucket, and still merges. So a box that crosses most of the buckets is learned roughly, and each refit to it moves records outside it too. In one two-column case, emptying a tenth of a table during a run took the total from 1,049,000 to 578,000, where a copy with room said 948,000, and 50 answers later it was 87,000. Carving without that limit only put this off by a few answers, and made an eight-column purge take 6 s in place of 0.3 ms.
+- **Should a shown change outdate the answers for boxes around it?** Here it doesn't, since a loss doesn't contradict them. So while the table's old size is remembered, refitting to it still moves purged records to the rest of the table, whether or not the budget is full. Teaching the new size mends it.
 - **What is a coordinate?** The spec doesn't say. Here it's a whole number, and a range includes both of its ends, as SQL's BETWEEN does. A caller scales prices or times to whole numbers.
 - **When does feedback "match" the estimate?** Here, when the count equals the prediction, which is the estimate rounded to a whole number. There's no tolerance beyond that.
 - **Is the total fixed?** Here it isn't. It starts at 0 and is learned like any other count, since the package is only given boxes and counts. Only merging has to preserve it.

@@ -35,7 +35,7 @@ To watch it learn a table, and see the two drawn side by side, run `stet run dem
 | `buckets()`, `total()` | Return each bucket's `box`, `count` and `parent`, and the sum of the counts. A bucket's count leaves out the buckets inside it. |
 
 - **Support** counts the remembered answers that bear on a box. One for the same box adds 1, and one that overlaps it adds the fraction of their joint volume that they share. Each is multiplied by its *fit*, which is the smaller over the larger of its own count and the one that's now predicted for its box, with 0 treated as 1. An answer that a later one has contradicted is *outdated*, and adds nothing. At 0, the prediction rests on older answers or on none.
-- **If you know the table's size, teach it now and then,** with `learn(domain, rows)`. The total is an estimate like any other. Searches that all land on dense spots make it drift high. After 40,000 of them at a budget of 100, it was about 25% too high on a table of four columns, and 2.6 times the size on one of eight.
+- **If you know the table's size, teach it now and then,** with `learn(domain, rows)`. The total is an estimate like any other. Searches that all land on dense spots make it drift high. After 40,000 of them at a budget of 100, it was about 25% too high on a table of four columns, and 2.6 times the size on one of eight. Teach it again after a purge, since an old size that's still remembered moves the purged records elsewhere.
 - **When the table changes, repeat a search that shows it.** With a full budget, a box's gain or loss is normally made up by an unexplored bucket around it, so that the ups and downs of learning don't add up. An answer *shows a change* if it contradicts a remembered one that isn't outdated, by more than 1% of the total as it stood. That starts a *run* of as many answers as the memory holds, counting that one, and each further change starts it again. During a run nothing is made up, so the total moves as it does while there's room. This has two limits:
   - **A change that no answer shows is still made up elsewhere.** New rows that are only searched by a window that moves on each day contradict nothing, so they're taken from the old ones.
   - **The total of a table that keeps showing changes can drift.** Even one run can take it far up or down, if a remembered box crosses most of the buckets.

@@ -262,6 +262,17 @@ test "records that are purged don't turn up in the half that was never searched"
   expect histogram.total() == 10_000
 }
 
+test "a remembered size holds the total up after a purge, until the new size is taught" {
+  var histogram = Histogram.new(line(0, 1999), budget: each(2, 100))
+  histogram.learn(line(0, 1999), 20_000)
+  histogram.learn(line(0, 999), 9_000)
+  histogram.learn(line(0, 999), 0)
+  expect histogram.predict(line(1000, 1999)).count == 20_000
+
+  histogram.learn(line(0, 1999), 11_000)
+  expect histogram.predict(line(1000, 1999)).count == 11_000
+}
+
 // Returns the prediction for 100 to 999, which starts as 643, and the total.
 fn rest_and_total_after(count: Int) -> (Int, Int) {
   var histogram = three_buckets(budget: 3)
