@@ -3,12 +3,6 @@
 ## Open questions about the spec
 - **Should a run also protect the total from an answer that there's no room for?** Here it only stops the making up. A full histogram still carves at most three holes from a bucket, and still merges. So a box that crosses most of the buckets is learned roughly, and each refit to it moves records outside it too. In one two-column case, emptying a tenth of a table during a run took the total from 1,049,000 to 578,000, where a copy with room said 948,000, and 50 answers later it was 87,000. Carving without that limit only put this off by a few answers, and made an eight-column purge take 6 s in place of 0.3 ms.
 - **Should a shown change outdate the answers for boxes around it?** Here it doesn't, since a loss doesn't contradict them. So while the table's old size is remembered, refitting to it still moves purged records to the rest of the table, whether or not the budget is full. Teaching the new size mends it.
-- **What is a coordinate?** The spec doesn't say. Here it's a whole number, and a range includes both of its ends, as SQL's BETWEEN does. A caller scales prices or times to whole numbers.
-- **When does feedback "match" the estimate?** Here, when the count equals the prediction, which is the estimate rounded to a whole number. There's no tolerance beyond that.
-- **Is the total fixed?** Here it isn't. It starts at 0 and is learned like any other count, since the package is only given boxes and counts. Only merging has to preserve it.
-- **Is it acceptable that the total can still drift?** It keeps the highest value that the searched places ever needed. Records can also still leak into a large bucket that the searches overlap but don't lie inside, mostly with a small budget or memory. Taking them back from there would keep a growing table from being learned. The alternative is to hold the total at the last size that was taught, which is wrong once the table changes.
-- **Which feedback "supports" a prediction?** Here, only the answers that are still remembered. The buckets keep what older ones taught, but a box that nobody has searched lately has a support of 0.
-- **How long may one `learn` take?** The spec sets no limit, and there's none here. A box that crosses every bucket takes time that grows with the cube of the budget, as README.md shows. Limiting the buckets that one answer may carve would bound that, but would change what's learned.
 
 ## Rules that must always hold
 1. Any two buckets nest or stay apart.
@@ -23,6 +17,8 @@
 10. An answer adds its full overlap to support only if the buckets now predict its count, with 0 treated as 1.
 
 ## Other rules that a user would notice
+- Feedback matches when its count equals the prediction, which is the estimate rounded to a whole number. There's no tolerance beyond that.
+- The total starts at 0, and is learned like any other count. Only merging has to preserve it, and some drift is accepted. Outside a run, it keeps the highest value that the searched places ever needed, and records can leak into a large bucket that the searches overlap but don't lie inside.
 - A box is clipped to the domain. One that's then empty is predicted to have 0 records, with no support.
 - A count of 0 for such a box is ignored, and doesn't count toward the recent error. A count above 0 is refused.
 - A box with the wrong number of spans, a negative count, and an answer that would take the total past 2^53 at any step of learning it are all refused.

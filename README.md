@@ -34,12 +34,12 @@ To watch it learn a table, and see the two drawn side by side, run `stet run dem
 | `set_budget(budget)` | Changes the budget, and merges buckets to fit. |
 | `buckets()`, `total()` | Return each bucket's `box`, `count` and `parent`, and the sum of the counts. A bucket's count leaves out the buckets inside it. |
 
-- **Support** counts the remembered answers that bear on a box. One for the same box adds 1, and one that overlaps it adds the fraction of their joint volume that they share. Each is multiplied by its *fit*, which is the smaller over the larger of its own count and the one that's now predicted for its box, with 0 treated as 1. An answer that a later one has contradicted is *outdated*, and adds nothing. At 0, the prediction rests on older answers or on none.
+- **Support** counts the answers that bear on a box, and only remembered ones give any. One for the same box adds 1, and one that overlaps it adds the fraction of their joint volume that they share. Each is multiplied by its *fit*, which is the smaller over the larger of its own count and the one that's now predicted for its box, with 0 treated as 1. An answer that a later one has contradicted is *outdated*, and adds nothing. At 0, the prediction rests on older answers or on none.
 - **If you know the table's size, teach it now and then,** with `learn(domain, rows)`. The total is an estimate like any other. Searches that all land on dense spots make it drift high. After 40,000 of them at a budget of 100, it was about 25% too high on a table of four columns, and 2.6 times the size on one of eight. Teach it again after a purge, since an old size that's still remembered moves the purged records elsewhere.
 - **When the table changes, repeat a search that shows it.** With a full budget, a box's gain or loss is normally made up by an unexplored bucket around it, so that the ups and downs of learning don't add up. An answer *shows a change* if it contradicts a remembered one that isn't outdated, by more than 1% of the total as it stood. That starts a *run* of as many answers as the memory holds, counting that one, and each further change starts it again. During a run nothing is made up, so the total moves as it does while there's room. This has two limits:
   - **A change that no answer shows is still made up elsewhere.** New rows that are only searched by a window that moves on each day contradict nothing, so they're taken from the old ones.
   - **The total of a table that keeps showing changes can drift.** Even one run can take it far up or down, if a remembered box crosses most of the buckets.
-- **Coordinates are Ints,** so scale prices and times to whole numbers. Every record has to lie in the domain, and a tight one is learned faster.
+- **Coordinates are Ints, and a span includes both of its ends,** so scale prices and times to whole numbers. Every record has to lie in the domain, and a tight one is learned faster.
 - **Limits** come from the floats that estimates are made in: 2^53 records, and a domain of 10^300 points, which is 15 columns of any Int.
 
 ## Speed
@@ -53,7 +53,7 @@ These are from bench/main.stet, on clustered tables of 20,000 rows. The error is
 | 8 | 100 | 4 µs | 0.6 ms | 25% |
 | 4 | 1,000 | 20 µs | 27 ms | 5% |
 
-**The slowest answers take time that grows with the cube of the budget.** A box that crosses every bucket of a full histogram needs about as many merges as there are buckets. In the benchmark, one such `learn` takes 30 ms at a budget of 100, 0.7 s at 300 and 27 s at 1,000. A `set_budget` from 1,000 down to 1 can take seconds too. So with a large budget, don't make a query wait for either.
+**One answer has no time limit, and the slowest take time that grows with the cube of the budget.** A box that crosses every bucket of a full histogram needs about as many merges as there are buckets. In the benchmark, one such `learn` takes 30 ms at a budget of 100, 0.7 s at 300 and 27 s at 1,000. A `set_budget` from 1,000 down to 1 can take seconds too. So with a large budget, don't make a query wait for either.
 
 ## What's proved
 
