@@ -14,6 +14,7 @@ import ./core/merging
 import ./core/nesting
 import ./core/regions
 import ./core/tree { Tree }
+import ./core/writing
 
 // A box is a list of spans, with one for each dimension.
 pub type Span = boxes.Span
@@ -142,6 +143,7 @@ pub fn Histogram.learn(edit self, box: [Span], count: Int) fails WrongDimensions
       count >= 0 and @history.follows(old @history, Answer {
         box: clipped,
         count,
+        found: count,
         predicted: (old self).predict(box).count,
         predicted_now: @predict(box).count,
       })
@@ -172,16 +174,11 @@ pub fn Histogram.learn(edit self, box: [Span], count: Int) fails WrongDimensions
     }
   }
 
-  clipped = @clip(box)
-  if count < 0 { fail CountError.negative }
-  if count > max_records { fail CountError.too_many_records }
-  if boxes.is_empty(clipped) {
-    if count > 0 { fail CountError.outside_domain }
-    return  // This says nothing about where the records are.
-  }
+  clipped = @clip_counted(box, count)
+  if boxes.is_empty(clipped) { return }  // This says nothing about where the records are.
 
   predicted = @tree.predict(clipped)
-  answer = Answer { box: clipped, count, predicted, predicted_now: predicted }
+  answer = Answer { box: clipped, count, found: count, predicted, predicted_now: predicted }
   run = if @history.shows_change(answer, @total()) { @history.capacity } else { @run_left }
   if predicted == count {
     @history.record(answer)
@@ -192,6 +189,21 @@ pub fn Histogram.learn(edit self, box: [Span], count: Int) fails WrongDimensions
   }
 
   @run_left = max(run - 1, 0)
+}
+
+// Tells the histogram that `count` records were inserted in `box`. A single row is a box of one
+// point.
+pub fn Histogram.insert(edit self, box: [Span], count: Int) fails WrongDimensions | CountError {
+  claim succeeds == ((old self).can_count(box, count) and (old self).total() + count <= max_records)
+  claim if fails or count == 0 {
+    identical(self, old self)
+  } else {
+    @has_written(old self, box, count)
+  }
+
+  clipped = @clip_counted(box, count)
+  if count > max_records - @total() { fail CountError.too_many_records }
+  if count > 0 { @write(clipped, count) }
 }
 
 // Says how far off the predictions for the remembered answers were, before each was learned.
@@ -218,6 +230,34 @@ spec fn Histogram.has_room_for(self, count: Int) -> Bool {
   @tree.exact_total() + 129 * (count + @history.total_count()) <= max_records
 }
 
+// Says whether `count` records could be in `box`.
+spec fn Histogram.can_count(self, box: [Span], count: Int) -> Bool {
+  box.size == @tree.domain().size
+    and 0 <= count <= max_records
+    and (count == 0 or not boxes.is_empty(boxes.intersection(box, @tree.domain())))
+}
+
+// A write moves the total by exactly `change`, and the answers follow it. It isn't an answer
+// itself.
+spec fn Histogram.has_written(self, before: Histogram, box: [Span], change: Int) -> Bool {
+  domain = before.tree.domain()
+  box.size == domain.size
+    and @tree.exact_total() == before.tree.exact_total() + change
+    and @history.follows_write(before.history, boxes.intersection(box, domain), change)
+    and @run_left == before.run_left
+    and @budget == before.budget
+    and @tree.domain() == domain
+}
+
+fn Histogram.write(edit self, box: [Span], change: Int) {
+  proved require @tree.is_within_domain(box) and 0 <= @tree.exact_total() + change <= max_records
+
+  writing.insert(edit @tree, box, change, @budget)
+  merging.shrink_to(edit @tree, @budget)
+  @history.apply_write(box, change)
+  @history.predict_again(@tree)
+}
+
 // This works on a copy, so that an answer that's refused changes nothing.
 fn Histogram.corrected_tree(self, answer: Answer, is_in_run: Bool) -> Tree fails CountError {
   proved require answer.is_within(@tree.domain())
@@ -241,6 +281,16 @@ fn Histogram.corrected_tree(self, answer: Answer, is_in_run: Bool) -> Tree fails
 
   merging.shrink_to(edit next, @budget)
   next
+}
+
+// Clips the box of an answer or a write, and refuses a count that no such box could have.
+fn Histogram.clip_counted(self, box: [Span], count: Int) -> List<Span>
+    fails WrongDimensions | CountError {
+  clipped = @clip(box)
+  if count < 0 { fail CountError.negative }
+  if count > max_records { fail CountError.too_many_records }
+  if count > 0 and boxes.is_empty(clipped) { fail CountError.outside_domain }
+  clipped
 }
 
 fn Histogram.clip(self, box: [Span]) -> List<Span> fails WrongDimensions {

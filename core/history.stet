@@ -1,14 +1,16 @@
 // The last few answers, and what was predicted for each, both before it was learned and now.
 
 import ./boxes { Span }
-import ./points { encloses, has_points }
+import ./points { disjoint, encloses, has_points }
 import ./tree { Tree, max_records }
 
-// An answer is outdated once a later one has shown that the records changed. It then only counts
-// toward the recent error.
+// An answer is outdated once its count is no longer known to be true. It then only counts toward
+// the recent error.
 pub data Answer {
   box: List<Span>,
+  // This starts as what the search `found`, and follows the writes in the box.
   count: Size,
+  found: Size,
   predicted: Size,
   // This is kept so that support doesn't need an estimate for each answer. It's no longer updated
   // once the answer is outdated.
@@ -101,6 +103,24 @@ pub spec fn History.is_upset_by(self, box: [Span], count: Int, total: Int) -> Bo
   }
 }
 
+// Says whether this has the same answers as `earlier`, after `change` records were added to `box`.
+pub spec fn History.follows_write(self, earlier: History, box: [Span], change: Int) -> Bool {
+  @capacity == earlier.capacity
+    and @answers.size == earlier.answers.size
+    and every at, answer in @answers { has_followed(earlier.answers[at], answer, box, change) }
+}
+
+spec fn has_followed(before: Answer, after: Answer, box: [Span], change: Int) -> Bool {
+  moves = not before.is_outdated
+    and encloses(before.box, box)
+    and 0 <= before.count + change <= max_records
+  after.box == before.box
+    and after.found == before.found
+    and after.predicted == before.predicted
+    and after.count == before.count + (if moves { change } else { 0 })
+    and after.is_outdated == (before.is_outdated or not (moves or disjoint(before.box, box)))
+}
+
 pub fn History.record(edit self, take answer: Answer) {
   proved require @has_dimensions(answer.box.size)
   claim @follows(old self, old answer)
@@ -117,6 +137,23 @@ pub fn History.record(edit self, take answer: Answer) {
   for edit earlier in @answers { earlier.is_outdated = not earlier.still_holds(after: answer) }
 
   @answers.push(answer)
+}
+
+// Brings the answers up to date with a write. `change` is negative for a delete.
+pub fn History.apply_write(edit self, box: [Span], change: Int) {
+  proved require @has_dimensions(box.size) and has_points(box)
+  proved require -max_records <= change <= max_records
+  claim @follows_write(old self, box, change)
+
+  for edit answer in @answers {
+    if answer.is_outdated or boxes.are_apart(answer.box, box) { continue }
+    moved = answer.count + change
+    if boxes.contains(answer.box, box) and 0 <= moved <= max_records {
+      answer.count = moved
+    } else {
+      answer.is_outdated = true
+    }
+  }
 }
 
 // This has to be called whenever the buckets change.
@@ -189,14 +226,14 @@ pub fn History.recent_error(self) -> RecentError? {
   size = F64(@answers.size)
   RecentError {
     answers: @answers.size,
-    mean_records: @answers.sum(answer => F64((answer.predicted - answer.count).abs())) / size,
+    mean_records: @answers.sum(answer => F64((answer.predicted - answer.found).abs())) / size,
     typical_factor: (factors.sum(factor => factor.ln()) / size).exp(),
     worst_factor,
   }
 }
 
 fn Answer.error_factor(self) -> F64 {
-  count = F64(max(@count, 1))
+  found = F64(max(@found, 1))
   predicted = F64(max(@predicted, 1))
-  max(count, predicted) / min(count, predicted)
+  max(found, predicted) / min(found, predicted)
 }

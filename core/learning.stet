@@ -64,7 +64,7 @@ fn records_outside(tree: Tree, part: Part, portion: Int, is_only_part: Bool) -> 
 }
 
 // Says whether a bucket's own region has a point that isn't in `box`.
-spec fn reaches_outside(tree: Tree, index: Size, box: [Span]) -> Bool {
+pub spec fn reaches_outside(tree: Tree, index: Size, box: [Span]) -> Bool {
   index < tree.buckets.size
     and own_points_in(tree.buckets, index, box) < tree.buckets[index].own_volume.value()
 }
@@ -75,7 +75,7 @@ spec fn work_for(piece: [Span]) -> Int { max(2 * points.shared_points(piece, pie
 
 // Carves a part out of its bucket, with `portion` records. That takes several holes if the box
 // crosses the bucket's children. The records of any piece that isn't carved stay in the bucket.
-fn carve_part(edit tree: Tree, box: [Span], part: Part, portion: Int, budget: Int) {
+pub fn carve_part(edit tree: Tree, box: [Span], part: Part, portion: Int, budget: Int) {
   proved require part.index < tree.buckets.size and 0 <= portion <= tree.buckets[part.index].count
   proved require box.size == tree.domain().size and reaches_outside(tree, part.index, box)
   claim tree.domain() == (old tree).domain() and tree.starts_like(old tree, part.index, box)
@@ -197,7 +197,7 @@ fn share_inside(parts: [Part], part_weights: [F64]) -> F64 {
 // An answer doesn't say where in its box the records are, so they go where they're already thought
 // to be. When there are more than expected, one record's weight is also spread evenly over the box,
 // or a bucket that was once empty could never fill.
-fn weights(tree: Tree, parts: [Part], is_growing: Bool) -> List<F64> {
+pub fn weights(tree: Tree, parts: [Part], is_growing: Bool) -> List<F64> {
   proved require every part in parts { part.index < tree.buckets.size }
   claim result.size == parts.size
 

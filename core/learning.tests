@@ -46,6 +46,7 @@ test "floats are in range before they're clamped" (
     answers.push(Answer {
       box: corners.box(),
       count: (1 << scale) - 1,
+      found: (1 << scale) - 1,
       predicted: 0,
       predicted_now: 0,
     })

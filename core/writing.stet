@@ -1,0 +1,59 @@
+// How an insert or a delete changes the buckets. Either may go over the budget.
+
+import ./apportion { apportion }
+import ./boxes { Span }
+import ./learning
+import ./tree { Part, Tree, max_records }
+
+pub fn insert(edit tree: Tree, box: [Span], count: Int, budget: Int) {
+  proved require tree.is_within_domain(box) and 0 <= count <= max_records - tree.exact_total()
+  claim tree.exact_total() == (old tree).exact_total() + count
+  claim tree.domain() == (old tree).domain()
+
+  parts = tree.parts(box)
+  held = records_in(tree, parts)
+  added = apportion(count, learning.weights(tree, parts, is_growing: true))
+  after = List.filled_by(parts.size, at => held[at] + added[at])
+  replace_records(edit tree, box, parts, held, after, budget)
+}
+
+// Rounds each part's estimate to a whole number. What's rounded off is carried to the next part, so
+// that together they make the box's prediction.
+fn records_in(tree: Tree, parts: [Part]) -> List<Int> {
+  proved require every part in parts { part.index < tree.buckets.size }
+  claim result.size == parts.size
+  claim every at, part in parts { 0 <= result[at] <= tree.buckets[part.index].count }
+
+  var records = List<Int>(), carried = 0.0
+  for part in parts {
+    in_bucket = tree.buckets[part.index].count
+    if tree.is_whole(part) {
+      records.push(in_bucket)
+      continue
+    }
+
+    estimate = tree.estimate_of(part) + carried
+    rounded = estimate.round().to_int_clamped(0, in_bucket)
+    records.push(rounded)
+    carried = estimate - F64(rounded)
+  }
+
+  records
+}
+
+// Changes each part's records from `before` to `after`, and carves it out of its bucket so that the
+// rest of the bucket keeps its own.
+fn replace_records(
+  edit tree: Tree,
+  box: [Span],
+  parts: [Part],
+  before: [Int],
+  after: [Int],
+  budget: Int,
+) {
+  // Carving from a bucket moves only those after it, so going backward keeps the positions right.
+  for at, part in reverse parts {
+    tree.set_count(part.index, tree.buckets[part.index].count - before[at] + after[at])
+    if not tree.is_whole(part) { learning.carve_part(edit tree, box, part, after[at], budget) }
+  }
+}

@@ -1,0 +1,30 @@
+// What the examples of writes and of a known size share.
+
+import histogram { Histogram, Span }
+
+pub fn line(low: Int, high: Int) -> List<Span> { [Span { low, high }] }
+
+// Has 400 records at 0 to 9, and 600 at 10 to 99.
+pub fn two_buckets() -> Histogram {
+  var histogram = Histogram.new(line(0, 99), budget: 10)
+  histogram.learn(line(0, 99), 1000)
+  histogram.learn(line(0, 9), 400)
+  histogram
+}
+
+pub fn counts(histogram: Histogram) -> List<Int> { histogram.buckets().map(bucket => bucket.count) }
+
+pub fn expect_prediction(histogram: Histogram, box: [Span], count: Int, support: F64) {
+  prediction = histogram.predict(box)
+  expect prediction.count == count
+  expect (prediction.support - support).abs() < 1e-12
+}
+
+// Inserts 100 records on each day from 500 to 799, and then searches the last week of them.
+pub fn take_orders(edit histogram: Histogram) {
+  for day in 500..800 {
+    histogram.insert(line(day, day), 100)
+    first = max(day - 6, 500)
+    histogram.learn(line(first, day), 100 * (day - first + 1))
+  }
+}

@@ -1,0 +1,81 @@
+// Examples of inserts and deletes.
+
+import histogram { CountError, Histogram, Span, WrongDimensions, max_records }
+import ./examples { counts, expect_prediction, line, take_orders, two_buckets }
+
+test "an insert stays in its box, and moves the answers around it" {
+  var histogram = two_buckets()
+  histogram.insert(line(0, 4), 50)
+  expect histogram.total() == 1050
+  expect histogram.predict(line(0, 4)).count == 250
+  expect histogram.predict(line(5, 9)).count == 200
+  expect histogram.predict(line(10, 99)).count == 600
+  expect_prediction(histogram, line(0, 9), 450, support: 1.1)
+  expect histogram.recent_error() == two_buckets().recent_error()
+}
+
+test "an insert goes where the records are, and outdates the answers inside its box" {
+  var histogram = two_buckets()
+  histogram.insert(each(line(0, 99), [Span {}]), 500)
+  expect_prediction(histogram, line(0, 9), 600, support: 0.1)
+  expect histogram.predict(line(10, 99)).count == 900
+}
+
+test "an insert among empty buckets is spread evenly" {
+  var histogram = Histogram.new(line(0, 99), budget: 10)
+  histogram.insert(line(20, 39), 200)
+  expect_prediction(histogram, line(20, 24), 50, support: 0.0)
+  expect counts(histogram) == [0, 200]
+  expect histogram.recent_error() is none
+}
+
+test "an insert neither starts a run, nor makes the next answer seem to show a change" {
+  var histogram = Histogram.new(line(0, 999), budget: 3, memory: 8)
+  histogram.learn(line(0, 999), 1000)
+  histogram.learn(line(0, 9), 100)
+  for _ in 0..8 { histogram.learn(line(20, 29), 200) }
+
+  histogram.insert(line(20, 29), 1000)
+  expect histogram.total() == 2000
+  expect histogram.predict(line(100, 999)).count == 643
+
+  histogram.learn(line(20, 29), 1200)
+  histogram.learn(line(0, 9), 150)
+  expect histogram.total() == 2000
+}
+
+test "a write doesn't use up a run" {
+  var histogram = Histogram.new(line(0, 999), budget: 3, memory: 2)
+  histogram.learn(line(0, 999), 1000)
+  histogram.learn(line(0, 9), 100)
+  for count in [200, 200, 300] { histogram.learn(line(20, 29), count) }
+  for _ in 0..5 { histogram.insert(line(20, 29), 10) }
+
+  histogram.learn(line(0, 9), 150)
+  expect counts(histogram) == [700, 350, 150]
+}
+
+test "new orders that are reported aren't taken from the old ones" {
+  var histogram = Histogram.new(line(0, 999), budget: 20)
+  histogram.learn(line(0, 999), 10_000)
+  histogram.learn(line(0, 499), 10_000)
+  take_orders(edit histogram)
+  expect histogram.total() == 40_000
+  expect (histogram.predict(line(0, 499)).count - 10_000).abs() <= 200
+}
+
+test "an insert that can't be true is refused, and one of no records is ignored" {
+  var histogram = two_buckets()
+  expect histogram.insert([], each(0, 1)) fails WrongDimensions { expected: 1, found: 0 }
+  expect histogram.insert(line(0, 4), -1) fails CountError.negative
+  expect histogram.insert(line(0, 4), Int.max_value()) fails CountError.too_many_records
+  expect histogram.insert(line(0, 4), max_records - 999) fails CountError.too_many_records
+  expect histogram.insert(line(100, 200), 1) fails CountError.outside_domain
+  histogram.insert(line(100, 200), 0)
+  histogram.insert(line(5, 14), 0)
+  expect counts(histogram) == [600, 400]
+  expect_prediction(histogram, line(0, 9), 400, support: 1.1)
+
+  histogram.insert(line(0, 4), max_records - 1000)
+  expect histogram.total() == max_records
+}
