@@ -45,7 +45,7 @@ WrongDimensions is Shown {
   }
 }
 
-pub type CountError = negative | too_many_records | outside_domain
+pub type CountError = negative | too_many_records | outside_domain | more_than_total
 
 CountError is Shown {
   fn text(self) -> Text {
@@ -53,6 +53,7 @@ CountError is Shown {
       :negative => "a count can't be negative"
       :too_many_records => "a histogram can hold at most 2^53 records"
       :outside_domain => "records were counted in a box that has no point of the domain"
+      :more_than_total => "more records were deleted than the histogram holds"
     }
   }
 }
@@ -206,6 +207,21 @@ pub fn Histogram.insert(edit self, box: [Span], count: Int) fails WrongDimension
   if count > 0 { @write(clipped, count) }
 }
 
+// Tells the histogram that `count` records were deleted from `box`. If that's more than the box is
+// thought to hold, the rest come from the rest of the domain.
+pub fn Histogram.delete(edit self, box: [Span], count: Int) fails WrongDimensions | CountError {
+  claim succeeds == ((old self).can_count(box, count) and count <= (old self).total())
+  claim if fails or count == 0 {
+    identical(self, old self)
+  } else {
+    @has_written(old self, box, -count)
+  }
+
+  clipped = @clip_counted(box, count)
+  if count > @total() { fail CountError.more_than_total }
+  if count > 0 { @write(clipped, -count) }
+}
+
 // Says how far off the predictions for the remembered answers were, before each was learned.
 // Returns none until there's an answer.
 pub fn Histogram.recent_error(self) -> RecentError? { @history.recent_error() }
@@ -252,7 +268,12 @@ spec fn Histogram.has_written(self, before: Histogram, box: [Span], change: Int)
 fn Histogram.write(edit self, box: [Span], change: Int) {
   proved require @tree.is_within_domain(box) and 0 <= @tree.exact_total() + change <= max_records
 
-  writing.insert(edit @tree, box, change, @budget)
+  if change < 0 {
+    writing.delete(edit @tree, box, -change, @budget)
+  } else {
+    writing.insert(edit @tree, box, change, @budget)
+  }
+
   merging.shrink_to(edit @tree, @budget)
   @history.apply_write(box, change)
   @history.predict_again(@tree)

@@ -46,6 +46,7 @@ test "a refusal says what was wrong" {
   expect "{CountError.negative}".contains("can't be negative")
   expect "{CountError.too_many_records}".contains("2^53 records")
   expect "{CountError.outside_domain}".contains("no point of the domain")
+  expect "{CountError.more_than_total}".contains("more records were deleted")
 }
 
 test "feedback that can't be true is refused" {

@@ -26,3 +26,27 @@ pub fn portion_of(amount: Int, fraction: F64) -> Int {
 
   (F64(amount) * fraction).round().to_int_clamped(0, amount)
 }
+
+// Scales some counts so that they add up to `total`. This doesn't use floats, so however large they
+// are, a count of 0 stays 0.
+pub fn scale(counts: [Int], total: Int) -> List<Int> {
+  proved require total >= 0 and 0 < counts.sum() <= Int.max_value()
+  proved require every count in counts { count >= 0 }
+  claim result.size == counts.size and result.sum() == total
+  claim every scaled in result { scaled >= 0 }
+
+  // Each is less than 1 from its exact share.
+  claim every at, count in counts {
+    (result[at] * counts.sum() - count * total).abs() < counts.sum()
+  }
+
+  whole = counts.sum()
+  var scaled = List<Int>(), carried = i128(whole / 2)
+  for count in counts {
+    due = i128(count) * total + carried
+    scaled.push(Int(due / whole))
+    carried = due % whole
+  }
+
+  scaled
+}

@@ -221,6 +221,18 @@ pub fn Tree.set_count(edit self, index: Size, count: Int) {
   proof regions.same_layout_keeps_volumes(old @buckets, @buckets)
 }
 
+pub fn Tree.counts(self) -> List<Int> { @buckets.map(bucket => bucket.count) }
+
+pub fn Tree.set_counts(edit self, counts: [Int]) {
+  proved require counts.size == @buckets.size and counts.sum() <= 2 * max_records
+  proved require every count in counts { count >= 0 }
+  claim @exact_total() == counts.sum() and nesting.have_same_layout(old @buckets, @buckets)
+  claim every at, bucket in @buckets { bucket.count == counts[at] }
+
+  for at, edit bucket in @buckets { bucket.count = counts[at] }
+  proof regions.same_layout_keeps_volumes(old @buckets, @buckets)
+}
+
 // Returns how much of a bucket's own region is in `box`, which has to be within the bucket's box.
 pub fn Tree.own_volume_in(self, index: Size, box: [Span]) -> Volume {
   proved require index < @buckets.size and encloses(@buckets[index].box, box)

@@ -79,3 +79,69 @@ test "an insert that can't be true is refused, and one of no records is ignored"
   histogram.insert(line(0, 4), max_records - 1000)
   expect histogram.total() == max_records
 }
+
+test "a delete stays in its box, and outdates the answers that it crosses" {
+  var histogram = two_buckets()
+  histogram.delete(line(5, 14), 100)
+  expect histogram.total() == 900
+  expect histogram.predict(line(0, 4)).count == 200
+  expect histogram.predict(line(5, 14)).count == 133
+  expect histogram.predict(line(15, 99)).count == 567
+  expect (histogram.predict(line(0, 9)).support - 0.1).abs() < 1e-12
+}
+
+test "a delete of more than its box holds empties it, and outdates an answer that had fewer" {
+  var histogram = two_buckets()
+  histogram.delete(line(0, 9), 500)
+  expect_prediction(histogram, line(0, 9), 0, support: 0.1)
+  expect histogram.predict(line(10, 99)).count == 500
+  expect histogram.delete(line(0, 99), 501) fails CountError.more_than_total
+
+  histogram.delete(line(0, 99), 500)
+  expect counts(histogram) == [0, 0]
+}
+
+test "what a box doesn't hold is deleted from the rest in proportion" {
+  var histogram = two_buckets()
+  histogram.delete(line(10, 39), 400)
+  expect counts(histogram) == [300, 0, 300]
+
+  // The answer for 0 to 9 is apart from the delete, so it's still 400.
+  expect_prediction(histogram, line(0, 9), 300, support: 0.85)
+}
+
+test "purged records that are reported don't move to the rest of the table" {
+  is_reported = each(true, false)
+  var histogram = Histogram.new(line(0, 1999), budget: 2)
+  histogram.learn(line(0, 1999), 20_000)
+  histogram.learn(line(0, 999), 9_000)
+  if is_reported { histogram.delete(line(0, 999), 9_000) }
+  histogram.learn(line(0, 999), 0)
+
+  rest = if is_reported { 11_000 } else { 20_000 }
+  expect histogram.predict(line(1000, 1999)).count == rest and histogram.total() == rest
+}
+
+test "an answer that an insert would take past 2^53 is outdated" {
+  var histogram = Histogram.new(line(0, 99), budget: 10)
+  histogram.learn(line(5, 5), max_records - 1)
+  histogram.delete(line(50, 99), 10)
+
+  histogram.insert(line(5, 5), 1)
+  expect histogram.predict(line(5, 5)).support > 0.99
+  histogram.insert(line(5, 5), 1)
+  expect histogram.predict(line(5, 5)).support == 0.0
+}
+
+test "a delete that can't be true is refused, and one of no records is ignored" {
+  var histogram = two_buckets()
+  expect histogram.delete([], each(0, 1)) fails WrongDimensions { expected: 1, found: 0 }
+  expect histogram.delete(line(0, 4), each(-1, Int.min_value())) fails CountError.negative
+  expect histogram.delete(line(0, 4), max_records + 1) fails CountError.too_many_records
+  expect histogram.delete(line(0, 4), 1001) fails CountError.more_than_total
+  expect histogram.delete(line(4, 0), 1) fails CountError.outside_domain
+  histogram.delete(line(4, 0), 0)
+  histogram.delete(line(5, 14), 0)
+  expect counts(histogram) == [600, 400]
+  expect_prediction(histogram, line(0, 9), 400, support: 1.1)
+}
