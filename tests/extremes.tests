@@ -57,6 +57,19 @@ test "while there's room, an answer is learned exactly, even for a sliver" (
   }
 }
 
+test "while there's room, a write moves its box's prediction, even for a sliver" (
+  stream: List<(Corners, OrdinaryCount, Bool)>,
+) {
+  var histogram = Histogram.new(everything, budget: 10_000)
+  for (corners, count, is_delete) in stream {
+    box = corners.box()
+    predicted = histogram.predict(box).count
+    change = if is_delete { -min(count, histogram.total()) } else { count }
+    if is_delete { histogram.delete(box, -change) } else { histogram.insert(box, change) }
+    expect (histogram.predict(box).count - max(predicted + change, 0)).abs() <= 1
+  }
+}
+
 test "any box can be predicted" (stream: List<(Corners, OrdinaryCount)>, probe: [Span; 3]) {
   var histogram = Histogram.new(everything, budget: 8)
   for (corners, count) in stream { histogram.learn(corners.box(), count) }

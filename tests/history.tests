@@ -31,7 +31,14 @@ fn points(box: [Span]) -> Set<Point> {
   found
 }
 
-data Told { box: List<Span>, points: Set<Point>, count: Int, predicted: Int }
+data Told {
+  box: List<Span>,
+  points: Set<Point>,
+  count: Int,
+  found: Int,
+  predicted: Int,
+  is_outdated: Bool = false,
+}
 
 fn contradict(a: Told, b: Told) -> Bool {
   (a.points.has_all(b.points) and b.count > a.count)
@@ -46,8 +53,8 @@ fn plain_fit(histogram: Histogram, told: Told) -> F64 {
 fn plain_support(histogram: Histogram, remembered: [Told], box: [Span]) -> F64 {
   asked = points(box)
   var support = 0.0
-  for at, told in remembered {
-    if remembered[at + 1..].any(later => contradict(told, later)) { continue }
+  for told in remembered {
+    if told.is_outdated { continue }
     overlap = F64(told.points.intersection(asked).size) / F64(told.points.union(asked).size)
     support += overlap * plain_fit(histogram, told)
   }
@@ -63,8 +70,8 @@ fn expect_recent_error(histogram: Histogram, remembered: [Told]) {
 
   var missed = 0, product = 1.0, worst = 1.0
   for told in remembered {
-    missed += (told.count - told.predicted).abs()
-    ratio = F64(max(told.count, 1)) / F64(max(told.predicted, 1))
+    missed += (told.found - told.predicted).abs()
+    ratio = F64(max(told.found, 1)) / F64(max(told.predicted, 1))
     factor = if ratio < 1.0 { 1.0 / ratio } else { ratio }
     product *= factor
     worst = max(worst, factor)
@@ -76,7 +83,13 @@ fn expect_recent_error(histogram: Histogram, remembered: [Told]) {
   expect (error.worst_factor - worst).abs() < 1e-12
 }
 
-type Step = learn(Search, Count) | confirm(Search) | refuse(Search) | set_budget(Small)
+type Step =
+  | learn(Search, Count)
+  | confirm(Search)
+  | refuse(Search)
+  | set_budget(Small)
+  | insert(Search, Count)
+  | delete(Search, Count)
 
 fn tell(edit histogram: Histogram, edit told: List<Told>, box: [Span], count: Int) {
   if points(box).is_empty() and count > 0 {
@@ -86,8 +99,37 @@ fn tell(edit histogram: Histogram, edit told: List<Told>, box: [Span], count: In
 
   predicted = histogram.predict(box).count
   histogram.learn(box, count)
-  if not points(box).is_empty() {
-    told.push(Told { box, points: points(box), count, predicted })
+  if points(box).is_empty() { return }
+
+  latest = Told { box, points: points(box), count, found: count, predicted }
+  for edit earlier in told {
+    if contradict(earlier, latest) { earlier.is_outdated = true }
+  }
+
+  told.push(latest)
+}
+
+// `change` is negative for a delete.
+fn write(edit histogram: Histogram, edit told: List<Told>, box: [Span], change: Int) {
+  written = points(box)
+  total = histogram.total()
+  is_refused = (written.is_empty() and change != 0) or total + change < 0
+  {
+    if change < 0 { histogram.delete(box, -change) } else { histogram.insert(box, change) }
+  } catch CountError(_) {
+    expect is_refused
+    return
+  }
+
+  expect not is_refused and histogram.total() == total + change
+  if change == 0 { return }
+  for edit earlier in told {
+    if earlier.points.has_all(written) {
+      earlier.count += change
+      if earlier.count < 0 { earlier.is_outdated = true }
+    } else if earlier.points.has_any(written) {
+      earlier.is_outdated = true
+    }
   }
 }
 
@@ -108,6 +150,8 @@ test "support and the recent error follow from the last few answers, and the buc
       }
       :refuse(search) => expect histogram.learn(search.box(), -1) fails CountError.negative
       :set_budget(budget) => histogram.set_budget(budget)
+      :insert(search, count) => write(edit histogram, edit told, search.box(), count)
+      :delete(search, count) => write(edit histogram, edit told, search.box(), -count)
     }
 
     remembered = told.last_items(memory)

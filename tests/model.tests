@@ -98,6 +98,58 @@ test "merging keeps the buckets sound, and the total" (stream: List<Feedback>) {
   }
 }
 
+// Returns the records that are thought to be at each point.
+fn densities(histogram: Histogram) -> Map<Point, F64> {
+  var found = Map<Point, F64>()
+  for bucket in histogram.buckets() {
+    own = own_points(histogram.buckets(), bucket)
+    for point in own { found[point] = F64(bucket.count) / F64(own.size) }
+  }
+
+  found
+}
+
+// `change` is negative for a delete.
+fn plain_write(edit records: Map<Point, F64>, box: Set<Point>, change: F64) {
+  inside = box.keys().sum(point => records[point])
+  outside = records.values().sum() - inside
+  for point in records.keys() {
+    if not box.has(point) {
+      if inside + change < 0.0 and outside > 0.0 {
+        records[point] *= (outside + inside + change) / outside
+      }
+    } else if change > 0.0 {
+      records[point] += change * (records[point] + 1.0 / F64(box.size)) / (inside + 1.0)
+    } else if inside > 0.0 {
+      records[point] *= max(inside + change, 0.0) / inside
+    }
+  }
+}
+
+test "while there's room, a write changes each point as it would if records could be split" (
+  stream: List<Feedback>,
+  write: Feedback,
+  is_delete: Bool,
+) {
+  var histogram = Histogram.new(whole(), budget: 65, memory: 4)
+  for feedback in stream { histogram.learn(feedback.corners.box(), feedback.count) }
+
+  box = write.corners.box()
+  change = if is_delete { -min(Int(write.count), histogram.total()) } else { Int(write.count) }
+  var expected = densities(histogram)
+  plain_write(edit expected, points(box), F64(change))
+  predicted = histogram.predict(box).count
+
+  if is_delete { histogram.delete(box, -change) } else { histogram.insert(box, change) }
+  expect_sound(histogram)
+
+  // A prediction that's halfway between two counts may be rounded either way.
+  expect (histogram.predict(box).count - max(predicted + change, 0)).abs() <= 1
+
+  // A count is rounded as its part is measured, as it's changed, and as it's carved.
+  for point, records in densities(histogram) { expect (records - expected[point]).abs() < 3.0 }
+}
+
 // Returns how many records move if some regions, each a count and a size, share one density.
 fn misplaced(regions: [(F64, F64)]) -> F64 {
   density = regions.sum(region => region.0) / regions.sum(region => region.1)

@@ -88,7 +88,12 @@ fn plain_estimate(buckets: [Bucket], cells: [Cell], box: [Span]) -> F64 {
   estimate
 }
 
-type Step = learn(Corners, Count) | learn_few(Corners, u8) | set_budget(SmallBudget)
+type Step =
+  | learn(Corners, Count)
+  | learn_few(Corners, u8)
+  | set_budget(SmallBudget)
+  | insert(Corners, Count)
+  | delete(Corners, Count)
 
 test "buckets stay sound in a huge domain, and predictions follow from them" (
   steps: List<Step>,
@@ -104,6 +109,10 @@ test "buckets stay sound in a huge domain, and predictions follow from them" (
         histogram.learn(corners.box(), count) catch CountError(:too_many_records) {}
       }
       :set_budget(budget) => histogram.set_budget(budget)
+      :insert(corners, count) => {
+        histogram.insert(corners.box(), min(count, max_records - histogram.total()))
+      }
+      :delete(corners, count) => histogram.delete(corners.box(), min(count, histogram.total()))
     }
 
     cells = cells_of(histogram.buckets())
