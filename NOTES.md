@@ -39,6 +39,7 @@ None.
 - A write's box is clipped, and its box and count are refused, as an answer's are. So is a delete of more than the total, and an insert that takes it past 2^53. A write of 0 records changes nothing.
 - Its records are shared within the box as an answer's are: where records are thought to be, with one record's weight spread evenly for an insert.
 - While there's room, its box's prediction moves by its count, and boxes apart from it keep theirs, give or take rounding. A delete of more than the box's prediction empties it, and takes the rest from the rest of the domain, in proportion.
+- Shares are rounded differently from one write to the next, so that records that are written one at a time are shared in proportion too. The same calls always give the same results.
 - A write takes no place in the memory, adds no support, and neither starts a run nor uses one up.
 - An answer whose box contains the write's has its count moved, for refits, fit and contradictions, or is outdated if that would be below 0 or above 2^53. Any other that overlaps the write's box is outdated. The recent error uses the counts that were found.
 

@@ -7,6 +7,7 @@ pub module
 must not panic
 must terminate
 
+import ./core/apportion { Rounding }
 import ./core/boxes
 import ./core/history { Answer, History }
 import ./core/learning
@@ -76,6 +77,8 @@ pub type Histogram {
   // An answer that shows a change starts a run, in which gains and losses are taken to be real.
   // This many more answers are in the run.
   run_left: Int = 0,
+  // How the next write's records are rounded as they're shared among the buckets.
+  rounding: Rounding = apportion.to_nearest,
 }
   claim 0 <= @run_left < @history.capacity
   claim @tree.buckets.size <= @budget
@@ -269,11 +272,12 @@ fn Histogram.write(edit self, box: [Span], change: Int) {
   proved require @tree.is_within_domain(box) and 0 <= @tree.exact_total() + change <= max_records
 
   if change < 0 {
-    writing.delete(edit @tree, box, -change, @budget)
+    writing.delete(edit @tree, box, -change, @budget, @rounding)
   } else {
-    writing.insert(edit @tree, box, change, @budget)
+    writing.insert(edit @tree, box, change, @budget, @rounding)
   }
 
+  @rounding = @rounding.next()
   merging.shrink_to(edit @tree, @budget)
   @history.apply_write(box, change)
   @history.predict_again(@tree)

@@ -1,5 +1,17 @@
+// What's added to a share, from 0 up to 1, before its fraction is dropped.
+pub data Rounding { offset: F64 }
+
+pub const to_nearest = Rounding { offset: 0.5 }
+
+// If a single record were always rounded the same way, the same bucket would get every one. Steps
+// of the golden ratio cover the offsets evenly, so over many calls, each bucket gets its share.
+pub fn Rounding.next(self) -> Rounding {
+  offset = @offset + 0.6180339887498949
+  Rounding { offset: offset - offset.floor() }
+}
+
 // Divides a whole number in proportion to some weights, without losing any of it to rounding.
-pub fn apportion(amount: Int, weights: [F64]) -> List<Int> {
+pub fn apportion(amount: Int, weights: [F64], rounding: Rounding = to_nearest) -> List<Int> {
   require amount >= 0, weights.size >= 1
   claim result.size == weights.size and result.sum() == amount
   claim every portion in result { portion >= 0 }
@@ -10,7 +22,8 @@ pub fn apportion(amount: Int, weights: [F64]) -> List<Int> {
     // Rounding the running total, and not each portion, keeps the errors from adding up. Dividing
     // last keeps an exact half exact, so that ties all round the same way.
     weight_so_far += weight
-    due = (F64(amount) * weight_so_far / whole).round().to_int_clamped(given, amount)
+    exact = F64(amount) * weight_so_far / whole
+    due = (exact + (rounding.offset - 0.5)).round().to_int_clamped(given, amount)
     portions.push(due - given)
     given = due
   }
@@ -29,7 +42,7 @@ pub fn portion_of(amount: Int, fraction: F64) -> Int {
 
 // Scales some counts so that they add up to `total`. This doesn't use floats, so however large they
 // are, a count of 0 stays 0.
-pub fn scale(counts: [Int], total: Int) -> List<Int> {
+pub fn scale(counts: [Int], total: Int, rounding: Rounding = to_nearest) -> List<Int> {
   proved require total >= 0 and 0 < counts.sum() <= Int.max_value()
   proved require every count in counts { count >= 0 }
   claim result.size == counts.size and result.sum() == total
@@ -41,7 +54,7 @@ pub fn scale(counts: [Int], total: Int) -> List<Int> {
   }
 
   whole = counts.sum()
-  var scaled = List<Int>(), carried = i128(whole / 2)
+  var scaled = List<Int>(), carried = i128(portion_of(whole - 1, rounding.offset))
   for count in counts {
     due = i128(count) * total + carried
     scaled.push(Int(due / whole))

@@ -1,24 +1,24 @@
 // How an insert or a delete changes the buckets. Either may go over the budget.
 
-import ./apportion { apportion, scale }
+import ./apportion { Rounding, apportion, scale }
 import ./boxes { Span }
 import ./learning
 import ./tree { Part, Tree, max_records }
 
-pub fn insert(edit tree: Tree, box: [Span], count: Int, budget: Int) {
+pub fn insert(edit tree: Tree, box: [Span], count: Int, budget: Int, rounding: Rounding) {
   proved require tree.is_within_domain(box) and 0 <= count <= max_records - tree.exact_total()
   claim tree.exact_total() == (old tree).exact_total() + count
   claim tree.domain() == (old tree).domain()
 
   parts = tree.parts(box)
   held = records_in(tree, parts)
-  added = apportion(count, learning.weights(tree, parts, is_growing: true))
+  added = apportion(count, learning.weights(tree, parts, is_growing: true), rounding)
   after = List.filled_by(parts.size, at => held[at] + added[at])
   replace_records(edit tree, box, parts, held, after, budget)
 }
 
 // What the box isn't thought to hold comes from the rest of the domain.
-pub fn delete(edit tree: Tree, box: [Span], count: Int, budget: Int) {
+pub fn delete(edit tree: Tree, box: [Span], count: Int, budget: Int, rounding: Rounding) {
   proved require tree.is_within_domain(box) and 0 < count <= tree.exact_total() <= max_records
   claim tree.exact_total() == (old tree).exact_total() - count
   claim tree.domain() == (old tree).domain()
@@ -27,9 +27,9 @@ pub fn delete(edit tree: Tree, box: [Span], count: Int, budget: Int) {
   parts = tree.parts(box)
   held = records_in(tree, parts)
   left = held.sum() - count
-  after = if left > 0 { scale(held, left) } else { List.filled(parts.size, 0) }
+  after = if left > 0 { scale(held, left, rounding) } else { List.filled(parts.size, 0) }
   replace_records(edit tree, box, parts, held, after, budget)
-  if left < 0 { tree.set_counts(scale(tree.counts(), total)) }
+  if left < 0 { tree.set_counts(scale(tree.counts(), total, rounding)) }
 }
 
 // Rounds each part's estimate to a whole number. What's rounded off is carried to the next part, so

@@ -145,3 +145,39 @@ test "a delete that can't be true is refused, and one of no records is ignored" 
   expect counts(histogram) == [600, 400]
   expect_prediction(histogram, line(0, 9), 400, support: 1.1)
 }
+
+// Has 5,000, 3,000 and 2,000 records in 0 to 2,999, and none in 3,000 to 3,999.
+fn three_regions() -> Histogram {
+  var histogram = Histogram.new(line(0, 3999), budget: 10)
+  for at, count in [5000, 3000, 2000] { histogram.learn(line(1000 * at, 1000 * at + 999), count) }
+  histogram
+}
+
+fn expect_regions_near(histogram: Histogram, expected: [Int]) {
+  for at, count in expected {
+    expect (histogram.predict(line(1000 * at, 1000 * at + 999)).count - count).abs() <= 10
+  }
+}
+
+test "records that are deleted one at a time still come from the buckets in proportion" {
+  box = each(line(0, 3999), line(3500, 3500))
+  var histogram = three_regions()
+  for _ in 0..2000 { histogram.delete(box, 1) }
+  expect_regions_near(histogram, [4000, 2400, 1600, 0])
+}
+
+test "records that are inserted one at a time still go to the buckets in proportion" {
+  var histogram = three_regions()
+  for _ in 0..2000 { histogram.insert(line(0, 3999), 1) }
+  expect_regions_near(histogram, [6000, 3600, 2400, 0])
+}
+
+test "updates of one record at a time leave the buckets about as they were" {
+  var histogram = three_regions()
+  for _ in 0..2000 {
+    histogram.delete(line(0, 3999), 1)
+    histogram.insert(line(0, 3999), 1)
+  }
+
+  expect_regions_near(histogram, [5000, 3000, 2000, 0])
+}
