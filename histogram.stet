@@ -14,6 +14,7 @@ import ./core/learning
 import ./core/merging
 import ./core/nesting
 import ./core/regions
+import ./core/sizing
 import ./core/tree { Tree }
 import ./core/writing
 
@@ -46,7 +47,12 @@ WrongDimensions is Shown {
   }
 }
 
-pub type CountError = negative | too_many_records | outside_domain | more_than_total
+pub type CountError =
+  | negative
+  | too_many_records
+  | outside_domain
+  | more_than_total
+  | contradicts_size
 
 CountError is Shown {
   fn text(self) -> Text {
@@ -55,6 +61,7 @@ CountError is Shown {
       :too_many_records => "a histogram can hold at most 2^53 records"
       :outside_domain => "records were counted in a box that has no point of the domain"
       :more_than_total => "more records were deleted than the histogram holds"
+      :contradicts_size => "a table of the size that was set can't have that count in that box"
     }
   }
 }
@@ -74,10 +81,12 @@ pub type Histogram {
   tree: Tree,
   history: History,
   pub readonly budget: Budget,
+  // How many records the table has, if the caller has said.
+  pub readonly size: Int? = none,
   // An answer that shows a change starts a run, in which gains and losses are taken to be real.
   // This many more answers are in the run.
   run_left: Int = 0,
-  // How the next write's records are rounded as they're shared among the buckets.
+  // How the next write or size is rounded as it's shared among the buckets.
   rounding: Rounding = apportion.to_nearest,
 }
   claim 0 <= @run_left < @history.capacity
@@ -85,6 +94,10 @@ pub type Histogram {
   claim @tree.exact_total() <= max_records
   claim @history.is_within(@tree.domain())
   claim @history.is_current(@tree)
+  claim if @size is some(size) { @tree.exact_total() == size }
+  claim every answer in @history.answers {
+    answer.is_outdated or not history.is_ruled_out(answer.box, answer.count, @tree.domain(), @size)
+  }
 
 // Makes a histogram that has one empty bucket. Every record has to lie in `domain`.
 pub fn Histogram.new(domain: [Span], budget: Budget, memory: Memory = 128) -> Histogram
@@ -97,6 +110,7 @@ pub fn Histogram.new(domain: [Span], budget: Budget, memory: Memory = 128) -> Hi
       and result.history.capacity == memory
       and result.history.answers.is_empty()
       and result.run_left == 0
+      and result.size is none
   }
 
   if domain.is_empty() or boxes.is_empty(domain) { fail :empty }
@@ -138,6 +152,7 @@ pub fn Histogram.predict(self, box: [Span]) -> Prediction fails WrongDimensions 
 pub fn Histogram.learn(edit self, box: [Span], count: Int) fails WrongDimensions | CountError {
   claim if fails { identical(self, old self) }
   claim @budget == old @budget and @buckets()[0].box == (old self).buckets()[0].box
+  claim @size == old @size
 
   // An answer is remembered with its clipped box and what was predicted, unless that box is empty.
   claim if succeeds and (old self).clip(box) returns clipped {
@@ -166,20 +181,34 @@ pub fn Histogram.learn(edit self, box: [Span], count: Int) fails WrongDimensions
     @run_left == if shows_change { @history.capacity - 1 } else { max(old @run_left - 1, 0) }
   }
 
-  // During a run, no other bucket makes up a gain or loss.
+  // During a run, no other bucket makes up a gain or loss just because the budget is full.
   claim if shows_change or old @run_left > 0 { learning.restore_total never called }
 
   // Feedback that could be true is only refused if the total would be too large, and that takes
   // counts that come near the limit.
   spec has_room = (old self).has_room_for(count)
-  claim if (old self).clip(box) returns clipped {
+  claim if (old self).clip(box) returns clipped and @size is none {
     if count >= 0 and not boxes.is_empty(clipped) {
       succeeds or (not has_room and fails CountError.too_many_records)
     }
   }
 
+  // While the size is known, it's only refused if the size rules it out.
+  claim if (old self).clip(box) returns clipped and @size is not none {
+    if 0 <= count <= max_records and not boxes.is_empty(clipped) {
+      if history.is_ruled_out(clipped, count, @tree.domain(), @size) {
+        fails CountError.contradicts_size
+      } else {
+        succeeds
+      }
+    }
+  }
+
   clipped = @clip_counted(box, count)
   if boxes.is_empty(clipped) { return }  // This says nothing about where the records are.
+  if @size is some(size) and not history.fits_size(clipped, count, @tree.domain(), size) {
+    fail CountError.contradicts_size
+  }
 
   predicted = @tree.predict(clipped)
   answer = Answer { box: clipped, count, found: count, predicted, predicted_now: predicted }
@@ -225,6 +254,33 @@ pub fn Histogram.delete(edit self, box: [Span], count: Int) fails WrongDimension
   if count > 0 { @write(clipped, -count) }
 }
 
+// Tells the histogram that the table has `size` records. Until it's cleared, only writes move the
+// total.
+pub fn Histogram.set_size(edit self, size: Int) fails CountError {
+  claim succeeds == (0 <= size <= max_records)
+  claim if fails { identical(self, old self) } else { @size == size and @total() == size }
+  claim nesting.have_same_layout((old self).buckets(), @buckets()) and @has_no_new_answer(old self)
+  claim every at, answer in @history.answers {
+    answer.is_same((old @history.answers)[at].given_size(@tree.domain(), @size))
+  }
+
+  if size < 0 { fail :negative }
+  if size > max_records { fail :too_many_records }
+
+  sizing.resize(edit @tree, size, @rounding)
+  @rounding = @rounding.next()
+  @size = size
+  @history.apply_size(@tree.domain(), size)
+  @history.predict_again(@tree)
+}
+
+// Forgets the table's size, so that the total is learned again.
+pub fn Histogram.clear_size(edit self) {
+  claim identical(self, Histogram { ..old self, size: none })
+
+  @size = none
+}
+
 // Says how far off the predictions for the remembered answers were, before each was learned.
 // Returns none until there's an answer.
 pub fn Histogram.recent_error(self) -> RecentError? { @history.recent_error() }
@@ -232,7 +288,7 @@ pub fn Histogram.recent_error(self) -> RecentError? { @history.recent_error() }
 // Changes the budget, and merges buckets if there are now too many.
 pub fn Histogram.set_budget(edit self, budget: Budget) {
   claim @budget == budget and @buckets().size == min((old self).buckets().size, budget)
-  claim @total() == (old self).total() and @run_left == old @run_left
+  claim @total() == (old self).total() and @run_left == old @run_left and @size == old @size
   claim @history.remembers_same(old @history) and @buckets()[0].box == (old self).buckets()[0].box
   claim if (old self).buckets().size <= budget { identical(@buckets(), (old self).buckets()) }
 
@@ -256,16 +312,26 @@ spec fn Histogram.can_count(self, box: [Span], count: Int) -> Bool {
     and (count == 0 or not boxes.is_empty(boxes.intersection(box, @tree.domain())))
 }
 
-// A write moves the total by exactly `change`, and the answers follow it. It isn't an answer
-// itself.
+// A call that isn't an answer takes no place in the memory or in a run.
+spec fn Histogram.has_no_new_answer(self, before: Histogram) -> Bool {
+  @history.answers.size == before.history.answers.size
+    and @history.capacity == before.history.capacity
+    and @run_left == before.run_left
+    and @budget == before.budget
+    and @tree.domain() == before.tree.domain()
+}
+
+// A write moves the total and any known size by exactly `change`, and the answers follow it.
 spec fn Histogram.has_written(self, before: Histogram, box: [Span], change: Int) -> Bool {
   domain = before.tree.domain()
   box.size == domain.size
+    and @has_no_new_answer(before)
     and @tree.exact_total() == before.tree.exact_total() + change
-    and @history.follows_write(before.history, boxes.intersection(box, domain), change)
-    and @run_left == before.run_left
-    and @budget == before.budget
-    and @tree.domain() == domain
+    and (@size is none) == (before.size is none)
+    and every at, answer in @history.answers {
+      moved = before.history.answers[at].after_write(boxes.intersection(box, domain), change)
+      answer.is_same(moved.given_size(domain, @size))
+    }
 }
 
 fn Histogram.write(edit self, box: [Span], change: Int) {
@@ -280,6 +346,11 @@ fn Histogram.write(edit self, box: [Span], change: Int) {
   @rounding = @rounding.next()
   merging.shrink_to(edit @tree, @budget)
   @history.apply_write(box, change)
+  if @size is some(size) {
+    @size = size + change
+    @history.apply_size(@tree.domain(), size + change)
+  }
+
   @history.predict_again(@tree)
 }
 
@@ -292,6 +363,7 @@ fn Histogram.corrected_tree(self, answer: Answer, is_in_run: Bool) -> Tree fails
   }
 
   claim if @has_room_for(answer.count) { succeeds }
+  claim if @size is some(size) { succeeds and result.exact_total() == size }
 
   var next = copy @tree
   learning.teach(edit next, answer.box, answer.count, @budget)
@@ -299,9 +371,13 @@ fn Histogram.corrected_tree(self, answer: Answer, is_in_run: Bool) -> Tree fails
   // That disturbed what earlier answers taught, and its new buckets may let them fit better.
   var answers = @history.still_holding(after: answer)
   answers.push(answer)
-  learning.reconcile(edit next, answers) catch _ { fail :too_many_records }
-  if next.buckets.size >= @budget and not is_in_run {
-    learning.restore_total(edit next, @tree.total(), answer.box, answers)
+  if @size is some(size) {
+    sizing.reconcile(edit next, answers, size)
+  } else {
+    learning.reconcile(edit next, answers) catch _ { fail :too_many_records }
+    if next.buckets.size >= @budget and not is_in_run {
+      learning.restore_total(edit next, @tree.total(), answer.box, answers)
+    }
   }
 
   merging.shrink_to(edit next, @budget)

@@ -47,6 +47,7 @@ test "a refusal says what was wrong" {
   expect "{CountError.too_many_records}".contains("2^53 records")
   expect "{CountError.outside_domain}".contains("no point of the domain")
   expect "{CountError.more_than_total}".contains("more records were deleted")
+  expect "{CountError.contradicts_size}".contains("the size that was set")
 }
 
 test "feedback that can't be true is refused" {

@@ -63,3 +63,15 @@ pub fn scale(counts: [Int], total: Int, rounding: Rounding = to_nearest) -> List
 
   scaled
 }
+
+// Returns what's left of some counts once `amount` has been taken from them in proportion, or as
+// much of it as they have.
+pub fn take_from(counts: [Int], amount: Int, rounding: Rounding = to_nearest) -> List<Int> {
+  proved require amount >= 0 and counts.sum() <= Int.max_value()
+  proved require every count in counts { count >= 0 }
+  claim result.size == counts.size and result.sum() == max(counts.sum() - amount, 0)
+  claim every left in result { left >= 0 }
+
+  left = counts.sum() - amount
+  if left > 0 { scale(counts, left, rounding) } else { List.filled(counts.size, 0) }
+}

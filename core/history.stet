@@ -19,7 +19,7 @@ pub data Answer {
 }
 
 // Says whether two answers are the same, apart from what's now predicted for them.
-spec fn Answer.is_same(self, other: Answer) -> Bool {
+pub spec fn Answer.is_same(self, other: Answer) -> Bool {
   self == Answer { ..other, predicted_now: @predicted_now }
 }
 
@@ -103,22 +103,31 @@ pub spec fn History.is_upset_by(self, box: [Span], count: Int, total: Int) -> Bo
   }
 }
 
-// Says whether this has the same answers as `earlier`, after `change` records were added to `box`.
-pub spec fn History.follows_write(self, earlier: History, box: [Span], change: Int) -> Bool {
-  @capacity == earlier.capacity
-    and @answers.size == earlier.answers.size
-    and every at, answer in @answers { has_followed(earlier.answers[at], answer, box, change) }
+// What an answer becomes once `change` records have been added to `box`.
+pub spec fn Answer.after_write(self, box: [Span], change: Int) -> Answer {
+  if @is_outdated or disjoint(@box, box) { return self }
+  if encloses(@box, box) and 0 <= @count + change <= max_records {
+    Answer { ..self, count: @count + change }
+  } else {
+    Answer { ..self, is_outdated: true }
+  }
 }
 
-spec fn has_followed(before: Answer, after: Answer, box: [Span], change: Int) -> Bool {
-  moves = not before.is_outdated
-    and encloses(before.box, box)
-    and 0 <= before.count + change <= max_records
-  after.box == before.box
-    and after.found == before.found
-    and after.predicted == before.predicted
-    and after.count == before.count + (if moves { change } else { 0 })
-    and after.is_outdated == (before.is_outdated or not (moves or disjoint(before.box, box)))
+// What an answer becomes once the table is known to have `size` records, if it is.
+pub spec fn Answer.given_size(self, domain: [Span], size: Int?) -> Answer {
+  Answer { ..self, is_outdated: @is_outdated or is_ruled_out(@box, @count, domain, size) }
+}
+
+pub spec fn is_ruled_out(box: [Span], count: Int, domain: [Span], size: Int?) -> Bool {
+  size is some(rows) and (count > rows or (encloses(box, domain) and count != rows))
+}
+
+// Says whether a table of `size` records could have `count` in `box`.
+pub fn fits_size(box: [Span], count: Int, domain: [Span], size: Int) -> Bool {
+  require box.size == domain.size
+  claim result == not is_ruled_out(box, count, domain, size)
+
+  if boxes.contains(box, domain) { count == size } else { count <= size }
 }
 
 pub fn History.record(edit self, take answer: Answer) {
@@ -143,7 +152,8 @@ pub fn History.record(edit self, take answer: Answer) {
 pub fn History.apply_write(edit self, box: [Span], change: Int) {
   proved require @has_dimensions(box.size) and has_points(box)
   proved require -max_records <= change <= max_records
-  claim @follows_write(old self, box, change)
+  claim @capacity == old @capacity and @answers.size == old @answers.size
+  claim every at, answer in @answers { answer == (old @answers)[at].after_write(box, change) }
 
   for edit answer in @answers {
     if answer.is_outdated or boxes.are_apart(answer.box, box) { continue }
@@ -153,6 +163,17 @@ pub fn History.apply_write(edit self, box: [Span], change: Int) {
     } else {
       answer.is_outdated = true
     }
+  }
+}
+
+// Outdates the answers that a table of `size` records rules out.
+pub fn History.apply_size(edit self, domain: [Span], size: Int) {
+  proved require @has_dimensions(domain.size)
+  claim @capacity == old @capacity and @answers.size == old @answers.size
+  claim every at, answer in @answers { answer == (old @answers)[at].given_size(domain, size) }
+
+  for edit answer in @answers {
+    if not fits_size(answer.box, answer.count, domain, size) { answer.is_outdated = true }
   }
 }
 

@@ -10,7 +10,7 @@ import ./tree { Part, Tree, max_records }
 pub data TooManyRecords {}
 
 // About how many refits `reconcile` may spend on a short list of answers.
-const refits_to_settle = 128
+pub const refits_to_settle = 128
 
 // Once the budget is used up, each hole has to be paid for by a merge, and carving more than this
 // from one bucket was measured to take longer without predicting better.
@@ -151,7 +151,7 @@ fn check_total(tree: Tree) fails TooManyRecords {
 }
 
 // Moves the buckets' counts toward an answer, without carving any. Returns false if none moved.
-fn refit(edit tree: Tree, box: [Span], count: Int) -> Bool {
+pub fn refit(edit tree: Tree, box: [Span], count: Int) -> Bool {
   proved require 0 <= count <= max_records and tree.exact_total() <= max_records
   proved require tree.is_within_domain(box)
   claim tree.exact_total() <= (old tree).exact_total() + count

@@ -1,8 +1,9 @@
 // How an insert or a delete changes the buckets. Either may go over the budget.
 
-import ./apportion { Rounding, apportion, scale }
+import ./apportion { Rounding, apportion, take_from }
 import ./boxes { Span }
 import ./learning
+import ./sizing
 import ./tree { Part, Tree, max_records }
 
 pub fn insert(edit tree: Tree, box: [Span], count: Int, budget: Int, rounding: Rounding) {
@@ -26,10 +27,10 @@ pub fn delete(edit tree: Tree, box: [Span], count: Int, budget: Int, rounding: R
   total = tree.total() - count
   parts = tree.parts(box)
   held = records_in(tree, parts)
-  left = held.sum() - count
-  after = if left > 0 { scale(held, left, rounding) } else { List.filled(parts.size, 0) }
-  replace_records(edit tree, box, parts, held, after, budget)
-  if left < 0 { tree.set_counts(scale(tree.counts(), total, rounding)) }
+  replace_records(edit tree, box, parts, held, take_from(held, count, rounding), budget)
+
+  // If the total is still too high, the box is empty, so this leaves it alone.
+  sizing.resize(edit tree, total, rounding)
 }
 
 // Rounds each part's estimate to a whole number. What's rounded off is carried to the next part, so

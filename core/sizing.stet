@@ -1,0 +1,104 @@
+// How the buckets are brought to a total that's known.
+
+import ./apportion { Rounding, apportion, portion_of, scale, take_from }
+import ./boxes
+import ./history { Answer }
+import ./learning
+import ./nesting
+import ./tree { Tree, max_records }
+
+// Scales every bucket in proportion, or spreads the records evenly if there are none yet.
+pub fn resize(edit tree: Tree, size: Int, rounding: Rounding) {
+  proved require 0 <= size <= max_records
+  claim tree.exact_total() == size and nesting.have_same_layout(old tree.buckets, tree.buckets)
+
+  total = tree.total()
+  if total == size { return }
+  if total > 0 {
+    tree.set_counts(scale(tree.counts(), size, rounding))
+  } else {
+    // A volume times a count could be too large for a float, so these are fractions.
+    domain = boxes.volume_of(tree.domain())
+    shares = tree.buckets.map(bucket => bucket.own_volume.fraction_of(domain))
+    tree.set_counts(apportion(size, shares, rounding))
+  }
+}
+
+// Refits the buckets as `learning.reconcile` does, but ends each pass by bringing the total back to
+// `size`. That leaves the last answer's box alone if it can, so that answer still has the last
+// word.
+pub fn reconcile(edit tree: Tree, answers: [Answer], size: Int) {
+  require answers.size >= 1
+  proved require 0 <= size <= max_records
+  proved require every answer in answers { answer.is_within(tree.domain()) }
+  claim tree.exact_total() == size and tree.domain() == (old tree).domain()
+
+  sources = [shares_outside(tree, answers.last_items(1))]
+  for _ in 0..max(1, learning.refits_to_settle / answers.size) {
+    var has_changed = false
+    for answer in answers {
+      if tree.total() > max_records { make_up(edit tree, size, sources) }
+      if learning.refit(edit tree, answer.box, answer.count) { has_changed = true }
+    }
+
+    if not has_changed and tree.total() == size { return }
+    make_up(edit tree, size, sources)
+  }
+}
+
+// Returns, for each bucket, the least share of its own region that's outside an answer's box.
+fn shares_outside(tree: Tree, answers: [Answer]) -> List<F64> {
+  proved require every answer in answers { answer.is_within(tree.domain()) }
+  claim result.size == tree.buckets.size
+
+  var shares = List.filled(tree.buckets.size, 1.0)
+  for answer in answers {
+    for part in tree.parts(answer.box) {
+      shares[part.index] = min(shares[part.index], 1.0 - part.share)
+    }
+  }
+
+  shares
+}
+
+// Brings the total to `size`. A source is a share of each bucket, and each makes up what those
+// before it couldn't. The last resort is all of every bucket.
+fn make_up(edit tree: Tree, size: Int, sources: [List<F64>]) {
+  proved require 0 <= size <= max_records
+  proved require every shares in sources { shares.size == tree.buckets.size }
+  claim tree.exact_total() == size and nesting.have_same_layout(old tree.buckets, tree.buckets)
+
+  for shares in sources {
+    total = tree.total()
+    if total > size { take_excess(edit tree, total - size, shares) }
+    if total < size { give_shortfall(edit tree, size - total, shares) }
+  }
+
+  resize(edit tree, size, apportion.to_nearest)
+}
+
+fn take_excess(edit tree: Tree, excess: Int, shares: [F64]) {
+  proved require shares.size == tree.buckets.size and excess >= 0
+  claim nesting.have_same_layout(old tree.buckets, tree.buckets)
+
+  counts = tree.counts()
+  held = List.filled_by(counts.size, at => portion_of(counts[at], shares[at]))
+  left = take_from(held, excess)
+  tree.set_counts(List.filled_by(counts.size, at => counts[at] - held[at] + left[at]))
+}
+
+// As in `learning.weights`, one record's weight is spread evenly, so that empty buckets can fill.
+fn give_shortfall(edit tree: Tree, shortfall: Int, shares: [F64]) {
+  proved require shares.size == tree.buckets.size
+  proved require 0 <= shortfall <= max_records - tree.exact_total()
+  claim nesting.have_same_layout(old tree.buckets, tree.buckets)
+
+  counts = tree.counts()
+  volumes = List.filled_by(counts.size, at => tree.buckets[at].own_volume.to_float() * shares[at])
+  volume = volumes.sum()
+  if volume == 0.0 { return }
+
+  weights = List.filled_by(counts.size, at => F64(counts[at]) * shares[at] + volumes[at] / volume)
+  added = apportion(shortfall, weights)
+  tree.set_counts(List.filled_by(counts.size, at => counts[at] + added[at]))
+}
