@@ -47,5 +47,6 @@ None.
 - There's none at first. One below 0 or above 2^53 is refused.
 - Setting it scales every bucket in proportion, or spreads the records evenly if the total was 0. It makes no bucket, and isn't an answer. Writes move it.
 - What an answer's box gains or loses is made up by the rest of the domain, in a run or not. While there's room, the answer is still predicted exactly.
+- That comes first from the buckets that the remembered answers overlap, in proportion to what each has outside the answer that covers most of it. Only what they can't make up comes from all that's outside the box, in proportion. If the box has no buckets of its own, it may have to give some back too.
 - An answer above the size, or one for the whole domain that isn't the size, is refused. A remembered one is outdated as soon as the size rules it out.
 - Clearing it changes no prediction or support.

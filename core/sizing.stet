@@ -33,7 +33,7 @@ pub fn reconcile(edit tree: Tree, answers: [Answer], size: Int) {
   proved require every answer in answers { answer.is_within(tree.domain()) }
   claim tree.exact_total() == size and tree.domain() == (old tree).domain()
 
-  sources = [shares_outside(tree, answers.last_items(1))]
+  sources = [unsearched_nearby(tree, answers), shares_outside(tree, answers.last_items(1))]
   for _ in 0..max(1, learning.refits_to_settle / answers.size) {
     var has_changed = false
     for answer in answers {
@@ -44,6 +44,22 @@ pub fn reconcile(edit tree: Tree, answers: [Answer], size: Int) {
     if not has_changed and tree.total() == size { return }
     make_up(edit tree, size, sources)
   }
+}
+
+// Returns the unsearched share of each bucket that an answer overlaps, and 0 for the others.
+//
+// That's where refits spill records. If every bucket made up for the spill, those that are no
+// longer searched would be worn away, since nothing refits them.
+fn unsearched_nearby(tree: Tree, answers: [Answer]) -> List<F64> {
+  proved require every answer in answers { answer.is_within(tree.domain()) }
+  claim result.size == tree.buckets.size
+
+  var shares = shares_outside(tree, answers)
+  for index, bucket in tree.buckets {
+    if answers.all(answer => boxes.are_apart(answer.box, bucket.box)) { shares[index] = 0.0 }
+  }
+
+  shares
 }
 
 // Returns, for each bucket, the least share of its own region that's outside an answer's box.

@@ -57,3 +57,35 @@ test "a long run of lookups by key doesn't inflate the total" {
 
   expect histogram.total() == 10_000
 }
+
+test "knowing the size leaves the error about as it was" {
+  var sample = Sample.new(columns: each(2, 4), rows: 3000, seed: each(1, 2))
+  var sized = Histogram.new(sample.domain, budget: 50), learned = copy sized, same = copy sample
+  sized.set_size(3000)
+  learned.learn(sample.domain, 3000)
+  train(edit sized, edit sample, searches: 300)
+  train(edit learned, edit same, searches: 300)
+  expect error_of(sized, edit sample) < 1.25 * error_of(learned, edit same)
+}
+
+// Returns the error in the left half of a table, long after the searches have moved to the right.
+fn error_where_searches_were(seed: Int, is_size_known: Bool) -> F64 {
+  var sample = Sample.new(columns: 4, rows: 1000, seed)
+  var histogram = Histogram.new(sample.domain, budget: 30, memory: 32)
+  if is_size_known { histogram.set_size(1000) } else { histogram.learn(sample.domain, 1000) }
+
+  searches = List.filled_by(2000, _ => sample.next_search())
+  left = searches.filter(box => box[0].high < 600)
+  right = searches.filter(box => box[0].low > 500)
+  for box in left.first_items(200) + right { histogram.learn(box, sample.count(box)) }
+
+  probes = left.last_items(100)
+  missed = probes.sum(box => (histogram.predict(box).count - sample.count(box)).abs())
+  F64(missed) / F64(probes.sum(box => sample.count(box)))
+}
+
+test "knowing the size doesn't wear away what was learned about places that are no longer searched" {
+  seeds = [1, 2, 3, 4, 5, 6]
+  sized = seeds.sum(seed => error_where_searches_were(seed, is_size_known: true))
+  expect sized < 1.25 * seeds.sum(seed => error_where_searches_were(seed, is_size_known: false))
+}

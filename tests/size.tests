@@ -95,3 +95,25 @@ test "a size that can't be true is refused" {
   expect histogram.set_size(max_records + 1) fails CountError.too_many_records
   expect histogram.size is none and counts(histogram) == [600, 400]
 }
+
+test "a gain or loss is made up where nothing was searched, and not by a remembered answer" {
+  var histogram = Histogram.new(line(0, 99), budget: 10)
+  histogram.set_size(1000)
+  histogram.learn(line(0, 9), 400)
+  for count in [100, 300, 600, 100] {
+    histogram.learn(line(20, 29), count)
+    expect counts(histogram) == [600 - count, count, 400]
+  }
+}
+
+test "the size is reconciled with the answers" {
+  var histogram = Histogram.new(line(0, 99), budget: 10)
+  histogram.set_size(1000)
+  histogram.learn(line(0, 59), 700)
+  histogram.learn(line(40, 99), 900)
+
+  // Only this meets all three.
+  expect histogram.predict(line(0, 39)).count == 100
+  expect (histogram.predict(line(40, 59)).count - 600).abs() <= 2
+  expect histogram.predict(line(40, 99)).count == 900
+}
