@@ -57,6 +57,19 @@ test "while there's room, an answer is learned exactly, even for a sliver" (
   }
 }
 
+test "while there's room, an answer is learned exactly under a known size too" (
+  size: OrdinaryCount,
+  stream: List<(Corners, OrdinaryCount)>,
+) {
+  var histogram = Histogram.new(everything, budget: 10_000, memory: 4)
+  histogram.set_size(size)
+  for (corners, drawn) in stream {
+    count = if corners.box() == everything { size } else { drawn % (size + 1) }
+    histogram.learn(corners.box(), count)
+    expect histogram.predict(corners.box()).count == count
+  }
+}
+
 test "while there's room, a write moves its box's prediction, even for a sliver" (
   stream: List<(Corners, OrdinaryCount, Bool)>,
 ) {

@@ -90,10 +90,21 @@ type Step =
   | set_budget(Small)
   | insert(Search, Count)
   | delete(Search, Count)
+  | set_size(Count)
+  | clear_size
+
+fn could_have(size: Int, searched: Set<Point>, count: Int) -> Bool {
+  count == size or (count < size and searched != points(domain))
+}
 
 fn tell(edit histogram: Histogram, edit told: List<Told>, box: [Span], count: Int) {
   if points(box).is_empty() and count > 0 {
     expect histogram.learn(box, count) fails CountError.outside_domain
+    return
+  }
+
+  if histogram.size is some(size) and not could_have(size, points(box), count) {
+    expect histogram.learn(box, count) fails CountError.contradicts_size
     return
   }
 
@@ -152,6 +163,15 @@ test "support and the recent error follow from the last few answers, and the buc
       :set_budget(budget) => histogram.set_budget(budget)
       :insert(search, count) => write(edit histogram, edit told, search.box(), count)
       :delete(search, count) => write(edit histogram, edit told, search.box(), -count)
+      :set_size(size) => histogram.set_size(size)
+      :clear_size => histogram.clear_size()
+    }
+
+    if histogram.size is some(size) {
+      expect histogram.total() == size
+      for edit earlier in told {
+        if not could_have(size, earlier.points, earlier.count) { earlier.is_outdated = true }
+      }
     }
 
     remembered = told.last_items(memory)

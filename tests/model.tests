@@ -150,6 +150,34 @@ test "while there's room, a write changes each point as it would if records coul
   for point, records in densities(histogram) { expect (records - expected[point]).abs() < 3.0 }
 }
 
+test "a size scales each bucket, and then answers are learned exactly while there's room" (
+  before: List<Feedback>,
+  size: u16,
+  after: List<Feedback>,
+) {
+  var histogram = Histogram.new(whole(), budget: 65, memory: 8)
+  for feedback in before { histogram.learn(feedback.corners.box(), feedback.count) }
+
+  unsized = copy histogram
+  histogram.set_size(size)
+  for at, bucket in unsized.buckets() {
+    share = if unsized.total() > 0 {
+      F64(bucket.count) / F64(unsized.total())
+    } else {
+      F64(own_points(unsized.buckets(), bucket).size) / 64.0
+    }
+
+    expect (F64(histogram.buckets()[at].count) - share * F64(size)).abs() < 1.0
+  }
+
+  for feedback in after {
+    box = feedback.corners.box()
+    count = if box == whole() { Int(size) } else { feedback.count % (Int(size) + 1) }
+    histogram.learn(box, count)
+    expect histogram.predict(box).count == count and histogram.total() == size
+  }
+}
+
 // Returns how many records move if some regions, each a count and a size, share one density.
 fn misplaced(regions: [(F64, F64)]) -> F64 {
   density = regions.sum(region => region.0) / regions.sum(region => region.1)

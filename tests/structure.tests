@@ -94,6 +94,14 @@ type Step =
   | set_budget(SmallBudget)
   | insert(Corners, Count)
   | delete(Corners, Count)
+  | set_size(Count)
+  | clear_size
+
+fn try_to_learn(edit histogram: Histogram, box: [Span], count: Int) {
+  histogram.learn(box, count) catch CountError(problem) {
+    expect problem == if histogram.size is none { :too_many_records } else { :contradicts_size }
+  }
+}
 
 test "buckets stay sound in a huge domain, and predictions follow from them" (
   steps: List<Step>,
@@ -102,17 +110,15 @@ test "buckets stay sound in a huge domain, and predictions follow from them" (
   var histogram = Histogram.new([Span {}, Span {}, Span {}], budget: 20, memory: 8)
   for step in steps {
     match step {
-      :learn(corners, count) => {
-        histogram.learn(corners.box(), count) catch CountError(:too_many_records) {}
-      }
-      :learn_few(corners, count) => {
-        histogram.learn(corners.box(), count) catch CountError(:too_many_records) {}
-      }
+      :learn(corners, count) => try_to_learn(edit histogram, corners.box(), count)
+      :learn_few(corners, count) => try_to_learn(edit histogram, corners.box(), count)
       :set_budget(budget) => histogram.set_budget(budget)
       :insert(corners, count) => {
         histogram.insert(corners.box(), min(count, max_records - histogram.total()))
       }
       :delete(corners, count) => histogram.delete(corners.box(), min(count, histogram.total()))
+      :set_size(size) => histogram.set_size(size)
+      :clear_size => histogram.clear_size()
     }
 
     cells = cells_of(histogram.buckets())
