@@ -259,6 +259,7 @@ pub fn Histogram.delete(edit self, box: [Span], count: Int) fails WrongDimension
 pub fn Histogram.set_size(edit self, size: Int) fails CountError {
   claim succeeds == (0 <= size <= max_records)
   claim if fails { identical(self, old self) } else { @size == size and @total() == size }
+  claim sizing.is_in_proportion(old @tree, @tree)
   claim nesting.have_same_layout((old self).buckets(), @buckets()) and @has_no_new_answer(old self)
   claim every at, answer in @history.answers {
     answer.is_same((old @history.answers)[at].given_size(@tree.domain(), @size))

@@ -55,7 +55,14 @@ pub fn scale(counts: [Int], total: Int, rounding: Rounding = to_nearest) -> List
 
   whole = counts.sum()
   var scaled = List<Int>(), carried = i128(portion_of(whole - 1, rounding.offset))
-  for count in counts {
+  spec start = carried
+  for at, count in counts {
+    invariant 0 <= carried < whole and scaled.size == at
+    invariant scaled.sum() * whole + carried == counts[..at].sum() * total + start
+    invariant every done in 0..at {
+      scaled[done] >= 0 and (scaled[done] * whole - counts[done] * total).abs() < whole
+    }
+
     due = i128(count) * total + carried
     scaled.push(Int(due / whole))
     carried = due % whole
@@ -74,4 +81,21 @@ pub fn take_from(counts: [Int], amount: Int, rounding: Rounding = to_nearest) ->
 
   left = counts.sum() - amount
   if left > 0 { scale(counts, left, rounding) } else { List.filled(counts.size, 0) }
+}
+
+// Adds two lists of counts, item by item.
+pub fn combine(a: [Int], b: [Int]) -> List<Int> {
+  proved require a.size == b.size and a.sum() + b.sum() <= Int.max_value()
+  proved require every at in 0..a.size { a[at] >= 0 and b[at] >= 0 }
+  claim result.size == a.size and result.sum() == a.sum() + b.sum()
+  claim every at, count in result { count == a[at] + b[at] }
+
+  var combined = List<Int>()
+  for at, count in a {
+    invariant combined.sum() == a[..at].sum() + b[..at].sum()
+
+    combined.push(count + b[at])
+  }
+
+  combined
 }

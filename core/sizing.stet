@@ -1,16 +1,28 @@
 // How the buckets are brought to a total that's known.
 
-import ./apportion { Rounding, apportion, portion_of, scale, take_from }
+import ./apportion { Rounding, apportion, combine, portion_of, scale, take_from }
 import ./boxes
 import ./history { Answer }
 import ./learning
 import ./nesting
 import ./tree { Tree, max_records }
 
+// Says whether each bucket is less than 1 from its share of the new total, if it had a share.
+pub spec fn is_in_proportion(before: Tree, after: Tree) -> Bool {
+  was = before.exact_total()
+  before.buckets.size == after.buckets.size
+    and if was > 0 {
+      every at, bucket in before.buckets {
+        (after.buckets[at].count * was - bucket.count * after.exact_total()).abs() < was
+      }
+    }
+}
+
 // Scales every bucket in proportion, or spreads the records evenly if there are none yet.
 pub fn resize(edit tree: Tree, size: Int, rounding: Rounding) {
   proved require 0 <= size <= max_records
   claim tree.exact_total() == size and nesting.have_same_layout(old tree.buckets, tree.buckets)
+  claim is_in_proportion(old tree, tree)
 
   total = tree.total()
   if total == size { return }
@@ -97,10 +109,16 @@ fn take_excess(edit tree: Tree, excess: Int, shares: [F64]) {
   proved require shares.size == tree.buckets.size and excess >= 0
   claim nesting.have_same_layout(old tree.buckets, tree.buckets)
 
-  counts = tree.counts()
-  held = List.filled_by(counts.size, at => portion_of(counts[at], shares[at]))
-  left = take_from(held, excess)
-  tree.set_counts(List.filled_by(counts.size, at => counts[at] - held[at] + left[at]))
+  var offered = List<Int>(), kept = List<Int>()
+  for at, bucket in tree.buckets {
+    invariant offered.sum() + kept.sum() == tree.buckets[..at].sum(earlier => earlier.count)
+
+    portion = portion_of(bucket.count, shares[at])
+    offered.push(portion)
+    kept.push(bucket.count - portion)
+  }
+
+  tree.set_counts(combine(kept, take_from(offered, excess)))
 }
 
 // As in `learning.weights`, one record's weight is spread evenly, so that empty buckets can fill.
@@ -115,6 +133,5 @@ fn give_shortfall(edit tree: Tree, shortfall: Int, shares: [F64]) {
   if volume == 0.0 { return }
 
   weights = List.filled_by(counts.size, at => F64(counts[at]) * shares[at] + volumes[at] / volume)
-  added = apportion(shortfall, weights)
-  tree.set_counts(List.filled_by(counts.size, at => counts[at] + added[at]))
+  tree.set_counts(combine(counts, apportion(shortfall, weights)))
 }

@@ -140,15 +140,18 @@ pub spec fn Tree.is_part_of(self, part: Part, box: [Span]) -> Bool {
   part.index < @buckets.size and 0 < part.volume.value() == own_points_in(@buckets, part.index, box)
 }
 
+pub spec fn are_in_order(parts: [Part]) -> Bool {
+  every later in 0..parts.size {
+    every earlier in 0..later { parts[earlier].index < parts[later].index }
+  }
+}
+
 // Divides a box among the buckets' own regions. The parts are in the buckets' order.
 pub fn Tree.parts(self, box: [Span]) -> List<Part> {
   proved require box.size == @domain().size
   claim if @is_within_domain(box) { result.size >= 1 }
   claim every part in result { @is_part_of(part, box) }
-  claim every later in 0..result.size {
-    every earlier in 0..later { result[earlier].index < result[later].index }
-  }
-
+  claim are_in_order(result)
   claim every index in 0..@buckets.size {
     if own_points_in(@buckets, index, box) > 0 { result.any(part => part.index == index) }
   }
@@ -208,6 +211,12 @@ pub spec fn Tree.starts_like(self, other: Tree, end: Int, box: [Span]) -> Bool {
   }
 }
 
+// Says whether each bucket before `end` has the same count in both trees.
+pub spec fn Tree.counts_like(self, other: Tree, end: Int) -> Bool {
+  end <= min(@buckets.size, other.buckets.size)
+    and every at in 0..end { @buckets[at].count == other.buckets[at].count }
+}
+
 pub fn Tree.set_count(edit self, index: Size, count: Int) {
   proved require index < @buckets.size and count >= 0
   proved require @exact_total() - @buckets[index].count + count <= 2 * max_records
@@ -216,6 +225,7 @@ pub fn Tree.set_count(edit self, index: Size, count: Int) {
   claim identical(@buckets[index].own_volume, (old @buckets)[index].own_volume)
   claim @domain() == (old self).domain()
   claim every box: List<Span> { @starts_like(old self, @buckets.size, box) }
+  claim @counts_like(old self, index)
 
   @buckets[index].count = count
   proof regions.same_layout_keeps_volumes(old @buckets, @buckets)
@@ -291,6 +301,7 @@ pub fn Tree.carve(edit self, parent: Size, box: [Span], count: Int) {
   claim @buckets[parent].count == old @buckets[parent].count - count
   claim @domain() == (old self).domain() and @buckets[parent].box == old @buckets[parent].box
   claim every other: List<Span> { @starts_like(old self, parent, other) }
+  claim @counts_like(old self, parent)
 
   // The parent loses as many points as the hole gets, and all of them are in the hole.
   spec taken = own_points_in(old @buckets, parent, box)

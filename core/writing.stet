@@ -1,10 +1,10 @@
 // How an insert or a delete changes the buckets. Either may go over the budget.
 
-import ./apportion { Rounding, apportion, take_from }
+import ./apportion { Rounding, apportion, combine, take_from }
 import ./boxes { Span }
 import ./learning
 import ./sizing
-import ./tree { Part, Tree, max_records }
+import ./tree { Part, Tree, are_in_order, max_records }
 
 pub fn insert(edit tree: Tree, box: [Span], count: Int, budget: Int, rounding: Rounding) {
   proved require tree.is_within_domain(box) and 0 <= count <= max_records - tree.exact_total()
@@ -14,8 +14,7 @@ pub fn insert(edit tree: Tree, box: [Span], count: Int, budget: Int, rounding: R
   parts = tree.parts(box)
   held = records_in(tree, parts)
   added = apportion(count, learning.weights(tree, parts, is_growing: true), rounding)
-  after = List.filled_by(parts.size, at => held[at] + added[at])
-  replace_records(edit tree, box, parts, held, after, budget)
+  replace_records(edit tree, box, parts, held, combine(held, added), budget)
 }
 
 // What the box isn't thought to hold comes from the rest of the domain.
@@ -37,11 +36,18 @@ pub fn delete(edit tree: Tree, box: [Span], count: Int, budget: Int, rounding: R
 // that together they make the box's prediction.
 fn records_in(tree: Tree, parts: [Part]) -> List<Int> {
   proved require every part in parts { part.index < tree.buckets.size }
-  claim result.size == parts.size
+  proved require are_in_order(parts)
+  claim result.size == parts.size and result.sum() <= tree.exact_total()
   claim every at, part in parts { 0 <= result[at] <= tree.buckets[part.index].count }
 
   var records = List<Int>(), carried = 0.0
-  for part in parts {
+  spec var end = 0
+  for at, part in parts {
+    invariant end == if at == 0 { 0 } else { parts[at - 1].index + 1 }
+    invariant records.sum() <= tree.buckets[..end].sum(bucket => bucket.count)
+
+    proof sum_join(tree.buckets[..end], tree.buckets[end..part.index], bucket => bucket.count)
+    spec end = part.index + 1
     in_bucket = tree.buckets[part.index].count
     if tree.is_whole(part) {
       records.push(in_bucket)
@@ -54,6 +60,7 @@ fn records_in(tree: Tree, parts: [Part]) -> List<Int> {
     carried = estimate - F64(rounded)
   }
 
+  proof sum_join(tree.buckets[..end], tree.buckets[end..], bucket => bucket.count)
   records
 }
 
@@ -67,8 +74,26 @@ fn replace_records(
   after: [Int],
   budget: Int,
 ) {
+  proved require box.size == tree.domain().size and are_in_order(parts)
+  proved require before.size == parts.size and after.size == parts.size
+  proved require tree.exact_total() <= max_records and after.sum() <= max_records
+  proved require every records in after { records >= 0 }
+  proved require every at, part in parts {
+    tree.is_part_of(part, box) and 0 <= before[at] <= tree.buckets[part.index].count
+  }
+
+  claim tree.exact_total() == (old tree).exact_total() - before.sum() + after.sum()
+  claim tree.domain() == (old tree).domain()
+
   // Carving from a bucket moves only those after it, so going backward keeps the positions right.
   for at, part in reverse parts {
+    invariant tree.exact_total()
+      == (old tree).exact_total() - before[at..].sum() + after[at..].sum()
+    invariant every left in 0..at {
+      tree.is_part_of(parts[left], box) and before[left] <= tree.buckets[parts[left].index].count
+    }
+
+    proof tree.has_at_most_own_volume(part.index, box)
     tree.set_count(part.index, tree.buckets[part.index].count - before[at] + after[at])
     if not tree.is_whole(part) { learning.carve_part(edit tree, box, part, after[at], budget) }
   }
