@@ -7,7 +7,7 @@ const rows = 20_000
 const searches = 1_000
 
 // Each coordinate is multiplied by `scale`. A large one makes volumes that don't fit in 128 bits.
-fn measure(columns: Size, budget: Int, scale: Int = 1) {
+fn measure(columns: Size, budget: Int, scale: Int = 1, is_size_known: Bool = false) {
   var sample = Sample.new(columns, rows, seed: 1)
   stream = List.filled_by(2 * searches, _ => {
     box = sample.next_search()
@@ -16,6 +16,7 @@ fn measure(columns: Size, budget: Int, scale: Int = 1) {
 
   var histogram = Histogram.new(scaled(sample.domain, scale), budget, memory: 128)
   histogram.learn(scaled(sample.domain, scale), rows)
+  if is_size_known { histogram.set_size(rows) }
   for (box, count) in stream[..searches] { histogram.learn(box, count) }
 
   predicting = Clock.monotonic()
@@ -27,7 +28,23 @@ fn measure(columns: Size, budget: Int, scale: Int = 1) {
   found = stream[searches..].sum(((_, count)) => count)
   error = (100.0 * F64(missed) / F64(found)).to_fixed(1)
   times = "predict {(learning - predicting) / searches}, learn {(end - learning) / searches}"
-  Console.print("{columns} columns, scale {scale}, budget {budget}: {times}, error {error}%")
+  size = if is_size_known { ", known size" } else { "" }
+  Console.print("{columns} columns, scale {scale}, budget {budget}{size}: {times}, error {error}%")
+
+  rows_to_write = List.filled_by(searches / 2, _ => scaled(sample.next_row(), scale))
+  measure_writes("a row", histogram, rows_to_write, count: 1)
+  measure_writes("a box", histogram, stream[..searches / 2].map(((box, _)) => box), count: 100)
+}
+
+// Times an insert and a delete in each box.
+fn measure_writes(name: Str, take histogram: Histogram, boxes: [List<Span>], count: Int) {
+  start = Clock.monotonic()
+  for box in boxes {
+    histogram.insert(box, count)
+    histogram.delete(box, count)
+  }
+
+  Console.print("  write to {name} {(Clock.monotonic() - start) / (2 * boxes.size)}")
 }
 
 // Lookups by key make many siblings that are all alike, which is the hardest case for merging.
@@ -50,9 +67,14 @@ fn measure_crossing(budget: Int) {
     histogram.learn([Span { low: key * 10, high: key * 10 + 4 }, Span {}], 1_000)
   }
 
+  box = [Span {}, Span { low: 500, high: 600 }]
+  var written = copy histogram
   start = Clock.monotonic()
-  histogram.learn([Span {}, Span { low: 500, high: 600 }], 10_000_000)
-  Console.print("one crossing box, budget {budget}: learn {Clock.monotonic() - start}")
+  histogram.learn(box, 10_000_000)
+  inserting = Clock.monotonic()
+  written.insert(box, 10_000_000)
+  times = "learn {inserting - start}, insert {Clock.monotonic() - inserting}"
+  Console.print("one crossing box, budget {budget}: {times}")
 }
 
 fn scaled(box: [Span], scale: Int) -> List<Span> {
@@ -63,6 +85,7 @@ fn main() {
   measure(columns: 2, budget: 100)
   measure(columns: 4, budget: 100)
   measure(columns: 8, budget: 100)
+  for columns in [2, 4, 8] { measure(columns, budget: 100, is_size_known: true) }
   measure(columns: 4, budget: 100, scale: 1 << 50)
   measure(columns: 2, budget: 1_000)
   measure(columns: 4, budget: 1_000)

@@ -31,6 +31,11 @@ pub fn Sample.next_search(edit self) -> List<Span> {
   row.map(value => Span { low: value - @rng.between(20, 150), high: value + @rng.between(20, 150) })
 }
 
+// Returns the box of one of the rows.
+pub fn Sample.next_row(edit self) -> List<Span> {
+  @rows[@rng.below(@rows.size)].map(value => Span { low: value, high: value })
+}
+
 // Scans the table, which is the work that a planner can't afford.
 pub fn Sample.count(self, box: [Span]) -> Int {
   @rows.count(row => every axis, span in box { span.low <= row[axis] <= span.high })
