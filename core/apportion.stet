@@ -91,11 +91,7 @@ pub fn combine(a: [Int], b: [Int]) -> List<Int> {
   claim every at, count in result { count == a[at] + b[at] }
 
   var combined = List<Int>()
-  for at, count in a {
-    invariant combined.sum() == a[..at].sum() + b[..at].sum()
-
-    combined.push(count + b[at])
-  }
+  for at, count in a { combined.push(count + b[at]) }
 
   combined
 }

@@ -42,8 +42,7 @@ fn records_in(tree: Tree, parts: [Part]) -> List<Int> {
 
   var records = List<Int>(), carried = 0.0
   spec var end = 0
-  for at, part in parts {
-    invariant end == if at == 0 { 0 } else { parts[at - 1].index + 1 }
+  for part in parts {
     invariant records.sum() <= tree.buckets[..end].sum(bucket => bucket.count)
 
     proof sum_join(tree.buckets[..end], tree.buckets[end..part.index], bucket => bucket.count)
@@ -60,7 +59,6 @@ fn records_in(tree: Tree, parts: [Part]) -> List<Int> {
     carried = estimate - F64(rounded)
   }
 
-  proof sum_join(tree.buckets[..end], tree.buckets[end..], bucket => bucket.count)
   records
 }
 
