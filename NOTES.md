@@ -28,7 +28,7 @@ None.
 - An answer can show a change even if it matches its prediction, or the budget has room. The answer that it contradicts may be the one that's about to be forgotten.
 - Each answer that's remembered uses up one place in a run. Refused or ignored feedback neither starts a run nor uses it up, and changing the budget leaves it alone.
 - After a wrong prediction, the buckets are refitted to the remembered answers, newest last. That includes the one that's about to be forgotten. So predictions for other boxes can move too.
-- An answer is outdated once a later one contradicts it, by giving a box more records than one around it, or the same box another count. It's then neither refitted nor counted as support, but stays in the recent error.
+- An answer is outdated by a write or a size, as below, or once a later one contradicts it, by giving a box more records than one around it, or the same box another count. It's then neither refitted nor counted as support, but stays in the recent error.
 - "Most alike" means the merge that misplaces the fewest records. A bucket may merge with its parent, or with the nearest sibling that's alike enough, if the box around the two crosses no other bucket.
 - Changing the budget leaves the remembered answers alone, though their fits follow the merged buckets. Fit changes no predicted count, and no recent error.
 - The recent error's factors treat a count of 0 as 1, whether it was found or predicted.

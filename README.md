@@ -23,22 +23,51 @@ fn main() {
 }
 ```
 
+A planner that sees the writes, or knows the table's size, should pass those on too.
+
+```stet
+import stats/histogram { Histogram, Span }
+
+fn days(low: Int, high: Int) -> List<Span> { [Span { low, high }] }
+
+fn main() {
+  var orders = Histogram.new(days(0, 999), budget: 100)
+  orders.set_size(20_000)             // From now on, only writes move the total.
+  orders.learn(days(0, 499), 20_000)  // A search.
+  orders.insert(days(500, 500), 100)  // A day's new orders.
+  orders.delete(days(0, 99), 4_000)   // A purge.
+
+  // An update is a delete and an insert. A single row is a box of one point.
+  orders.delete(days(499, 499), 1)
+  orders.insert(days(501, 501), 1)
+
+  recent = orders.predict([Span { low: 500 }])
+  Console.print("{recent.count} of {orders.total()} are recent")  // 101 of 16100 are recent
+}
+```
+
 To watch it learn a table, and see the two drawn side by side, run `stet run demo/main.stet`.
 
 | Call | What it does |
 |-|-|
 | `Histogram.new(domain, budget, memory = 128)` | Makes an empty histogram of at most `budget` buckets, which remembers its last `memory` answers. |
 | `learn(box, count)` | Tells it that a search of `box` found `count` records. |
+| `insert(box, count)`, `delete(box, count)` | Tell it that `count` records were inserted in `box`, or deleted from it. |
+| `set_size(rows)`, `size`, `clear_size()` | Set, read and clear the table's known size, which is none at first. |
 | `predict(box)` | Returns a whole-number `count`, and its `support`. |
 | `recent_error()` | Says how far off it was on the remembered answers, before it learned each: the mean in records, and the typical and worst factor. |
 | `set_budget(budget)` | Changes the budget, and merges buckets to fit. |
 | `buckets()`, `total()` | Return each bucket's `box`, `count` and `parent`, and the sum of the counts. A bucket's count leaves out the buckets inside it. |
 
-- **Support** counts the answers that bear on a box, and only remembered ones give any. One for the same box adds 1, and one that overlaps it adds the fraction of their joint volume that they share. Each is multiplied by its *fit*, which is the smaller over the larger of its own count and the one that's now predicted for its box, with 0 treated as 1. An answer that a later one has contradicted is *outdated*, and adds nothing. At 0, the prediction rests on older answers or on none.
-- **If you know the table's size, teach it now and then,** with `learn(domain, rows)`. The total is an estimate like any other. Searches that all land on dense spots make it drift high. After 40,000 of them at a budget of 100, it was about 25% too high on a table of four columns, and 2.6 times the size on one of eight. Teach it again after a purge, since an old size that's still remembered moves the purged records elsewhere.
-- **When the table changes, repeat a search that shows it.** With a full budget, a box's gain or loss is normally made up by an unexplored bucket around it, so that the ups and downs of learning don't add up. An answer *shows a change* if it contradicts a remembered one that isn't outdated, by more than 1% of the total as it stood. That starts a *run* of as many answers as the memory holds, counting that one, and each further change starts it again. During a run nothing is made up, so the total moves as it does while there's room. This has two limits:
-  - **A change that no answer shows is still made up elsewhere.** New rows that are only searched by a window that moves on each day contradict nothing, so they're taken from the old ones.
-  - **The total of a table that keeps showing changes can drift.** Even one run can take it far up or down, if a remembered box crosses most of the buckets.
+- **Support** counts the answers that bear on a box, and only remembered ones give any. One for the same box adds 1, and one that overlaps it adds the fraction of their joint volume that they share. Each is multiplied by its *fit*, which is the smaller over the larger of its own count and the one that's now predicted for its box, with 0 treated as 1. An answer that a later one has contradicted is *outdated*, and adds nothing. A write or a size can outdate one too. At 0, the prediction rests on older answers or on none.
+- **A write moves the total by exactly its count,** whatever the budget. Its records are shared within its box as an answer's are, where records are already thought to be, or evenly if none are. A delete of more than its box is thought to hold empties the box, and takes the rest from the rest of the domain, in proportion. One of more than the total is refused with `:more_than_total`, so set or teach the size before you report deletes. An update is a delete and an insert.
+- **Tight boxes keep more answers.** A remembered answer whose box contains a write's has its count moved. Any other that overlaps the write's box is outdated, since nobody knows its count now. A write isn't an answer, so it adds no support, and leaves the recent error and any run alone.
+- **If you know the table's size, set it.** That scales every bucket in proportion. The total then stays at the size, and writes move both. What an answer's box gains or loses comes from, or goes to, the rest of the domain. An answer above the size, or one for the whole domain that isn't the size, is refused with `:contradicts_size`, so if you don't report every write, keep setting the size.
+- **Without a known size, the total is an estimate like any other.** Searches that all land on dense spots make it drift high. After 40,000 of them at a budget of 100, it was about 25% too high on a table of four columns, and 2.6 times the size on one of eight.
+- **If you can't report a change, repeat a search that shows it.** With a full budget and no known size, a box's gain or loss is normally made up by an unexplored bucket around it, so that the ups and downs of learning don't add up. An answer *shows a change* if it contradicts a remembered one that isn't outdated, by more than 1% of the total as it stood. That starts a *run* of as many answers as the memory holds, counting that one, and each further change starts it again. During a run nothing is made up, so the total moves as it does while there's room. This has three limits:
+  - **A change that no answer shows is still made up elsewhere.** New rows that are only searched by a window that moves on each day contradict nothing, so they're taken from the old ones. Report them with `insert`.
+  - **The total of a table that keeps showing changes can drift.** Even one run can take it far up or down, if a remembered box crosses most of the buckets. `set_size` prevents that.
+  - **A shown change only outdates the answers that it contradicts.** So after a purge, an answer for the whole domain that's still remembered moves the purged records elsewhere. Report the purge with `delete`, or teach the domain its new count.
 - **Coordinates are Ints, and a span includes both of its ends,** so scale prices and times to whole numbers. Every record has to lie in the domain, and a tight one is learned faster.
 - **Limits** come from the floats that estimates are made in: 2^53 records, and a domain of 10^300 points, which is 15 columns of any Int.
 
@@ -53,7 +82,9 @@ These are from bench/main.stet, on clustered tables of 20,000 rows. The error is
 | 8 | 100 | 4 µs | 0.6 ms | 25% |
 | 4 | 1,000 | 20 µs | 27 ms | 5% |
 
-**One answer has no time limit, and the slowest take time that grows with the cube of the budget.** A box that crosses every bucket of a full histogram needs about as many merges as there are buckets. In the benchmark, one such `learn` takes 30 ms at a budget of 100, 0.7 s at 300 and 27 s at 1,000. A `set_budget` from 1,000 down to 1 can take seconds too. So with a large budget, don't make a query wait for either.
+A write takes less time than an answer: about 0.15 ms at a budget of 100, and at 1,000, 1.5 ms for a row and up to 9 ms for a box. With a known size, learning takes about a quarter longer, and the errors at a budget of 100 are 2%, 9% and 24%.
+
+**One answer has no time limit, and the slowest take time that grows with the cube of the budget.** A box that crosses every bucket of a full histogram needs about as many merges as there are buckets. In the benchmark, one such `learn` takes 30 ms at a budget of 100, 0.7 s at 300 and 27 s at 1,000. A write in such a box takes as long. A `set_budget` from 1,000 down to 1 can take seconds too. So with a large budget, don't make a query wait for any of them.
 
 ## What's proved
 
@@ -61,14 +92,23 @@ These hold for any domain, any number of columns and any series of calls.
 
 **Calls**
 - No call panics, and every call ends.
-- Feedback that's refused changes nothing.
-- A count of 0 or more, for a box that reaches into the domain, is only refused for making too many records. It's always accepted if the total, plus 129 times the sum of its count and the remembered ones, is at most 2^53.
+- A call that's refused changes nothing.
+- While no size is known, an answer of 0 or more, for a box that reaches into the domain, is only refused for making too many records. It's always accepted if the total, plus 129 times the sum of its count and the remembered ones, is at most 2^53.
 - Feedback that matches the prediction leaves every bucket as it was.
 - Each accepted answer for a box that reaches into the domain is remembered, with its clipped box and what was predicted. Only the oldest is forgotten, when the memory is full, and only those that it contradicts become outdated.
-- A run starts at each accepted answer that shows a change, and at no other. It lasts for as many answers as the memory holds, and in it, the step that makes up a gain or loss is never taken. What the total then does is only tested.
-- The prediction that's kept for an answer's fit is never stale, after `learn` or `set_budget`, unless the answer is outdated. Turning it into support is only tested.
-- Merging keeps the total exactly, whether `learn` or `set_budget` asks for it.
+- A run starts at each accepted answer that shows a change, and at no other. It lasts for as many answers as the memory holds, and in it, the step that makes up a gain or loss for a full budget is never taken. What the total then does is only tested.
+- The prediction that's kept for an answer's fit is never stale, after any call, unless the answer is outdated. Turning it into support is only tested.
+- Merging keeps the total exactly, whichever call asks for it.
 - `set_budget` leaves any run alone, and the remembered answers apart from their fits. It leaves the buckets alone too if there's room for them.
+
+**Writes and the size**
+- A write that's accepted moves the total, and any known size, by exactly its count. One of 0 records changes nothing. Which buckets gain or lose the records is only tested.
+- A write is refused just when its box has the wrong number of spans, its count is negative, it has records but no point of the domain, or it would take the total below 0 or past 2^53.
+- A write moves or outdates the remembered answers just as described above. It leaves what each found and what was predicted for it, and neither starts a run nor uses one up.
+- While the size is known, the total equals it after every call, and each remembered answer that it rules out is outdated. Only writes, `set_size` and `clear_size` change it.
+- While it's known, an answer of 0 to 2^53, for a box that reaches into the domain, is refused just when the size rules it out.
+- `set_size` accepts just 0 to 2^53. It makes no bucket, leaves any run alone, and outdates only the answers that the size rules out. If there were any records, it leaves each bucket less than 1 from its share of the size.
+- `clear_size` changes nothing else.
 
 **Buckets**
 - Any two nest or stay apart, and no two have the same box. The first one's box is the domain.
@@ -87,10 +127,11 @@ These hold for any domain, any number of columns and any series of calls.
 
 ### What's only tested
 - The counts that predictions give are compared with exact models, on an 8 by 8 grid and in three columns of any Int. The choice of which buckets merge is compared on the grid.
-- While there's room in the budget, an answer of up to 10^12 is predicted exactly right after it's learned, even for a sliver of a huge domain.
+- While there's room in the budget, an answer of up to 10^12 is predicted exactly right after it's learned, even for a sliver of a huge domain, and whether or not the size is known. A write of up to 10^12 moves its box's prediction by its count, give or take 1.
+- What a write does to each point is compared with a model on the grid, and so is spreading a size over empty buckets. That records written one at a time are shared in proportion, and which buckets make up for an answer under a known size, are tested on examples.
 - The values of support and the recent error are compared with a plain list of answers, in three columns. That an answer counts in full only if its count is predicted is tested for counts up to 2^53.
 - How an answer's records are shared among the buckets, which domains and boxes are refused, and the default memory are tested on examples.
 - In one column, a full histogram's total is compared with that of a copy that has room during a run, and with what it was before outside one. Records that nobody touches are checked to stay put while others change.
-- Accuracy, catching up when the records change, and how far the total drifts over long runs are tested on made-up tables.
+- Accuracy with and without a known size, catching up when the records change, and how far the total drifts over long runs are tested on made-up tables.
 
-The claims are on the calls in histogram.stet, and in proved.stet. core/points.stet, core/nesting.stet and core/regions.stet define their terms.
+The claims are on the calls in histogram.stet, and in proved.stet. core/history.stet, core/points.stet, core/nesting.stet and core/regions.stet define their terms.

@@ -53,6 +53,7 @@ fn records_in(tree: Tree, parts: [Part]) -> List<Int> {
       continue
     }
 
+    // What's carried can take this half a record beyond what the bucket could have.
     estimate = tree.estimate_of(part) + carried
     rounded = estimate.round().to_int_clamped(0, in_bucket)
     records.push(rounded)
