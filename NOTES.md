@@ -33,20 +33,15 @@ None.
 - Changing the budget leaves the remembered answers alone, though their fits follow the merged buckets. Fit changes no predicted count, and no recent error.
 - The recent error's factors treat a count of 0 as 1, whether it was found or predicted.
 - Once the budget is full, an answer may be learned only roughly, or its buckets merged away at once.
-- A run only stops the making up, so a box that crosses most of the buckets can still move the total far. A shown change outdates only the answers that it contradicts, so a remembered answer for the domain still moves purged records elsewhere.
 
 ### Writes
-- A write's box is clipped, and its box and count are refused, as an answer's are. So is a delete of more than the total, and an insert that takes it past 2^53. A write of 0 records changes nothing.
-- Its records are shared within the box as an answer's are: where records are thought to be, with one record's weight spread evenly for an insert.
-- While there's room, its box's prediction moves by its count, and boxes apart from it keep theirs, give or take rounding. A delete of more than the box's prediction empties it, and takes the rest from the rest of the domain, in proportion.
-- Shares are rounded differently from one write to the next, so that records that are written one at a time are shared in proportion too. The same calls always give the same results.
-- A write takes no place in the memory, adds no support, and neither starts a run nor uses one up.
-- An answer whose box contains the write's has its count moved, for refits, fit and contradictions, or is outdated if that would be below 0 or above 2^53. Any other that overlaps the write's box is outdated. The recent error uses the counts that were found.
+- A write's box is clipped, and its box and count are refused, as an answer's are.
+- An insert also spreads one record's weight evenly over its box, as a growing answer does. So empty buckets get a noticeable part of it only if the box held very few records.
+- While there's room, boxes apart from a write keep their predictions, give or take rounding, unless it deletes more than its box's whole-number prediction.
+- Shares are rounded differently from one write or size to the next, so that records that are written one at a time are shared in proportion too. The same calls always give the same results.
+- Refits, fit and contradictions use an answer's moved count. One that a write would move below 0 or above 2^53 is outdated instead, and one that's already outdated doesn't move.
 
 ### A known size
-- There's none at first. One below 0 or above 2^53 is refused.
-- Setting it scales every bucket in proportion, or spreads the records evenly if the total was 0. It makes no bucket, and isn't an answer. Writes move it.
-- What an answer's box gains or loses is made up by the rest of the domain, in a run or not. While there's room, the answer is still predicted exactly.
-- That comes first from the buckets that the remembered answers overlap, in proportion to what each has outside the answer that covers most of it. Only what they can't make up comes from all that's outside the box, in proportion. If the box has no buckets of its own, it may have to give some back too.
-- An answer above the size, or one for the whole domain that isn't the size, is refused. A remembered one is outdated as soon as the size rules it out.
-- Clearing it changes no prediction or support.
+- An answer's gain or loss is made up in a run or not. It comes first from the buckets that the remembered answers overlap, in proportion to what each has outside the answer that covers most of it. What they can't make up comes from all that's outside the box, in proportion, and as a last resort from every bucket.
+- Answers still start runs and use them up, so a run can outlast the size.
+- A count below 0 or above 2^53, or one outside the domain, gets its usual error, and not `:contradicts_size`.

@@ -82,7 +82,7 @@ These are from bench/main.stet, on clustered tables of 20,000 rows. The error is
 | 8 | 100 | 4 µs | 0.6 ms | 25% |
 | 4 | 1,000 | 20 µs | 27 ms | 5% |
 
-A write takes less time than an answer: about 0.15 ms at a budget of 100, and at 1,000, 1.5 ms for a row and up to 9 ms for a box. With a known size, learning takes about a quarter longer, and the errors at a budget of 100 are 2%, 9% and 24%.
+A write usually takes less time than an answer: about 0.15 ms at a budget of 100, and at 1,000, 1.5 ms for a row and up to 9 ms for a box. With a known size, learning takes about a quarter longer, and the errors at a budget of 100 are 2%, 9% and 24%.
 
 **One answer has no time limit, and the slowest take time that grows with the cube of the budget.** A box that crosses every bucket of a full histogram needs about as many merges as there are buckets. In the benchmark, one such `learn` takes 30 ms at a budget of 100, 0.7 s at 300 and 27 s at 1,000. A write in such a box takes as long. A `set_budget` from 1,000 down to 1 can take seconds too. So with a large budget, don't make a query wait for any of them.
 
