@@ -1,0 +1,94 @@
+// Examples of deletes of more than their box is thought to hold.
+
+import histogram { CountError, Histogram, Span }
+import ./examples { counts, expect_prediction, line }
+
+// Has `lower` records in the lower half of a million points, and the rest of 3,000 in the upper.
+fn two_halves(budget: Int = 10, lower: Int = 1000) -> Histogram {
+  var histogram = Histogram.new(line(0, 999_999), budget)
+  histogram.learn(line(0, 999_999), 3000)
+  histogram.learn(line(0, 499_999), lower)
+  histogram
+}
+
+fn halves(histogram: Histogram) -> List<Int> {
+  predictions(histogram, [(0, 499_999), (500_000, 999_999)])
+}
+
+// Has 300 records at 0 to 9, 100 at 10 to 99, and 600 at 100 to 999.
+fn three_deep() -> Histogram {
+  var histogram = Histogram.new(line(0, 999), budget: 10)
+  histogram.learn(line(0, 999), 1000)
+  histogram.learn(line(0, 99), 400)
+  histogram.learn(line(0, 9), 300)
+  histogram
+}
+
+fn predictions(histogram: Histogram, spans: [(Int, Int)]) -> List<Int> {
+  spans.map(((low, high)) => histogram.predict(line(low, high)).count)
+}
+
+test "rows that are deleted one at a time come out of their own half, and make no bucket" {
+  is_size_known = each(false, true)
+  var histogram = two_halves()
+  if is_size_known { histogram.set_size(3000) }
+  for point in 0..500_000 by 500 { histogram.delete(line(point, point), 1) }
+
+  expect halves(histogram) == [0, 2000] and counts(histogram) == [2000, 0]
+  expect_prediction(histogram, line(0, 499_999), 0, support: 1.5)
+}
+
+test "rows that are updated within a half stay in it" {
+  var histogram = two_halves(budget: each(2, 10, 100))
+  for point in 0..500_000 by 500 {
+    histogram.delete(line(point, point), 1)
+    histogram.insert(line(point + 1, point + 1), 1)
+  }
+
+  expect halves(histogram) == [1000, 2000]
+}
+
+test "a half can be emptied one row at a time when the budget is full" {
+  var histogram = two_halves(budget: 2, lower: 2000)
+  for point in 0..500_000 by 250 { histogram.delete(line(point, point), 1) }
+  expect halves(histogram) == [0, 1000]
+}
+
+test "a bucket's own records are used up before those of a bucket inside it" {
+  var histogram = two_halves()
+  for _ in 0..100 { histogram.delete(line(700_000, 700_000), 1) }
+  expect halves(histogram) == [1000, 1900] and histogram.buckets().size == 2
+
+  histogram.delete(line(700_000, 700_000), 2000)
+  expect halves(histogram) == [900, 0]
+  expect histogram.delete(line(700_000, 700_000), 901) fails CountError.more_than_total
+}
+
+test "each bucket around a delete is used up before the next one out" {
+  (count, left) = each((200, [100, 100, 600]), (350, [0, 50, 600]), (500, [0, 0, 500]))
+  var histogram = three_deep()
+  histogram.delete(line(0, 4), count)
+  expect predictions(histogram, [(5, 9), (10, 99), (100, 999)]) == left
+}
+
+test "the buckets that a delete reaches into give in proportion to what they have left" {
+  var histogram = three_deep()
+  histogram.delete(line(5, 54), 300)
+  expect predictions(histogram, [(5, 54), (0, 4), (55, 99), (100, 999)]) == [0, 75, 25, 600]
+}
+
+test "a bucket inside the one around a delete gives before any further out" {
+  var histogram = three_deep()
+  histogram.delete(line(10, 99), 160)
+  expect predictions(histogram, [(0, 9), (100, 999)]) == [240, 600]
+}
+
+test "a delete takes from its bucket's parent before a sibling" {
+  (count, left) = each((500, [300, 100]), (800, [200, 0]))
+  var histogram = Histogram.new(line(0, 999), budget: 10)
+  histogram.learn(line(0, 999), 1000)
+  histogram.learn(line(0, 99), 400)
+  histogram.learn(line(500, 599), 300)
+  histogram.delete(line(0, 99), count)
+  expect predictions(histogram, [(500, 599), (600, 999)]) == left
+}
