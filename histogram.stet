@@ -249,6 +249,11 @@ pub fn Histogram.delete(edit self, box: [Span], count: Int) fails WrongDimension
     @has_written(old self, box, -count)
   }
 
+  // If there's still room, nothing was merged. `writing.delete` claims this whatever the budget.
+  claim if succeeds and @buckets().size < @budget {
+    writing.stays_nearby(old @tree, @tree, boxes.intersection(box, @tree.domain()), count)
+  }
+
   clipped = @clip_counted(box, count)
   if count > @total() { fail CountError.more_than_total }
   if count > 0 { @write(clipped, -count) }

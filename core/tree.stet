@@ -217,6 +217,19 @@ pub spec fn Tree.counts_like(self, other: Tree, end: Int) -> Bool {
     and every at in 0..end { @buckets[at].count == other.buckets[at].count }
 }
 
+// Counts the records of the buckets that are within `box`.
+pub spec fn Tree.records_within(self, box: [Span]) -> Int {
+  @buckets.sum(bucket => if encloses(box, bucket.box) { bucket.count } else { 0 })
+}
+
+// Says whether this has each of `other`'s buckets that isn't within `box`, with as many records in
+// as large a region.
+pub spec fn Tree.is_like_outside(self, other: Tree, box: [Span]) -> Bool {
+  every theirs in other.buckets {
+    encloses(box, theirs.box) or any ours in @buckets { has_same_contents(ours, theirs) }
+  }
+}
+
 pub fn Tree.set_count(edit self, index: Size, count: Int) {
   proved require index < @buckets.size and count >= 0
   proved require @exact_total() - @buckets[index].count + count <= 2 * max_records

@@ -3,6 +3,7 @@
 import ./apportion { Rounding, apportion, combine, take_from }
 import ./boxes { Span }
 import ./learning
+import ./points { encloses }
 import ./sizing
 import ./tree { Part, Tree, are_in_order, max_records }
 
@@ -17,11 +18,22 @@ pub fn insert(edit tree: Tree, box: [Span], count: Int, budget: Int, rounding: R
   replace_records(edit tree, box, parts, held, combine(held, added), budget)
 }
 
+// Says whether a delete took nothing from outside any bucket around `box` that had enough records,
+// counting the buckets inside it.
+pub spec fn stays_nearby(before: Tree, after: Tree, box: [Span], count: Int) -> Bool {
+  every around in before.buckets {
+    if encloses(around.box, box) and before.records_within(around.box) >= count {
+      after.is_like_outside(before, around.box)
+    }
+  }
+}
+
 // What the box isn't thought to hold comes from the rest of the domain.
 pub fn delete(edit tree: Tree, box: [Span], count: Int, budget: Int, rounding: Rounding) {
   proved require tree.is_within_domain(box) and 0 < count <= tree.exact_total() <= max_records
   claim tree.exact_total() == (old tree).exact_total() - count
   claim tree.domain() == (old tree).domain()
+  claim stays_nearby(old tree, tree, box, count)
 
   total = tree.total() - count
   parts = tree.parts(box)

@@ -5,6 +5,7 @@ import ../core/grid { Corners, points, rectangle, whole }
 
 type Point = (Int, Int)
 type SmallBudget = Int where 1 <= it <= 20
+type Few = Int where 0 <= it <= 6
 
 data Feedback { corners: Corners, count: u16 }
 
@@ -109,21 +110,66 @@ fn densities(histogram: Histogram) -> Map<Point, F64> {
   found
 }
 
-// `change` is negative for a delete.
-fn plain_write(edit records: Map<Point, F64>, box: Set<Point>, change: F64) {
+fn plain_insert(edit records: Map<Point, F64>, box: Set<Point>, count: F64) {
   inside = box.keys().sum(point => records[point])
-  outside = records.values().sum() - inside
-  for point in records.keys() {
-    if not box.has(point) {
-      if inside + change < 0.0 and outside > 0.0 {
-        records[point] *= (outside + inside + change) / outside
-      }
-    } else if change > 0.0 {
-      records[point] += change * (records[point] + 1.0 / F64(box.size)) / (inside + 1.0)
-    } else if inside > 0.0 {
-      records[point] *= max(inside + change, 0.0) / inside
-    }
+  for point in box {
+    records[point] += count * (records[point] + 1.0 / F64(box.size)) / (inside + 1.0)
   }
+}
+
+// Returns the buckets around a box, smallest first.
+fn buckets_around(buckets: [Bucket], box: Set<Point>) -> List<Bucket> {
+  around = buckets.filter(bucket => points(bucket.box).has_all(box))
+  around.sorted_by(bucket => points(bucket.box).size)
+}
+
+// Returns the places that a delete takes from, each of which is used up before the next.
+fn sources(buckets: [Bucket], box: Set<Point>) -> List<Set<Point>> {
+  var reached = Set<Point>()
+  for bucket in buckets {
+    own = own_points(buckets, bucket)
+    if own.has_any(box) { reached.add_all(own) }
+  }
+
+  var found: List<Set<Point>> = [box, reached]
+  for bucket in buckets_around(buckets, box) {
+    found.push(own_points(buckets, bucket))
+    found.push(points(bucket.box))
+  }
+
+  found
+}
+
+fn plain_delete(edit records: Map<Point, F64>, buckets: [Bucket], box: Set<Point>, count: F64) {
+  var owed = count
+  for source in sources(buckets, box) {
+    held = source.keys().sum(point => records[point])
+    if held == 0.0 { continue }
+    taken = min(owed, held)
+    for point in source { records[point] *= (held - taken) / held }
+    owed -= taken
+  }
+}
+
+// `change` is negative for a delete.
+fn expect_plain_write(edit histogram: Histogram, box: [Span], change: Int) {
+  var expected = densities(histogram)
+  predicted = histogram.predict(box).count
+  if change < 0 {
+    plain_delete(edit expected, histogram.buckets(), points(box), F64(-change))
+    histogram.delete(box, -change)
+  } else {
+    plain_insert(edit expected, points(box), F64(change))
+    histogram.insert(box, change)
+  }
+
+  expect_sound(histogram)
+
+  // A prediction that's halfway between two counts may be rounded either way.
+  expect (histogram.predict(box).count - max(predicted + change, 0)).abs() <= 1
+
+  // A count is rounded as its part is measured, as it's changed, and as it's carved.
+  for point, records in densities(histogram) { expect (records - expected[point]).abs() < 3.0 }
 }
 
 test "while there's room, a write changes each point as it would if records could be split" (
@@ -134,20 +180,47 @@ test "while there's room, a write changes each point as it would if records coul
   var histogram = Histogram.new(whole(), budget: 65, memory: 4)
   for feedback in stream { histogram.learn(feedback.corners.box(), feedback.count) }
 
-  box = write.corners.box()
   change = if is_delete { -min(Int(write.count), histogram.total()) } else { Int(write.count) }
-  var expected = densities(histogram)
-  plain_write(edit expected, points(box), F64(change))
-  predicted = histogram.predict(box).count
+  expect_plain_write(edit histogram, write.corners.box(), change)
+}
 
-  if is_delete { histogram.delete(box, -change) } else { histogram.insert(box, change) }
-  expect_sound(histogram)
+// A drawn count seldom gets past the nearest buckets, so this goes through the total in steps.
+test "while there's room, a delete of any size takes the nearest records first" (
+  stream: List<Feedback>,
+  corners: Corners,
+) {
+  var taught = Histogram.new(whole(), budget: 65, memory: 4)
+  for feedback in stream { taught.learn(feedback.corners.box(), feedback.count) }
 
-  // A prediction that's halfway between two counts may be rounded either way.
-  expect (histogram.predict(box).count - max(predicted + change, 0)).abs() <= 1
+  for eighths in 1..=8 {
+    var histogram = copy taught
+    expect_plain_write(edit histogram, corners.box(), -(taught.total() * eighths / 8))
+  }
+}
 
-  // A count is rounded as its part is measured, as it's changed, and as it's carved.
-  for point, records in densities(histogram) { expect (records - expected[point]).abs() < 3.0 }
+test "a delete from a box that's predicted as 0 makes no bucket, and spares the rest of the table" (
+  budget: SmallBudget,
+  stream: List<(Corners, Few)>,
+  deletes: List<(Corners, Few)>,
+) {
+  var histogram = Histogram.new(whole(), budget, memory: 4)
+  for (corners, count) in stream { histogram.learn(corners.box(), count) }
+
+  for (corners, count) in deletes {
+    box = corners.box()
+    if histogram.predict(box).count > 0 or count > histogram.total() { continue }
+    before = copy histogram.buckets()
+    histogram.delete(box, count)
+    expect histogram.buckets().map(bucket => bucket.box) == before.map(bucket => bucket.box)
+
+    for around in buckets_around(before, points(box)) {
+      inside = before.filter(bucket => points(around.box).has_all(points(bucket.box)))
+      if inside.sum(bucket => bucket.count) < count { continue }
+      for at, bucket in before {
+        expect inside.has(bucket) or histogram.buckets()[at] == bucket
+      }
+    }
+  }
 }
 
 test "a size scales each bucket, and then answers are learned exactly while there's room" (
