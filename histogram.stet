@@ -240,7 +240,7 @@ pub fn Histogram.insert(edit self, box: [Span], count: Int) fails WrongDimension
 }
 
 // Tells the histogram that `count` records were deleted from `box`. If that's more than the box is
-// thought to hold, the rest come from the rest of the domain.
+// thought to hold, the rest come from the nearest buckets that have any.
 pub fn Histogram.delete(edit self, box: [Span], count: Int) fails WrongDimensions | CountError {
   claim succeeds == ((old self).can_count(box, count) and count <= (old self).total())
   claim if fails or count == 0 {

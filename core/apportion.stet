@@ -83,6 +83,29 @@ pub fn take_from(counts: [Int], amount: Int, rounding: Rounding = to_nearest) ->
   if left > 0 { scale(counts, left, rounding) } else { List.filled(counts.size, 0) }
 }
 
+// Returns what's left of some counts once `amount` has been taken from them. Each has a turn, and
+// those of one turn are taken from in proportion, and used up before those of the next.
+pub fn take_in_turn(counts: [Int], turns: [Size], amount: Int, rounding: Rounding) -> List<Int> {
+  proved require turns.size == counts.size and 0 < amount <= counts.sum() <= Int.max_value()
+  proved require every count in counts { count >= 0 }
+  proved require every turn in turns { turn <= 2 * counts.size }
+  claim result.size == counts.size and result.sum() == counts.sum() - amount
+  claim every at, left in result { 0 <= left <= counts[at] }
+
+  var totals = List.filled(2 * counts.size + 1, 0)
+  for at, count in counts { totals[turns[at]] += count }
+
+  var last = 0, owed = amount
+  while owed > totals[last] {
+    owed -= totals[last]
+    last += 1
+  }
+
+  offered = List.filled_by(counts.size, at => if turns[at] == last { counts[at] } else { 0 })
+  kept = List.filled_by(counts.size, at => if turns[at] > last { counts[at] } else { 0 })
+  combine(kept, take_from(offered, owed, rounding))
+}
+
 // Adds two lists of counts, item by item.
 pub fn combine(a: [Int], b: [Int]) -> List<Int> {
   proved require a.size == b.size and a.sum() + b.sum() <= Int.max_value()

@@ -7,6 +7,9 @@ expect scale([1, 1, 1], 10) == [3, 4, 3]
 expect scale([600, 0, 400], 500) == [300, 0, 200]
 expect scale([1 << 53, 3, 0], 1 << 53) == [(1 << 53) - 3, 3, 0]
 
+expect take_in_turn([30, 5, 10, 7], [3, 0, 3, 4], 25, to_nearest) == [15, 0, 5, 7]
+expect take_in_turn([1 << 53, 0, 3], [6, 0, 2], 4, to_nearest) == [(1 << 53) - 1, 0, 0]
+
 test "each portion is within 1 of its exact share" (amount: u32, first: u8, others: List<u8>) {
   weights = [F64(first) + 1.0] + others.map(weight => F64(weight))
   for index, portion in apportion(amount, weights) {

@@ -64,6 +64,16 @@ test "a bucket's own records are used up before those of a bucket inside it" {
   expect histogram.delete(line(700_000, 700_000), 901) fails CountError.more_than_total
 }
 
+test "rows that are deleted one at a time come from a bucket's children in proportion" {
+  var histogram = two_halves()
+  histogram.learn(line(0, 99_999), 750)
+  histogram.learn(line(100_000, 199_999), 250)
+  for _ in 0..400 { histogram.delete(line(400_000, 400_000), 1) }
+
+  expect halves(histogram) == [600, 2000]
+  expect (histogram.predict(line(0, 99_999)).count - 450).abs() <= 2
+}
+
 test "each bucket around a delete is used up before the next one out" {
   (count, left) = each((200, [100, 100, 600]), (350, [0, 50, 600]), (500, [0, 0, 500]))
   var histogram = three_deep()

@@ -101,10 +101,10 @@ test "a delete of more than its box holds empties it, and outdates an answer tha
   expect counts(histogram) == [0, 0]
 }
 
-test "what a box doesn't hold is deleted from the rest in proportion" {
+test "what a box doesn't hold is deleted from other buckets, whose answers don't move" {
   var histogram = two_buckets()
-  histogram.delete(line(10, 39), 400)
-  expect counts(histogram) == [300, 0, 300]
+  histogram.delete(line(10, 39), 700)
+  expect counts(histogram) == [0, 0, 300]
 
   // The answer for 0 to 9 is apart from the delete, so it's still 400.
   expect_prediction(histogram, line(0, 9), 300, support: 0.85)
