@@ -77,7 +77,7 @@ pub fn take_from(counts: [Int], amount: Int, rounding: Rounding = to_nearest) ->
   proved require amount >= 0 and counts.sum() <= Int.max_value()
   proved require every count in counts { count >= 0 }
   claim result.size == counts.size and result.sum() == max(counts.sum() - amount, 0)
-  claim every left in result { left >= 0 }
+  claim every at, left in result { 0 <= left <= counts[at] }
 
   left = counts.sum() - amount
   if left > 0 { scale(counts, left, rounding) } else { List.filled(counts.size, 0) }
@@ -91,19 +91,69 @@ pub fn take_in_turn(counts: [Int], turns: [Size], amount: Int, rounding: Roundin
   proved require every turn in turns { turn <= 2 * counts.size }
   claim result.size == counts.size and result.sum() == counts.sum() - amount
   claim every at, left in result { 0 <= left <= counts[at] }
+  claim every at, left in result {
+    left == counts[at]
+      or every other in 0..result.size { turns[other] >= turns[at] or result[other] == 0 }
+  }
 
   var totals = List.filled(2 * counts.size + 1, 0)
-  for at, count in counts { totals[turns[at]] += count }
+  for at, count in counts {
+    invariant totals.size == 2 * counts.size + 1
+    invariant every turn in 0..totals.size {
+      totals[turn] == sum_from(counts[..at], turns, turn) - sum_from(counts[..at], turns, turn + 1)
+        and 0 <= totals[turn] <= counts[..at].sum()
+    }
 
+    totals[turns[at]] += count
+  }
+
+  proof turns_cover_counts(counts, turns, totals.size)
   var last = 0, owed = amount
   while owed > totals[last] {
+    invariant 0 <= last < totals.size and 0 < owed
+    invariant sum_from(counts, turns, last) - owed == counts.sum() - amount
+    decreases totals.size - last
+
     owed -= totals[last]
     last += 1
   }
 
   offered = List.filled_by(counts.size, at => if turns[at] == last { counts[at] } else { 0 })
   kept = List.filled_by(counts.size, at => if turns[at] > last { counts[at] } else { 0 })
+  proof turn_divides_counts(counts, turns, last, offered, kept)
   combine(kept, take_from(offered, owed, rounding))
+}
+
+// Adds up the counts whose turn is `first` or later.
+spec fn sum_from(counts: [Int], turns: [Size], first: Int) -> Int {
+  decreases counts.size
+
+  if not (0 < counts.size <= turns.size) { return 0 }
+  at = counts.size - 1
+  sum_from(counts[..at], turns, first) + if turns[at] >= first { counts[at] } else { 0 }
+}
+
+proof fn turns_cover_counts(counts: [Int], turns: [Size], end: Int) {
+  require counts.size <= turns.size, every turn in turns { turn < end }
+  claim sum_from(counts, turns, 0) == counts.sum() and sum_from(counts, turns, end) == 0
+}
+
+proof fn turn_divides_counts(counts: [Int], turns: [Size], turn: Int, during: [Int], after: [Int]) {
+  require during.size == after.size == counts.size, counts.size <= turns.size
+  require every at, count in counts {
+    count >= 0
+      and during[at] == (if turns[at] == turn { count } else { 0 })
+      and after[at] == (if turns[at] > turn { count } else { 0 })
+  }
+
+  decreases counts.size
+  claim after.sum() == sum_from(counts, turns, turn + 1)
+  claim during.sum() + after.sum() == sum_from(counts, turns, turn) <= counts.sum()
+
+  at = counts.size - 1
+  if at >= 0 {
+    turn_divides_counts(counts[..at], turns, turn, during[..at], after[..at])
+  }
 }
 
 // Adds two lists of counts, item by item.

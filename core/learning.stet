@@ -80,6 +80,7 @@ pub fn carve_part(edit tree: Tree, box: [Span], part: Part, portion: Int, budget
   proved require box.size == tree.domain().size and reaches_outside(tree, part.index, box)
   claim tree.domain() == (old tree).domain() and tree.starts_like(old tree, part.index, box)
   claim tree.exact_total() == (old tree).exact_total() and tree.counts_like(old tree, part.index)
+  claim tree.is_like_outside(old tree, (old tree).buckets[part.index].box)
 
   var pieces: List<List<Span>> = [boxes.intersection(tree.buckets[part.index].box, box)]
   var volume_left = part.volume, records_left = portion, holes = 0
@@ -87,6 +88,8 @@ pub fn carve_part(edit tree: Tree, box: [Span], part: Part, portion: Int, budget
     invariant tree.domain() == (old tree).domain() and tree.starts_like(old tree, part.index, box)
     invariant tree.exact_total() == (old tree).exact_total() and 0 <= holes <= tree.buckets.size
     invariant reaches_outside(tree, part.index, box) and tree.counts_like(old tree, part.index)
+    invariant tree.buckets[part.index].box == (old tree).buckets[part.index].box
+    invariant tree.is_like_outside(old tree, tree.buckets[part.index].box)
     invariant 0 <= records_left <= tree.buckets[part.index].count
     invariant every waiting in pieces {
       encloses(tree.buckets[part.index].box, waiting) and encloses(box, waiting)

@@ -79,6 +79,17 @@ pub proof fn is_not_inside_later(buckets: [Bucket], index: Int, box: [Span]) {
   count_range(space(box.size), point => holds(box, point) and owns(buckets, index, point))
 }
 
+// A bucket whose own region has some of a box is within each bucket around that box.
+pub proof fn owner_is_within(buckets: [Bucket], index: Int, box: [Span], around: Int) {
+  require are_nested(buckets), own_points_in(buckets, index, box) > 0
+  require 0 <= around < buckets.size, encloses(buckets[around].box, box)
+  claim around <= index < buckets.size and encloses(buckets[around].box, buckets[index].box)
+
+  is_not_inside_later(buckets, index, box)
+  count_range(space(box.size), point => holds(box, point) and owns(buckets, index, point))
+  if around < index { nesting.pair_is_nested(buckets, around, index) }
+}
+
 pub proof fn larger_box_has_more(buckets: [Bucket], index: Int, outer: [Span], inner: [Span]) {
   require encloses(outer, inner)
   claim own_points_in(buckets, index, inner) <= own_points_in(buckets, index, outer)

@@ -211,10 +211,10 @@ pub spec fn Tree.starts_like(self, other: Tree, end: Int, box: [Span]) -> Bool {
   }
 }
 
-// Says whether each bucket before `end` has the same count in both trees.
+// Says whether each bucket before `end` has the same box and count in both trees.
 pub spec fn Tree.counts_like(self, other: Tree, end: Int) -> Bool {
   end <= min(@buckets.size, other.buckets.size)
-    and every at in 0..end { @buckets[at].count == other.buckets[at].count }
+    and every at in 0..end { has_same_contents(@buckets[at], other.buckets[at]) }
 }
 
 // Counts the records of the buckets that are within `box`.
@@ -230,6 +230,26 @@ pub spec fn Tree.is_like_outside(self, other: Tree, box: [Span]) -> Bool {
   }
 }
 
+pub proof fn likeness_outside_carries(
+  first: Tree,
+  second: Tree,
+  third: Tree,
+  outer: [Span],
+  inner: [Span],
+) {
+  claim if second.is_like_outside(first, outer)
+      and third.is_like_outside(second, inner)
+      and encloses(outer, inner) {
+    third.is_like_outside(first, outer)
+  }
+}
+
+// Says whether two trees differ in nothing but their counts.
+pub spec fn Tree.has_same_regions(self, other: Tree) -> Bool {
+  nesting.have_same_layout(other.buckets, @buckets)
+    and every at, bucket in @buckets { identical(bucket.own_volume, other.buckets[at].own_volume) }
+}
+
 pub fn Tree.set_count(edit self, index: Size, count: Int) {
   proved require index < @buckets.size and count >= 0
   proved require @exact_total() - @buckets[index].count + count <= 2 * max_records
@@ -238,7 +258,7 @@ pub fn Tree.set_count(edit self, index: Size, count: Int) {
   claim identical(@buckets[index].own_volume, (old @buckets)[index].own_volume)
   claim @domain() == (old self).domain()
   claim every box: List<Span> { @starts_like(old self, @buckets.size, box) }
-  claim @counts_like(old self, index)
+  claim @counts_like(old self, index) and @has_same_regions(old self)
 
   @buckets[index].count = count
   proof regions.same_layout_keeps_volumes(old @buckets, @buckets)
@@ -249,7 +269,7 @@ pub fn Tree.counts(self) -> List<Int> { @buckets.map(bucket => bucket.count) }
 pub fn Tree.set_counts(edit self, counts: [Int]) {
   proved require counts.size == @buckets.size and counts.sum() <= 2 * max_records
   proved require every count in counts { count >= 0 }
-  claim @exact_total() == counts.sum() and nesting.have_same_layout(old @buckets, @buckets)
+  claim @exact_total() == counts.sum() and @has_same_regions(old self)
   claim every at, bucket in @buckets { bucket.count == counts[at] }
 
   for at, edit bucket in @buckets { bucket.count = counts[at] }
@@ -314,7 +334,7 @@ pub fn Tree.carve(edit self, parent: Size, box: [Span], count: Int) {
   claim @buckets[parent].count == old @buckets[parent].count - count
   claim @domain() == (old self).domain() and @buckets[parent].box == old @buckets[parent].box
   claim every other: List<Span> { @starts_like(old self, parent, other) }
-  claim @counts_like(old self, parent)
+  claim @counts_like(old self, parent) and @is_like_outside(old self, @buckets[parent].box)
 
   // The parent loses as many points as the hole gets, and all of them are in the hole.
   spec taken = own_points_in(old @buckets, parent, box)
@@ -350,6 +370,10 @@ pub fn Tree.carve(edit self, parent: Size, box: [Span], count: Int) {
   @buckets[parent].count -= count
   @buckets[parent].own_volume = @buckets[parent].own_volume.minus(own_volume)
   @buckets.insert(hole, Bucket { box, count, parent, own_volume })
+
+  prove every at in 0..before.size {
+    at == parent or has_same_contents(@buckets[if at < parent { at } else { at + 1 }], before[at])
+  }
 
   proof nesting.carving_keeps_nesting(before, @buckets, parent, box)
   proof regions.carving_keeps_volumes(before, @buckets, parent, box)

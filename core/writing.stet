@@ -3,8 +3,10 @@
 import ./apportion { Rounding, apportion, combine, take_from, take_in_turn }
 import ./boxes { Span }
 import ./learning
+import ./nesting
 import ./points { encloses }
-import ./tree { Part, Tree, are_in_order, max_records }
+import ./regions
+import ./tree { Bucket, Part, Tree, are_in_order, likeness_outside_carries, max_records }
 
 pub fn insert(edit tree: Tree, box: [Span], count: Int, budget: Int, rounding: Rounding) {
   proved require tree.is_within_domain(box) and 0 <= count <= max_records - tree.exact_total()
@@ -40,21 +42,126 @@ pub fn delete(edit tree: Tree, box: [Span], count: Int, budget: Int, rounding: R
   held = records_in(tree, parts)
   left = take_from(held, count, rounding)
   replace_records(edit tree, parts, held, left)
+  proof parts_are_within(old tree, parts, box)
+  spec emptied = tree
+  prove every part in parts { tree.is_part_of(part, box) } by {
+    regions.same_layout_keeps_region((old tree).buckets, tree.buckets, part.index, box)
+  }
+
+  prove empties_inside_first(old tree, tree, box)
 
   // This comes before carving, which would take the box out of the regions that it reaches into.
   in_box = held.sum()
   if count > in_box {
-    turns = turns_to_give(tree, box, parts)
-    tree.set_counts(take_in_turn(tree.counts(), turns, count - in_box, rounding))
+    take_nearest(edit tree, box, parts, count - in_box, rounding)
   }
 
+  spec uncarved = tree
+  proof emptying_first_stays_nearby(old tree, tree, box, count)
   if in_box > 0 { carve_parts(edit tree, box, parts, left, budget) }
+  prove every around in (old tree).buckets {
+    if encloses(around.box, box) and uncarved.is_like_outside(old tree, around.box) {
+      tree.is_like_outside(old tree, around.box)
+    }
+  } by {
+    likeness_outside_carries(old tree, uncarved, tree, around.box, around.box)
+  }
+}
+
+fn take_nearest(edit tree: Tree, box: [Span], parts: [Part], count: Int, rounding: Rounding) {
+  proved require tree.is_within_domain(box) and 0 < count <= tree.exact_total()
+  proved require every part in parts { tree.is_part_of(part, box) }
+  claim tree.exact_total() == (old tree).exact_total() - count
+  claim empties_inside_first(old tree, tree, box)
+
+  turns = turns_to_give(tree, box, parts)
+  tree.set_counts(take_in_turn(tree.counts(), turns, count, rounding))
+}
+
+// Says whether counts have only fallen, and none has outside a bucket around `box` unless that
+// bucket and those inside it are now empty.
+spec fn empties_inside_first(before: Tree, after: Tree, box: [Span]) -> Bool {
+  after.has_same_regions(before)
+    and (every at, bucket in after.buckets { bucket.count <= before.buckets[at].count })
+    and every around in before.buckets {
+      every at, bucket in before.buckets {
+        if encloses(around.box, box) and not encloses(around.box, bucket.box) {
+          after.buckets[at].count == bucket.count or are_empty_within(after.buckets, around.box)
+        }
+      }
+    }
+}
+
+spec fn are_empty_within(buckets: [Bucket], box: [Span]) -> Bool {
+  every bucket in buckets { bucket.count == 0 or not encloses(box, bucket.box) }
+}
+
+proof fn parts_are_within(tree: Tree, parts: [Part], box: [Span]) {
+  require every part in parts { tree.is_part_of(part, box) }
+  claim every part in parts {
+    every at, around in tree.buckets {
+      if encloses(around.box, box) { encloses(around.box, tree.buckets[part.index].box) }
+    }
+  } by {
+    regions.owner_is_within(tree.buckets, part.index, box, at)
+  }
+}
+
+proof fn emptying_first_stays_nearby(before: Tree, after: Tree, box: [Span], count: Int) {
+  require empties_inside_first(before, after, box)
+  require after.exact_total() == before.exact_total() - count
+  claim stays_nearby(before, after, box, count)
+
+  prove every around in before.buckets {
+    every at, bucket in before.buckets {
+      if encloses(around.box, box)
+          and not encloses(around.box, bucket.box)
+          and before.records_within(around.box) >= count {
+        after.buckets[at].count == bucket.count
+      }
+    }
+  } by {
+    if are_empty_within(after.buckets, around.box) {
+      losses_add_up(before.buckets, after.buckets, around.box)
+    }
+  }
+}
+
+proof fn losses_add_up(before: [Bucket], after: [Bucket], box: [Span]) {
+  require nesting.have_same_layout(before, after), are_empty_within(after, box)
+  require every at, bucket in after { bucket.count <= before[at].count }
+  decreases before.size
+
+  spec lost_outside = before.sum(bucket => bucket.count)
+    - after.sum(bucket => bucket.count)
+    - before.sum(bucket => if encloses(box, bucket.box) { bucket.count } else { 0 })
+  claim lost_outside >= 0
+  claim every at, bucket in before {
+    encloses(box, bucket.box) or bucket.count - after[at].count <= lost_outside
+  }
+
+  if before.size > 0 {
+    losses_add_up(before[..before.size - 1], after[..after.size - 1], box)
+  }
 }
 
 // Says when each bucket gives up its records to a delete. Turn 0 is for those that the box reaches
 // into. Then each bucket around the box has a turn, from the smallest outward, and the turn after
 // it is for the rest of the buckets inside it.
 fn turns_to_give(tree: Tree, box: [Span], parts: [Part]) -> List<Size> {
+  proved require tree.is_within_domain(box) and every part in parts { tree.is_part_of(part, box) }
+  claim result.size == tree.buckets.size and every turn in result { turn <= 2 * result.size }
+
+  // The buckets within one around the box all have their turns before any outside it.
+  claim every at, around in tree.buckets {
+    every index, bucket in tree.buckets {
+      if encloses(around.box, box) {
+        encloses(around.box, bucket.box) == (result[index] <= 2 * (result.size - at))
+      }
+    }
+  }
+
+  proof parts_are_within(tree, parts, box)
   var turns = List<Size>()
   for index, around in smallest_around(tree, box) {
     // A smaller bucket comes later, so this counts from the end.
@@ -68,12 +175,30 @@ fn turns_to_give(tree: Tree, box: [Span], parts: [Part]) -> List<Size> {
 
 // Returns, for each bucket, the position of the smallest that contains both it and `box`.
 fn smallest_around(tree: Tree, box: [Span]) -> List<Size> {
+  proved require tree.is_within_domain(box)
+  claim result.size == tree.buckets.size
+  claim every index in 0..result.size { is_smallest_around(tree, result[index], index, box) }
+
   var found = List<Size>()
   for index, bucket in tree.buckets {
+    invariant found.size == index
+    invariant every done in 0..index { is_smallest_around(tree, found[done], done, box) }
+
+    proof nesting.parent_is_right(tree.buckets, index)
+    proof regions.is_not_inside_later(tree.buckets, index, bucket.box)
     found.push(if boxes.contains(bucket.box, box) { index } else { found[tree.parent_of(index)] })
   }
 
   found
+}
+
+// Of the buckets around `box`, just those up to `smallest` are around the one at `index`.
+spec fn is_smallest_around(tree: Tree, smallest: Int, index: Int, box: [Span]) -> Bool {
+  0 <= smallest <= index < tree.buckets.size and every at, around in tree.buckets {
+    if encloses(around.box, box) {
+      encloses(around.box, tree.buckets[index].box) == (at <= smallest)
+    }
+  }
 }
 
 // Rounds each part's estimate to a whole number. What's rounded off is carried to the next part, so
@@ -117,9 +242,30 @@ fn replace_records(edit tree: Tree, parts: [Part], before: [Int], after: [Int]) 
   }
 
   claim tree.exact_total() == (old tree).exact_total() - before.sum() + after.sum()
-  claim tree.domain() == (old tree).domain()
+  claim tree.has_same_regions(old tree)
+  claim every at, part in parts {
+    tree.buckets[part.index].count == (old tree).buckets[part.index].count - before[at] + after[at]
+  }
+
+  claim every index, bucket in tree.buckets {
+    bucket.count == (old tree).buckets[index].count or parts.any(part => part.index == index)
+  }
 
   for at, part in parts {
+    invariant tree.exact_total()
+      == (old tree).exact_total() - before[..at].sum() + after[..at].sum()
+    invariant tree.has_same_regions(old tree)
+    invariant every other in 0..parts.size {
+      tree.buckets[parts[other].index].count
+        == (old tree).buckets[parts[other].index].count
+          + if other < at { after[other] - before[other] } else { 0 }
+    }
+
+    invariant every index, bucket in tree.buckets {
+      bucket.count == (old tree).buckets[index].count
+        or parts.any(changed => changed.index == index)
+    }
+
     tree.set_count(part.index, tree.buckets[part.index].count - before[at] + after[at])
   }
 }
@@ -134,17 +280,42 @@ fn carve_parts(edit tree: Tree, box: [Span], parts: [Part], records: [Int], budg
   }
 
   claim tree.exact_total() == (old tree).exact_total() and tree.domain() == (old tree).domain()
+  claim every around in (old tree).buckets {
+    if encloses(around.box, box) { tree.is_like_outside(old tree, around.box) }
+  }
 
   // Carving from a bucket moves only those after it, so going backward keeps the positions right.
   for at, part in reverse parts {
     invariant tree.exact_total() == (old tree).exact_total()
+    invariant every around in (old tree).buckets {
+      if encloses(around.box, box) { tree.is_like_outside(old tree, around.box) }
+    }
+
+    invariant every left in 0..at {
+      tree.buckets[parts[left].index].box == (old tree).buckets[parts[left].index].box
+    }
+
     invariant every left in 0..at {
       tree.is_part_of(parts[left], box) and records[left] <= tree.buckets[parts[left].index].count
     }
 
     proof tree.has_at_most_own_volume(part.index, box)
+    spec uncarved = tree
     if not tree.is_whole(part) {
       learning.carve_part(edit tree, box, part, records[at], budget)
+    }
+
+    prove every index, around in (old tree).buckets {
+      if encloses(around.box, box) { tree.is_like_outside(old tree, around.box) }
+    } by {
+      regions.owner_is_within((old tree).buckets, part.index, box, index)
+      likeness_outside_carries(
+        old tree,
+        uncarved,
+        tree,
+        around.box,
+        uncarved.buckets[part.index].box,
+      )
     }
   }
 }
