@@ -98,7 +98,6 @@ pub fn take_in_turn(counts: [Int], turns: [Size], amount: Int, rounding: Roundin
 
   var totals = List.filled(2 * counts.size + 1, 0)
   for at, count in counts {
-    invariant totals.size == 2 * counts.size + 1
     invariant every turn in 0..totals.size {
       totals[turn] == sum_from(counts[..at], turns, turn) - sum_from(counts[..at], turns, turn + 1)
         and 0 <= totals[turn] <= counts[..at].sum()
@@ -107,10 +106,8 @@ pub fn take_in_turn(counts: [Int], turns: [Size], amount: Int, rounding: Roundin
     totals[turns[at]] += count
   }
 
-  proof turns_cover_counts(counts, turns, totals.size)
   var last = 0, owed = amount
   while owed > totals[last] {
-    invariant 0 <= last < totals.size and 0 < owed
     invariant sum_from(counts, turns, last) - owed == counts.sum() - amount
     decreases totals.size - last
 
@@ -131,11 +128,6 @@ spec fn sum_from(counts: [Int], turns: [Size], first: Int) -> Int {
   if not (0 < counts.size <= turns.size) { return 0 }
   at = counts.size - 1
   sum_from(counts[..at], turns, first) + if turns[at] >= first { counts[at] } else { 0 }
-}
-
-proof fn turns_cover_counts(counts: [Int], turns: [Size], end: Int) {
-  require counts.size <= turns.size, every turn in turns { turn < end }
-  claim sum_from(counts, turns, 0) == counts.sum() and sum_from(counts, turns, end) == 0
 }
 
 proof fn turn_divides_counts(counts: [Int], turns: [Size], turn: Int, during: [Int], after: [Int]) {

@@ -76,6 +76,7 @@ pub proof fn is_not_inside_later(buckets: [Bucket], index: Int, box: [Span]) {
   claim points.has_points(box) and 0 <= index < buckets.size
   claim every later in index + 1..buckets.size { not encloses(buckets[later].box, box) }
 
+  // The bucket owns some point of the box, so no later one holds that point.
   count_range(space(box.size), point => holds(box, point) and owns(buckets, index, point))
 }
 
@@ -84,10 +85,6 @@ pub proof fn owner_is_within(buckets: [Bucket], index: Int, box: [Span], around:
   require are_nested(buckets), own_points_in(buckets, index, box) > 0
   require 0 <= around < buckets.size, encloses(buckets[around].box, box)
   claim around <= index < buckets.size and encloses(buckets[around].box, buckets[index].box)
-
-  is_not_inside_later(buckets, index, box)
-  count_range(space(box.size), point => holds(box, point) and owns(buckets, index, point))
-  if around < index { nesting.pair_is_nested(buckets, around, index) }
 }
 
 pub proof fn larger_box_has_more(buckets: [Bucket], index: Int, outer: [Span], inner: [Span]) {

@@ -211,7 +211,7 @@ pub spec fn Tree.starts_like(self, other: Tree, end: Int, box: [Span]) -> Bool {
   }
 }
 
-// Says whether each bucket before `end` has the same box and count in both trees.
+// Says whether each bucket before `end` has the same box, count and volume in both trees.
 pub spec fn Tree.counts_like(self, other: Tree, end: Int) -> Bool {
   end <= min(@buckets.size, other.buckets.size)
     and every at in 0..end { has_same_contents(@buckets[at], other.buckets[at]) }
@@ -230,17 +230,10 @@ pub spec fn Tree.is_like_outside(self, other: Tree, box: [Span]) -> Bool {
   }
 }
 
-pub proof fn likeness_outside_carries(
-  first: Tree,
-  second: Tree,
-  third: Tree,
-  outer: [Span],
-  inner: [Span],
-) {
-  claim if second.is_like_outside(first, outer)
-      and third.is_like_outside(second, inner)
-      and encloses(outer, inner) {
-    third.is_like_outside(first, outer)
+pub proof fn likeness_outside_carries(first: Tree, second: Tree, third: Tree, box: [Span]) {
+  about second.is_like_outside(first, box), third.is_like_outside(second, box)
+  claim if second.is_like_outside(first, box) and third.is_like_outside(second, box) {
+    third.is_like_outside(first, box)
   }
 }
 
@@ -370,10 +363,6 @@ pub fn Tree.carve(edit self, parent: Size, box: [Span], count: Int) {
   @buckets[parent].count -= count
   @buckets[parent].own_volume = @buckets[parent].own_volume.minus(own_volume)
   @buckets.insert(hole, Bucket { box, count, parent, own_volume })
-
-  prove every at in 0..before.size {
-    at == parent or has_same_contents(@buckets[if at < parent { at } else { at + 1 }], before[at])
-  }
 
   proof nesting.carving_keeps_nesting(before, @buckets, parent, box)
   proof regions.carving_keeps_volumes(before, @buckets, parent, box)

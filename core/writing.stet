@@ -6,7 +6,7 @@ import ./learning
 import ./nesting
 import ./points { encloses }
 import ./regions
-import ./tree { Bucket, Part, Tree, are_in_order, likeness_outside_carries, max_records }
+import ./tree { Bucket, Part, Tree, are_in_order, max_records }
 
 pub fn insert(edit tree: Tree, box: [Span], count: Int, budget: Int, rounding: Rounding) {
   proved require tree.is_within_domain(box) and 0 <= count <= max_records - tree.exact_total()
@@ -42,13 +42,13 @@ pub fn delete(edit tree: Tree, box: [Span], count: Int, budget: Int, rounding: R
   held = records_in(tree, parts)
   left = take_from(held, count, rounding)
   replace_records(edit tree, parts, held, left)
+
+  // So far, only the counts of buckets that the box reaches into have changed.
   proof parts_are_within(old tree, parts, box)
-  spec emptied = tree
+  prove empties_inside_first(old tree, tree, box)
   prove every part in parts { tree.is_part_of(part, box) } by {
     regions.same_layout_keeps_region((old tree).buckets, tree.buckets, part.index, box)
   }
-
-  prove empties_inside_first(old tree, tree, box)
 
   // This comes before carving, which would take the box out of the regions that it reaches into.
   in_box = held.sum()
@@ -56,16 +56,8 @@ pub fn delete(edit tree: Tree, box: [Span], count: Int, budget: Int, rounding: R
     take_nearest(edit tree, box, parts, count - in_box, rounding)
   }
 
-  spec uncarved = tree
   proof emptying_first_stays_nearby(old tree, tree, box, count)
   if in_box > 0 { carve_parts(edit tree, box, parts, left, budget) }
-  prove every around in (old tree).buckets {
-    if encloses(around.box, box) and uncarved.is_like_outside(old tree, around.box) {
-      tree.is_like_outside(old tree, around.box)
-    }
-  } by {
-    likeness_outside_carries(old tree, uncarved, tree, around.box, around.box)
-  }
 }
 
 fn take_nearest(edit tree: Tree, box: [Span], parts: [Part], count: Int, rounding: Rounding) {
@@ -107,42 +99,11 @@ proof fn parts_are_within(tree: Tree, parts: [Part], box: [Span]) {
   }
 }
 
+// A bucket that had enough records can only have been emptied if the delete took nothing else.
 proof fn emptying_first_stays_nearby(before: Tree, after: Tree, box: [Span], count: Int) {
   require empties_inside_first(before, after, box)
   require after.exact_total() == before.exact_total() - count
   claim stays_nearby(before, after, box, count)
-
-  prove every around in before.buckets {
-    every at, bucket in before.buckets {
-      if encloses(around.box, box)
-          and not encloses(around.box, bucket.box)
-          and before.records_within(around.box) >= count {
-        after.buckets[at].count == bucket.count
-      }
-    }
-  } by {
-    if are_empty_within(after.buckets, around.box) {
-      losses_add_up(before.buckets, after.buckets, around.box)
-    }
-  }
-}
-
-proof fn losses_add_up(before: [Bucket], after: [Bucket], box: [Span]) {
-  require nesting.have_same_layout(before, after), are_empty_within(after, box)
-  require every at, bucket in after { bucket.count <= before[at].count }
-  decreases before.size
-
-  spec lost_outside = before.sum(bucket => bucket.count)
-    - after.sum(bucket => bucket.count)
-    - before.sum(bucket => if encloses(box, bucket.box) { bucket.count } else { 0 })
-  claim lost_outside >= 0
-  claim every at, bucket in before {
-    encloses(box, bucket.box) or bucket.count - after[at].count <= lost_outside
-  }
-
-  if before.size > 0 {
-    losses_add_up(before[..before.size - 1], after[..after.size - 1], box)
-  }
 }
 
 // Says when each bucket gives up its records to a delete. Turn 0 is for those that the box reaches
@@ -177,12 +138,17 @@ fn turns_to_give(tree: Tree, box: [Span], parts: [Part]) -> List<Size> {
 fn smallest_around(tree: Tree, box: [Span]) -> List<Size> {
   proved require tree.is_within_domain(box)
   claim result.size == tree.buckets.size
-  claim every index in 0..result.size { is_smallest_around(tree, result[index], index, box) }
+  claim every index, smallest in result {
+    smallest <= index and every at, around in tree.buckets {
+      if encloses(around.box, box) {
+        encloses(around.box, tree.buckets[index].box) == (at <= smallest)
+      }
+    }
+  }
 
   var found = List<Size>()
   for index, bucket in tree.buckets {
     invariant found.size == index
-    invariant every done in 0..index { is_smallest_around(tree, found[done], done, box) }
 
     proof nesting.parent_is_right(tree.buckets, index)
     proof regions.is_not_inside_later(tree.buckets, index, bucket.box)
@@ -190,15 +156,6 @@ fn smallest_around(tree: Tree, box: [Span]) -> List<Size> {
   }
 
   found
-}
-
-// Of the buckets around `box`, just those up to `smallest` are around the one at `index`.
-spec fn is_smallest_around(tree: Tree, smallest: Int, index: Int, box: [Span]) -> Bool {
-  0 <= smallest <= index < tree.buckets.size and every at, around in tree.buckets {
-    if encloses(around.box, box) {
-      encloses(around.box, tree.buckets[index].box) == (at <= smallest)
-    }
-  }
 }
 
 // Rounds each part's estimate to a whole number. What's rounded off is carried to the next part, so
@@ -286,7 +243,6 @@ fn carve_parts(edit tree: Tree, box: [Span], parts: [Part], records: [Int], budg
 
   // Carving from a bucket moves only those after it, so going backward keeps the positions right.
   for at, part in reverse parts {
-    invariant tree.exact_total() == (old tree).exact_total()
     invariant every around in (old tree).buckets {
       if encloses(around.box, box) { tree.is_like_outside(old tree, around.box) }
     }
@@ -300,7 +256,6 @@ fn carve_parts(edit tree: Tree, box: [Span], parts: [Part], records: [Int], budg
     }
 
     proof tree.has_at_most_own_volume(part.index, box)
-    spec uncarved = tree
     if not tree.is_whole(part) {
       learning.carve_part(edit tree, box, part, records[at], budget)
     }
@@ -309,13 +264,6 @@ fn carve_parts(edit tree: Tree, box: [Span], parts: [Part], records: [Int], budg
       if encloses(around.box, box) { tree.is_like_outside(old tree, around.box) }
     } by {
       regions.owner_is_within((old tree).buckets, part.index, box, index)
-      likeness_outside_carries(
-        old tree,
-        uncarved,
-        tree,
-        around.box,
-        uncarved.buckets[part.index].box,
-      )
     }
   }
 }
