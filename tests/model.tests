@@ -189,7 +189,11 @@ test "while there's room, a delete of any size takes the nearest records first" 
   stream: List<Feedback>,
   corners: Corners,
 ) {
+  is_seeded = each(false, true)
   var taught = Histogram.new(whole(), budget: 65, memory: 4)
+
+  // Otherwise a bucket that has others inside it would seldom have records of its own.
+  if is_seeded { taught.insert(whole(), 100_000) }
   for feedback in stream { taught.learn(feedback.corners.box(), feedback.count) }
 
   for eighths in 1..=8 {
