@@ -16,6 +16,7 @@ None.
 10. An answer adds its full overlap to support only if the buckets now predict its count, with 0 treated as 1.
 11. A write that's accepted moves the total by exactly its count.
 12. While the size is known, the total equals it after every call.
+13. If a bucket around a delete's box has enough records, counting the buckets inside it, the delete takes none from outside that bucket. Only merging to fit the budget may then move any.
 
 ## Other rules that a user would notice
 - Feedback matches when its count equals the prediction, which is the estimate rounded to a whole number. There's no tolerance beyond that.
@@ -38,6 +39,7 @@ None.
 - A write's box is clipped, and its box and count are refused, as an answer's are.
 - An insert also spreads one record's weight evenly over its box, as a growing answer does. So empty buckets get a noticeable part of it only if the box held very few records.
 - While there's room, boxes apart from a write keep their predictions, give or take rounding, unless it deletes more than its box's whole-number prediction.
+- Where a delete's other records come from goes by the buckets as they stood before it, and not by any that it carves. A bucket whose box is the same as the delete's is around it.
 - Shares are rounded differently from one write or size to the next, so that records that are written one at a time are shared in proportion too. The same calls always give the same results.
 - Refits, fit and contradictions use an answer's moved count. One that a write would move below 0 or above 2^53 is outdated instead, and one that's already outdated doesn't move.
 

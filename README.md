@@ -60,7 +60,12 @@ To watch it learn a table, and see the two drawn side by side, run `stet run dem
 | `buckets()`, `total()` | Return each bucket's `box`, `count` and `parent`, and the sum of the counts. A bucket's count leaves out the buckets inside it. |
 
 - **Support** counts the answers that bear on a box, and only remembered ones give any. One for the same box adds 1, and one that overlaps it adds the fraction of their joint volume that they share. Each is multiplied by its *fit*, which is the smaller over the larger of its own count and the one that's now predicted for its box, with 0 treated as 1. An answer that a later one has contradicted is *outdated*, and adds nothing. A write or a size can outdate one too. At 0, the prediction rests on older answers or on none.
-- **A write moves the total by exactly its count,** whatever the budget. Its records are shared within its box as an answer's are, where records are already thought to be, or evenly if none are. A delete of more than its box is thought to hold empties the box, and takes the rest from the rest of the domain, in proportion. One of more than the total is refused with `:more_than_total`, so set or teach the size before you report deletes. An update is a delete and an insert.
+- **A write moves the total by exactly its count,** whatever the budget. Its records are shared within its box as an answer's are, where records are already thought to be, or evenly if none are. A delete of more than the total is refused with `:more_than_total`, so set or teach the size before you report deletes. An update is a delete and an insert.
+- **A delete of more than its box's prediction empties the box, and takes the rest from nearby.** If the box is predicted as 0, as a single row's usually is, it makes no bucket. The rest comes from these, each used up before the next:
+  1. The buckets whose own regions the box reaches into, in proportion to what they have left.
+  2. The smallest bucket around the box: first its own records, and then those of all the buckets inside it, in proportion.
+  3. Each bucket further out, in the same way.
+- **A purge is best reported by its box.** A bucket loses those other records evenly over its own region, wherever in it the delete was. So if you report a purge of one end of a bucket row by row, the whole bucket thins out, and that end isn't emptied.
 - **Tight boxes keep more answers.** A remembered answer whose box contains a write's has its count moved. Any other that overlaps the write's box is outdated, since nobody knows its count now. A write isn't an answer, so it adds no support, and leaves the recent error and any run alone.
 - **If you know the table's size, set it.** That scales every bucket in proportion. The total then stays at the size, and writes move both. What an answer's box gains or loses comes from, or goes to, the rest of the domain. An answer above the size, or one for the whole domain that isn't the size, is refused with `:contradicts_size`, so if you don't report every write, keep setting the size.
 - **Without a known size, the total is an estimate like any other.** Searches that all land on dense spots make it drift high. After 40,000 of them at a budget of 100, it was about 25% too high on a table of four columns, and 2.6 times the size on one of eight.
@@ -102,7 +107,8 @@ These hold for any domain, any number of columns and any series of calls.
 - `set_budget` leaves any run alone, and the remembered answers apart from their fits. It leaves the buckets alone too if there's room for them.
 
 **Writes and the size**
-- A write that's accepted moves the total, and any known size, by exactly its count. One of 0 records changes nothing. Which buckets gain or lose the records is only tested.
+- A write that's accepted moves the total, and any known size, by exactly its count. One of 0 records changes nothing.
+- If a bucket around a delete's box has enough records, counting the buckets inside it, every bucket outside it keeps its box and its count. That's proved of the delete up to where it merges buckets to fit the budget, and of the whole call if it leaves the budget with room. Beyond that, which buckets gain or lose a write's records is only tested.
 - A write is refused just when its box has the wrong number of spans, its count is negative, it has records but no point of the domain, or it would take the total below 0 or past 2^53.
 - A write moves or outdates the remembered answers just as described above. It leaves what each found and what was predicted for it, and neither starts a run nor uses one up.
 - While the size is known, the total equals it after every call, and each remembered answer that it rules out is outdated. Only writes, `set_size` and `clear_size` change it.
@@ -128,10 +134,10 @@ These hold for any domain, any number of columns and any series of calls.
 ### What's only tested
 - The counts that predictions give are compared with exact models, on an 8 by 8 grid and in three columns of any Int. The choice of which buckets merge is compared on the grid.
 - While there's room in the budget, an answer of up to 10^12 is predicted exactly right after it's learned, even for a sliver of a huge domain, and whether or not the size is known. A write of up to 10^12 moves its box's prediction by its count, give or take 1.
-- What a write does to each point is compared with a model on the grid, and so is spreading a size over empty buckets. That records written one at a time are shared in proportion, and which buckets make up for an answer under a known size, are tested on examples.
+- What a write does to each point is compared with a model on the grid, including the order in which a delete takes from the buckets, and so is spreading a size over empty buckets. That a delete from a box that's predicted as 0 makes no bucket is tested there too. That records written one at a time are shared in proportion, and which buckets make up for an answer under a known size, are tested on examples.
 - The values of support and the recent error are compared with a plain list of answers, in three columns. That an answer counts in full only if its count is predicted is tested for counts up to 2^53.
 - How an answer's records are shared among the buckets, which domains and boxes are refused, and the default memory are tested on examples.
 - In one column, a full histogram's total is compared with that of a copy that has room during a run, and with what it was before outside one. Records that nobody touches are checked to stay put while others change.
 - Accuracy with and without a known size, catching up when the records change, and how far the total drifts over long runs are tested on made-up tables.
 
-The claims are on the calls in histogram.stet, and in proved.stet. core/history.stet, core/points.stet, core/nesting.stet and core/regions.stet define their terms.
+The claims are on the calls in histogram.stet, on `delete` in core/writing.stet, and in proved.stet. core/history.stet, core/points.stet, core/nesting.stet, core/regions.stet and core/tree.stet define their terms.

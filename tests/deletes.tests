@@ -54,6 +54,16 @@ test "a half can be emptied one row at a time when the budget is full" {
   expect halves(histogram) == [0, 1000]
 }
 
+test "a purge that's reported row by row thins its whole bucket, unlike one reported by its box" {
+  var by_row = two_halves(), by_box = two_halves()
+  for point in 0..250_000 by 500 { by_row.delete(line(point, point), 1) }
+  by_box.delete(line(0, 249_999), 500)
+
+  quarters = [(0, 249_999), (250_000, 499_999)]
+  expect predictions(by_row, quarters) == [250, 250]
+  expect predictions(by_box, quarters) == [0, 500]
+}
+
 test "a bucket's own records are used up before those of a bucket inside it" {
   var histogram = two_halves()
   for _ in 0..100 { histogram.delete(line(700_000, 700_000), 1) }
