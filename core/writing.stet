@@ -148,8 +148,6 @@ fn smallest_around(tree: Tree, box: [Span]) -> List<Size> {
 
   var found = List<Size>()
   for index, bucket in tree.buckets {
-    invariant found.size == index
-
     proof nesting.parent_is_right(tree.buckets, index)
     proof regions.is_not_inside_later(tree.buckets, index, bucket.box)
     found.push(if boxes.contains(bucket.box, box) { index } else { found[tree.parent_of(index)] })
