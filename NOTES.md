@@ -1,7 +1,7 @@
 # Notes
 
 ## Open questions about the spec
-None.
+- **What should give way when a full histogram is widened?** The new part is to start with no records, and the old boxes are to keep their predictions. That takes one more bucket, unless the first has no records of its own, and rule 3 forbids it. For now, the two most alike of the old buckets merge first, so the new part is still empty, but predictions near those two can move. With a budget of 1 there are no two to merge, so the records are spread over the whole new domain.
 
 ## Rules that must always hold
 1. Any two buckets nest or stay apart.
@@ -17,6 +17,8 @@ None.
 11. A write that's accepted moves the total by exactly its count.
 12. While the size is known, the total equals it after every call.
 13. If a bucket around a delete's box has enough records, counting the buckets inside it, the delete takes none from outside that bucket. Only merging to fit the budget may then move any.
+14. Widening leaves the total exactly as it was.
+15. After a widening is accepted, the domain holds every point of the old domain and of the box, and is the smallest box that does. So it never narrows.
 
 ## Other rules that a user would notice
 - Feedback matches when its count equals the prediction, which is the estimate rounded to a whole number. There's no tolerance beyond that.
@@ -47,3 +49,12 @@ None.
 - An answer's gain or loss is made up in a run or not. It comes first from the buckets that the remembered answers overlap, in proportion to what each has outside the answer that covers most of it. What they can't make up comes from all that's outside the box, in proportion, and as a last resort from every bucket.
 - Answers still start runs and use them up, so a run can outlast the size.
 - A count below 0 or above 2^53, or one outside the domain, gets its usual error, and not `:contradicts_size`.
+
+### Widening
+- The new part starts with no records, and boxes in the old domain keep their predictions, apart from the open question above.
+- Any known size stays as it is. Remembered answers keep their counts, and their boxes as they were clipped at the time, and none becomes outdated.
+- Widening isn't an answer, so it leaves the recent error and any run alone.
+- From then on, every rule that speaks of the domain means the new one.
+- A box that's empty, or already within the domain, changes nothing. One with the wrong number of spans is refused, even if it's empty.
+- A widening is refused if `Histogram.new` would refuse the new domain, for having more than 10^300 points. That's compared in floats, so a domain that's over by about one part in 10^16 or less gets through.
+- The old first bucket becomes the only child of a new one. If it has no records of its own, it grows instead, and no bucket is made.
