@@ -16,6 +16,7 @@ import ./core/nesting
 import ./core/regions
 import ./core/sizing
 import ./core/tree { Tree }
+import ./core/widening
 import ./core/writing
 
 // A box is a list of spans, with one for each dimension.
@@ -114,9 +115,11 @@ pub fn Histogram.new(domain: [Span], budget: Budget, memory: Memory = 128) -> Hi
   }
 
   if domain.is_empty() or boxes.is_empty(domain) { fail :empty }
-  if boxes.volume_of(domain).to_float() > max_domain_volume { fail :too_large }
+  if is_too_large(domain) { fail :too_large }
   Histogram { tree: Tree.new(domain), history: History.new(memory), budget }
 }
+
+fn is_too_large(domain: [Span]) -> Bool { boxes.volume_of(domain).to_float() > max_domain_volume }
 
 // The first bucket's box is the whole domain, and each bucket comes after those around it.
 pub fn Histogram.buckets(self) -> [Bucket] {
@@ -287,6 +290,19 @@ pub fn Histogram.clear_size(edit self) {
   @size = none
 }
 
+// Widens the domain to the smallest box around both it and `box`. The new part starts with no
+// records, unless the budget is 1. If the budget is full, two of the old buckets may have to merge.
+pub fn Histogram.widen(edit self, box: [Span]) fails WrongDimensions | DomainError {
+  @check_dimensions(box)
+  if boxes.is_empty(box) or boxes.contains(@tree.domain(), box) { return }
+
+  domain = boxes.hull(@tree.domain(), box)
+  if is_too_large(domain) { fail DomainError.too_large }
+
+  widening.widen(edit @tree, domain, @budget)
+  @history.predict_again(@tree)
+}
+
 // Says how far off the predictions for the remembered answers were, before each was learned.
 // Returns none until there's an answer.
 pub fn Histogram.recent_error(self) -> RecentError? { @history.recent_error() }
@@ -404,10 +420,11 @@ fn Histogram.clip(self, box: [Span]) -> List<Span> fails WrongDimensions {
   claim fails == (box.size != @tree.buckets[0].box.size)
   claim if succeeds { result == boxes.intersection(box, @tree.buckets[0].box) }
 
-  domain = @tree.domain()
-  if box.size != domain.size {
-    fail WrongDimensions { expected: domain.size, found: box.size }
-  }
+  @check_dimensions(box)
+  boxes.intersection(box, @tree.domain())
+}
 
-  boxes.intersection(box, domain)
+fn Histogram.check_dimensions(self, box: [Span]) fails WrongDimensions {
+  expected = @tree.domain().size
+  if box.size != expected { fail WrongDimensions { expected, found: box.size } }
 }

@@ -435,3 +435,15 @@ pub fn Tree.fold(edit self, index: Size) {
     regions.folding_joins_regions(before, @buckets, index, parent, box)
   }
 }
+
+// Puts a new, empty first bucket around all the others. Its own region is what `domain` adds.
+pub fn Tree.surround(edit self, domain: [Span]) {
+  proved require encloses(domain, @domain()) and not encloses(@domain(), domain)
+
+  own_volume = boxes.volume_of(domain).minus(boxes.volume_of(@domain()))
+  for edit bucket in @buckets {
+    bucket.parent = if bucket.parent is some(around) { around + 1 } else { 0 }
+  }
+
+  @buckets.insert(0, Bucket { box: domain, count: 0, parent: none, own_volume })
+}
