@@ -10,8 +10,7 @@ type Small = Int where 1 <= it <= 6
 // Counts come from a short range, so that they're often 0, or tie, or contradict each other.
 type Count = Int where 0 <= it <= 9
 
-const top = 3
-const domain: List<Span> = List.filled(3, Span { low: 0, high: top })
+const first_domain: List<Span> = List.filled(3, Span { low: 0, high: 3 })
 
 data Search { ends: [(End, End); 3] }
 
@@ -19,12 +18,21 @@ fn Search.box(self) -> List<Span> {
   @ends.map(((a, b)) => Span { low: min(a, b), high: max(a, b) })
 }
 
+fn clipped(histogram: Histogram, box: [Span]) -> List<Span> {
+  domain = histogram.buckets()[0].box
+  List.filled_by(3, axis => Span {
+    low: max(box[axis].low, domain[axis].low),
+    high: min(box[axis].high, domain[axis].high),
+  })
+}
+
 // Returns the points of the domain that are in a box.
-fn points(box: [Span]) -> Set<Point> {
+fn points(histogram: Histogram, box: [Span]) -> Set<Point> {
+  spans = clipped(histogram, box)
   var found = Set<Point>()
-  for x in max(box[0].low, 0)..=min(box[0].high, top) {
-    for y in max(box[1].low, 0)..=min(box[1].high, top) {
-      for z in max(box[2].low, 0)..=min(box[2].high, top) { found.add((x, y, z)) }
+  for x in spans[0].low..=spans[0].high {
+    for y in spans[1].low..=spans[1].high {
+      for z in spans[2].low..=spans[2].high { found.add((x, y, z)) }
     }
   }
 
@@ -51,7 +59,7 @@ fn plain_fit(histogram: Histogram, told: Told) -> F64 {
 }
 
 fn plain_support(histogram: Histogram, remembered: [Told], box: [Span]) -> F64 {
-  asked = points(box)
+  asked = points(histogram, box)
   var support = 0.0
   for told in remembered {
     if told.is_outdated { continue }
@@ -92,27 +100,29 @@ type Step =
   | delete(Search, Count)
   | set_size(Count)
   | clear_size
+  | widen(Search)
 
-fn could_have(size: Int, searched: Set<Point>, count: Int) -> Bool {
-  count == size or (count < size and searched != points(domain))
+fn could_have(histogram: Histogram, size: Int, searched: Set<Point>, count: Int) -> Bool {
+  count == size or (count < size and searched != points(histogram, histogram.buckets()[0].box))
 }
 
 fn tell(edit histogram: Histogram, edit told: List<Told>, box: [Span], count: Int) {
-  if points(box).is_empty() and count > 0 {
+  searched = points(histogram, box)
+  if searched.is_empty() and count > 0 {
     expect histogram.learn(box, count) fails CountError.outside_domain
     return
   }
 
-  if histogram.size is some(size) and not could_have(size, points(box), count) {
+  if histogram.size is some(size) and not could_have(histogram, size, searched, count) {
     expect histogram.learn(box, count) fails CountError.contradicts_size
     return
   }
 
   predicted = histogram.predict(box).count
   histogram.learn(box, count)
-  if points(box).is_empty() { return }
+  if searched.is_empty() { return }
 
-  latest = Told { box, points: points(box), count, found: count, predicted }
+  latest = Told { box: clipped(histogram, box), points: searched, count, found: count, predicted }
   for edit earlier in told {
     if contradict(earlier, latest) { earlier.is_outdated = true }
   }
@@ -122,7 +132,7 @@ fn tell(edit histogram: Histogram, edit told: List<Told>, box: [Span], count: In
 
 // `change` is negative for a delete.
 fn write(edit histogram: Histogram, edit told: List<Told>, box: [Span], change: Int) {
-  written = points(box)
+  written = points(histogram, box)
   total = histogram.total()
   is_refused = (written.is_empty() and change != 0) or total + change < 0
   {
@@ -150,7 +160,7 @@ test "support and the recent error follow from the last few answers, and the buc
   probe: Search,
   unordered: [(End, End); 3],
 ) {
-  var histogram = Histogram.new(domain, budget: 6, memory), told = List<Told>()
+  var histogram = Histogram.new(first_domain, budget: 6, memory), told = List<Told>()
   maybe_empty: List<Span> = unordered.map(((low, high)) => Span { low, high })
   for step in steps {
     match step {
@@ -165,12 +175,15 @@ test "support and the recent error follow from the last few answers, and the buc
       :delete(search, count) => write(edit histogram, edit told, search.box(), -count)
       :set_size(size) => histogram.set_size(size)
       :clear_size => histogram.clear_size()
+      :widen(search) => histogram.widen(search.box())
     }
 
     if histogram.size is some(size) {
       expect histogram.total() == size
       for edit earlier in told {
-        if not could_have(size, earlier.points, earlier.count) { earlier.is_outdated = true }
+        if not could_have(histogram, size, earlier.points, earlier.count) {
+          earlier.is_outdated = true
+        }
       }
     }
 

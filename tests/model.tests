@@ -28,11 +28,11 @@ fn plain_estimate(buckets: [Bucket], box: [Span]) -> F64 {
   })
 }
 
-fn expect_sound(histogram: Histogram) {
+fn expect_sound(histogram: Histogram, domain: [Span] = whole()) {
   buckets = histogram.buckets()
   regions = buckets.map(bucket => points(bucket.box))
   expect 1 <= buckets.size <= histogram.budget
-  expect buckets[0].box == whole()
+  expect buckets[0].box == domain
 
   for index, bucket in buckets {
     expect bucket.count >= 0 and not own_points(buckets, bucket).is_empty()
@@ -255,17 +255,68 @@ test "a size scales each bucket, and then answers are learned exactly while ther
   }
 }
 
+// A box that's drawn this way is often empty.
+fn unordered(corners: Corners) -> List<Span> {
+  rectangle(corners.x1, corners.x2, corners.y1, corners.y2)
+}
+
+fn expect_plain_widening(edit histogram: Histogram, box: [Span], probe: [Span]) {
+  before = copy histogram
+  old_domain = before.buckets()[0].box
+  domain = box_around(points(old_domain).union(points(box)))
+  histogram.widen(box)
+  expect_sound(histogram, domain)
+  expect histogram.total() == before.total()
+  if domain == old_domain {
+    expect histogram.buckets() == before.buckets()
+    return
+  }
+
+  if histogram.budget == 1 { return }
+
+  // Records are only moved by a merge that the budget calls for.
+  var kept = copy before
+  if before.buckets()[0].count > 0 { kept.set_budget(before.budget - 1) }
+  expected = densities(kept)
+  for point, records in densities(histogram) { expect records == (expected.get(point) else 0.0) }
+  expect histogram.predict(probe).count == kept.predict(probe).count
+}
+
+test "widening adds empty points, and leaves the others as they were if the budget allows" (
+  budget: SmallBudget,
+  start: Corners,
+  rounds: List<(Feedback, Feedback, Corners)>,
+  probe: Corners,
+) {
+  var histogram = Histogram.new(start.box(), budget, memory: 4)
+  for (write, answer, wider) in rounds {
+    domain = points(histogram.buckets()[0].box)
+    if domain.has_any(points(write.corners.box())) {
+      histogram.insert(write.corners.box(), write.count)
+    }
+
+    if domain.has_any(points(answer.corners.box())) {
+      histogram.learn(answer.corners.box(), answer.count)
+    }
+
+    expect_plain_widening(edit histogram, unordered(wider), probe.box())
+  }
+}
+
 // Returns how many records move if some regions, each a count and a size, share one density.
 fn misplaced(regions: [(F64, F64)]) -> F64 {
   density = regions.sum(region => region.0) / regions.sum(region => region.1)
   regions.sum(((count, size)) => (count - size * density).abs())
 }
 
+fn box_around(inside: Set<Point>) -> List<Span> {
+  xs = inside.map(point => point.0).sorted()
+  ys = inside.map(point => point.1).sorted()
+  rectangle(xs[0], xs[xs.size - 1], ys[0], ys[ys.size - 1])
+}
+
 fn points_around(a: Bucket, b: Bucket) -> Set<Point> {
-  both = points(a.box).union(points(b.box)).keys()
-  xs = both.map(point => point.0).sorted()
-  ys = both.map(point => point.1).sorted()
-  points(rectangle(xs[0], xs[xs.size - 1], ys[0], ys[ys.size - 1]))
+  points(box_around(points(a.box).union(points(b.box))))
 }
 
 fn points_between(a: Bucket, b: Bucket) -> Int {

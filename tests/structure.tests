@@ -128,3 +128,37 @@ test "buckets stay sound in a huge domain, and predictions follow from them" (
     expect (F64(histogram.predict(probe.box()).count) - estimate).abs() <= 0.5 + 1e-14 * estimate
   }
 }
+
+fn hull(a: [Span], b: [Span]) -> List<Span> {
+  List.filled_by(3, axis => Span {
+    low: min(a[axis].low, b[axis].low),
+    high: max(a[axis].high, b[axis].high),
+  })
+}
+
+test "a huge domain can be widened by a sliver, or a sliver to a huge domain" (
+  budget: SmallBudget,
+  start: Corners,
+  stream: List<(Corners, u32)>,
+  probe: Corners,
+) {
+  var domain = start.box(), histogram = Histogram.new(domain, budget, memory: 8)
+  for (corners, count) in stream {
+    before = copy histogram
+    domain = hull(domain, corners.box())
+    histogram.widen(corners.box())
+    expect histogram.buckets()[0].box == domain and histogram.total() == before.total()
+    if before.buckets().size < budget {
+      expect histogram.predict(probe.box()).count == before.predict(probe.box()).count
+    }
+
+    histogram.insert(corners.box(), count)
+  }
+
+  histogram.widen([Span {}, Span {}, Span {}])
+  cells = cells_of(histogram.buckets())
+  expect_sound(histogram.buckets(), cells)
+
+  estimate = plain_estimate(histogram.buckets(), cells, probe.box())
+  expect (F64(histogram.predict(probe.box()).count) - estimate).abs() <= 0.5 + 1e-14 * estimate
+}
