@@ -13,6 +13,7 @@ import ./core/history { Answer, History }
 import ./core/learning
 import ./core/merging
 import ./core/nesting
+import ./core/points { encloses, has_points }
 import ./core/regions
 import ./core/sizing
 import ./core/tree { Tree }
@@ -293,6 +294,23 @@ pub fn Histogram.clear_size(edit self) {
 // Widens the domain to the smallest box around both it and `box`. The new part starts with no
 // records, unless the budget is 1. If the budget is full, two of the old buckets may have to merge.
 pub fn Histogram.widen(edit self, box: [Span]) fails WrongDimensions | DomainError {
+  spec before = (old @tree).domain()
+  spec grows = box.size == before.size and has_points(box) and not encloses(before, box)
+  claim (fails WrongDimensions(_)) == (box.size != before.size)
+  claim (fails DomainError.too_large) == (grows and is_too_large(boxes.hull(before, box)))
+  claim never fails DomainError.empty
+  claim if fails or not grows { identical(self, old self) }
+  claim @total() == (old self).total() and @history.remembers_same(old @history)
+  claim identical(self, Histogram { ..old self, tree: @tree, history: @history })
+
+  // proved.stet says this in terms of points.
+  claim if succeeds and grows { @tree.domain() == boxes.hull(before, box) }
+
+  claim if succeeds and grows and @budget > 1 { @tree.is_empty_outside(before) }
+  claim if (old self).buckets().size < @budget or (old self).buckets()[0].count == 0 {
+    @tree.has_records_of(old @tree)
+  }
+
   @check_dimensions(box)
   if boxes.is_empty(box) or boxes.contains(@tree.domain(), box) { return }
 

@@ -95,3 +95,43 @@ pub proof fn no_own_region_is_empty(histogram: Histogram, index: Size) {
     no_two_buckets_have_the_same_box(histogram, other, index)
   }
 }
+
+// Says whether `outer` holds every point that `inner` does.
+spec fn covers(outer: [Span], inner: [Span]) -> Bool {
+  every point: List<Int> {
+    if holds(inner, point) { holds(outer, point) }
+  }
+}
+
+// The new domain has every point of the old one and of the box, and no point that some other such
+// box lacks.
+pub fn widening_gives_the_smallest_box_around(
+  edit histogram: Histogram,
+  box: [Span],
+  other: [Span],
+) {
+  spec before = (old histogram).buckets()[0].box
+  claim if succeeds {
+    covers(histogram.buckets()[0].box, before) and covers(histogram.buckets()[0].box, box)
+  }
+
+  claim if covers(other, before) and covers(other, box) {
+    covers(other, histogram.buckets()[0].box)
+  }
+
+  proof covering_is_enclosing(other, before)
+  proof covering_is_enclosing(other, box)
+  histogram.widen(box)
+}
+
+proof fn covering_is_enclosing(outer: [Span], inner: [Span]) {
+  claim if covers(outer, inner) and points.has_points(inner) { points.encloses(outer, inner) }
+
+  // It's enough to look at two opposite corners.
+  if covers(outer, inner) and points.has_points(inner) {
+    lowest = inner.map(span => span.low)
+    highest = inner.map(span => span.high)
+    prove holds(inner, lowest) and holds(inner, highest)
+    prove holds(outer, lowest) and holds(outer, highest)
+  }
+}

@@ -112,3 +112,37 @@ pub proof fn folding_keeps_nesting(before: [Bucket], after: [Bucket], index: Int
   require are_nested(before), is_folding(before, after, index, parent)
   claim are_nested(after)
 }
+
+// Says how `Tree.surround` leaves the boxes and parents.
+pub spec fn is_surrounding(before: [Bucket], after: [Bucket]) -> Bool {
+  before.size >= 1
+    and after.size == before.size + 1
+    and encloses(after[0].box, before[0].box)
+    and after[0].parent is none
+    and (every at in 1..after.size {
+      after[at].box == before[at - 1].box
+        and after[at].parent == parent_after_surrounding(before[at - 1])
+    })
+}
+
+pub spec fn parent_after_surrounding(bucket: Bucket) -> Int {
+  if bucket.parent is some(around) { around + 1 } else { 0 }
+}
+
+pub proof fn first_encloses(buckets: [Bucket], index: Int) {
+  require are_nested(buckets), 0 <= index < buckets.size
+  decreases index
+  claim encloses(buckets[0].box, buckets[index].box)
+
+  parent_is_right(buckets, index)
+  if buckets[index].parent is some(parent) { first_encloses(buckets, parent) }
+}
+
+pub proof fn surrounding_keeps_nesting(before: [Bucket], after: [Bucket]) {
+  require are_nested(before), is_surrounding(before, after)
+  claim are_nested(after)
+
+  prove every at in 0..before.size { encloses(before[0].box, before[at].box) } by {
+    first_encloses(before, at)
+  }
+}

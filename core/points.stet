@@ -171,6 +171,27 @@ pub proof fn widths_multiply(a: [Span], b: [Span]) {
   )
 }
 
+pub proof fn wider_box_has_more(outer: [Span], inner: [Span]) {
+  require has_points(inner), encloses(outer, inner), not encloses(inner, outer)
+  claim shared_points(outer, outer) > shared_points(inner, inner)
+
+  widths_multiply(outer, outer)
+  widths_multiply(inner, inner)
+  wider_product_is_larger(outer, inner, outer.size)
+}
+
+proof fn wider_product_is_larger(outer: [Span], inner: [Span], dimensions: Int) {
+  require has_points(inner), encloses(outer, inner), 0 <= dimensions <= outer.size
+  decreases dimensions
+
+  spec wide = width_product(outer, outer, dimensions)
+  spec narrow = width_product(inner, inner, dimensions)
+  claim wide >= narrow > 0
+  claim wide > narrow or every axis in 0..dimensions { outer[axis] == inner[axis] }
+
+  if dimensions > 0 { wider_product_is_larger(outer, inner, dimensions - 1) }
+}
+
 spec fn both_hold(a: [Span], b: [Span], point: [Int]) -> Bool {
   holds_start(a, point) and holds_start(b, point)
 }

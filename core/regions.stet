@@ -304,3 +304,62 @@ pub proof fn folding_keeps_volumes(before: [Bucket], after: [Bucket], folded: In
     }
   }
 }
+
+proof fn surrounding_keeps_region(before: [Bucket], after: [Bucket], index: Int, box: [Span]) {
+  require nesting.is_surrounding(before, after), 0 <= index < before.size
+  claim own_points_in(after, index + 1, box) == own_points_in(before, index, box)
+
+  prove every point in space(box.size) {
+    owns(before, index, point) == owns(after, index + 1, point)
+  }
+}
+
+proof fn surrounding_owns_the_rest(before: [Bucket], after: [Bucket]) {
+  require are_nested(before), nesting.is_surrounding(before, after)
+
+  spec wider = after[0].box
+  spec narrower = before[0].box
+  claim own_points_in(after, 0, wider)
+    == shared_points(wider, wider) - shared_points(narrower, narrower)
+
+  prove every at in 0..before.size { encloses(narrower, before[at].box) } by {
+    nesting.first_encloses(before, at)
+  }
+
+  prove every point in space(wider.size) {
+    owns(after, 0, point) == (holds(wider, point) and not holds(narrower, point))
+  }
+
+  outer = after[0].box
+  inner = before[0].box
+  counts_add(
+    space(outer.size),
+    point => holds(outer, point) and holds(outer, point),
+    point => holds(outer, point) and owns(after, 0, point),
+    point => holds(inner, point) and holds(inner, point),
+  )
+}
+
+pub proof fn surrounding_keeps_volumes(before: [Bucket], after: [Bucket]) {
+  require have_exact_volumes(before), are_nested(before), nesting.is_surrounding(before, after)
+
+  spec wider = after[0].box
+  spec narrower = before[0].box
+
+  require not encloses(narrower, wider)
+  require after[0].own_volume.value()
+    == shared_points(wider, wider) - shared_points(narrower, narrower)
+  require every at in 1..after.size {
+    after[at].own_volume.value() == before[at - 1].own_volume.value()
+  }
+
+  claim have_exact_volumes(after)
+
+  points.wider_box_has_more(wider, narrower)
+  surrounding_owns_the_rest(before, after)
+  prove every at in 0..after.size { has_exact_volume(after, at) } by {
+    if at > 0 {
+      surrounding_keeps_region(before, after, at - 1, after[at].box)
+    }
+  }
+}

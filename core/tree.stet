@@ -396,10 +396,11 @@ pub fn Tree.fold(edit self, index: Size) {
     if (old self).has_place_for(box) { @has_place_for(box) }
   }
 
-  // Only the parent changes, among the buckets before this one.
+  // Only the parent's contents change.
   spec before = old @buckets
   spec heir = before[index].parent else 0
   claim every at in 0..index { at == heir or identical(@buckets[at], before[at]) }
+  claim every at in index..@buckets.size { has_same_contents(@buckets[at], before[at + 1]) }
   claim @buckets[heir].box == before[heir].box
   claim @buckets[heir].count == before[heir].count + before[index].count
   claim @buckets[heir].own_volume.value()
@@ -439,6 +440,13 @@ pub fn Tree.fold(edit self, index: Size) {
 // Puts a new, empty first bucket around all the others. Its own region is what `domain` adds.
 pub fn Tree.surround(edit self, domain: [Span]) {
   proved require encloses(domain, @domain()) and not encloses(@domain(), domain)
+  claim @domain() == domain and @exact_total() == (old self).exact_total()
+  claim @is_empty_bucket_around(old self) and @buckets[1].parent == 0
+
+  spec before = @buckets
+  prove every at in 0..before.size {
+    if before[at].parent is some(around) { around < at }
+  }
 
   own_volume = boxes.volume_of(domain).minus(boxes.volume_of(@domain()))
   for edit bucket in @buckets {
@@ -446,4 +454,27 @@ pub fn Tree.surround(edit self, domain: [Span]) {
   }
 
   @buckets.insert(0, Bucket { box: domain, count: 0, parent: none, own_volume })
+
+  proof nesting.surrounding_keeps_nesting(before, @buckets)
+  proof regions.surrounding_keeps_volumes(before, @buckets)
+}
+
+// Says whether this has a first bucket with no records, and then just the buckets of `inner`.
+pub spec fn Tree.is_empty_bucket_around(self, inner: Tree) -> Bool {
+  @buckets.size == inner.buckets.size + 1
+    and @buckets[0].count == 0
+    and every at in 1..@buckets.size { has_same_contents(@buckets[at], inner.buckets[at - 1]) }
+}
+
+// Says whether each bucket that has records is within `box`.
+pub spec fn Tree.is_empty_outside(self, box: [Span]) -> Bool {
+  every bucket in @buckets { bucket.count == 0 or encloses(box, bucket.box) }
+}
+
+// Says whether each of `other`'s buckets that has records is here too, with as many records in as
+// large a region.
+pub spec fn Tree.has_records_of(self, other: Tree) -> Bool {
+  every theirs in other.buckets {
+    theirs.count == 0 or any ours in @buckets { has_same_contents(ours, theirs) }
+  }
 }
