@@ -134,7 +134,6 @@ pub proof fn first_encloses(buckets: [Bucket], index: Int) {
   decreases index
   claim encloses(buckets[0].box, buckets[index].box)
 
-  parent_is_right(buckets, index)
   if buckets[index].parent is some(parent) { first_encloses(buckets, parent) }
 }
 

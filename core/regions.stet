@@ -308,10 +308,6 @@ pub proof fn folding_keeps_volumes(before: [Bucket], after: [Bucket], folded: In
 proof fn surrounding_keeps_region(before: [Bucket], after: [Bucket], index: Int, box: [Span]) {
   require nesting.is_surrounding(before, after), 0 <= index < before.size
   claim own_points_in(after, index + 1, box) == own_points_in(before, index, box)
-
-  prove every point in space(box.size) {
-    owns(before, index, point) == owns(after, index + 1, point)
-  }
 }
 
 proof fn surrounding_owns_the_rest(before: [Bucket], after: [Bucket]) {
@@ -329,15 +325,6 @@ proof fn surrounding_owns_the_rest(before: [Bucket], after: [Bucket]) {
   prove every point in space(wider.size) {
     owns(after, 0, point) == (holds(wider, point) and not holds(narrower, point))
   }
-
-  outer = after[0].box
-  inner = before[0].box
-  counts_add(
-    space(outer.size),
-    point => holds(outer, point) and holds(outer, point),
-    point => holds(outer, point) and owns(after, 0, point),
-    point => holds(inner, point) and holds(inner, point),
-  )
 }
 
 pub proof fn surrounding_keeps_volumes(before: [Bucket], after: [Bucket]) {
