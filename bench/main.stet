@@ -34,6 +34,7 @@ fn measure(columns: Size, budget: Int, scale: Int = 1, is_size_known: Bool = fal
   rows_to_write = List.filled_by(searches / 2, _ => scaled(sample.next_row(), scale))
   measure_writes("a row", histogram, rows_to_write, count: 1)
   measure_writes("a box", histogram, stream[..searches / 2].map(((box, _)) => box), count: 100)
+  measure_widening(histogram)
 }
 
 // Times an insert and a delete in each box.
@@ -45,6 +46,19 @@ fn measure_writes(name: Str, take histogram: Histogram, boxes: [List<Span>], cou
   }
 
   Console.print("  write to {name} {(Clock.monotonic() - start) / (2 * boxes.size)}")
+}
+
+// Times widening a full histogram, and asking to for a box that's already within the domain.
+fn measure_widening(histogram: Histogram) {
+  domain = histogram.buckets()[0].box
+  beyond = domain.map(span => Span { low: span.high + 1, high: span.high + 1 })
+  var copies = List.filled(100, histogram)
+  start = Clock.monotonic()
+  for edit widened in copies { widened.widen(beyond) }
+  again = Clock.monotonic()
+  for edit widened in copies { widened.widen(beyond) }
+  end = Clock.monotonic()
+  Console.print("  widen {(again - start) / copies.size}, and again {(end - again) / copies.size}")
 }
 
 // Lookups by key make many siblings that are all alike, which is the hardest case for merging.
