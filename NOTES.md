@@ -51,10 +51,7 @@
 - A count below 0 or above 2^53, or one outside the domain, gets its usual error, and not `:contradicts_size`.
 
 ### Widening
-- The new part starts with no records, and boxes in the old domain keep their predictions, apart from the open question above.
-- Any known size stays as it is. Remembered answers keep their counts, and their boxes as they were clipped at the time, and none becomes outdated.
-- Widening isn't an answer, so it leaves the recent error and any run alone.
-- From then on, every rule that speaks of the domain means the new one.
-- A box that's empty, or already within the domain, changes nothing. One with the wrong number of spans is refused, even if it's empty.
+- From then on, every rule that speaks of the domain means the new one. But remembered answers keep their boxes as they were clipped at the time, so one for the whole domain is now for the old part alone. None becomes outdated.
+- A box with the wrong number of spans is refused, even if it's empty.
 - A widening is refused if `Histogram.new` would refuse the new domain, for having more than 10^300 points. That's compared in floats, so a domain that's over by about one part in 10^16 or less gets through.
-- The old first bucket becomes the only child of a new one. If it has no records of its own, it grows instead, and no bucket is made.
+- Unless the first bucket just grows, it becomes the only child of a new one.

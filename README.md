@@ -46,6 +46,24 @@ fn main() {
 }
 ```
 
+If a table's days or keys keep growing, start with a tight domain, and widen it as rows arrive.
+
+```stet
+import stats/histogram { Histogram, Span }
+
+fn main() {
+  var orders = Histogram.new([Span { low: 0, high: 999 }], budget: 100)
+  orders.set_size(20_000)
+
+  row = [Span { low: 1_000, high: 1_000 }]
+  orders.widen(row)  // This does nothing if the row is already within the domain.
+  orders.insert(row, 1)
+
+  recent = orders.predict([Span { low: 900 }])
+  Console.print("{recent.count} of {orders.total()} are recent")  // 2001 of 20001 are recent
+}
+```
+
 To watch it learn a table, and see the two drawn side by side, run `stet run demo/main.stet`.
 
 | Call | What it does |
@@ -54,6 +72,7 @@ To watch it learn a table, and see the two drawn side by side, run `stet run dem
 | `learn(box, count)` | Tells it that a search of `box` found `count` records. |
 | `insert(box, count)`, `delete(box, count)` | Tell it that `count` records were inserted in `box`, or deleted from it. |
 | `set_size(rows)`, `size`, `clear_size()` | Set, read and clear the table's known size, which is none at first. |
+| `widen(box)` | Widens the domain to the smallest box around both it and `box`. |
 | `predict(box)` | Returns a whole-number `count`, and its `support`. |
 | `recent_error()` | Says how far off it was on the remembered answers, before it learned each: the mean in records, and the typical and worst factor. |
 | `set_budget(budget)` | Changes the budget, and merges buckets to fit. |
@@ -73,6 +92,9 @@ To watch it learn a table, and see the two drawn side by side, run `stet run dem
   - **A change that no answer shows is still made up elsewhere.** New rows that are only searched by a window that moves on each day contradict nothing, so they're taken from the old ones. Report them with `insert`.
   - **The total of a table that keeps showing changes can drift.** Even one run can take it far up or down, if a remembered box crosses most of the buckets. `set_size` prevents that.
   - **A shown change only outdates the answers that it contradicts.** So after a purge, an answer for the whole domain that's still remembered moves the purged records elsewhere. Report the purge with `delete`, or teach the domain its new count.
+- **Widening keeps what was learned.** The new part starts with no records, and boxes in the old domain keep their predictions. The total, any known size, the remembered answers, the recent error and any run stay as they are. Either end of any column may grow, and an open end goes as far as it can. A box that's empty, or already within the domain, changes nothing. One with the wrong number of spans is refused with `WrongDimensions`, and one that would make the domain too large with `:too_large`.
+  - **The new part takes one bucket,** unless the first has no records of its own, and can just grow. If the budget is full, the two most alike of the old buckets merge to make room, so predictions near those two can move.
+  - **With a budget of 1,** the records are spread over the whole new domain.
 - **Coordinates are Ints, and a span includes both of its ends,** so scale prices and times to whole numbers. Every record has to lie in the domain, and a tight one is learned faster.
 - **Limits** come from the floats that estimates are made in: 2^53 records, and a domain of 10^300 points, which is 15 columns of any Int.
 
@@ -87,7 +109,7 @@ These are from bench/main.stet, on clustered tables of 20,000 rows. The error is
 | 8 | 100 | 4 µs | 0.6 ms | 25% |
 | 4 | 1,000 | 20 µs | 27 ms | 5% |
 
-A write usually takes less time than an answer: about 0.15 ms at a budget of 100, and at 1,000, 1.5 ms for a row and up to 9 ms for a box. With a known size, learning takes about a quarter longer, and the errors at a budget of 100 are 2%, 9% and 24%.
+A write usually takes less time than an answer: about 0.15 ms at a budget of 100, and at 1,000, 1.5 ms for a row and up to 9 ms for a box. Widening takes about as long as writing a row, and under 1 µs if the box is already within the domain. With a known size, learning takes about a quarter longer, and the errors at a budget of 100 are 2%, 9% and 24%.
 
 **One answer has no time limit, and the slowest take time that grows with the cube of the budget.** A box that crosses every bucket of a full histogram needs about as many merges as there are buckets. In the benchmark, one such `learn` takes 30 ms at a budget of 100, 0.7 s at 300 and 27 s at 1,000. A write in such a box takes as long. A `set_budget` from 1,000 down to 1 can take seconds too. So with a large budget, don't make a query wait for any of them.
 
@@ -116,6 +138,13 @@ These hold for any domain, any number of columns and any series of calls.
 - `set_size` accepts just 0 to 2^53. It makes no bucket, leaves any run alone, and outdates only the answers that the size rules out. If there were any records, it leaves each bucket less than 1 from its share of the size.
 - `clear_size` changes nothing else.
 
+**Widening**
+- It leaves the total exactly as it was. It leaves the size, the budget and any run alone too, and the remembered answers apart from their fits.
+- After it's accepted, the domain holds every point of the old domain and of the box, and is the smallest box that does.
+- A box that's empty, or already within the domain, is accepted and changes nothing, if it has the right number of spans. Any other with the right number is refused just when the new domain fails the check on its size that `Histogram.new` makes. That this check is at 10^300 points is only tested.
+- With a budget above 1, every bucket that then has records lies within the old domain.
+- If the budget has room, or the first bucket has no records of its own, each bucket that has records keeps its box, its count and the size of its own region. That predictions are then the same is only tested.
+
 **Buckets**
 - Any two nest or stay apart, and no two have the same box. The first one's box is the domain.
 - Each `parent` is the smallest bucket around.
@@ -135,6 +164,7 @@ These hold for any domain, any number of columns and any series of calls.
 - The counts that predictions give are compared with exact models, on an 8 by 8 grid and in three columns of any Int. The choice of which buckets merge is compared on the grid.
 - While there's room in the budget, an answer of up to 10^12 is predicted exactly right after it's learned, even for a sliver of a huge domain, and whether or not the size is known. A write of up to 10^12 moves its box's prediction by its count, give or take 1.
 - What a write does to each point is compared with a model on the grid, including the order in which a delete takes from the buckets, and so is spreading a size over empty buckets. That a delete from a box that's predicted as 0 makes no bucket is tested there too. That records written one at a time are shared in proportion, and which buckets make up for an answer under a known size, are tested on examples.
+- What widening does to each point is compared with a model on the grid, with and without room in the budget. Predictions are compared before and after it there, and in three columns of any Int.
 - The values of support and the recent error are compared with a plain list of answers, in three columns. That an answer counts in full only if its count is predicted is tested for counts up to 2^53.
 - How an answer's records are shared among the buckets, which domains and boxes are refused, and the default memory are tested on examples.
 - In one column, a full histogram's total is compared with that of a copy that has room during a run, and with what it was before outside one. Records that nobody touches are checked to stay put while others change.
