@@ -123,8 +123,8 @@ These hold for any domain, any number of columns and any series of calls.
 - While no size is known, an answer of 0 or more, for a box that reaches into the domain, is only refused for making too many records. It's always accepted if the total, plus 129 times the sum of its count and the remembered ones, is at most 2^53.
 - Feedback that matches the prediction leaves every bucket as it was.
 - Each accepted answer for a box that reaches into the domain is remembered, with its clipped box and what was predicted. Only the oldest is forgotten, when the memory is full, and only those that it contradicts become outdated.
-- A run starts at each accepted answer that shows a change, and at no other. It lasts for as many answers as the memory holds, and in it, the step that makes up a gain or loss for a full budget is never taken. What the total then does is only tested.
-- The prediction that's kept for an answer's fit is never stale, after any call, unless the answer is outdated. Turning it into support is only tested.
+- A run starts at each accepted answer that shows a change, and at no other. It lasts for as many answers as the memory holds. During it, `learn` skips the step in which an unexplored bucket makes up a gain or loss. What the total then does is only tested.
+- An answer's fit always goes by what's now predicted for its box, unless the answer is outdated. Working out the fit and the support from that is only tested.
 - Merging keeps the total exactly, whichever call asks for it.
 - `set_budget` leaves any run alone, and the remembered answers apart from their fits. It leaves the buckets alone too if there's room for them.
 
@@ -132,7 +132,7 @@ These hold for any domain, any number of columns and any series of calls.
 - A write that's accepted moves the total, and any known size, by exactly its count. One of 0 records changes nothing.
 - If a bucket around a delete's box has enough records, counting the buckets inside it, every bucket outside it keeps its box and its count. That's proved of the delete up to where it merges buckets to fit the budget, and of the whole call if it leaves the budget with room. Beyond that, which buckets gain or lose a write's records is only tested.
 - A write is refused just when its box has the wrong number of spans, its count is negative, it has records but no point of the domain, or it would take the total below 0 or past 2^53.
-- A write moves or outdates the remembered answers just as described above. It leaves what each found and what was predicted for it, and neither starts a run nor uses one up.
+- A write moves the count of each remembered answer whose box contains its own, and outdates any other that it overlaps. An answer that's already outdated doesn't move, and one that would go below 0 or past 2^53 is outdated instead. A write leaves the counts behind the recent error, and any run, alone.
 - While the size is known, the total equals it after every call, and each remembered answer that it rules out is outdated. Only writes, `set_size` and `clear_size` change it.
 - While it's known, an answer of 0 to 2^53, for a box that reaches into the domain, is refused just when the size rules it out.
 - `set_size` accepts just 0 to 2^53. It makes no bucket, leaves any run alone, and outdates only the answers that the size rules out. If there were any records, it leaves each bucket less than 1 from its share of the size.
@@ -149,12 +149,13 @@ These hold for any domain, any number of columns and any series of calls.
 - Any two nest or stay apart, and no two have the same box. The first one's box is the domain.
 - Each `parent` is the smallest bucket around.
 - Each bucket has a point of its own, which is in no bucket inside it.
-- No count is negative, and there are never more buckets than the budget.
+- No count or prediction is negative, and there are never more buckets than the budget.
 - The size of each bucket's own region, and how many of a box's points are in it, are counted exactly. Turning those into a prediction is only tested.
 
 ### Where the proofs stop
 - **They stop at floats.** An estimate, and the change that a refit makes, are worked out in floats and then clamped to a range. So "no prediction is negative" and "no call panics" hold whatever the floats do. That the clamps never have to act is only tested.
-- **They don't say that anything is learned.** A `learn` that only remembered its answers, or a `predict` that always said 0, would meet them. The tests below cover that.
+- **They don't say that anything is learned.** A `learn` that only remembered its answers, or a `predict` that always said 0, would meet them. Nor do they say that the buckets come to agree with the remembered answers. Even with room in the budget, true answers can stay mispredicted however often they're repeated (bug 1 in REVIEWS.md).
+- **They don't say where a merge puts records.** Once the budget is full, an answer, a write or a widening can merge buckets anywhere in the domain, and so move predictions for other boxes. Rows that are inserted one at a time can then end up far outside their boxes (bug 2 in REVIEWS.md).
 - They don't say how long a call takes, or that there's enough memory for it.
 - A budget or a memory below 1 is the caller's mistake, which panics at the call unless the caller's code is proved to avoid it.
 - They rely on the claims of Stet's own `big` and std.
@@ -163,7 +164,7 @@ These hold for any domain, any number of columns and any series of calls.
 ### What's only tested
 - The counts that predictions give are compared with exact models, on an 8 by 8 grid and in three columns of any Int. The choice of which buckets merge is compared on the grid.
 - While there's room in the budget, an answer of up to 10^12 is predicted exactly right after it's learned, even for a sliver of a huge domain, and whether or not the size is known. A write of up to 10^12 moves its box's prediction by its count, give or take 1.
-- What a write does to each point is compared with a model on the grid, including the order in which a delete takes from the buckets, and so is spreading a size over empty buckets. That a delete from a box that's predicted as 0 makes no bucket is tested there too. That records written one at a time are shared in proportion, and which buckets make up for an answer under a known size, are tested on examples.
+- While there's room, what a write does to each point is compared with a model on the grid, including the order in which a delete takes from the buckets, and so is spreading a size over empty buckets. That a delete from a box that's predicted as 0 makes no bucket is tested there too. That records written one at a time to the same box are shared in proportion, and which buckets make up for an answer under a known size, are tested on examples.
 - What widening does to each point is compared with a model on the grid, with and without room in the budget. Predictions are compared before and after it there, and in three columns of any Int.
 - The values of support and the recent error are compared with a plain list of answers, in three columns. That an answer counts in full only if its count is predicted is tested for counts up to 2^53.
 - How an answer's records are shared among the buckets, which domains and boxes are refused, and the default memory are tested on examples.
