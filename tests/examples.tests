@@ -1,4 +1,4 @@
-// What the examples of writes and of a known size share.
+// What the examples share.
 
 import histogram { Histogram, Span }
 
@@ -18,6 +18,11 @@ pub fn expect_prediction(histogram: Histogram, box: [Span], count: Int, support:
   prediction = histogram.predict(box)
   expect prediction.count == count
   expect (prediction.support - support).abs() < 1e-12
+}
+
+pub fn expect_within(histogram: Histogram, box: [Span], count: Int, percent: Int) {
+  margin = count * percent / 100
+  expect count - margin <= histogram.predict(box).count <= count + margin
 }
 
 // Inserts 100 records on each day from 500 to 799, and then searches the last week of them.
