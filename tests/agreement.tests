@@ -2,6 +2,7 @@
 // that was thought to be empty.
 
 import histogram { Histogram, Span }
+import random
 import ./examples { expect_within, line }
 
 fn widened_to(high: Int) -> Histogram {
@@ -56,4 +57,52 @@ test "open-ended searches find the new days" {
   }
 
   expect_within(histogram, line(1000, 1099), 2000, percent: 10)
+}
+
+// Some records that are all at one point.
+data Heap { point: List<Int>, records: Int }
+
+fn count_in(heaps: [Heap], box: [Span]) -> Int {
+  heaps.sum(heap => {
+    is_inside = every axis, span in box { span.low <= heap.point[axis] <= span.high }
+    if is_inside { heap.records } else { 0 }
+  })
+}
+
+// The heaps and the ends of the searches are all below this, in every column.
+const corner = 20
+
+fn draw_span(edit rng: random.Rng) -> Span {
+  a = rng.below(corner)
+  b = rng.below(corner)
+  var span = Span {}
+  if rng.chance(0.8) { span.low = min(a, b) }
+  if rng.chance(0.8) { span.high = max(a, b) }
+  span
+}
+
+// The tables come from seeds, since generated lists were too short and too alike to conflict.
+test "while there's room, true answers that are repeated in turn all come to be predicted" {
+  var rng = random.new(each(0..300))
+  columns = rng.between(1, 3)
+  high = [corner - 1, 999_999, Int.max_value()][rng.below(3)]
+  domain = List.filled(columns, Span { low: 0, high })
+  most = [5, 1000, 1_000_000][rng.below(3)]
+  heaps = List.filled_by(rng.between(1, 12), _ => Heap {
+    point: List.filled_by(columns, _ => rng.below(corner)),
+    records: rng.between(1, most),
+  })
+
+  searches = List.filled_by(rng.between(2, 6), _ => domain.map(_ => draw_span(edit rng)))
+  var histogram = Histogram.new(domain, budget: 10_000, memory: [8, 128][rng.below(2)])
+  if rng.chance(0.5) { histogram.set_size(count_in(heaps, domain)) }
+  for _ in 0..30 {
+    for box in searches { histogram.learn(box, count_in(heaps, box)) }
+  }
+
+  // Each bucket's count is a whole number, so even a small prediction may be 2 out.
+  for box in searches {
+    count = count_in(heaps, box)
+    expect (histogram.predict(box).count - count).abs() <= 2 + count / 100
+  }
 }
