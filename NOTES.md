@@ -1,7 +1,7 @@
 # Notes
 
 ## Open questions about the spec
-- **What should give way when a full histogram is widened?** The new part is to start with no records, and the old boxes are to keep their predictions. That takes one more bucket, unless the first has no records of its own, and rule 3 forbids it. For now, the two most alike of the old buckets merge first, so the new part is still empty, but predictions near those two can move. With a budget of 1 there are no two to merge, so the records are spread over the whole new domain.
+None.
 
 ## Rules that must always hold
 1. Any two buckets nest or stay apart.
@@ -19,6 +19,7 @@
 13. If a bucket around a delete's box has enough records, counting the buckets inside it, the delete takes none from outside that bucket. Only merging to fit the budget may then move any.
 14. Widening leaves the total exactly as it was.
 15. After a widening is accepted, the domain holds every point of the old domain and of the box, and is the smallest box that does. So it never narrows.
+16. While the budget has room, a few true answers about an unchanging table, repeated in turn, all come to be predicted closely.
 
 ## Other rules that a user would notice
 - Feedback matches when its count equals the prediction, which is the estimate rounded to a whole number. There's no tolerance beyond that.

@@ -431,8 +431,8 @@ test "an answer that a later one contradicts supports nothing" {
 
   // The answer for 0 to 19 still holds, though the refits don't quite reach it.
   histogram.learn(line(10, 19), 59)
-  expect histogram.predict(line(0, 19)).count == 64
-  expect histogram.predict(line(0, 9)).support == 0.5 * 59.0 / 64.0
+  expect histogram.predict(line(0, 19)).count == 60
+  expect histogram.predict(line(0, 9)).support == 0.5 * 59.0 / 60.0
 
   histogram.learn(line(15, 19), 70)
   expect histogram.predict(line(0, 9)).support == 0.0

@@ -32,6 +32,21 @@ pub fn apportion(amount: Int, weights: [F64], rounding: Rounding = to_nearest) -
   portions
 }
 
+// Returns what some amounts become if they're to add up to `total`, with the change shared in
+// proportion to some weights. None goes below 0.
+pub fn move_to(amounts: [F64], weights: [F64], total: Int) -> List<F64> {
+  require weights.size == amounts.size
+  claim result.size == amounts.size
+
+  step = (F64(total) - amounts.sum()) / weights.sum()
+  moved = List.filled_by(amounts.size, at => max(amounts[at] + step * weights[at], 0.0))
+
+  // The others make up for any that stopped at 0. If they all did, only the weights are left.
+  shape = if moved.sum() > 0.0 { moved[..] } else { weights }
+  whole = shape.sum()
+  shape.map(amount => F64(total) * (amount / whole))
+}
+
 // Returns a fraction of a whole number, rounded to the nearest.
 pub fn portion_of(amount: Int, fraction: F64) -> Int {
   require amount >= 0

@@ -3,6 +3,10 @@ expect apportion(7, [0.0, 2.5, 0.0]) == [0, 7, 0]
 expect apportion(1 << 53, [1.0, 1.0]) == [1 << 52, 1 << 52]
 expect apportion(23, [26.0, 16.0, 50.0]) == [7, 4, 12]  // The shares are 6.5, 4 and 12.5.
 
+expect move_to([6.0, 2.0], [1.0, 3.0], 16) == [8.0, 8.0]
+expect move_to([7.0, 1.0], [1.0, 1.0], 4) == [4.0, 0.0]
+expect move_to([0.0, 0.0], [1.0, 3.0], 0) == [0.0, 0.0]
+
 expect scale([1, 1, 1], 10) == [3, 4, 3]
 expect scale([600, 0, 400], 500) == [300, 0, 200]
 expect scale([1 << 53, 3, 0], 1 << 53) == [(1 << 53) - 3, 3, 0]

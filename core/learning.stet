@@ -1,8 +1,9 @@
 // How an answer changes the buckets.
 
-import ./apportion { apportion, portion_of }
+import ./apportion { apportion, move_to, portion_of }
 import ./boxes { Span }
 import ./history { Answer }
+import ./nesting
 import ./points { encloses }
 import ./regions { own_points_in }
 import ./tree { Part, Tree, max_records }
@@ -22,6 +23,9 @@ const sliver_share = 0.01
 // A bucket is unexplored if the answers' shares of its own region add up to less than this.
 const explored_share = 0.5
 
+// The records' worth of weight that a refit for more records shares equally among a box's buckets.
+const equal_weight = 0.5
+
 // Gives a box `count` records, and carves buckets that fit it. This may go over the budget.
 pub fn teach(edit tree: Tree, box: [Span], count: Int, budget: Int) {
   proved require 0 <= count <= max_records and tree.exact_total() <= max_records
@@ -30,7 +34,8 @@ pub fn teach(edit tree: Tree, box: [Span], count: Int, budget: Int) {
   claim tree.domain() == (old tree).domain()
 
   parts = tree.parts(box)
-  portions = apportion(count, weights(tree, parts, is_growing: F64(count) > tree.estimate(parts)))
+  held = parts.map(part => tree.estimate_of(part))
+  portions = apportion(count, if F64(count) > held.sum() { weights(parts, held) } else { held })
 
   // Carving from a bucket moves only those after it, so going backward keeps the positions right.
   for at, part in reverse parts {
@@ -166,23 +171,44 @@ pub fn refit(edit tree: Tree, box: [Span], count: Int) -> Bool {
 
   // A change is no more than the shortfall. The prover can't follow that through floats, so
   // learning.tests checks it before this clamp.
-  part_weights = weights(tree, parts, is_growing: shortfall > 0.0)
+  part_weights = refit_weights(tree, parts, is_growing: shortfall > 0.0)
   most = if shortfall > 0.0 { count } else { max_records }
   change = (shortfall.abs() * share_inside(parts, part_weights)).round().to_int_clamped(0, most)
+  if change == 0 { return false }
 
-  portions = apportion(change, part_weights)
-  for at, portion in portions {
-    invariant tree.exact_total()
-      <= (old tree).exact_total() + if shortfall > 0.0 { portions[..at].sum() } else { 0 }
+  indexes = parts.map(part => part.index)
+  spread(edit tree, indexes, part_weights, if shortfall > 0.0 { change } else { -change })
+  true
+}
 
-    index = parts[at].index
-    held = tree.buckets[index].count
+// Adds `change` records to some buckets, in proportion to `shares`. If it's negative, it takes them
+// away, or as many as there are.
+pub fn spread(edit tree: Tree, indexes: [Size], shares: [F64], change: Int) {
+  proved require 1 <= indexes.size == shares.size
+  proved require every index in indexes { index < tree.buckets.size }
+  proved require -2 * max_records <= change <= 2 * max_records - tree.exact_total()
+  claim tree.exact_total() <= (old tree).exact_total() + max(change, 0)
+  claim nesting.have_same_layout(old tree.buckets, tree.buckets)
 
-    // Rounding can ask a bucket for one more record than it has.
-    tree.set_count(index, if shortfall > 0.0 { held + portion } else { held - min(portion, held) })
+  // Their records are pooled and dealt out again, so that a bucket gets one more once its fractions
+  // have come to that.
+  before = indexes.map(index => tree.unrounded(index))
+  var pooled = 0
+  for index in indexes {
+    invariant pooled >= 0 and tree.exact_total() + pooled == (old tree).exact_total()
+
+    pooled += tree.buckets[index].count
+    tree.set_count(index, 0)
   }
 
-  change > 0
+  total = max(pooled + change, 0)
+  after = move_to(before, shares, total)
+  portions = apportion(total, after)
+  for at, index in indexes {
+    invariant tree.exact_total() + pooled == (old tree).exact_total() + portions[..at].sum()
+
+    tree.set_count(index, tree.buckets[index].count + portions[at], unrounded: after[at])
+  }
 }
 
 // Says how much of a shortfall to make up. A change to a bucket is spread over all of its region.
@@ -198,15 +224,25 @@ fn share_inside(parts: [Part], part_weights: [F64]) -> F64 {
 }
 
 // An answer doesn't say where in its box the records are, so they go where they're already thought
-// to be. When there are more than expected, one record's weight is also spread evenly over the box,
-// or a bucket that was once empty could never fill.
-pub fn weights(tree: Tree, parts: [Part], is_growing: Bool) -> List<F64> {
+// to be, which is `held`. One record's weight is also spread evenly over the box, or a bucket that
+// was once empty could never fill.
+pub fn weights(parts: [Part], held: [F64]) -> List<F64> {
+  require held.size == parts.size
+  claim result.size == parts.size
+
+  box_volume = parts.sum(part => part.volume.to_float())
+  List.filled_by(parts.size, at => held[at] + parts[at].volume.to_float() / box_volume)
+}
+
+// If the answers can only all be true with records in an empty bucket, each round of refits
+// multiplies the fraction that it has. A sliver of a huge box would start from almost nothing, so
+// each bucket also gets an equal weight.
+fn refit_weights(tree: Tree, parts: [Part], is_growing: Bool) -> List<F64> {
   proved require every part in parts { part.index < tree.buckets.size }
   claim result.size == parts.size
 
-  if not is_growing { return parts.map(part => tree.estimate_of(part)) }
-  box_volume = parts.sum(part => part.volume.to_float())
-  parts.map(part => tree.estimate_of(part) + part.volume.to_float() / box_volume)
+  equal = if is_growing { equal_weight / F64(parts.size) } else { 0.0 }
+  weights(parts, parts.map(part => (tree.unrounded(part.index) + equal) * part.share))
 }
 
 // Brings the total back to `total`, as far as one unexplored bucket around `box` can make up the

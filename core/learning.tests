@@ -28,12 +28,11 @@ fn expect_in_range(tree: Tree, box: [Span]) {
 
   estimate = tree.estimate(parts)
   expect 0.0 <= estimate <= F64(tree.total())
-  expect 0.0 <= share_inside(parts, weights(tree, parts, is_growing: true)) <= 1.0
-
-  // A refit only takes records away if the estimate is at least half of one too high.
-  if estimate >= 0.5 {
-    expect 0.0 <= share_inside(parts, weights(tree, parts, is_growing: false)) <= 1.0
+  for is_growing in [false, true] {
+    expect 0.0 <= share_inside(parts, refit_weights(tree, parts, is_growing)) <= 1.0
   }
+
+  expect tree.buckets.all(bucket => bucket.fraction.is_finite())
 }
 
 test "floats are in range before they're clamped" (

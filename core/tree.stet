@@ -17,6 +17,9 @@ pub type Bucket {
   // The position of the smallest bucket around this one. Only the first bucket has none.
   pub readonly parent: Size?,
   internal own_volume: Volume,
+  // What rounding has kept out of `count`, which may be below 0. Only learning uses it, so that
+  // shares of less than a record add up.
+  internal fraction: F64 = 0.0,
 }
 
 pub Bucket is Equal
@@ -243,7 +246,15 @@ pub spec fn Tree.has_same_regions(self, other: Tree) -> Bool {
     and every at, bucket in @buckets { identical(bucket.own_volume, other.buckets[at].own_volume) }
 }
 
-pub fn Tree.set_count(edit self, index: Size, count: Int) {
+// Returns a bucket's count as it would be if records could be split.
+pub fn Tree.unrounded(self, index: Size) -> F64 {
+  proved require index < @buckets.size
+
+  max(F64(@buckets[index].count) + @buckets[index].fraction, 0.0)
+}
+
+// The bucket keeps the fraction that it had, unless it's told what `count` was rounded from.
+pub fn Tree.set_count(edit self, index: Size, count: Int, unrounded: F64? = none) {
   proved require index < @buckets.size and count >= 0
   proved require @exact_total() - @buckets[index].count + count <= 2 * max_records
   claim @exact_total() == (old self).exact_total() - (old @buckets)[index].count + count
@@ -254,6 +265,7 @@ pub fn Tree.set_count(edit self, index: Size, count: Int) {
   claim @counts_like(old self, index) and @has_same_regions(old self)
 
   @buckets[index].count = count
+  if unrounded is some(records) { @buckets[index].fraction = records - F64(count) }
   proof regions.same_layout_keeps_volumes(old @buckets, @buckets)
 }
 
@@ -417,6 +429,7 @@ pub fn Tree.fold(edit self, index: Size) {
   parent = @parent_of(index)
   folded = @buckets.remove(index)
   @buckets[parent].count += folded.count
+  @buckets[parent].fraction += folded.fraction
   @buckets[parent].own_volume = @buckets[parent].own_volume.plus(folded.own_volume)
   for edit bucket in @buckets {
     around = bucket.parent else continue

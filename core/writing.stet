@@ -15,7 +15,8 @@ pub fn insert(edit tree: Tree, box: [Span], count: Int, budget: Int, rounding: R
 
   parts = tree.parts(box)
   held = records_in(tree, parts)
-  added = apportion(count, learning.weights(tree, parts, is_growing: true), rounding)
+  weights = learning.weights(parts, parts.map(part => tree.estimate_of(part)))
+  added = apportion(count, weights, rounding)
   grown = combine(held, added)
   replace_records(edit tree, parts, held, grown)
   carve_parts(edit tree, box, parts, grown, budget)
