@@ -34,8 +34,12 @@ pub fn teach(edit tree: Tree, box: [Span], count: Int, budget: Int) {
   claim tree.domain() == (old tree).domain()
 
   parts = tree.parts(box)
-  held = parts.map(part => tree.estimate_of(part))
-  portions = apportion(count, if F64(count) > held.sum() { weights(parts, held) } else { held })
+
+  // Fractions that a delete has left in an empty box say nothing about where new records are.
+  is_empty = tree.estimate(parts) == 0.0
+  held = parts.map(part => if is_empty { 0.0 } else { tree.unrounded(part.index) * part.share })
+  due = move_to(held, weights(parts, held), count)
+  portions = apportion(count, due)
 
   // Carving from a bucket moves only those after it, so going backward keeps the positions right.
   for at, part in reverse parts {
@@ -43,15 +47,23 @@ pub fn teach(edit tree: Tree, box: [Span], count: Int, budget: Int) {
     invariant every left in 0..at { tree.is_part_of(parts[left], box) }
 
     proof tree.has_at_most_own_volume(part.index, box)
+    portion = Records { count: portions[at], unrounded: due[at] }
     if tree.is_whole(part) {
-      tree.set_count(part.index, portions[at])
+      tree.set_count(part.index, portion.count, portion.unrounded)
     } else {
-      outside = records_outside(tree, part, portions[at], is_only_part: parts.size == 1)
-      tree.set_count(part.index, outside + portions[at])
-      carve_part(edit tree, box, part, portions[at], budget)
+      outside = records_outside(tree, part, portion, is_only_part: parts.size == 1)
+      tree.set_count(
+        part.index,
+        outside.count + portion.count,
+        outside.unrounded + portion.unrounded,
+      )
+      carve_part(edit tree, box, part, portion, budget)
     }
   }
 }
+
+// A number of records, and what it was rounded from.
+pub data Records { count: Int, unrounded: F64 }
 
 // Decides how many records the rest of a bucket has, once a part of it has been given `portion`.
 //
@@ -59,13 +71,21 @@ pub fn teach(edit tree: Tree, box: [Span], count: Int, budget: Int) {
 // keeps what's left. The same goes for a sliver, or a bucket would grow each time that one was
 // carved from it and merged back. Otherwise the portion is only a guess, which mustn't disturb the
 // rest.
-fn records_outside(tree: Tree, part: Part, portion: Int, is_only_part: Bool) -> Int {
-  proved require part.index < tree.buckets.size and portion >= 0
-  claim 0 <= result <= tree.buckets[part.index].count
+fn records_outside(tree: Tree, part: Part, portion: Records, is_only_part: Bool) -> Records {
+  proved require part.index < tree.buckets.size and portion.count >= 0
+  claim 0 <= result.count <= tree.buckets[part.index].count
 
-  held = tree.buckets[part.index].count
-  if is_only_part or part.share < sliver_share { return max(held - portion, 0) }
-  portion_of(held, 1.0 - part.share)
+  held = Records { count: tree.buckets[part.index].count, unrounded: tree.unrounded(part.index) }
+  if is_only_part or part.share < sliver_share {
+    return Records {
+      count: max(held.count - portion.count, 0),
+      unrounded: max(held.unrounded - portion.unrounded, 0.0),
+    }
+  }
+
+  // The bucket's fraction can take this beyond its count.
+  unrounded = held.unrounded * (1.0 - part.share)
+  Records { count: unrounded.round().to_int_clamped(0, held.count), unrounded }
 }
 
 // Says whether a bucket's own region has a point that isn't in `box`.
@@ -80,22 +100,23 @@ spec fn work_for(piece: [Span]) -> Int { max(2 * points.shared_points(piece, pie
 
 // Carves a part out of its bucket, with `portion` records. That takes several holes if the box
 // crosses the bucket's children. The records of any piece that isn't carved stay in the bucket.
-pub fn carve_part(edit tree: Tree, box: [Span], part: Part, portion: Int, budget: Int) {
-  proved require part.index < tree.buckets.size and 0 <= portion <= tree.buckets[part.index].count
+pub fn carve_part(edit tree: Tree, box: [Span], part: Part, portion: Records, budget: Int) {
+  proved require part.index < tree.buckets.size
+  proved require 0 <= portion.count <= tree.buckets[part.index].count
   proved require box.size == tree.domain().size and reaches_outside(tree, part.index, box)
   claim tree.domain() == (old tree).domain() and tree.starts_like(old tree, part.index, box)
   claim tree.exact_total() == (old tree).exact_total() and tree.counts_like(old tree, part.index)
   claim tree.is_like_outside(old tree, (old tree).buckets[part.index].box)
 
   var pieces: List<List<Span>> = [boxes.intersection(tree.buckets[part.index].box, box)]
-  var volume_left = part.volume, records_left = portion, holes = 0
+  var volume_left = part.volume, left = portion, holes = 0
   while tree.buckets.size < budget or holes < holes_when_full {
     invariant tree.domain() == (old tree).domain() and tree.starts_like(old tree, part.index, box)
     invariant tree.exact_total() == (old tree).exact_total() and 0 <= holes <= tree.buckets.size
     invariant reaches_outside(tree, part.index, box) and tree.counts_like(old tree, part.index)
     invariant tree.buckets[part.index].box == (old tree).buckets[part.index].box
     invariant tree.is_like_outside(old tree, tree.buckets[part.index].box)
-    invariant 0 <= records_left <= tree.buckets[part.index].count
+    invariant 0 <= left.count <= tree.buckets[part.index].count
     invariant every waiting in pieces {
       encloses(tree.buckets[part.index].box, waiting) and encloses(box, waiting)
     }
@@ -113,13 +134,14 @@ pub fn carve_part(edit tree: Tree, box: [Span], part: Part, portion: Int, budget
       continue
     }
 
-    records = portion_of(records_left, volume.fraction_of(volume_left))
+    share = volume.fraction_of(volume_left)
+    hole = Records { count: portion_of(left.count, share), unrounded: left.unrounded * share }
 
     // The piece is in the box, so the bucket keeps the points that it has outside.
     proof regions.larger_box_has_more(tree.buckets, part.index, box, piece)
-    tree.carve(part.index, piece, records)
+    tree.carve(part.index, piece, hole.count, fraction: hole.unrounded - F64(hole.count))
     holes += 1
-    records_left -= records
+    left = Records { count: left.count - hole.count, unrounded: left.unrounded - hole.unrounded }
     volume_left = volume_left.minus(volume)
   }
 }
@@ -225,7 +247,8 @@ fn share_inside(parts: [Part], part_weights: [F64]) -> F64 {
 
 // An answer doesn't say where in its box the records are, so they go where they're already thought
 // to be, which is `held`. One record's weight is also spread evenly over the box, or a bucket that
-// was once empty could never fill.
+// was once empty could never fill. A loss has to be shared in the same way, so that it undoes a
+// gain. Otherwise a count that went up and down would fill the empty buckets.
 pub fn weights(parts: [Part], held: [F64]) -> List<F64> {
   require held.size == parts.size
   claim result.size == parts.size

@@ -1,6 +1,6 @@
 // How the buckets are brought to a total that's known.
 
-import ./apportion { Rounding, apportion, combine, portion_of, scale, take_from }
+import ./apportion { Rounding, apportion, portion_of, scale }
 import ./boxes
 import ./history { Answer }
 import ./learning
@@ -97,41 +97,34 @@ fn make_up(edit tree: Tree, size: Int, sources: [List<F64>]) {
   claim tree.exact_total() == size and nesting.have_same_layout(old tree.buckets, tree.buckets)
 
   for shares in sources {
-    total = tree.total()
-    if total > size { take_excess(edit tree, total - size, shares) }
-    if total < size { give_shortfall(edit tree, size - total, shares) }
+    if tree.total() == size { return }
+    make_up_from(edit tree, size, shares)
   }
 
   resize(edit tree, size, apportion.to_nearest)
 }
 
-fn take_excess(edit tree: Tree, excess: Int, shares: [F64]) {
-  proved require shares.size == tree.buckets.size and excess >= 0
+// Brings the total to `size`, or as near as it can with just these shares of the buckets.
+fn make_up_from(edit tree: Tree, size: Int, shares: [F64]) {
+  proved require 0 <= size <= max_records and shares.size == tree.buckets.size
   claim nesting.have_same_layout(old tree.buckets, tree.buckets)
 
-  var offered = List<Int>(), kept = List<Int>()
-  for at, bucket in tree.buckets {
-    invariant offered.sum() + kept.sum() == tree.buckets[..at].sum(earlier => earlier.count)
+  var indexes = List<Size>(), offered = 0, volume = 0.0
+  for index, bucket in tree.buckets {
+    invariant 0 <= offered <= tree.buckets[..index].sum(earlier => earlier.count)
 
-    portion = portion_of(bucket.count, shares[at])
-    offered.push(portion)
-    kept.push(bucket.count - portion)
+    if shares[index] == 0.0 { continue }
+    indexes.push(index)
+    offered += portion_of(bucket.count, shares[index])
+    volume += bucket.own_volume.to_float() * shares[index]
   }
 
-  tree.set_counts(combine(kept, take_from(offered, excess)))
-}
+  if indexes.is_empty() { return }
 
-// As in `learning.weights`, one record's weight is spread evenly, so that empty buckets can fill.
-fn give_shortfall(edit tree: Tree, shortfall: Int, shares: [F64]) {
-  proved require shares.size == tree.buckets.size
-  proved require 0 <= shortfall <= max_records - tree.exact_total()
-  claim nesting.have_same_layout(old tree.buckets, tree.buckets)
+  // As in `learning.weights`, one record's weight is spread evenly, so that empty buckets can fill.
+  weights = indexes.map(index => {
+    shares[index] * (tree.unrounded(index) + tree.buckets[index].own_volume.to_float() / volume)
+  })
 
-  counts = tree.counts()
-  volumes = List.filled_by(counts.size, at => tree.buckets[at].own_volume.to_float() * shares[at])
-  volume = volumes.sum()
-  if volume == 0.0 { return }
-
-  weights = List.filled_by(counts.size, at => F64(counts[at]) * shares[at] + volumes[at] / volume)
-  tree.set_counts(combine(counts, apportion(shortfall, weights)))
+  learning.spread(edit tree, indexes, weights, max(size - tree.total(), -offered))
 }

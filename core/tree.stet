@@ -329,9 +329,9 @@ pub fn Tree.find_crossing(self, box: [Span]) -> Size? {
   @buckets.find_where(bucket => boxes.cross(bucket.box, box))
 }
 
-// Makes a new bucket inside `parent`, and moves `count` of the parent's records to it. It goes
-// right after its parent, and adopts the parent's children that are inside it.
-pub fn Tree.carve(edit self, parent: Size, box: [Span], count: Int) {
+// Makes a new bucket inside `parent`, and moves `count` and `fraction` of the parent's records to
+// it. It goes right after its parent, and adopts the parent's children that are inside it.
+pub fn Tree.carve(edit self, parent: Size, box: [Span], count: Int, fraction: F64 = 0.0) {
   proved require parent < @buckets.size and 0 <= count <= @buckets[parent].count
   proved require @has_place_for(box) and encloses(@buckets[parent].box, box)
   proved require 0 < own_points_in(@buckets, parent, box) < @buckets[parent].own_volume.value()
@@ -373,8 +373,9 @@ pub fn Tree.carve(edit self, parent: Size, box: [Span], count: Int) {
   }
 
   @buckets[parent].count -= count
+  @buckets[parent].fraction -= fraction
   @buckets[parent].own_volume = @buckets[parent].own_volume.minus(own_volume)
-  @buckets.insert(hole, Bucket { box, count, parent, own_volume })
+  @buckets.insert(hole, Bucket { box, count, parent, own_volume, fraction })
 
   proof nesting.carving_keeps_nesting(before, @buckets, parent, box)
   proof regions.carving_keeps_volumes(before, @buckets, parent, box)

@@ -256,7 +256,8 @@ fn carve_parts(edit tree: Tree, box: [Span], parts: [Part], records: [Int], budg
 
     proof tree.has_at_most_own_volume(part.index, box)
     if not tree.is_whole(part) {
-      learning.carve_part(edit tree, box, part, records[at], budget)
+      portion = learning.Records { count: records[at], unrounded: F64(records[at]) }
+      learning.carve_part(edit tree, box, part, portion, budget)
     }
 
     prove every index, around in (old tree).buckets {

@@ -113,3 +113,14 @@ test "a count that goes up and down by a row leaves the records where they were"
 
   expect_alike(after, before, whole())
 }
+
+test "records that are found after a purge are spread evenly, whatever fractions it left" {
+  var histogram = Histogram.new(line(0, 1999), budget: 100, memory: 1)
+  histogram.learn(thousand(0), 10)
+  histogram.learn(thousand(1), 5)
+  for count in [15, 16] { histogram.learn(line(0, 1999), count) }
+  histogram.delete(line(0, 1999), 16)
+
+  histogram.learn(line(0, 1999), 1000)
+  expect histogram.predict(thousand(0)).count == 500
+}
