@@ -1,6 +1,7 @@
 // Checks answers whose box crosses more buckets than a full budget can carve it from.
 
 import histogram { Histogram, Span }
+import random
 import ./examples { line }
 
 fn slice(at: Int) -> List<Span> { line(10 * at, 10 * at + 9) + line(0, 999) }
@@ -35,4 +36,36 @@ test "an empty search doesn't drain the table during a run" {
   histogram.learn(band, 0)
   for count in 55_001..=55_100 { histogram.learn(slice(0), count) }
   expect 900_000 <= histogram.total() <= 1_050_000
+}
+
+// What comes between two searches of the band. Twenty answers are more than the memory holds.
+type Between = nothing | refit | forget | start_run | write | lower_budget
+
+test "however a band is repeated and refitted, the table only loses about what it held" {
+  set_time_limit(120s)
+  var rng = random.new(each(0..150))
+  var histogram = sliced(slices: rng.between(20, 30), memory: [1, 4, 16][rng.below(3)])
+  if rng.chance(0.3) { histogram.learn(line(500, 999) + line(0, 999), 100_000) }
+  if rng.chance(0.3) { histogram.set_budget(100) }
+
+  // The band leaves out the first slice, which the other answers are about.
+  low = rng.below(500)
+  box = line(10, 199) + line(low, low + [10, 50, 100, 300, 500][rng.below(5)])
+  crossed = line(10, 199) + line(0, 999)
+  held = histogram.predict(box).count
+  least = histogram.predict(crossed).count - held * 4 / 3
+  count = held * [0, 0, 10, 50, 90][rng.below(5)] / 100
+  for round in 0..20 {
+    histogram.learn(box, count + rng.below(2))
+    match Between.all[rng.below(Between.all.size)] {
+      :nothing => {}
+      :refit => histogram.learn(slice(0), 5001 + round)
+      :forget => for more in 0..20 { histogram.learn(slice(0), 5000 + more) }
+      :start_run => for found in [50_000, 5000] { histogram.learn(slice(0), found) }
+      :write => histogram.insert(slice(5), 1)
+      :lower_budget => histogram.set_budget(20)
+    }
+  }
+
+  expect histogram.predict(crossed).count >= least
 }
