@@ -21,6 +21,7 @@ None.
 15. After a widening is accepted, the domain holds every point of the old domain and of the box, and is the smallest box that does. So it never narrows.
 16. While the budget has room, a few true answers about an unchanging table, repeated in turn, all come to be predicted closely.
 17. A change that's taught a row at a time is shared about as it would be in one step.
+18. Refitting or repeating one answer doesn't keep draining records from outside its box.
 
 ## Other rules that a user would notice
 - Feedback matches when its count equals the prediction, which is the estimate rounded to a whole number. There's no tolerance beyond that.

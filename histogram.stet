@@ -406,15 +406,21 @@ fn Histogram.corrected_tree(self, answer: Answer, is_in_run: Bool) -> Tree fails
   claim if @size is some(size) { succeeds and result.exact_total() == size }
 
   var next = copy @tree
-  learning.teach(edit next, answer.box, answer.count, @budget)
+  repeated = @history.repeated_error(answer)
+  learning.teach(edit next, answer.box, answer.count, @budget, repeated)
+
+  // If there's no room to carve all of a box, refitting it makes the carved pieces make up for the
+  // others. Once those are merged back, each repeat would have moved the total after all.
+  is_stuck = repeated > 0.5 and next.predict(answer.box) != answer.count
+  except: [Span]? = if is_stuck { answer.box[..] } else { none }
 
   // That disturbed what earlier answers taught, and its new buckets may let them fit better.
   var answers = @history.still_holding(after: answer)
   answers.push(answer)
   if @size is some(size) {
-    sizing.reconcile(edit next, answers, size)
+    sizing.reconcile(edit next, answers, size, except)
   } else {
-    learning.reconcile(edit next, answers) catch _ { fail :too_many_records }
+    learning.reconcile(edit next, answers, except) catch _ { fail :too_many_records }
     if next.buckets.size >= @budget and not is_in_run {
       learning.restore_total(edit next, @tree.total(), answer.box, answers)
     }

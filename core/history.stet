@@ -32,8 +32,17 @@ pub spec fn Answer.is_current(self, tree: Tree) -> Bool {
     and if not @is_outdated and tree.predict(@box) returns count { @predicted_now == count }
 }
 
-// The oldest answer is first.
-pub type History { pub readonly capacity: Int, pub readonly answers: List<Answer> }
+// How many forgotten answers are kept, so that their repeats can be recognized.
+const most_overestimates = 128
+
+pub type History {
+  pub readonly capacity: Int,
+  // The oldest answer is first.
+  pub readonly answers: List<Answer>,
+  // The forgotten answers that were predicted too high by the most records, one for each box. A
+  // search that's seldom repeated would otherwise lower the total each time.
+  overestimates: List<Answer> = [],
+}
   claim @answers.size <= @capacity and @capacity >= 1
 
 // A factor says how many times too high or too low a prediction was, so 1 is perfect. It treats a
@@ -142,10 +151,32 @@ pub fn History.record(edit self, take answer: Answer) {
     @answers[at].predicted_now == (old @answers)[at + forgotten].predicted_now
   }
 
-  if @answers.size == @capacity { _ = @answers.remove(0) }
+  if @answers.size == @capacity { keep_overestimate(edit @overestimates, @answers.remove(0)) }
   for edit earlier in @answers { earlier.is_outdated = not earlier.still_holds(after: answer) }
 
   @answers.push(answer)
+}
+
+fn keep_overestimate(edit kept: List<Answer>, take forgotten: Answer) {
+  if edit kept.first_where(answer => answer.box == forgotten.box) is some(same) {
+    same.count = forgotten.count
+    return
+  }
+
+  if forgotten.predicted > forgotten.found { kept.push(forgotten) }
+  if kept.size > most_overestimates
+      and kept.find_min_by(answer => answer.predicted - answer.found) is some(least) {
+    _ = kept.swap_remove(least)
+  }
+}
+
+// Returns the share of a wrong prediction's error that it would also have had if the box still had
+// the count of its last answer. That one may be outdated, since a write doesn't undo what it took.
+pub fn History.repeated_error(self, answer: Answer) -> F64 {
+  last = @answers.last_where(earlier => earlier.box == answer.box)
+    else @overestimates.first_where(earlier => earlier.box == answer.box)
+    else return 0.0
+  (F64(answer.predicted - last.count) / F64(answer.predicted - answer.count)).clamp(0.0, 1.0)
 }
 
 // Brings the answers up to date with a write. `change` is negative for a delete.

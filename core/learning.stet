@@ -26,8 +26,13 @@ const explored_share = 0.5
 // The records' worth of weight that a refit for more records shares equally among a box's buckets.
 const equal_weight = 0.5
 
+// An answer isn't refitted if fitting it would add more than this many times its count. A limit as
+// tight as the one on taking records away was measured to predict worse.
+const most_to_add = 2.0
+
 // Gives a box `count` records, and carves buckets that fit it. This may go over the budget.
-pub fn teach(edit tree: Tree, box: [Span], count: Int, budget: Int) {
+// `repeated` is the share of the box's error that an earlier answer already told.
+pub fn teach(edit tree: Tree, box: [Span], count: Int, budget: Int, repeated: F64 = 0.0) {
   proved require 0 <= count <= max_records and tree.exact_total() <= max_records
   proved require tree.is_within_domain(box)
   claim tree.exact_total() <= (old tree).exact_total() + count
@@ -51,7 +56,7 @@ pub fn teach(edit tree: Tree, box: [Span], count: Int, budget: Int) {
     if tree.is_whole(part) {
       tree.set_count(part.index, portion.count, portion.unrounded)
     } else {
-      outside = records_outside(tree, part, portion, is_only_part: parts.size == 1)
+      outside = records_outside(tree, part, portion, is_only_part: parts.size == 1, repeated)
       tree.set_count(
         part.index,
         outside.count + portion.count,
@@ -70,21 +75,30 @@ pub data Records { count: Int, unrounded: F64 }
 // If the box is all in one bucket, the answer says where that bucket's records are, so the rest
 // keeps what's left. The same goes for a sliver, or a bucket would grow each time that one was
 // carved from it and merged back. Otherwise the portion is only a guess, which mustn't disturb the
-// rest.
-fn records_outside(tree: Tree, part: Part, portion: Records, is_only_part: Bool) -> Records {
+// rest. But an error that's repeated is there because the part was merged back, so the rest makes
+// up for that. If it didn't, each repeat would move the total again.
+fn records_outside(
+  tree: Tree,
+  part: Part,
+  portion: Records,
+  is_only_part: Bool,
+  repeated: F64,
+) -> Records {
   proved require part.index < tree.buckets.size and portion.count >= 0
   claim 0 <= result.count <= tree.buckets[part.index].count
 
   held = Records { count: tree.buckets[part.index].count, unrounded: tree.unrounded(part.index) }
-  if is_only_part or part.share < sliver_share {
+  if is_only_part or part.share < sliver_share or repeated == 1.0 {
     return Records {
       count: max(held.count - portion.count, 0),
       unrounded: max(held.unrounded - portion.unrounded, 0.0),
     }
   }
 
-  // The bucket's fraction can take this beyond its count.
-  unrounded = held.unrounded * (1.0 - part.share)
+  in_part = held.unrounded * part.share
+  unrounded = max(held.unrounded - in_part + repeated * (in_part - portion.unrounded), 0.0)
+
+  // The bucket's fraction can take that beyond its count.
   Records { count: unrounded.round().to_int_clamped(0, held.count), unrounded }
 }
 
@@ -147,8 +161,9 @@ pub fn carve_part(edit tree: Tree, box: [Span], part: Part, portion: Records, bu
 }
 
 // Refits the buckets to some answers in turn, so that the last has the last word. Each refit
-// disturbs the others, so if there are only a few, this goes over them until nothing changes.
-pub fn reconcile(edit tree: Tree, answers: [Answer]) fails TooManyRecords {
+// disturbs the others, so if there are only a few, this goes over them until nothing changes. It
+// leaves out any for the box `except`.
+pub fn reconcile(edit tree: Tree, answers: [Answer], except: [Span]? = none) fails TooManyRecords {
   require answers.size >= 1
   proved require every answer in answers { answer.is_within(tree.domain()) }
   claim if succeeds { tree.exact_total() <= max_records }
@@ -168,6 +183,7 @@ pub fn reconcile(edit tree: Tree, answers: [Answer]) fails TooManyRecords {
         <= (old tree).exact_total() + pass * told + answers[..at].sum(done => done.count)
 
       proof sum_join(answers[..at + 1], answers[at + 1..], other => other.count)
+      if except is some(box) and box == answer.box { continue }
       if refit(edit tree, answer.box, answer.count) { has_changed = true }
       check_total(tree)
     }
@@ -188,19 +204,32 @@ pub fn refit(edit tree: Tree, box: [Span], count: Int) -> Bool {
   claim tree.domain() == (old tree).domain()
 
   parts = tree.parts(box)
-  shortfall = F64(count) - tree.estimate(parts)
+  estimate = tree.estimate(parts)
+  shortfall = F64(count) - estimate
   if shortfall.abs() < 0.5 { return false }
+
+  part_weights = refit_weights(tree, parts, is_growing: shortfall > 0.0)
+  inside = share_inside(parts, part_weights)
+  if is_out_of_reach(estimate, count, inside) { return false }
 
   // A change is no more than the shortfall. The prover can't follow that through floats, so
   // learning.tests checks it before this clamp.
-  part_weights = refit_weights(tree, parts, is_growing: shortfall > 0.0)
   most = if shortfall > 0.0 { count } else { max_records }
-  change = (shortfall.abs() * share_inside(parts, part_weights)).round().to_int_clamped(0, most)
+  change = (shortfall.abs() * inside).round().to_int_clamped(0, most)
   if change == 0 { return false }
 
   indexes = parts.map(part => part.index)
   spread(edit tree, indexes, part_weights, if shortfall > 0.0 { change } else { -change })
   true
+}
+
+// Says whether fitting an answer would mostly change what's outside its box. Only the share
+// `inside` of a change lands in the box, and refits go on until it fits. So an empty band across
+// every bucket could only be fitted by emptying the table. No answer may take more than its box is
+// thought to hold.
+fn is_out_of_reach(estimate: F64, count: Int, inside: F64) -> Bool {
+  needed = (F64(count) - estimate) / inside
+  -needed > estimate or needed > most_to_add * F64(count)
 }
 
 // Adds `change` records to some buckets, in proportion to `shares`. If it's negative, it takes them
@@ -240,9 +269,14 @@ pub fn spread(edit tree: Tree, indexes: [Size], shares: [F64], change: Int) {
 fn share_inside(parts: [Part], part_weights: [F64]) -> F64 {
   require part_weights.size == parts.size
 
-  var weight_inside = 0.0
-  for at, part in parts { weight_inside += part_weights[at] * part.share }
-  weight_inside / part_weights.sum()
+  // These are added up alike, so that the share is exactly 1 if every part is whole.
+  var weight_inside = 0.0, weight = 0.0
+  for at, part in parts {
+    weight_inside += part_weights[at] * part.share
+    weight += part_weights[at]
+  }
+
+  weight_inside / weight
 }
 
 // An answer doesn't say where in its box the records are, so they go where they're already thought

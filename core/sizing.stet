@@ -1,7 +1,7 @@
 // How the buckets are brought to a total that's known.
 
 import ./apportion { Rounding, apportion, portion_of, scale }
-import ./boxes
+import ./boxes { Span }
 import ./history { Answer }
 import ./learning
 import ./nesting
@@ -39,7 +39,7 @@ pub fn resize(edit tree: Tree, size: Int, rounding: Rounding) {
 // Refits the buckets as `learning.reconcile` does, but ends each pass by bringing the total back to
 // `size`. That leaves the last answer's box alone if it can, so that answer still has the last
 // word.
-pub fn reconcile(edit tree: Tree, answers: [Answer], size: Int) {
+pub fn reconcile(edit tree: Tree, answers: [Answer], size: Int, except: [Span]?) {
   require answers.size >= 1
   proved require 0 <= size <= max_records
   proved require every answer in answers { answer.is_within(tree.domain()) }
@@ -49,6 +49,7 @@ pub fn reconcile(edit tree: Tree, answers: [Answer], size: Int) {
   for _ in 0..max(1, learning.refits_to_settle / answers.size) {
     var has_changed = false
     for answer in answers {
+      if except is some(box) and box == answer.box { continue }
       if tree.total() > max_records { make_up(edit tree, size, sources) }
       if learning.refit(edit tree, answer.box, answer.count) { has_changed = true }
     }
