@@ -16,6 +16,7 @@ import ./core/nesting
 import ./core/points { encloses, has_points }
 import ./core/regions
 import ./core/sizing
+import ./core/streaks { Streaks }
 import ./core/tree { Tree }
 import ./core/widening
 import ./core/writing
@@ -90,12 +91,15 @@ pub type Histogram {
   run_left: Int = 0,
   // How the next write or size is rounded as it's shared among the buckets.
   rounding: Rounding = apportion.to_nearest,
+  // The latest inserts, which may still need a bucket.
+  streaks: Streaks = Streaks.new(),
 }
   claim 0 <= @run_left < @history.capacity
   claim @tree.buckets.size <= @budget
   claim @tree.exact_total() <= max_records
   claim @history.is_within(@tree.domain())
   claim @history.is_current(@tree)
+  claim @streaks.lead_to(@tree)
   claim if @size is some(size) { @tree.exact_total() == size }
   claim every answer in @history.answers {
     answer.is_outdated or not history.is_ruled_out(answer.box, answer.count, @tree.domain(), @size)
@@ -221,6 +225,7 @@ pub fn Histogram.learn(edit self, box: [Span], count: Int) fails WrongDimensions
     @history.record(answer)
   } else {
     @tree = @corrected_tree(answer, is_in_run: run > 0)
+    @streaks.end()
     @history.record(answer)
     @history.predict_again(@tree)
   }
@@ -277,6 +282,7 @@ pub fn Histogram.set_size(edit self, size: Int) fails CountError {
   if size < 0 { fail :negative }
   if size > max_records { fail :too_many_records }
 
+  if size != @total() { @streaks.end() }
   sizing.resize(edit @tree, size, @rounding)
   @rounding = @rounding.next()
   @size = size
@@ -301,7 +307,7 @@ pub fn Histogram.widen(edit self, box: [Span]) fails WrongDimensions | DomainErr
   claim never fails DomainError.empty
   claim if fails or not grows { identical(self, old self) }
   claim @total() == (old self).total() and @history.remembers_same(old @history)
-  claim identical(self, Histogram { ..old self, tree: @tree, history: @history })
+  claim identical(self, Histogram { ..old self, tree: @tree, history: @history, streaks: @streaks })
 
   // proved.stet says this in terms of points.
   claim if succeeds and grows { @tree.domain() == boxes.hull(before, box) }
@@ -318,6 +324,7 @@ pub fn Histogram.widen(edit self, box: [Span]) fails WrongDimensions | DomainErr
   if is_too_large(domain) { fail DomainError.too_large }
 
   widening.widen(edit @tree, domain, @budget)
+  @streaks.end()
   @history.predict_again(@tree)
 }
 
@@ -334,6 +341,7 @@ pub fn Histogram.set_budget(edit self, budget: Budget) {
 
   if @tree.buckets.size > budget {
     merging.shrink_to(edit @tree, budget)
+    @streaks.end()
     @history.predict_again(@tree)
   }
 
@@ -379,12 +387,13 @@ fn Histogram.write(edit self, box: [Span], change: Int) {
 
   if change < 0 {
     writing.delete(edit @tree, box, -change, @budget, @rounding)
+    merging.shrink_to(edit @tree, @budget)
+    @streaks.end()
   } else {
-    writing.insert(edit @tree, box, change, @budget, @rounding)
+    @streaks.insert(edit @tree, box, change, @budget, @rounding)
   }
 
   @rounding = @rounding.next()
-  merging.shrink_to(edit @tree, @budget)
   @history.apply_write(box, change)
   if @size is some(size) {
     @size = size + change

@@ -9,7 +9,7 @@ pub data Span { low: Int = Int.min_value(), high: Int = Int.max_value() }
 fn Span.width(self) -> i128 { i128(@high) - @low + 1 }
 
 // This is much faster than converting an i128. The span can't be empty.
-fn Span.float_width(self) -> F64 { F64(u64.wrap(@high) -% u64.wrap(@low)) + 1.0 }
+pub fn Span.float_width(self) -> F64 { F64(u64.wrap(@high) -% u64.wrap(@low)) + 1.0 }
 
 pub fn is_empty(box: [Span]) -> Bool {
   claim result == not has_points(box)
