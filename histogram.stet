@@ -225,7 +225,7 @@ pub fn Histogram.learn(edit self, box: [Span], count: Int) fails WrongDimensions
     @history.record(answer)
   } else {
     @tree = @corrected_tree(answer, is_in_run: run > 0)
-    @streaks.end()
+    @streaks.interrupt(answer.box, @tree)
     @history.record(answer)
     @history.predict_again(@tree)
   }
@@ -388,7 +388,7 @@ fn Histogram.write(edit self, box: [Span], change: Int) {
   if change < 0 {
     writing.delete(edit @tree, box, -change, @budget, @rounding)
     merging.shrink_to(edit @tree, @budget)
-    @streaks.end()
+    @streaks.interrupt(box, @tree)
   } else {
     @streaks.insert(edit @tree, box, change, @budget, @rounding)
   }

@@ -31,8 +31,8 @@ const far_factor = 3.0
 
 // The latest inserts, from some point on.
 type Streak {
-  // The buckets as they were before the first.
-  before: Tree,
+  // The buckets as they were before the first, unless another call has changed them since.
+  before: Tree?,
   // The smallest box around them.
   box: List<Span>,
   rows: Size = 0,
@@ -44,8 +44,10 @@ type Streak {
 
 spec fn Streak.leads_to(self, tree: Tree) -> Bool {
   tree.is_within_domain(@box)
-    and @before.domain() == tree.domain()
-    and @before.exact_total() + @rows == tree.exact_total()
+    and @rows <= tree.exact_total()
+    and if @before is some(before) {
+      before.domain() == tree.domain() and before.exact_total() + @rows == tree.exact_total()
+    }
 }
 
 // Nothing says when the rows in a part began, so a new streak starts after each check. It's only
@@ -58,11 +60,26 @@ pub spec fn Streaks.lead_to(self, tree: Tree) -> Bool {
   every streak in @streaks { streak.leads_to(tree) }
 }
 
-// This has to be called whenever anything but an insert changes the buckets.
+// This or `interrupt` has to be called whenever anything but an insert changes the buckets.
 pub fn Streaks.end(edit self) {
   claim every tree: Tree { @lead_to(tree) }
 
   self = Streaks {}
+}
+
+// Takes note of an answer or a delete for `box`, which has left the buckets as `tree`. A streak
+// ends if that's near it, since its rows may be gone, or an update may only seem to add one.
+pub fn Streaks.interrupt(edit self, box: [Span], tree: Tree) {
+  proved require box.size == tree.domain().size
+  proved require every streak in @streaks { tree.is_within_domain(streak.box) }
+  claim @lead_to(tree)
+
+  total = tree.total()
+  @streaks.retain(streak => {
+    streak.rows <= total and boxes.are_apart(streak.box, box) and streak.is_far_from(box)
+  })
+
+  for edit streak in @streaks { streak.before = none }
 }
 
 // Inserts some rows, and merges buckets to fit the budget.
@@ -135,10 +152,12 @@ type Outcome = placed | spread | scattered
 
 // Inserts the rows again by their box, if too many are outside it and that would bring some back.
 fn Streak.gather(edit self, edit tree: Tree, budget: Int, rounding: Rounding) -> Outcome {
-  parts = @before.parts(@box)
-  held = @before.estimate(parts)
+  if @before is none { @before = @taken_out_of(tree) }
+  before = @before else return :scattered
+  parts = before.parts(@box)
+  held = before.estimate(parts)
   if parts.size > most_parts
-      or held > most_of_table * F64(@before.total())
+      or held > most_of_table * F64(before.total())
       or boxes.volume_of(@box).fraction_of(boxes.volume_of(tree.domain())) > most_of_domain {
     return :scattered
   }
@@ -152,7 +171,7 @@ fn Streak.gather(edit self, edit tree: Tree, budget: Int, rounding: Rounding) ->
   is_due = F64(@rows - @tried) >= max(slack, F64(inserts_per_check * parts.size))
   if is_due and placed < rows - slack and tree.buckets.size == budget {
     @tried = @rows
-    var together = copy @before
+    var together = copy before
     insert_and_merge(edit together, @box, @rows, budget, rounding)
     regained = F64(together.predict(@box)) - held - placed
     if regained > slack / 2.0 {
@@ -163,6 +182,17 @@ fn Streak.gather(edit self, edit tree: Tree, budget: Int, rounding: Rounding) ->
 
   @is_placed = placed > rows / 2.0
   if @is_placed { :placed } else { :spread }
+}
+
+// Returns the buckets without the streak's rows, if it's clear which bucket has them.
+fn Streak.taken_out_of(self, tree: Tree) -> Tree? {
+  [part] = tree.parts(@box) else return none
+  others = tree.buckets[part.index].count - @rows
+  if others < 0 { return none }
+
+  var without = copy tree
+  without.set_count(part.index, others)
+  without
 }
 
 fn Streak.is_far_from(self, box: [Span]) -> Bool {

@@ -125,3 +125,53 @@ test "rows that have found their place aren't spread out by later ones elsewhere
   for step in 0..300 { histogram.insert(box_around([[5100 + step * 137 % 900]]), 1) }
   expect_within(histogram, line(5000, 5000), 1000, percent: 5)
 }
+
+// Has a full budget, in which no merge misplaces fewer than 1,000 records. 1,000 to 9,999 has
+// `others` records, and no buckets of its own.
+fn full_and_uneven(others: Int) -> Histogram {
+  var histogram = Histogram.new(line(0, 9999), budget: 11, memory: 1)
+  histogram.learn(line(1000, 9999), others)
+  for at in 0..10 {
+    histogram.learn(line(100 * at, 100 * at + 99), 5000 + 1000 * at)
+  }
+
+  histogram
+}
+
+type Elsewhere = search | delete | same_size
+
+test "calls about other places don't keep rows from their own" {
+  between = each(Elsewhere.all)
+  var histogram = full_and_uneven(others: each(0, 900))
+  for row in 0..2000 {
+    histogram.insert(box_around([[5000 + row * 37 % 100]]), 1)
+    match between {
+      :search => histogram.learn(line(0, 99), 5000 + row % 2)
+      :delete => histogram.delete(line(950, 950), 1)
+      :same_size => histogram.set_size(histogram.total())
+    }
+  }
+
+  expect_within(histogram, line(5000, 5099), 2000, percent: 10)
+}
+
+test "rows that are updated in place aren't gathered as if they were new" {
+  stride = each(0, 1, 5)
+  var histogram = full_and_uneven(others: 3000)
+  before = histogram.predict(line(5000, 5999)).count
+  for row in 0..2000 {
+    point = box_around([[5000 + row * stride % 1000]])
+    histogram.delete(point, 1)
+    histogram.insert(point, 1)
+  }
+
+  expect_within(histogram, line(5000, 5999), before, percent: 1)
+}
+
+test "rows that a search no longer finds aren't gathered later" {
+  var histogram = full_and_uneven(others: 900)
+  for _ in 0..400 { histogram.insert(line(5000, 5000), 1) }
+  histogram.learn(line(4000, 5999), 200)
+  for _ in 0..200 { histogram.insert(line(5000, 5000), 1) }
+  expect histogram.predict(line(5000, 5000)).count <= 201
+}
