@@ -100,19 +100,22 @@ pub fn Streaks.insert(
   if @streaks.first() is some(oldest) and oldest.is_placed and oldest.is_far_from(box) { @end() }
 
   if @streaks.is_empty() or @unchecked == 0 { @streaks.push(Streak { before: tree, box }) }
-  for edit streak in @streaks {
+  spec earlier = tree
+  insert_and_merge(edit tree, box, count, budget, rounding)
+  for at, edit streak in @streaks {
+    invariant every done in 0..at { @streaks[done].leads_to(tree) }
+    invariant every left in at..@streaks.size { @streaks[left].leads_to(earlier) }
+
     streak.box = boxes.hull(streak.box, box)
     streak.rows += count
   }
 
-  insert_and_merge(edit tree, box, count, budget, rounding)
   @unchecked = (@unchecked + 1) % inserts_per_check
 
   // The same goes for a batch that's worth its own buckets.
   if count > 1 and tree.parts(box).all(part => tree.is_whole(part)) {
     @end()
   } else if @unchecked == 0 {
-    @keep_narrower()
     @check(edit tree, budget, rounding)
   }
 }
@@ -127,16 +130,26 @@ fn insert_and_merge(edit tree: Tree, box: [Span], count: Int, budget: Int, round
   merging.shrink_to(edit tree, budget)
 }
 
-fn Streaks.keep_narrower(edit self) {
+// Drops each streak that's no narrower than the one before it. Then it gathers the oldest, unless a
+// later one is in a part of its own and can be placed there.
+fn Streaks.check(edit self, edit tree: Tree, budget: Int, rounding: Rounding) {
+  proved require @lead_to(tree)
+    and tree.exact_total() <= max_records
+    and tree.buckets.size <= budget
+  claim tree.exact_total() == (old tree).exact_total() and tree.buckets.size <= budget
+  claim tree.domain() == (old tree).domain() and @lead_to(tree)
+
   for streak in take replace(edit @streaks, []) {
+    invariant @lead_to(tree)
+
     if @streaks.last() is some(outer) and not is_wider(outer.box, streak.box, contrast) { continue }
     @streaks.push(streak)
   }
-}
 
-// Gathers the oldest streak, unless a later one is in a part of its own and can be placed there.
-fn Streaks.check(edit self, edit tree: Tree, budget: Int, rounding: Rounding) {
   for at in reverse 0..@streaks.size {
+    invariant tree.exact_total() == (old tree).exact_total() and tree.buckets.size <= budget
+    invariant tree.domain() == (old tree).domain() and @lead_to(tree)
+
     if at > 0 and not @streaks[at].is_denser_than(@streaks[at - 1]) { continue }
     match @streaks[at].gather(edit tree, budget, rounding) {
       :spread => continue
@@ -152,6 +165,12 @@ type Outcome = placed | spread | scattered
 
 // Inserts the rows again by their box, if too many are outside it and that would bring some back.
 fn Streak.gather(edit self, edit tree: Tree, budget: Int, rounding: Rounding) -> Outcome {
+  proved require @leads_to(tree)
+    and tree.exact_total() <= max_records
+    and tree.buckets.size <= budget
+  claim tree.exact_total() == (old tree).exact_total() and tree.buckets.size <= budget
+  claim tree.domain() == (old tree).domain() and @leads_to(tree)
+
   if @before is none { @before = @taken_out_of(tree) }
   before = @before else return :scattered
   parts = before.parts(@box)
@@ -186,6 +205,11 @@ fn Streak.gather(edit self, edit tree: Tree, budget: Int, rounding: Rounding) ->
 
 // Returns the buckets without the streak's rows, if it's clear which bucket has them.
 fn Streak.taken_out_of(self, tree: Tree) -> Tree? {
+  proved require tree.is_within_domain(@box)
+  claim if result is some(without) {
+    without.domain() == tree.domain() and without.exact_total() + @rows == tree.exact_total()
+  }
+
   [part] = tree.parts(@box) else return none
   others = tree.buckets[part.index].count - @rows
   if others < 0 { return none }
@@ -196,11 +220,15 @@ fn Streak.taken_out_of(self, tree: Tree) -> Tree? {
 }
 
 fn Streak.is_far_from(self, box: [Span]) -> Bool {
+  require box.size == @box.size
+
   is_wider(boxes.hull(@box, box), @box, far_factor)
 }
 
 // This goes by single columns. By volume, the end of a diagonal would be denser than all of it.
 fn Streak.is_denser_than(self, outer: Streak) -> Bool {
+  require outer.box.size == @box.size
+
   is_wider(outer.box, @box, contrast * F64(outer.rows) / F64(@rows))
 }
 
