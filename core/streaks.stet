@@ -8,11 +8,12 @@
 import ./apportion { Rounding }
 import ./boxes { Span }
 import ./merging
+import ./points { encloses, has_points }
 import ./tree { Tree, max_records }
 import ./writing
 
-// A check copies the buckets and may merge some, so checking at each insert would double its time.
-const inserts_per_check = 4
+// A check copies the buckets and may merge some, so there's only one for every few rows.
+const rows_per_check = 4
 
 // This share of a streak's rows may be outside its box.
 const tolerance = 0.03
@@ -31,23 +32,28 @@ const far_factor = 3.0
 
 // The latest inserts, from some point on.
 type Streak {
-  // The buckets as they were before the first, unless another call has changed them since.
+  // The buckets as they were before the first. Any other change to them leaves none, until the next
+  // insert.
   before: Tree?,
-  // The smallest box around them.
+  // The smallest box around them, and around the insert that it was started after.
   box: List<Span>,
-  rows: Size = 0,
+  rows: Size,
   // How many rows it had when they were last inserted again.
   tried: Size = 0,
   // Whether most of them were in the box when that was last checked.
   is_placed: Bool = false,
 }
 
+spec fn Streak.is_within(self, domain: [Span]) -> Bool {
+  has_points(@box)
+    and encloses(domain, @box)
+    and if @before is some(before) { before.domain() == domain }
+}
+
 spec fn Streak.leads_to(self, tree: Tree) -> Bool {
-  tree.is_within_domain(@box)
+  @is_within(tree.domain())
     and @rows <= tree.exact_total()
-    and if @before is some(before) {
-      before.domain() == tree.domain() and before.exact_total() + @rows == tree.exact_total()
-    }
+    and if @before is some(before) { before.exact_total() + @rows == tree.exact_total() }
 }
 
 // Nothing says when the rows in a part began, so a new streak starts after each check. It's only
@@ -71,15 +77,19 @@ pub fn Streaks.end(edit self) {
 // ends if that's near it, since its rows may be gone, or an update may only seem to add one.
 pub fn Streaks.interrupt(edit self, box: [Span], tree: Tree) {
   proved require box.size == tree.domain().size
-  proved require every streak in @streaks { tree.is_within_domain(streak.box) }
+  proved require every streak in @streaks { streak.is_within(tree.domain()) }
   claim @lead_to(tree)
 
   total = tree.total()
-  @streaks.retain(streak => {
-    streak.rows <= total and boxes.are_apart(streak.box, box) and streak.is_far_from(box)
-  })
+  for streak in take replace(edit @streaks, []) {
+    invariant @lead_to(tree)
 
-  for edit streak in @streaks { streak.before = none }
+    if not (boxes.are_apart(streak.box, box) and streak.is_far_from(box)) { continue }
+    rows = streak.rows_spread(tree)
+    if rows <= total {
+      @streaks.push(Streak { before: none, box: streak.box, rows, tried: min(streak.tried, rows) })
+    }
+  }
 }
 
 // Inserts some rows, and merges buckets to fit the budget.
@@ -99,9 +109,15 @@ pub fn Streaks.insert(
   // Rows that have found their place mustn't be spread over a box that reaches to others.
   if @streaks.first() is some(oldest) and oldest.is_placed and oldest.is_far_from(box) { @end() }
 
-  if @streaks.is_empty() or @unchecked == 0 { @streaks.push(Streak { before: tree, box }) }
+  for at, edit streak in @streaks {
+    invariant every other in @streaks { other.leads_to(tree) }
+
+    if streak.before is none { streak.before = streak.taken_out_of(tree) }
+  }
+
+  @streaks.retain(streak => streak.before is not none)
   spec earlier = tree
-  insert_and_merge(edit tree, box, count, budget, rounding)
+  has_merged = insert_and_merge(edit tree, box, count, budget, rounding)
   for at, edit streak in @streaks {
     invariant every done in 0..at { @streaks[done].leads_to(tree) }
     invariant every left in at..@streaks.size { @streaks[left].leads_to(earlier) }
@@ -110,24 +126,36 @@ pub fn Streaks.insert(
     streak.rows += count
   }
 
-  @unchecked = (@unchecked + 1) % inserts_per_check
-
   // The same goes for a batch that's worth its own buckets.
-  if count > 1 and tree.parts(box).all(part => tree.is_whole(part)) {
+  if count > 1 and (not has_merged or tree.parts(box).all(part => tree.is_whole(part))) {
     @end()
-  } else if @unchecked == 0 {
-    @check(edit tree, budget, rounding)
+    return
   }
+
+  // Only a merge can spread rows, so there's nothing to start or check without one.
+  if not has_merged { return }
+  @unchecked = min(@unchecked + count, rows_per_check) % rows_per_check
+  if @unchecked == 0 { @check(edit tree, budget, rounding) }
+  if @unchecked == 0 or @streaks.is_empty() { @streaks.push(Streak { before: tree, box, rows: 0 }) }
 }
 
-fn insert_and_merge(edit tree: Tree, box: [Span], count: Int, budget: Int, rounding: Rounding) {
+// Returns true if any buckets had to merge.
+fn insert_and_merge(
+  edit tree: Tree,
+  box: [Span],
+  count: Int,
+  budget: Int,
+  rounding: Rounding,
+) -> Bool {
   proved require tree.is_within_domain(box) and 0 <= count <= max_records - tree.exact_total()
   proved require budget >= 1
   claim tree.exact_total() == (old tree).exact_total() + count and tree.buckets.size <= budget
   claim tree.domain() == (old tree).domain()
 
   writing.insert(edit tree, box, count, budget, rounding)
+  is_over = tree.buckets.size > budget
   merging.shrink_to(edit tree, budget)
+  is_over
 }
 
 // Drops each streak that's no narrower than the one before it. Then it gathers the oldest, unless a
@@ -171,7 +199,6 @@ fn Streak.gather(edit self, edit tree: Tree, budget: Int, rounding: Rounding) ->
   claim tree.exact_total() == (old tree).exact_total() and tree.buckets.size <= budget
   claim tree.domain() == (old tree).domain() and @leads_to(tree)
 
-  if @before is none { @before = @taken_out_of(tree) }
   before = @before else return :scattered
   parts = before.parts(@box)
   held = before.estimate(parts)
@@ -187,11 +214,11 @@ fn Streak.gather(edit self, edit tree: Tree, budget: Int, rounding: Rounding) ->
 
   // Each part may take a merge, as each insert does, so tries are spaced out to keep their cost
   // low.
-  is_due = F64(@rows - @tried) >= max(slack, F64(inserts_per_check * parts.size))
-  if is_due and placed < rows - slack and tree.buckets.size == budget {
+  is_due = F64(@rows - @tried) >= max(slack, F64(rows_per_check * parts.size))
+  if is_due and placed < rows - slack {
     @tried = @rows
     var together = copy before
-    insert_and_merge(edit together, @box, @rows, budget, rounding)
+    _ = insert_and_merge(edit together, @box, @rows, budget, rounding)
     regained = F64(together.predict(@box)) - held - placed
     if regained > slack / 2.0 {
       tree = together
@@ -201,6 +228,18 @@ fn Streak.gather(edit self, edit tree: Tree, budget: Int, rounding: Rounding) ->
 
   @is_placed = placed > rows / 2.0
   if @is_placed { :placed } else { :spread }
+}
+
+// Returns how many of the rows are spread over the bucket that the box is in, or 0 if it's not all
+// in one. Rows that have a bucket, or were joined to one, don't count.
+fn Streak.rows_spread(self, tree: Tree) -> Size {
+  proved require @box.size == tree.domain().size
+  proved require if @before is some(before) { @box.size == before.domain().size }
+
+  before = @before else return @rows
+  [part] = tree.parts(@box) else return 0
+  placed = tree.estimate_of(part) - before.estimate(before.parts(@box))
+  ((F64(@rows) - placed) / (1.0 - part.share)).round().to_int_clamped(0, @rows)
 }
 
 // Returns the buckets without the streak's rows, if it's clear which bucket has them.

@@ -168,6 +168,17 @@ test "rows that are updated in place aren't gathered as if they were new" {
   expect_within(histogram, line(5000, 5999), before, percent: 1)
 }
 
+test "rows that were joined to the day before aren't gathered as if they'd been spread" {
+  var histogram = full_and_uneven(others: 0)
+  histogram.insert(line(2000, 2999), 10_000)
+  for day in 3000..3100 {
+    histogram.insert(line(day, day), 10)
+    histogram.delete(line(950, 950), 1)
+  }
+
+  expect_within(histogram, line(3000, 3099), 1000, percent: 5)
+}
+
 test "rows that a search no longer finds aren't gathered later" {
   var histogram = full_and_uneven(others: 900)
   for _ in 0..400 { histogram.insert(line(5000, 5000), 1) }
