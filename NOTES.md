@@ -30,10 +30,13 @@ None.
 - A count of 0 for such a box is ignored, and doesn't count toward the recent error. A count above 0 is refused.
 - A box with the wrong number of spans and a negative count are refused. While no size is known, so is an answer that would take the total past 2^53 at any step of learning it.
 - If an answer's box lies in one bucket's own region, or takes in less than 1% of one, the rest of that bucket keeps what's left of its count. Otherwise the box's gain or loss changes the total, unless it's made up as below.
+- If a box has had an answer before, even an outdated one, no more than the change in its count is such a gain or loss. The rest of each bucket that it's partly in makes up for the remainder of the error.
 - Outside a run and with no known size, once the budget is full, whatever an answer and its refits would add to the total, or take from it, is made up by the fullest unexplored bucket around its box. That bucket can't go below 0, and an empty one isn't used. A bucket is unexplored if the remembered boxes' shares of its own region, each counted once, add up to less than half.
 - An answer can show a change even if it matches its prediction, or the budget has room. The answer that it contradicts may be the one that's about to be forgotten.
 - Each answer that's remembered uses up one place in a run. Refused or ignored feedback neither starts a run nor uses it up, and changing the budget leaves it alone.
 - After a wrong prediction, the buckets are refitted to the remembered answers, newest last. That includes the one that's about to be forgotten. So predictions for other boxes can move too.
+- An answer isn't refitted while its buckets reach so far outside its box that fitting it would take more records than the box is thought to hold, or add more than twice its count.
+- Each bucket keeps the fraction of a record that learning has rounded off. No count or prediction includes it, but it decides which bucket gets the next record.
 - An answer is outdated by a write or a size, as below, or once a later one contradicts it, by giving a box more records than one around it, or the same box another count. It's then neither refitted nor counted as support, but stays in the recent error.
 - "Most alike" means the merge that misplaces the fewest records. A bucket may merge with its parent, or with the nearest sibling that's alike enough, if the box around the two crosses no other bucket.
 - Changing the budget leaves the remembered answers alone, though their fits follow the merged buckets. Fit changes no predicted count, and no recent error.
@@ -42,10 +45,11 @@ None.
 
 ### Writes
 - A write's box is clipped, and its box and count are refused, as an answer's are.
-- An insert also spreads one record's weight evenly over its box, as a growing answer does. So empty buckets get a noticeable part of it only if the box held very few records.
+- An insert also spreads one record's weight evenly over its box, as an answer does. So empty buckets get a noticeable part of it only if the box held very few records.
 - While there's room, boxes apart from a write keep their predictions, give or take rounding, unless it deletes more than its box's whole-number prediction.
 - Where a delete's other records come from goes by the buckets as they stood before it, and not by any that it carves. A bucket whose box is the same as the delete's is around it.
 - Shares are rounded differently from one write or size to the next, so that records that are written one at a time are shared in proportion too. The same calls always give the same results.
+- With a full budget, a streak of inserts is checked every 4 rows. If over 3% have left the small box around them, they're inserted again by that box, so their places within it are lost. A batch that keeps its own buckets ends the streak, and so does a row that's far from rows that have found their place.
 - Refits, fit and contradictions use an answer's moved count. One that a write would move below 0 or above 2^53 is outdated instead, and one that's already outdated doesn't move.
 
 ### A known size

@@ -170,8 +170,8 @@ fn keep_overestimate(edit kept: List<Answer>, take forgotten: Answer) {
   }
 }
 
-// Returns the share of a wrong prediction's error that it would also have had if the box still had
-// the count of its last answer. That one may be outdated, since a write doesn't undo what it took.
+// Returns the share of a wrong prediction's error that the last answer for its box already told.
+// That answer may be outdated, since a write doesn't give back what it took from the total.
 pub fn History.repeated_error(self, answer: Answer) -> F64 {
   last = @answers.last_where(earlier => earlier.box == answer.box)
     else @overestimates.first_where(earlier => earlier.box == answer.box)

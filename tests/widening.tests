@@ -148,7 +148,7 @@ test "with a budget of 1, the records are spread over the new domain" {
 test "the growing table in README.md" {
   var orders = Histogram.new(line(0, 999), budget: 100)
   orders.set_size(20_000)
-  orders.widen(line(1_000, 1_000))
+  orders.widen(line(1_000, 1_364))
   orders.insert(line(1_000, 1_000), 1)
   expect orders.predict([Span { low: 900 }]).count == 2001 and orders.total() == 20_001
 }
