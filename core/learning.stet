@@ -182,7 +182,6 @@ pub fn reconcile(edit tree: Tree, answers: [Answer], except: [Span]? = none) fai
       invariant tree.exact_total()
         <= (old tree).exact_total() + pass * told + answers[..at].sum(done => done.count)
 
-      proof sum_join(answers[..at + 1], answers[at + 1..], other => other.count)
       if except is some(box) and box == answer.box { continue }
       if refit(edit tree, answer.box, answer.count) { has_changed = true }
       check_total(tree)

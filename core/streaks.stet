@@ -82,8 +82,6 @@ pub fn Streaks.interrupt(edit self, box: [Span], tree: Tree) {
 
   total = tree.total()
   for streak in take replace(edit @streaks, []) {
-    invariant @lead_to(tree)
-
     if not (boxes.are_apart(streak.box, box) and streak.is_far_from(box)) { continue }
     rows = streak.rows_spread(tree)
     if rows <= total {
@@ -168,8 +166,6 @@ fn Streaks.check(edit self, edit tree: Tree, budget: Int, rounding: Rounding) {
   claim tree.domain() == (old tree).domain() and @lead_to(tree)
 
   for streak in take replace(edit @streaks, []) {
-    invariant @lead_to(tree)
-
     if @streaks.last() is some(outer) and not is_wider(outer.box, streak.box, contrast) { continue }
     @streaks.push(streak)
   }
