@@ -12,6 +12,13 @@ pub fn two_buckets() -> Histogram {
   histogram
 }
 
+// Has a full budget, with 59,500 records at 0 to 999 and none at 1,000 to 9,999.
+pub fn full(memory: Int = 128) -> Histogram {
+  var histogram = Histogram.new(line(0, 9999), budget: 100, memory)
+  for at in 0..100 { histogram.learn(line(10 * at, 10 * at + 9), 100 + 10 * at) }
+  histogram
+}
+
 pub fn counts(histogram: Histogram) -> List<Int> { histogram.buckets().map(bucket => bucket.count) }
 
 pub fn expect_prediction(histogram: Histogram, box: [Span], count: Int, support: F64) {

@@ -3,14 +3,7 @@
 import histogram { Histogram, Span }
 import random
 import ../demo/sample { Sample }
-import ./examples { expect_within, line }
-
-// Has a full budget, with 59,500 records at 0 to 999 and none at 1,000 to 9,999.
-fn full() -> Histogram {
-  var histogram = Histogram.new(line(0, 9999), budget: 100)
-  for at in 0..100 { histogram.learn(line(10 * at, 10 * at + 9), 100 + 10 * at) }
-  histogram
-}
+import ./examples { expect_within, full, line }
 
 test "rows that are inserted one at a time end up where they were put" {
   (low, high, rows_each) = each((1000, 1099, 100), (5000, 5000, 10_000), (1000, 1999, 1))
