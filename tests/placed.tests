@@ -1,6 +1,7 @@
 // Checks that inserts into a full histogram leave alone the rows that already have a place.
 
 import histogram { Histogram, Span }
+import random
 import ./examples { expect_within, full, line }
 
 fn point(at: Int) -> List<Span> { line(at, at) }
@@ -27,4 +28,41 @@ test "a search far from a range's rows doesn't make the next load take them" {
 
   expect_within(histogram, line(2463, 2472), 3000, percent: 5)
   expect_within(histogram, line(3310, 3409), 300, percent: 10)
+}
+
+// Returns a box within `within`, which is a single row unless `is_batch`.
+fn draw_box(edit rng: random.Rng, within: [Span], is_batch: Bool = false) -> List<Span> {
+  within.map(span => {
+    low = rng.between(span.low, span.high)
+    Span { low, high: if is_batch { rng.between(low, span.high) } else { low } }
+  })
+}
+
+// Each load is worth far more than the ranges that `full` can merge, so none has to lose its
+// bucket. The loads are at least 500 apart, and the calls between them are all below 1,000.
+test "rows keep their place, whatever is later inserted, deleted or searched far from them" {
+  set_time_limit(120s)
+  var rng = random.new(each(0..30))
+  var histogram = full(memory: 4)
+  if rng.chance(0.3) { histogram.set_size(histogram.total()) }
+  var starts = List.filled_by(3, at => 4000 + 1000 * at)
+  rng.shuffle(edit starts)
+
+  var loads = List<(List<Span>, Int)>()
+  for low in starts {
+    part = line(low, low + [0, 9, 99, 499][rng.below(4)])
+    rows = rng.between(300, 600)
+    for _ in 0..rows { histogram.insert(draw_box(edit rng, part), 1) }
+    loads.push((part, rows))
+    for (loaded, count) in loads { expect_within(histogram, loaded, count, percent: 10) }
+
+    for _ in 0..rng.below(3) {
+      far = point(rng.below(1000))
+      match rng.below(3) {
+        0 => histogram.learn(line(0, 9), rng.between(90, 110))
+        1 => histogram.delete(far, 1)
+        else => histogram.insert(far, 1)
+      }
+    }
+  }
 }
