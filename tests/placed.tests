@@ -66,3 +66,73 @@ test "rows keep their place, whatever is later inserted, deleted or searched far
     }
   }
 }
+
+fn with_two_keys() -> Histogram {
+  var histogram = full()
+  histogram.learn(point(5000), 500)
+  histogram.learn(point(5050), 5000)
+  histogram
+}
+
+test "a busy key keeps its new rows when strays come between them" {
+  var histogram = with_two_keys()
+  if each(false, true) { histogram.set_size(65_000) }
+  for number in 0..300 {
+    histogram.insert(stray(number), 1)
+    for _ in 0..10 { histogram.insert(point(5000), 1) }
+  }
+
+  expect_within(histogram, point(5000), 3500, percent: 1)
+  expect_within(histogram, point(5050), 5000, percent: 1)
+  expect histogram.total() == 68_300
+}
+
+test "a busy key keeps its new rows when strays come before and after them" {
+  var histogram = with_two_keys()
+  histogram.insert(point(5500), 1)
+  for _ in 0..3000 { histogram.insert(point(5000), 1) }
+  for number in 0..300 { histogram.insert(stray(number), 1) }
+
+  expect_within(histogram, point(5000), 3500, percent: 1)
+  expect_within(histogram, point(5050), 5000, percent: 1)
+  expect histogram.total() == 68_301
+}
+
+test "a busy range keeps its new rows when strays come between them" {
+  var histogram = full()
+  histogram.learn(line(5000, 5009), 500)
+  histogram.learn(line(5050, 5059), 5000)
+  for number in 0..300 {
+    histogram.insert(stray(number), 1)
+    for key in 5000..=5004 { histogram.insert(point(key), 1) }
+  }
+
+  expect_within(histogram, line(5000, 5009), 2000, percent: 1)
+  expect_within(histogram, line(5050, 5059), 5000, percent: 1)
+  expect histogram.total() == 66_800
+}
+
+// Takes in all of a second column.
+fn band(low: Int, high: Int) -> List<Span> { line(low, high) + line(0, 99) }
+
+fn full_of_bands(memory: Int = 128) -> Histogram {
+  var histogram = Histogram.new(band(0, 9999), budget: 100, memory)
+  for at in 0..100 { histogram.learn(band(10 * at, 10 * at + 9), 100 + 10 * at) }
+  histogram
+}
+
+test "a busy key keeps its new rows in two columns" {
+  var histogram = full_of_bands()
+  histogram.learn(band(5000, 5000), 500)
+  histogram.learn(band(5050, 5050), 5000)
+  for number in 0..300 {
+    histogram.insert(stray(number) + point(number % 100), 1)
+    for row in 0..10 {
+      histogram.insert(point(5000) + point((10 * number + row) % 100), 1)
+    }
+  }
+
+  expect_within(histogram, band(5000, 5000), 3500, percent: 1)
+  expect_within(histogram, band(5050, 5050), 5000, percent: 1)
+  expect histogram.total() == 68_300
+}
