@@ -136,3 +136,33 @@ test "a busy key keeps its new rows in two columns" {
   expect_within(histogram, band(5050, 5050), 5000, percent: 1)
   expect histogram.total() == 68_300
 }
+
+// The taught boxes are far denser than what's around them, so no merge has to touch their buckets.
+test "a row inside a key or range that has a bucket counts for it, and for no other" {
+  set_time_limit(120s)
+  var rng = random.new(each(0..40))
+  var histogram = if rng.chance(0.5) { full(memory: 4) } else { full_of_bands(memory: 4) }
+  others = copy histogram.buckets()[0].box[1..]
+  taught = List.filled_by(rng.between(2, 5), at => {
+    low = 5000 + 50 * at
+    line(low, low + [0, 1, 9][rng.below(3)]) + others
+  })
+
+  var counts = taught.map(_ => rng.between(2000, 9000))
+  for at, box in taught { histogram.learn(box, counts[at]) }
+  if rng.chance(0.3) { histogram.set_size(histogram.total()) }
+
+  strays = line(5300, 5300 + [0, 20, 900][rng.below(3)]) + others
+  for _ in 0..100 {
+    for _ in 0..rng.below(6) { histogram.insert(draw_box(edit rng, strays), 1) }
+
+    busy = rng.below(taught.size - 1)  // The last never gets a row.
+    for _ in 0..rng.below(8) {
+      count = if rng.chance(0.1) { rng.between(2, 20) } else { 1 }
+      histogram.insert(draw_box(edit rng, taught[busy], is_batch: count > 1), count)
+      counts[busy] += count
+    }
+
+    expect taught.map(box => histogram.predict(box).count) == counts
+  }
+}
