@@ -99,7 +99,7 @@ pub type Histogram {
   claim @tree.exact_total() <= max_records
   claim @history.is_within(@tree.domain())
   claim @history.is_current(@tree)
-  claim @streaks.lead_to(@tree)
+  claim @streaks.have_columns(@tree.domain().size)
   claim if @size is some(size) { @tree.exact_total() == size }
   claim every answer in @history.answers {
     answer.is_outdated or not history.is_ruled_out(answer.box, answer.count, @tree.domain(), @size)
@@ -225,7 +225,7 @@ pub fn Histogram.learn(edit self, box: [Span], count: Int) fails WrongDimensions
     @history.record(answer)
   } else {
     @tree = @corrected_tree(answer, is_in_run: run > 0)
-    @streaks.interrupt(answer.box, @tree)
+    @streaks.interrupt(answer.box)
     @history.record(answer)
     @history.predict_again(@tree)
   }
@@ -388,7 +388,7 @@ fn Histogram.write(edit self, box: [Span], change: Int) {
   if change < 0 {
     writing.delete(edit @tree, box, -change, @budget, @rounding)
     merging.shrink_to(edit @tree, @budget)
-    @streaks.interrupt(box, @tree)
+    @streaks.interrupt(box)
   } else {
     @streaks.insert(edit @tree, box, change, @budget, @rounding)
   }

@@ -77,7 +77,7 @@ pub fn space_between(a: [Span], b: [Span]) -> F64 {
   hull_volume - a_volume - b_volume
 }
 
-fn covering_span(a: Span, b: Span) -> Span {
+pub fn covering_span(a: Span, b: Span) -> Span {
   Span { low: min(a.low, b.low), high: max(a.high, b.high) }
 }
 

@@ -1,93 +1,88 @@
-// Keeps rows that are inserted one after another about where one insert of them all would put them.
+// Finds a place for rows that are inserted one after another, and leaves alone those that have one.
 //
 // With a full budget, a single row is nearly always the cheapest thing to merge, so it's spread
-// over the bucket that it fell in. But many rows in one small part are worth a bucket. So once too
-// many have left the box around them, they're all inserted again by that box, into the buckets as
-// they were before the first.
+// over the bucket that it fell in. But many rows in one small part are worth a bucket. So this
+// remembers which buckets have the latest rows, and every so often gathers those of one bucket into
+// a new one inside it. If they aren't worth that yet, the next merge spreads them again.
 
 import ./apportion { Rounding }
 import ./boxes { Span }
 import ./merging
-import ./points { encloses, has_points }
-import ./tree { Tree, max_records }
+import ./tree { Bucket, Tree, max_records }
 import ./writing
 
-// A check copies the buckets and may merge some, so there's only one for every few rows.
-const rows_per_check = 4
+// A check may carve and merge buckets, so there's only one for every few inserts.
+const inserts_per_check = 4
 
-// This share of a streak's rows may be outside its box.
+// This share of a part's rows may wait to be gathered.
 const tolerance = 0.03
 
-// Rows are scattered if the box around them has more than this share of the domain, or of the
-// records that were there before them, or reaches into more than this many buckets.
+// Rows are scattered if the box around them has more than this share of the domain, or reaches into
+// more than this many buckets.
 const most_of_domain = 0.25
-const most_of_table = 0.75
 const most_parts = 32
 
-// A streak is narrower or denser than another if it's so by more than this factor, in some column.
+// A check looks at every streak, so only this many of the latest are kept.
+const most_streaks = 8 * most_parts
+
+// Some rows are narrower or denser than others if they're so by more than this factor, in some
+// column.
 const contrast = 1.5
 
-// A box is far from a streak if taking it in would widen some column by more than this factor.
+// A box is far from another if taking it in would widen some column by more than this factor.
 const far_factor = 3.0
 
-// The latest inserts, from some point on.
-type Streak {
-  // The buckets as they were before the first. Any other change to them leaves none, until the next
-  // insert.
-  before: Tree?,
-  // The smallest box around them, and around the insert that it was started after.
+// Some inserted rows. An insert that reaches into several buckets gives each a share, so the counts
+// needn't be whole.
+type Rows {
+  // The smallest box around them.
   box: List<Span>,
-  rows: Size,
-  // How many rows it had when they were last inserted again.
-  tried: Size = 0,
-  // Whether most of them were in the box when that was last checked.
-  is_placed: Bool = false,
+  count: F64,
+  // How many of them have been gathered before, and how many inserts the others came in.
+  tried: F64 = 0.0,
+  inserts: F64 = 0.0,
 }
 
-spec fn Streak.is_within(self, domain: [Span]) -> Bool {
-  has_points(@box)
-    and encloses(domain, @box)
-    and if @before is some(before) { before.domain() == domain }
+// Rows that came to one bucket, one after another. No row is in two streaks.
+type Streak {
+  rows: Rows,
+  // That bucket's box. If it has since been merged, they're in the smallest bucket around this.
+  home: List<Span>,
+  // The box of that bucket's parent, until the bucket is first merged.
+  source: List<Span>? = none,
+  // Whether that bucket was carved to gather these rows.
+  is_gathered: Bool = false,
+  is_checked: Bool = false,
 }
 
-spec fn Streak.leads_to(self, tree: Tree) -> Bool {
-  @is_within(tree.domain())
-    and @rows <= tree.exact_total()
-    and if @before is some(before) { before.exact_total() + @rows == tree.exact_total() }
+spec fn Streak.has_columns(self, columns: Int) -> Bool {
+  @rows.box.size == columns
+    and @home.size == columns
+    and if @source is some(source) { source.size == columns }
 }
 
-// Nothing says when the rows in a part began, so a new streak starts after each check. It's only
-// kept while it's narrower than the one before it. The oldest is first.
-pub type Streaks { streaks: List<Streak> = [], unchecked: Size = 0 }
+// The oldest is first. `inserts` counts those since the last check.
+pub type Streaks { streaks: List<Streak> = [], inserts: Size = 0 }
 
 pub fn Streaks.new() -> Streaks { Streaks {} }
 
-pub spec fn Streaks.lead_to(self, tree: Tree) -> Bool {
-  every streak in @streaks { streak.leads_to(tree) }
+pub spec fn Streaks.have_columns(self, columns: Int) -> Bool {
+  every streak in @streaks { streak.has_columns(columns) }
 }
 
-// This or `interrupt` has to be called whenever anything but an insert changes the buckets.
 pub fn Streaks.end(edit self) {
-  claim every tree: Tree { @lead_to(tree) }
+  claim every columns: Int { @have_columns(columns) }
 
   self = Streaks {}
 }
 
-// Takes note of an answer or a delete for `box`, which has left the buckets as `tree`. A streak
-// ends if that's near it, since its rows may be gone, or an update may only seem to add one.
-pub fn Streaks.interrupt(edit self, box: [Span], tree: Tree) {
-  proved require box.size == tree.domain().size
-  proved require every streak in @streaks { streak.is_within(tree.domain()) }
-  claim @lead_to(tree)
+// Takes note of an answer or a delete for `box`. A streak ends if that's near it, since its rows
+// may be gone, or an update may only seem to add one.
+pub fn Streaks.interrupt(edit self, box: [Span]) {
+  proved require @have_columns(box.size)
+  claim @have_columns(box.size)
 
-  total = tree.total()
-  for streak in take replace(edit @streaks, []) {
-    if not (boxes.are_apart(streak.box, box) and streak.is_far_from(box)) { continue }
-    rows = streak.rows_spread(tree)
-    if rows <= total {
-      @streaks.push(Streak { before: none, box: streak.box, rows, tried: min(streak.tried, rows) })
-    }
-  }
+  @streaks.retain(streak => boxes.are_apart(streak.rows.box, box) and is_far(box, streak.rows.box))
 }
 
 // Inserts some rows, and merges buckets to fit the budget.
@@ -100,171 +95,318 @@ pub fn Streaks.insert(
   rounding: Rounding,
 ) {
   proved require tree.is_within_domain(box) and 0 <= count <= max_records - tree.exact_total()
-  proved require budget >= 1 and @lead_to(tree)
+  proved require budget >= 1 and @have_columns(box.size)
   claim tree.exact_total() == (old tree).exact_total() + count and tree.buckets.size <= budget
-  claim tree.domain() == (old tree).domain() and @lead_to(tree)
-
-  // Rows that have found their place mustn't be spread over a box that reaches to others.
-  if @streaks.first() is some(oldest) and oldest.is_placed and oldest.is_far_from(box) { @end() }
-
-  for at, edit streak in @streaks {
-    invariant every other in @streaks { other.leads_to(tree) }
-
-    if streak.before is none { streak.before = streak.taken_out_of(tree) }
-  }
-
-  @streaks.retain(streak => streak.before is not none)
-  spec earlier = tree
-  has_merged = insert_and_merge(edit tree, box, count, budget, rounding)
-  for at, edit streak in @streaks {
-    invariant every done in 0..at { @streaks[done].leads_to(tree) }
-    invariant every left in at..@streaks.size { @streaks[left].leads_to(earlier) }
-
-    streak.box = boxes.hull(streak.box, box)
-    streak.rows += count
-  }
-
-  // The same goes for a batch that's worth its own buckets.
-  if count > 1 and (not has_merged or tree.parts(box).all(part => tree.is_whole(part))) {
-    @end()
-    return
-  }
-
-  // Only a merge can spread rows, so there's nothing to start or check without one.
-  if not has_merged { return }
-  @unchecked = min(@unchecked + count, rows_per_check) % rows_per_check
-  if @unchecked == 0 { @check(edit tree, budget, rounding) }
-  if @unchecked == 0 or @streaks.is_empty() { @streaks.push(Streak { before: tree, box, rows: 0 }) }
-}
-
-// Returns true if any buckets had to merge.
-fn insert_and_merge(
-  edit tree: Tree,
-  box: [Span],
-  count: Int,
-  budget: Int,
-  rounding: Rounding,
-) -> Bool {
-  proved require tree.is_within_domain(box) and 0 <= count <= max_records - tree.exact_total()
-  proved require budget >= 1
-  claim tree.exact_total() == (old tree).exact_total() + count and tree.buckets.size <= budget
-  claim tree.domain() == (old tree).domain()
+  claim tree.domain() == (old tree).domain() and @have_columns(box.size)
 
   writing.insert(edit tree, box, count, budget, rounding)
-  is_over = tree.buckets.size > budget
-  merging.shrink_to(edit tree, budget)
-  is_over
-}
 
-// Drops each streak that's no narrower than the one before it. Then it gathers the oldest, unless a
-// later one is in a part of its own and can be placed there.
-fn Streaks.check(edit self, edit tree: Tree, budget: Int, rounding: Rounding) {
-  proved require @lead_to(tree)
-    and tree.exact_total() <= max_records
-    and tree.buckets.size <= budget
-  claim tree.exact_total() == (old tree).exact_total() and tree.buckets.size <= budget
-  claim tree.domain() == (old tree).domain() and @lead_to(tree)
-
-  for streak in take replace(edit @streaks, []) {
-    if @streaks.last() is some(outer) and not is_wider(outer.box, streak.box, contrast) { continue }
-    @streaks.push(streak)
-  }
-
-  for at in reverse 0..@streaks.size {
-    invariant tree.exact_total() == (old tree).exact_total() and tree.buckets.size <= budget
-    invariant tree.domain() == (old tree).domain() and @lead_to(tree)
-
-    if at > 0 and not @streaks[at].is_denser_than(@streaks[at - 1]) { continue }
-    match @streaks[at].gather(edit tree, budget, rounding) {
-      :spread => continue
-      :placed => @streaks.remove_range(0, at)
-      :scattered => @streaks.remove_range(0, at + 1)
+  // Only a merge can spread rows, so there's nothing to start or check without one. But if their
+  // bucket has a streak, a later merge would spread them along with it.
+  if tree.buckets.size <= budget {
+    if edit @streaks.last_where(streak => streak.home == box) is some(streak) {
+      streak.rows.add(Rows { box, count: F64(count), inserts: 1.0 })
     }
 
     return
   }
+
+  @start(tree, box, count)
+  merging.shrink_to(edit tree, budget)
+  @inserts = (@inserts + 1) % inserts_per_check
+  if @inserts == 0 {
+    @check(edit tree, budget)
+    merging.shrink_to(edit tree, budget)
+  }
 }
 
-type Outcome = placed | spread | scattered
+// Starts a streak in each bucket that an insert reached into, before any of them is merged.
+fn Streaks.start(edit self, tree: Tree, box: [Span], count: Int) {
+  proved require box.size == tree.domain().size and @have_columns(box.size)
+  claim @have_columns(box.size)
 
-// Inserts the rows again by their box, if too many are outside it and that would bring some back.
-fn Streak.gather(edit self, edit tree: Tree, budget: Int, rounding: Rounding) -> Outcome {
-  proved require @leads_to(tree)
-    and tree.exact_total() <= max_records
-    and tree.buckets.size <= budget
-  claim tree.exact_total() == (old tree).exact_total() and tree.buckets.size <= budget
-  claim tree.domain() == (old tree).domain() and @leads_to(tree)
+  parts = tree.parts(box)
+  if parts.size > most_parts { return }
 
-  before = @before else return :scattered
-  parts = before.parts(@box)
-  held = before.estimate(parts)
-  if parts.size > most_parts
-      or held > most_of_table * F64(before.total())
-      or boxes.volume_of(@box).fraction_of(boxes.volume_of(tree.domain())) > most_of_domain {
-    return :scattered
+  held = tree.estimate(parts)
+  for part in parts {
+    home = tree.buckets[part.index].box
+    share = F64(count) * (tree.estimate_of(part) / held)
+    rows = Rows { box: boxes.intersection(home, box), count: share, inserts: 1.0 }
+    source = tree.buckets[part.index].parent.map(parent => copy tree.buckets[parent].box)
+    @streaks.push(Streak { rows, home, source })
   }
 
-  rows = F64(@rows)
-  slack = tolerance * rows
-  var placed = F64(tree.predict(@box)) - held
+  if @streaks.size > most_streaks { @streaks.remove_range(0, @streaks.size - most_streaks) }
+}
 
-  // Each part may take a merge, as each insert does, so tries are spaced out to keep their cost
-  // low.
-  is_due = F64(@rows - @tried) >= max(slack, F64(rows_per_check * parts.size))
-  if is_due and placed < rows - slack {
-    @tried = @rows
-    var together = copy before
-    _ = insert_and_merge(edit together, @box, @rows, budget, rounding)
-    regained = F64(together.predict(@box)) - held - placed
-    if regained > slack / 2.0 {
-      tree = together
-      placed += regained
+// Checks each bucket that has unchecked streaks, unless those are scattered. This may go over the
+// budget.
+fn Streaks.check(edit self, edit tree: Tree, budget: Int) {
+  proved require @have_columns(tree.domain().size)
+  claim tree.exact_total() == (old tree).exact_total() and tree.domain() == (old tree).domain()
+  claim @have_columns(tree.domain().size)
+
+  var homes = List<List<Span>>(), around: List<Span>? = none
+  for edit streak in @streaks {
+    if streak.is_checked { continue }
+    streak.follow_merges(tree)
+    if not homes.has(streak.home) { homes.push(streak.home) }
+    around = boxes.hull(around else streak.rows.box, streak.rows.box)
+  }
+
+  // Two buckets may be a busy range and a new part, however far apart they are.
+  if homes.size > 2 and around is some(box) and is_scattered(box, tree) {
+    @streaks.retain(streak => streak.is_checked)
+    return
+  }
+
+  for home in homes { @check_bucket(edit tree, home, budget) }
+}
+
+fn Streak.follow_merges(edit self, tree: Tree) {
+  proved require @has_columns(tree.domain().size)
+  claim @has_columns(tree.domain().size)
+
+  bucket = tree.buckets[tree.smallest_around(@home)]
+  if bucket.box == @home { return }
+
+  // If their bucket was joined to a denser neighbor, that much of them is already in place. To
+  // gather it too would take the neighbor's records.
+  if @source.take() is some(source) and not boxes.contains(bucket.box, source) {
+    gain = density(bucket) - density(tree.buckets[tree.smallest_around(source)])
+    placed = max(gain, 0.0) * boxes.volume_of(@rows.box).to_float()
+    @rows.count = max(@rows.count - placed, 0.0)
+    @rows.tried = min(@rows.tried, @rows.count)
+  }
+
+  @home = bucket.box
+  @is_gathered = false
+}
+
+fn density(bucket: Bucket) -> F64 { F64(bucket.count) / bucket.own_volume.to_float() }
+
+// Gathers some of one bucket's rows, if any are due. This may go over the budget.
+fn Streaks.check_bucket(edit self, edit tree: Tree, home: [Span], budget: Int) {
+  proved require home.size == tree.domain().size and @have_columns(home.size)
+  claim tree.exact_total() == (old tree).exact_total() and tree.domain() == (old tree).domain()
+  claim @have_columns(home.size)
+
+  // The latest row may have kept a bucket of its own, for now.
+  unchecked = @streaks.count(streak => not streak.is_checked and streak.home == home)
+  if unchecked < inserts_per_check - 1 { return }
+
+  for edit streak in @streaks {
+    if not boxes.contains(home, streak.home) { continue }
+    if streak.home != home { streak.follow_merges(tree) }
+    if streak.home == home { streak.is_checked = true }
+  }
+
+  @simplify(home, tree)
+  tails = @tails(home)
+  if not @extend_gathered(edit tree, home, tails, budget) {
+    @gather_densest(edit tree, home, tails, budget)
+  }
+}
+
+// Nothing says when the rows in a part began. So each of a bucket's streaks starts a tail, which
+// has its rows and those of all that bucket's later streaks.
+type Tail { first: Size, rows: Rows }
+
+spec fn Streaks.has_tail(self, tail: Tail, columns: Int) -> Bool {
+  tail.first < @streaks.size and tail.rows.box.size == columns
+}
+
+// The longest is first.
+fn Streaks.tails(self, home: [Span]) -> List<Tail> {
+  proved require @have_columns(home.size)
+  claim every tail in result { @has_tail(tail, home.size) }
+
+  var tails = List<Tail>()
+  for at, streak in reverse @streaks {
+    if streak.home != home { continue }
+    var rows = copy streak.rows
+    if tails.last() is some(later) { rows.add(later.rows) }
+    tails.push(Tail { first: at, rows })
+  }
+
+  tails.reverse()
+  tails
+}
+
+// Ends each of a bucket's streaks whose tail is scattered. Each of the others is joined to the
+// next, unless that starts a narrower tail.
+fn Streaks.simplify(edit self, home: [Span], tree: Tree) {
+  proved require @have_columns(home.size) and tree.domain().size == home.size
+  claim @have_columns(home.size)
+
+  tails = @tails(home)
+  var outer: Size? = none
+  for at, tail in tails {
+    if outer is some(start) and not is_wider(tails[start].rows.box, tail.rows.box, contrast) {
+      @streaks.edit_two(tails[at - 1].first, tail.first, (earlier, later) => {
+        later.take_over(edit earlier)
+      })
+    } else if outer is none and is_scattered(tail.rows.box, tree) {
+      @streaks[tail.first].rows.count = 0.0
+    } else {
+      outer = at
     }
   }
 
-  @is_placed = placed > rows / 2.0
-  if @is_placed { :placed } else { :spread }
+  @streaks.retain(streak => streak.rows.count > 0.0)
 }
 
-// Returns how many of the rows are spread over the bucket that the box is in, or 0 if it's not all
-// in one. Rows that have a bucket, or were joined to one, don't count.
-fn Streak.rows_spread(self, tree: Tree) -> Size {
-  proved require @box.size == tree.domain().size
-  proved require if @before is some(before) { @box.size == before.domain().size }
-
-  before = @before else return @rows
-  [part] = tree.parts(@box) else return 0
-  placed = tree.estimate_of(part) - before.estimate(before.parts(@box))
-  ((F64(@rows) - placed) / (1.0 - part.share)).round().to_int_clamped(0, @rows)
+// This leaves `earlier` with no rows.
+fn Streak.take_over(edit self, edit earlier: Streak) {
+  @rows.add(earlier.rows)
+  earlier.rows.count = 0.0
+  if earlier.is_gathered {
+    @is_gathered = true
+    @source = earlier.source
+  }
 }
 
-// Returns the buckets without the streak's rows, if it's clear which bucket has them.
-fn Streak.taken_out_of(self, tree: Tree) -> Tree? {
-  proved require tree.is_within_domain(@box)
-  claim if result is some(without) {
-    without.domain() == tree.domain() and without.exact_total() + @rows == tree.exact_total()
+// Gathers the shortest tail that's due and in a part of its own, or else the longest if it's due.
+fn Streaks.gather_densest(edit self, edit tree: Tree, home: [Span], tails: [Tail], budget: Int) {
+  proved require home.size == tree.domain().size and @have_columns(home.size)
+  proved require every tail in tails { @has_tail(tail, home.size) }
+  claim tree.exact_total() == (old tree).exact_total() and tree.domain() == (old tree).domain()
+  claim @have_columns(home.size)
+
+  for at, tail in reverse tails {
+    rows = tail.rows
+    if at > 0 and not rows.is_denser_than(tails[at - 1].rows) { continue }
+    if rows.is_due(tree) and @gather(edit tree, home, tail, rows.box, budget) { return }
+  }
+}
+
+// Rows along a diagonal are never just beside the bucket of those before them, so no merge would
+// join them to it. If they carry on from the bucket that was gathered last, and weren't worth their
+// own, the two are merged into a wider one. Returns false if they aren't.
+fn Streaks.extend_gathered(
+  edit self,
+  edit tree: Tree,
+  home: [Span],
+  tails: [Tail],
+  budget: Int,
+) -> Bool {
+  proved require home.size == tree.domain().size and @have_columns(home.size)
+  proved require every tail in tails { @has_tail(tail, home.size) }
+  claim tree.exact_total() == (old tree).exact_total() and tree.domain() == (old tree).domain()
+  claim @have_columns(home.size)
+  claim result or identical(self, old self)
+
+  gathered = @streaks.last_where(streak => streak.is_gathered)?.home else return false
+  bucket = tree.buckets[tree.smallest_around(gathered)]
+  parent = bucket.parent else return false
+  if bucket.box != gathered or tree.buckets[parent].box != home { return false }
+
+  held = F64(bucket.count)
+  for tail in tails {
+    if tail.rows.tried < tolerance * held or is_far(tail.rows.box, gathered) { continue }
+
+    // In each column, they have to be about as dense as the bucket's own.
+    box = boxes.hull(gathered, tail.rows.box)
+    if is_wider(box, gathered, 1.0 + contrast * tail.rows.count / held) { continue }
+    if tree.find_crossing(box) is none and @gather(edit tree, home, tail, box, budget) {
+      inner = tree.smallest_around(gathered)
+      if inner > 0 { tree.fold(inner) }
+      return true
+    }
   }
 
-  [part] = tree.parts(@box) else return none
-  others = tree.buckets[part.index].count - @rows
-  if others < 0 { return none }
-
-  var without = copy tree
-  without.set_count(part.index, others)
-  without
+  false
 }
 
-fn Streak.is_far_from(self, box: [Span]) -> Bool {
-  require box.size == @box.size
+// Carves `box` out of a tail's bucket, with the tail's rows. Returns false if it has all of that
+// bucket's own region, or none.
+fn Streaks.gather(
+  edit self,
+  edit tree: Tree,
+  home: [Span],
+  tail: Tail,
+  box: [Span],
+  budget: Int,
+) -> Bool {
+  proved require box.size == home.size == tree.domain().size and @have_columns(home.size)
+  proved require @has_tail(tail, home.size)
+  claim tree.exact_total() == (old tree).exact_total() and tree.domain() == (old tree).domain()
+  claim @have_columns(home.size)
+  claim result or identical(self, old self)
 
-  is_wider(boxes.hull(@box, box), @box, far_factor)
+  part = tree.parts(box).first_where(part => tree.buckets[part.index].box == home) else return false
+  if tree.is_whole(part) { return false }
+
+  size = tree.buckets.size
+  writing.gather(edit tree, box, part, tail.rows.count, budget)
+
+  // The new buckets come right after the one that they're carved from.
+  last_hole = part.index + (tree.buckets.size - size)
+  for streak in take @streaks.split_off(tail.first) {
+    if streak.home == home {
+      @streaks.append(streak.rows.divide(tree, part.index, last_hole))
+    } else {
+      @streaks.push(streak)
+    }
+  }
+
+  true
+}
+
+// Divides rows that were just gathered among the bucket at `parent` and its new holes, by volume.
+fn Rows.divide(self, tree: Tree, parent: Size, last_hole: Int) -> List<Streak> {
+  proved require @box.size == tree.domain().size and parent < tree.buckets.size
+  claim every streak in result { streak.has_columns(@box.size) }
+
+  parts = tree.parts(@box).filter(part => parent <= part.index <= last_hole)
+  volume = parts.sum(part => part.volume.to_float())
+  parts.map(part => {
+    home = tree.buckets[part.index].box
+    count = @count * (part.volume.to_float() / volume)
+    rows = Rows { box: boxes.intersection(home, @box), count, tried: count }
+    if part.index == parent { return Streak { rows, home, is_checked: true } }
+    Streak { rows, home, source: tree.buckets[parent].box, is_gathered: true, is_checked: true }
+  })
+}
+
+fn Rows.add(edit self, other: Rows) {
+  require other.box.size == @box.size
+
+  if not boxes.contains(@box, other.box) { @box = boxes.hull(@box, other.box) }
+  @count += other.count
+  @tried += other.tried
+  @inserts += other.inserts
+}
+
+// Each part may take a merge, as each insert does, so tries are spaced out to keep their cost low.
+fn Rows.is_due(self, tree: Tree) -> Bool {
+  proved require @box.size == tree.domain().size
+
+  if @count - @tried < tolerance * @count or @inserts < F64(inserts_per_check) { return false }
+  @inserts >= F64(inserts_per_check * tree.parts(@box).size)
 }
 
 // This goes by single columns. By volume, the end of a diagonal would be denser than all of it.
-fn Streak.is_denser_than(self, outer: Streak) -> Bool {
+fn Rows.is_denser_than(self, outer: Rows) -> Bool {
   require outer.box.size == @box.size
 
-  is_wider(outer.box, @box, contrast * F64(outer.rows) / F64(@rows))
+  is_wider(outer.box, @box, contrast * outer.count / @count)
+}
+
+fn is_scattered(box: [Span], tree: Tree) -> Bool {
+  require box.size == tree.domain().size
+
+  boxes.volume_of(box).fraction_of(boxes.volume_of(tree.domain())) > most_of_domain
+    or tree.parts(box).size > most_parts
+}
+
+fn is_far(box: [Span], from: [Span]) -> Bool {
+  require box.size == from.size
+
+  any axis in 0..box.size {
+    boxes.covering_span(box[axis], from[axis]).float_width() > far_factor * from[axis].float_width()
+  }
 }
 
 fn is_wider(box: [Span], than: [Span], times: F64) -> Bool {

@@ -329,6 +329,18 @@ pub fn Tree.find_crossing(self, box: [Span]) -> Size? {
   @buckets.find_where(bucket => boxes.cross(bucket.box, box))
 }
 
+// Returns the position of the smallest bucket around a box that's within the domain.
+pub fn Tree.smallest_around(self, box: [Span]) -> Size {
+  require box.size == @domain().size
+  claim result < @buckets.size
+
+  for index in reverse 1..@buckets.size {
+    if boxes.contains(@buckets[index].box, box) { return index }
+  }
+
+  0
+}
+
 // Makes a new bucket inside `parent`, and moves `count` and `fraction` of the parent's records to
 // it. It goes right after its parent, and adopts the parent's children that are inside it.
 pub fn Tree.carve(edit self, parent: Size, box: [Span], count: Int, fraction: F64 = 0.0) {

@@ -1,6 +1,6 @@
 // How an insert or a delete changes the buckets. Either may go over the budget.
 
-import ./apportion { Rounding, apportion, combine, take_from, take_in_turn }
+import ./apportion { Rounding, apportion, combine, portion_of, take_from, take_in_turn }
 import ./boxes { Span }
 import ./learning
 import ./nesting
@@ -20,6 +20,28 @@ pub fn insert(edit tree: Tree, box: [Span], count: Int, budget: Int, rounding: R
   grown = combine(held, added)
   replace_records(edit tree, parts, held, grown)
   carve_parts(edit tree, box, parts, grown, budget)
+}
+
+// Carves a part out of its bucket, given that `rows` of the bucket's records are known to be in it.
+// It also gets its share of the others.
+pub fn gather(edit tree: Tree, box: [Span], part: Part, rows: F64, budget: Int) {
+  proved require box.size == tree.domain().size and tree.is_part_of(part, box)
+  proved require not tree.is_whole(part)
+  claim tree.exact_total() == (old tree).exact_total() and tree.domain() == (old tree).domain()
+
+  // An answer or a delete elsewhere may have left the bucket fewer records than that.
+  held = tree.buckets[part.index].count
+  others = held - rows.round().to_int_clamped(0, held)
+  count = held - portion_of(others, 1.0 - part.share)
+
+  proof tree.has_at_most_own_volume(part.index, box)
+  learning.carve_part(
+    edit tree,
+    box,
+    part,
+    learning.Records { count, unrounded: F64(count) },
+    budget,
+  )
 }
 
 // Says whether a delete took nothing from outside any bucket around `box` that had enough records,

@@ -179,3 +179,44 @@ test "rows that a search no longer finds aren't gathered later" {
   for _ in 0..200 { histogram.insert(line(5000, 5000), 1) }
   expect histogram.predict(line(5000, 5000)).count <= 201
 }
+
+test "rows in a busy key or range don't keep a new part's rows from their place" {
+  busy = each(line(20, 20), line(20, 29))
+  var histogram = full()
+  histogram.learn(busy, 3000)
+  for row in 0..1000 {
+    histogram.insert(box_around([[busy[0].low + row % (busy[0].high - busy[0].low + 1)]]), 1)
+    histogram.insert(box_around([[7000 + row * 37 % 100]]), 1)
+  }
+
+  expect histogram.predict(busy).count == 4000
+  expect_within(histogram, line(7000, 7099), 1000, percent: 5)
+}
+
+test "rows in a band across many buckets end up in the band" {
+  rows_each = each(1, 30)
+  var histogram = Histogram.new(line(0, 999) + line(0, 999), budget: 100, memory: 4)
+  for at in 0..99 {
+    histogram.learn(line(10 * at, 10 * at + 9) + line(0, 999), 5000 + 50 * at)
+  }
+
+  band = line(100, 399) + line(500, 509)
+  before = histogram.predict(band).count
+  for row in 0..3000 / rows_each {
+    point = box_around([[100 + row * 137 % 300, 500 + row / 7 % 10]])
+    histogram.insert(if rows_each == 1 { point[..] } else { band[..] }, rows_each)
+  }
+
+  expect_within(histogram, band, before + 3000, percent: 3)
+}
+
+test "a few rows just beside a load don't spread it out" {
+  (low, high) = each((5010, 5019), (5020, 5025), (5100, 5999))
+  var histogram = full_and_uneven(others: 0)
+  for row in 0..3000 { histogram.insert(box_around([[5000 + row % 10]]), 1) }
+  for row in 0..300 {
+    histogram.insert(box_around([[low + row * 37 % (high - low + 1)]]), 1)
+  }
+
+  expect_within(histogram, line(5000, 5009), 3000, percent: 1)
+}
