@@ -115,7 +115,11 @@ pub fn Streaks.insert(
   merging.shrink_to(edit tree, budget)
   @inserts = (@inserts + 1) % inserts_per_check
   if @inserts == 0 {
-    @check(edit tree, budget)
+    for outgrown in @check(edit tree, budget) {
+      index = tree.smallest_around(outgrown)
+      if index > 0 { tree.fold(index) }  // It's never the first, but that isn't proved.
+    }
+
     merging.shrink_to(edit tree, budget)
   }
 }
@@ -140,15 +144,20 @@ fn Streaks.start(edit self, tree: Tree, box: [Span], count: Int) {
   if @streaks.size > most_streaks { @streaks.remove_range(0, @streaks.size - most_streaks) }
 }
 
-// Checks each bucket that has unchecked streaks, unless those are scattered. This may go over the
-// budget.
-fn Streaks.check(edit self, edit tree: Tree, budget: Int) {
+// Checks each bucket that has unchecked streaks, unless those are scattered. This only carves,
+// and may go over the budget. Returns the boxes of any buckets that are to merge with their
+// parents.
+fn Streaks.check(edit self, edit tree: Tree, budget: Int) -> List<List<Span>> {
   proved require @have_columns(tree.domain().size)
   claim tree.exact_total() == (old tree).exact_total() and tree.domain() == (old tree).domain()
   claim @have_columns(tree.domain().size)
+  claim every box in result { box.size == tree.domain().size }
 
   var homes = List<List<Span>>(), around: List<Span>? = none
   for edit streak in @streaks {
+    invariant every home in homes { home.size == tree.domain().size }
+    invariant if around is some(box) { box.size == tree.domain().size }
+
     if streak.is_checked { continue }
     streak.follow_merges(tree)
     if not homes.has(streak.home) { homes.push(streak.home) }
@@ -158,10 +167,15 @@ fn Streaks.check(edit self, edit tree: Tree, budget: Int) {
   // Two buckets may be a busy range and a new part, however far apart they are.
   if homes.size > 2 and around is some(box) and is_scattered(box, tree) {
     @streaks.retain(streak => streak.is_checked)
-    return
+    return []
   }
 
-  for home in homes { @check_bucket(edit tree, home, budget) }
+  var outgrown = List<List<Span>>()
+  for home in homes {
+    if @check_bucket(edit tree, home, budget) is some(box) { outgrown.push(box) }
+  }
+
+  outgrown
 }
 
 fn Streak.follow_merges(edit self, tree: Tree) {
@@ -186,15 +200,15 @@ fn Streak.follow_merges(edit self, tree: Tree) {
 
 fn density(bucket: Bucket) -> F64 { F64(bucket.count) / bucket.own_volume.to_float() }
 
-// Gathers some of one bucket's rows, if any are due. This may go over the budget.
-fn Streaks.check_bucket(edit self, edit tree: Tree, home: [Span], budget: Int) {
+// Gathers some of one bucket's rows, if any are due. Returns what `extend_gathered` does.
+fn Streaks.check_bucket(edit self, edit tree: Tree, home: [Span], budget: Int) -> List<Span>? {
   proved require home.size == tree.domain().size and @have_columns(home.size)
   claim tree.exact_total() == (old tree).exact_total() and tree.domain() == (old tree).domain()
-  claim @have_columns(home.size)
+  claim @have_columns(home.size) and if result is some(box) { box.size == home.size }
 
   // The latest row may have kept a bucket of its own, for now.
   unchecked = @streaks.count(streak => not streak.is_checked and streak.home == home)
-  if unchecked < inserts_per_check - 1 { return }
+  if unchecked < inserts_per_check - 1 { return none }
 
   for edit streak in @streaks {
     if not boxes.contains(home, streak.home) { continue }
@@ -204,9 +218,9 @@ fn Streaks.check_bucket(edit self, edit tree: Tree, home: [Span], budget: Int) {
 
   @simplify(home, tree)
   tails = @tails(home)
-  if not @extend_gathered(edit tree, home, tails, budget) {
-    @gather_densest(edit tree, home, tails, budget)
-  }
+  outgrown = @extend_gathered(edit tree, home, tails, budget)
+  if outgrown is none { @gather_densest(edit tree, home, tails, budget) }
+  outgrown
 }
 
 // Nothing says when the rows in a part began. So each of a bucket's streaks starts a tail, which
@@ -221,9 +235,13 @@ spec fn Streaks.has_tail(self, tail: Tail, columns: Int) -> Bool {
 fn Streaks.tails(self, home: [Span]) -> List<Tail> {
   proved require @have_columns(home.size)
   claim every tail in result { @has_tail(tail, home.size) }
+  claim every at in 1..result.size { result[at - 1].first < result[at].first }
 
   var tails = List<Tail>()
   for at, streak in reverse @streaks {
+    invariant every tail in tails { tail.first >= at }
+    invariant every later in 1..tails.size { tails[later].first < tails[later - 1].first }
+
     if streak.home != home { continue }
     var rows = copy streak.rows
     if tails.last() is some(later) { rows.add(later.rows) }
@@ -259,6 +277,9 @@ fn Streaks.simplify(edit self, home: [Span], tree: Tree) {
 
 // This leaves `earlier` with no rows.
 fn Streak.take_over(edit self, edit earlier: Streak) {
+  proved require @has_columns(@home.size) and earlier.has_columns(@home.size)
+  claim @has_columns(old @home.size) and earlier.has_columns(old @home.size)
+
   @rows.add(earlier.rows)
   earlier.rows.count = 0.0
   if earlier.is_gathered {
@@ -283,26 +304,27 @@ fn Streaks.gather_densest(edit self, edit tree: Tree, home: [Span], tails: [Tail
 
 // Rows along a diagonal are never just beside the bucket of those before them, so no merge would
 // join them to it. If they carry on from the bucket that was gathered last, and weren't worth their
-// own, the two are merged into a wider one. Returns false if they aren't.
+// own, this gathers them in a box around that bucket, and returns its box so that the two can
+// merge.
 fn Streaks.extend_gathered(
   edit self,
   edit tree: Tree,
   home: [Span],
   tails: [Tail],
   budget: Int,
-) -> Bool {
+) -> List<Span>? {
   proved require home.size == tree.domain().size and @have_columns(home.size)
   proved require every tail in tails { @has_tail(tail, home.size) }
   claim tree.exact_total() == (old tree).exact_total() and tree.domain() == (old tree).domain()
-  claim @have_columns(home.size)
-  claim result or identical(self, old self)
+  claim @have_columns(home.size) and if result is some(box) { box.size == home.size }
+  claim result is not none or identical(self, old self)
 
-  gathered = @streaks.last_where(streak => streak.is_gathered)?.home else return false
-  bucket = tree.buckets[tree.smallest_around(gathered)]
-  parent = bucket.parent else return false
-  if bucket.box != gathered or tree.buckets[parent].box != home { return false }
+  gathered = try @streaks.last_where(streak => streak.is_gathered)?.home
+  index = tree.smallest_around(gathered)
+  if index == 0 or tree.buckets[index].box != gathered { return none }
+  if tree.buckets[tree.parent_of(index)].box != home { return none }
 
-  held = F64(bucket.count)
+  held = F64(tree.buckets[index].count)
   for tail in tails {
     if tail.rows.tried < tolerance * held or is_far(tail.rows.box, gathered) { continue }
 
@@ -310,13 +332,11 @@ fn Streaks.extend_gathered(
     box = boxes.hull(gathered, tail.rows.box)
     if is_wider(box, gathered, 1.0 + contrast * tail.rows.count / held) { continue }
     if tree.find_crossing(box) is none and @gather(edit tree, home, tail, box, budget) {
-      inner = tree.smallest_around(gathered)
-      if inner > 0 { tree.fold(inner) }
-      return true
+      return gathered
     }
   }
 
-  false
+  none
 }
 
 // Carves `box` out of a tail's bucket, with the tail's rows. Returns false if it has all of that
@@ -372,6 +392,7 @@ fn Rows.divide(self, tree: Tree, parent: Size, last_hole: Int) -> List<Streak> {
 
 fn Rows.add(edit self, other: Rows) {
   require other.box.size == @box.size
+  claim @box.size == old @box.size
 
   if not boxes.contains(@box, other.box) { @box = boxes.hull(@box, other.box) }
   @count += other.count

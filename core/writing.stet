@@ -28,6 +28,7 @@ pub fn gather(edit tree: Tree, box: [Span], part: Part, rows: F64, budget: Int) 
   proved require box.size == tree.domain().size and tree.is_part_of(part, box)
   proved require not tree.is_whole(part)
   claim tree.exact_total() == (old tree).exact_total() and tree.domain() == (old tree).domain()
+  claim part.index < tree.buckets.size
 
   // An answer or a delete elsewhere may have left the bucket fewer records than that.
   held = tree.buckets[part.index].count
