@@ -121,6 +121,7 @@ pub fn carve_part(edit tree: Tree, box: [Span], part: Part, portion: Records, bu
   claim tree.domain() == (old tree).domain() and tree.starts_like(old tree, part.index, box)
   claim tree.exact_total() == (old tree).exact_total() and tree.counts_like(old tree, part.index)
   claim tree.is_like_outside(old tree, (old tree).buckets[part.index].box)
+  claim tree.refines(old tree)
 
   var pieces: List<List<Span>> = [boxes.intersection(tree.buckets[part.index].box, box)]
   var volume_left = part.volume, left = portion, holes = 0
@@ -130,6 +131,7 @@ pub fn carve_part(edit tree: Tree, box: [Span], part: Part, portion: Records, bu
     invariant reaches_outside(tree, part.index, box) and tree.counts_like(old tree, part.index)
     invariant tree.buckets[part.index].box == (old tree).buckets[part.index].box
     invariant tree.is_like_outside(old tree, tree.buckets[part.index].box)
+    invariant tree.refines(old tree)
     invariant 0 <= left.count <= tree.buckets[part.index].count
     invariant every waiting in pieces {
       encloses(tree.buckets[part.index].box, waiting) and encloses(box, waiting)

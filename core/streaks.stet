@@ -150,6 +150,7 @@ fn Streaks.start(edit self, tree: Tree, box: [Span], count: Int) {
 fn Streaks.check(edit self, edit tree: Tree, budget: Int) -> List<List<Span>> {
   proved require @have_columns(tree.domain().size)
   claim tree.exact_total() == (old tree).exact_total() and tree.domain() == (old tree).domain()
+  claim tree.refines(old tree)
   claim @have_columns(tree.domain().size)
   claim every box in result { box.size == tree.domain().size }
 
@@ -204,6 +205,7 @@ fn density(bucket: Bucket) -> F64 { F64(bucket.count) / bucket.own_volume.to_flo
 fn Streaks.check_bucket(edit self, edit tree: Tree, home: [Span], budget: Int) -> List<Span>? {
   proved require home.size == tree.domain().size and @have_columns(home.size)
   claim tree.exact_total() == (old tree).exact_total() and tree.domain() == (old tree).domain()
+  claim tree.refines(old tree)
   claim @have_columns(home.size) and if result is some(box) { box.size == home.size }
 
   // The latest row may have kept a bucket of its own, for now.
@@ -293,6 +295,7 @@ fn Streaks.gather_densest(edit self, edit tree: Tree, home: [Span], tails: [Tail
   proved require home.size == tree.domain().size and @have_columns(home.size)
   proved require every tail in tails { @has_tail(tail, home.size) }
   claim tree.exact_total() == (old tree).exact_total() and tree.domain() == (old tree).domain()
+  claim tree.refines(old tree)
   claim @have_columns(home.size)
 
   for at, tail in reverse tails {
@@ -316,6 +319,7 @@ fn Streaks.extend_gathered(
   proved require home.size == tree.domain().size and @have_columns(home.size)
   proved require every tail in tails { @has_tail(tail, home.size) }
   claim tree.exact_total() == (old tree).exact_total() and tree.domain() == (old tree).domain()
+  claim tree.refines(old tree)
   claim @have_columns(home.size) and if result is some(box) { box.size == home.size }
   claim result is not none or identical(self, old self)
 
@@ -352,6 +356,7 @@ fn Streaks.gather(
   proved require box.size == home.size == tree.domain().size and @have_columns(home.size)
   proved require @has_tail(tail, home.size)
   claim tree.exact_total() == (old tree).exact_total() and tree.domain() == (old tree).domain()
+  claim tree.refines(old tree)
   claim @have_columns(home.size)
   claim result or identical(self, old self)
 

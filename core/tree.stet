@@ -221,8 +221,23 @@ pub spec fn Tree.counts_like(self, other: Tree, end: Int) -> Bool {
 }
 
 // Counts the records of the buckets that are within `box`.
-pub spec fn Tree.records_within(self, box: [Span]) -> Int {
-  @buckets.sum(bucket => if encloses(box, bucket.box) { bucket.count } else { 0 })
+pub spec fn Tree.records_within(self, box: [Span]) -> Int { records_among(@buckets, box) }
+
+pub spec fn records_among(buckets: [Bucket], box: [Span]) -> Int {
+  buckets.sum(bucket => if encloses(box, bucket.box) { bucket.count } else { 0 })
+}
+
+pub spec fn Tree.has_bucket(self, box: [Span]) -> Bool {
+  any bucket in @buckets { identical(bucket.box, box) }
+}
+
+// Says whether this has each of `other`'s buckets, with as many records within it.
+pub spec fn Tree.refines(self, other: Tree) -> Bool {
+  every box: List<Span> {
+    if other.has_bucket(box) {
+      @has_bucket(box) and @records_within(box) == other.records_within(box)
+    }
+  }
 }
 
 // Says whether this has each of `other`'s buckets that isn't within `box`, with as many records in
@@ -352,6 +367,7 @@ pub fn Tree.carve(edit self, parent: Size, box: [Span], count: Int, fraction: F6
   claim @domain() == (old self).domain() and @buckets[parent].box == old @buckets[parent].box
   claim every other: List<Span> { @starts_like(old self, parent, other) }
   claim @counts_like(old self, parent) and @is_like_outside(old self, @buckets[parent].box)
+  claim @refines(old self)
 
   // The parent loses as many points as the hole gets, and all of them are in the hole.
   spec taken = own_points_in(old @buckets, parent, box)
@@ -406,6 +422,45 @@ pub fn Tree.carve(edit self, parent: Size, box: [Span], count: Int, fraction: F6
   } by {
     regions.carving_divides_region(before, @buckets, parent, box, outer)
   }
+
+  prove every around: List<Span> {
+    if (old self).has_bucket(around) {
+      encloses(around, box) == encloses(around, before[parent].box)
+    }
+  } by {
+    regions.is_around_owner(before, parent, box, around)
+  }
+
+  prove every around: List<Span> {
+    if (old self).has_bucket(around) {
+      @records_within(around) == (old self).records_within(around)
+    }
+  } by {
+    carving_keeps_records(before, @buckets, parent, around, before.size)
+  }
+}
+
+// A box that's around both the parent and the hole, or neither, keeps its records.
+proof fn carving_keeps_records(
+  before: [Bucket],
+  after: [Bucket],
+  parent: Int,
+  box: [Span],
+  end: Int,
+) {
+  require 0 <= parent < before.size, after.size == before.size + 1, 0 <= end <= before.size
+  require encloses(box, after[parent + 1].box) == encloses(box, before[parent].box)
+  require after[parent].count + after[parent + 1].count == before[parent].count
+  require every at, bucket in before {
+    moved = after[if at > parent { at + 1 } else { at }]
+    identical(moved.box, bucket.box) and (at == parent or moved.count == bucket.count)
+  }
+
+  decreases end
+  claim records_among(after[..if end > parent { end + 1 } else { end }], box)
+    == records_among(before[..end], box)
+
+  if end > 0 { carving_keeps_records(before, after, parent, box, end - 1) }
 }
 
 spec fn has_same_contents(a: Bucket, b: Bucket) -> Bool {

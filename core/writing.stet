@@ -4,14 +4,22 @@ import ./apportion { Rounding, apportion, combine, portion_of, take_from, take_i
 import ./boxes { Span }
 import ./learning
 import ./nesting
-import ./points { encloses }
+import ./points { disjoint, encloses }
 import ./regions
-import ./tree { Bucket, Part, Tree, are_in_order, max_records }
+import ./tree { Bucket, Part, Tree, are_in_order, max_records, records_among }
 
 pub fn insert(edit tree: Tree, box: [Span], count: Int, budget: Int, rounding: Rounding) {
   proved require tree.is_within_domain(box) and 0 <= count <= max_records - tree.exact_total()
   claim tree.exact_total() == (old tree).exact_total() + count
   claim tree.domain() == (old tree).domain()
+
+  // The rows count for each bucket that's around them, and for none that's apart from them.
+  claim every bucket in (old tree).buckets {
+    gain = tree.records_within(bucket.box) - (old tree).records_within(bucket.box)
+    tree.has_bucket(bucket.box)
+      and (if encloses(bucket.box, box) { gain == count })
+      and (if disjoint(bucket.box, box) { gain == 0 })
+  }
 
   parts = tree.parts(box)
   held = records_in(tree, parts)
@@ -19,7 +27,42 @@ pub fn insert(edit tree: Tree, box: [Span], count: Int, budget: Int, rounding: R
   added = apportion(count, weights, rounding)
   grown = combine(held, added)
   replace_records(edit tree, parts, held, grown)
+  proof parts_are_within(old tree, parts, box)
+  proof parts_are_outside(old tree, parts, box)
+  prove every bucket in (old tree).buckets {
+    gain = tree.records_within(bucket.box) - (old tree).records_within(bucket.box)
+    (if encloses(bucket.box, box) { gain == count })
+      and (if disjoint(bucket.box, box) { gain == 0 })
+  } by {
+    changes_fall_on_one_side(
+      (old tree).buckets,
+      tree.buckets,
+      bucket.box,
+      encloses(bucket.box, box),
+    )
+  }
+
   carve_parts(edit tree, box, parts, grown, budget)
+}
+
+// If the counts that changed are all within a box, it has all of the change. If none is, it has
+// none.
+proof fn changes_fall_on_one_side(before: [Bucket], after: [Bucket], box: [Span], is_within: Bool) {
+  decreases before.size
+  claim if nesting.have_same_layout(before, after) and every at, bucket in before {
+    after[at].count == bucket.count or encloses(box, bucket.box) == is_within
+  } {
+    records_among(after, box) - records_among(before, box)
+      == if is_within {
+        after.sum(bucket => bucket.count) - before.sum(bucket => bucket.count)
+      } else {
+        0
+      }
+  }
+
+  if 0 < before.size == after.size {
+    changes_fall_on_one_side(before[..before.size - 1], after[..after.size - 1], box, is_within)
+  }
 }
 
 // Carves a part out of its bucket, given that `rows` of the bucket's records are known to be in it.
@@ -28,7 +71,7 @@ pub fn gather(edit tree: Tree, box: [Span], part: Part, rows: F64, budget: Int) 
   proved require box.size == tree.domain().size and tree.is_part_of(part, box)
   proved require not tree.is_whole(part)
   claim tree.exact_total() == (old tree).exact_total() and tree.domain() == (old tree).domain()
-  claim part.index < tree.buckets.size
+  claim part.index < tree.buckets.size and tree.refines(old tree)
 
   // An answer or a delete elsewhere may have left the bucket fewer records than that.
   held = tree.buckets[part.index].count
@@ -120,6 +163,17 @@ proof fn parts_are_within(tree: Tree, parts: [Part], box: [Span]) {
     }
   } by {
     regions.owner_is_within(tree.buckets, part.index, box, at)
+  }
+}
+
+proof fn parts_are_outside(tree: Tree, parts: [Part], box: [Span]) {
+  require every part in parts { tree.is_part_of(part, box) }
+  claim every part in parts {
+    every apart in tree.buckets {
+      if disjoint(apart.box, box) { not encloses(apart.box, tree.buckets[part.index].box) }
+    }
+  } by {
+    regions.owner_meets_box(tree.buckets, part.index, box)
   }
 }
 
@@ -259,12 +313,14 @@ fn carve_parts(edit tree: Tree, box: [Span], parts: [Part], records: [Int], budg
   }
 
   claim tree.exact_total() == (old tree).exact_total() and tree.domain() == (old tree).domain()
+  claim tree.refines(old tree)
   claim every around in (old tree).buckets {
     if encloses(around.box, box) { tree.is_like_outside(old tree, around.box) }
   }
 
   // Carving from a bucket moves only those after it, so going backward keeps the positions right.
   for at, part in reverse parts {
+    invariant tree.refines(old tree)
     invariant every around in (old tree).buckets {
       if encloses(around.box, box) { tree.is_like_outside(old tree, around.box) }
     }
