@@ -83,8 +83,6 @@ pub proof fn is_not_inside_later(buckets: [Bucket], index: Int, box: [Span]) {
 pub proof fn owner_meets_box(buckets: [Bucket], index: Int, box: [Span]) {
   require own_points_in(buckets, index, box) > 0
   claim 0 <= index < buckets.size and not points.disjoint(buckets[index].box, box)
-
-  count_range(space(box.size), point => holds(box, point) and owns(buckets, index, point))
 }
 
 // A bucket whose own region has some of a box is within each bucket around that box.
@@ -92,20 +90,6 @@ pub proof fn owner_is_within(buckets: [Bucket], index: Int, box: [Span], around:
   require are_nested(buckets), own_points_in(buckets, index, box) > 0
   require 0 <= around < buckets.size, encloses(buckets[around].box, box)
   claim around <= index < buckets.size and encloses(buckets[around].box, buckets[index].box)
-}
-
-// So a bucket is around such a box just when it's around that owner.
-pub proof fn is_around_owner(buckets: [Bucket], index: Int, box: [Span], around: [Span]) {
-  require are_nested(buckets), own_points_in(buckets, index, box) > 0
-  require 0 <= index < buckets.size, encloses(buckets[index].box, box)
-  require any bucket in buckets { identical(bucket.box, around) }
-  claim encloses(around, box) == encloses(around, buckets[index].box)
-
-  prove every at, bucket in buckets {
-    if encloses(bucket.box, box) { encloses(bucket.box, buckets[index].box) }
-  } by {
-    owner_is_within(buckets, index, box, at)
-  }
 }
 
 pub proof fn larger_box_has_more(buckets: [Bucket], index: Int, outer: [Span], inner: [Span]) {

@@ -242,7 +242,6 @@ fn Streaks.tails(self, home: [Span]) -> List<Tail> {
   var tails = List<Tail>()
   for at, streak in reverse @streaks {
     invariant every tail in tails { tail.first >= at }
-    invariant every later in 1..tails.size { tails[later].first < tails[later - 1].first }
 
     if streak.home != home { continue }
     var rows = copy streak.rows

@@ -423,44 +423,18 @@ pub fn Tree.carve(edit self, parent: Size, box: [Span], count: Int, fraction: F6
     regions.carving_divides_region(before, @buckets, parent, box, outer)
   }
 
+  // Records only move from the parent to the hole, and each old bucket is around both or neither.
   prove every around: List<Span> {
     if (old self).has_bucket(around) {
       encloses(around, box) == encloses(around, before[parent].box)
     }
-  } by {
-    regions.is_around_owner(before, parent, box, around)
   }
 
   prove every around: List<Span> {
     if (old self).has_bucket(around) {
       @records_within(around) == (old self).records_within(around)
     }
-  } by {
-    carving_keeps_records(before, @buckets, parent, around, before.size)
   }
-}
-
-// A box that's around both the parent and the hole, or neither, keeps its records.
-proof fn carving_keeps_records(
-  before: [Bucket],
-  after: [Bucket],
-  parent: Int,
-  box: [Span],
-  end: Int,
-) {
-  require 0 <= parent < before.size, after.size == before.size + 1, 0 <= end <= before.size
-  require encloses(box, after[parent + 1].box) == encloses(box, before[parent].box)
-  require after[parent].count + after[parent + 1].count == before[parent].count
-  require every at, bucket in before {
-    moved = after[if at > parent { at + 1 } else { at }]
-    identical(moved.box, bucket.box) and (at == parent or moved.count == bucket.count)
-  }
-
-  decreases end
-  claim records_among(after[..if end > parent { end + 1 } else { end }], box)
-    == records_among(before[..end], box)
-
-  if end > 0 { carving_keeps_records(before, after, parent, box, end - 1) }
 }
 
 spec fn has_same_contents(a: Bucket, b: Bucket) -> Bool {

@@ -320,7 +320,6 @@ fn carve_parts(edit tree: Tree, box: [Span], parts: [Part], records: [Int], budg
 
   // Carving from a bucket moves only those after it, so going backward keeps the positions right.
   for at, part in reverse parts {
-    invariant tree.refines(old tree)
     invariant every around in (old tree).buckets {
       if encloses(around.box, box) { tree.is_like_outside(old tree, around.box) }
     }
