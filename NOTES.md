@@ -1,7 +1,7 @@
 # Notes
 
 ## Open questions about the spec
-None.
+- May a growing part's own bucket be widened? Rule 19 excepts merges to fit the budget, and SPEC.md says that the most alike merge. Rows along a diagonal only end up where one insert would put them if they're merged with the bucket of those just before them, which may not be the most alike. For now they are, within the limits under Writes. Without that, about a third of drawn diagonals lost over 10% of their rows.
 
 ## Rules that must always hold
 1. Any two buckets nest or stay apart.
@@ -22,6 +22,8 @@ None.
 16. While the budget has room, a few true answers about an unchanging table, repeated in turn, all come to be predicted closely.
 17. A change that's taught a row at a time is shared about as it would be in one step.
 18. Refitting or repeating one answer doesn't keep draining records from outside its box.
+19. Inserts never move records from one key or range that has its own bucket to another, except by merging those buckets to fit the budget.
+20. A search or a delete that's far from some rows doesn't make later inserts take those rows from their place.
 
 ## Other rules that a user would notice
 - Feedback matches when its count equals the prediction, which is the estimate rounded to a whole number. There's no tolerance beyond that.
@@ -49,7 +51,10 @@ None.
 - While there's room, boxes apart from a write keep their predictions, give or take rounding, unless it deletes more than its box's whole-number prediction.
 - Where a delete's other records come from goes by the buckets as they stood before it, and not by any that it carves. A bucket whose box is the same as the delete's is around it.
 - Shares are rounded differently from one write or size to the next, so that records that are written one at a time are shared in proportion too. The same calls always give the same results.
-- With a full budget, a streak of inserts is checked every 4 rows. If over 3% have left the small box around them, they're inserted again by that box, so their places within it are lost. A batch that keeps its own buckets ends the streak, and so does a row that's far from rows that have found their place.
+- With a full budget, the latest rows are checked every 4 inserts. Those that were spread over one bucket are gathered into a new one inside it, by the small box around them, so their places within that box are lost. Up to 3% of them may wait, and they're spread again if they aren't worth a bucket.
+- Rows that are mixed with others are gathered only if the latest inserts are in one small part, or in no more than two buckets. Inserts at a key that has its own bucket don't count.
+- Rows are far from a box if taking them in would make it over 3 times as wide in some column.
+- One merge needn't be the most alike. Rows that weren't worth a bucket are merged with the one that was gathered last, if they aren't far from it, are at least 3% as many, and widen no column by more than 1.5 times the share that they add to its records. A bucket that an answer made is never merged in this way.
 - Refits, fit and contradictions use an answer's moved count. One that a write would move below 0 or above 2^53 is outdated instead, and one that's already outdated doesn't move.
 
 ### A known size

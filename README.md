@@ -84,10 +84,12 @@ To watch it learn a table, and see the two drawn side by side, run `stet run dem
   - **Only the step that carves a box out of a bucket takes from the rest of that bucket.** Later steps move the total.
 - **With a full budget, a box that crosses many buckets may stay mispredicted.** The counts can't say whether an empty band across every bucket was purged, or was always empty. So such an answer lowers the total once, by about what its box was thought to hold, and neither repeating it nor refitting it takes more. For a band that isn't empty, the refits can bring that to nearly twice as much. A repeat has to have just the same box. It's recognized while it's remembered, and after that if it was among the 128 that were predicted too high by the most.
 - **A write moves the total by exactly its count,** whatever the budget. Its records are shared within its box as an answer's are, where records are already thought to be, or evenly if none are. A delete of more than the total is refused with `:more_than_total`, so set or teach the size before you report deletes. An update is a delete and an insert.
-- **Rows that are inserted one after another in one small part end up about where one insert by a tight box would put them,** even with a full budget. A small part has up to a quarter of the domain and three quarters of the records, and reaches into up to 32 buckets. A full histogram can't keep every row's place, so there are limits:
+- **Rows that have a place keep it.** A row that's inserted inside a key or range with a bucket of its own counts for that key or range, however other rows are mixed in. Rows that have gained a bucket keep it, whatever is later inserted, deleted or searched far from them. Merging that bucket to fit the budget may still move its rows, and so may refitting the answers.
+- **Other rows that are inserted one after another in one small part end up about where one insert by a tight box would put them,** even with a full budget. A small part has up to a quarter of the domain, and reaches into up to 32 buckets. A full histogram can't keep every row's place, so there are limits:
   - **Scattered rows are each spread over the bucket that they fall in.** So are the rows of a part that has too few to be worth a bucket, and an earlier row just beside a part widens its box.
   - **Days with gaps between them can count as parts of their own.** Like separate batches, they can then push each other out of the budget.
-  - **Other calls can make the count start again.** A delete or a mispredicted answer does if it's near the rows, or if their part is in several buckets. So do a widening, a new size and a budget that merges buckets.
+  - **A part that keeps growing may share one bucket.** If its next rows are near that bucket, about as dense in each column, and not worth one of their own, the bucket is widened to take them in. So rows along a diagonal are spread over the box around it.
+  - **Other calls can make the count start again.** A delete or a mispredicted answer does if it's near the rows. So do a widening, a new size and a budget that merges buckets.
 - **A delete of more than its box's prediction empties the box, and takes the rest from nearby.** If the box is predicted as 0, as a single row's usually is, it makes no bucket. The rest comes from these, each used up before the next:
   1. The buckets whose own regions the box reaches into, in proportion to what they have left.
   2. The smallest bucket around the box: first its own records, and then those of all the buckets inside it, in proportion.
@@ -100,6 +102,7 @@ To watch it learn a table, and see the two drawn side by side, run `stet run dem
   - **A change that no answer shows is still made up elsewhere.** New rows that are only searched by a window that moves on each day contradict nothing, so they're taken from the old ones. Report them with `insert`.
   - **The total of a table that keeps showing changes can drift.** `set_size` prevents that.
   - **A shown change only outdates the answers that it contradicts.** So after a purge, an answer for the whole domain that's still remembered moves the purged records elsewhere. Report the purge with `delete`, or teach the domain its new count.
+- **If a table grows with nothing reported and the budget is full, a search that keeps finding nothing can be predicted far too high.** One status in the last 50 days was predicted as 2,388 rows, and had none. Reporting the inserts, by rows or by tight boxes, avoided that.
 - **Widening keeps what was learned.** The new part starts with no records, and boxes in the old domain keep their predictions. The total, any known size, the remembered answers, the recent error and any run stay as they are. Either end of any column may grow, and an open end goes as far as it can. A box that's empty, or already within the domain, changes nothing. One with the wrong number of spans is refused with `WrongDimensions`, and one that would make the domain too large with `:too_large`.
   - **The new part takes one bucket,** unless the first has no records of its own, and can just grow. If the budget is full, the two most alike of the old buckets merge to make room, so predictions near those two can move.
   - **Widen well ahead.** Widening before each row is less accurate, and lets an unknown total drift.
@@ -141,6 +144,7 @@ These hold for any domain, any number of columns and any series of calls.
 
 **Writes and the size**
 - A write that's accepted moves the total, and any known size, by exactly its count. One of 0 records changes nothing.
+- An insert's records count for each bucket that's around its box, and for none that's apart from it, counting the buckets inside each. Giving earlier rows a bucket of their own removes no bucket, and leaves each with as many records within it, whatever calls came before. Both are proved of those steps, and not of the merges after them.
 - If a bucket around a delete's box has enough records, counting the buckets inside it, every bucket outside it keeps its box and its count. That's proved of the delete up to where it merges buckets to fit the budget, and of the whole call if it leaves the budget with room. Beyond that, which buckets gain or lose a write's records is only tested.
 - A write is refused just when its box has the wrong number of spans, its count is negative, it has records but no point of the domain, or it would take the total below 0 or past 2^53.
 - A write moves the count of each remembered answer whose box contains its own, and outdates any other that it overlaps. An answer that's already outdated doesn't move, and one that would go below 0 or past 2^53 is outdated instead. A write leaves the counts behind the recent error, and any run, alone.
@@ -182,6 +186,7 @@ These hold for any domain, any number of columns and any series of calls.
 - In one column, a full histogram's total is compared with that of a copy that has room during a run, and with what it was before outside one. Records that nobody touches are checked to stay put while others change.
 - That true answers come to agree is tested on drawn tables, in tight and huge domains. While there's room, a change that's taught a row at a time is compared with one step, point by point on the grid, and so is a count that goes up and down.
 - How much a band that's repeated and refitted can take is tested on drawn bands. So is where rows that are inserted one at a time end up, against one insert of them all.
+- That whole inserts, with their merges, leave keys, ranges and earlier loads their rows is tested on drawn mixes of rows, and on drawn loads with far calls between them.
 - Accuracy with and without a known size, catching up when the records change, and how far the total drifts over long runs are tested on made-up tables.
 
-The claims are on the calls in histogram.stet, on `delete` in core/writing.stet, and in proved.stet. core/history.stet, core/points.stet, core/nesting.stet, core/regions.stet and core/tree.stet define their terms.
+The claims are on the calls in histogram.stet, on `insert` and `delete` in core/writing.stet, on `check` in core/streaks.stet, and in proved.stet. core/history.stet, core/points.stet, core/nesting.stet, core/regions.stet and core/tree.stet define their terms.
