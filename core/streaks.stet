@@ -17,7 +17,7 @@ const inserts_per_check = 4
 // This share of a part's rows may wait to be gathered.
 const tolerance = 0.03
 
-// Rows are scattered if the box around them has more than this share of the domain, or reaches into
+// Rows are scattered if the box around them has more than this share of the domain, or cuts through
 // more than this many buckets.
 const most_of_domain = 0.25
 const most_parts = 32
@@ -300,8 +300,26 @@ fn Streaks.gather_densest(edit self, edit tree: Tree, home: [Span], tails: [Tail
   for at, tail in reverse tails {
     rows = tail.rows
     if at > 0 and not rows.is_denser_than(tails[at - 1].rows) { continue }
-    if rows.is_due(tree) and @gather(edit tree, home, tail, rows.box, budget) { return }
+    box = @around_placed(rows.box)
+    if rows.is_due(box, tree) and @gather(edit tree, home, tail, box, budget) { return }
   }
+}
+
+// Widens a box to take in each nearby bucket that it crosses, if that just holds a streak. Carving
+// around those would cut a part into slivers, each with too few rows to be worth a bucket.
+fn Streaks.around_placed(self, box: [Span]) -> List<Span> {
+  proved require @have_columns(box.size)
+  claim result.size == box.size
+
+  var around = copy box
+  for streak in @streaks {
+    if not boxes.cross(streak.home, around) or is_far(streak.home, box) { continue }
+    if not is_wider(streak.home, streak.rows.box, contrast) {
+      around = boxes.hull(around, streak.home)
+    }
+  }
+
+  around
 }
 
 // Rows along a diagonal are never just beside the bucket of those before them, so no merge would
@@ -405,11 +423,11 @@ fn Rows.add(edit self, other: Rows) {
 }
 
 // Each part may take a merge, as each insert does, so tries are spaced out to keep their cost low.
-fn Rows.is_due(self, tree: Tree) -> Bool {
-  proved require @box.size == tree.domain().size
+fn Rows.is_due(self, box: [Span], tree: Tree) -> Bool {
+  proved require box.size == tree.domain().size
 
   if @count - @tried < tolerance * @count or @inserts < F64(inserts_per_check) { return false }
-  @inserts >= F64(inserts_per_check * tree.parts(@box).size)
+  @inserts >= F64(inserts_per_check * buckets_cut_by(box, tree))
 }
 
 // This goes by single columns. By volume, the end of a diagonal would be denser than all of it.
@@ -423,7 +441,14 @@ fn is_scattered(box: [Span], tree: Tree) -> Bool {
   require box.size == tree.domain().size
 
   boxes.volume_of(box).fraction_of(boxes.volume_of(tree.domain())) > most_of_domain
-    or tree.parts(box).size > most_parts
+    or buckets_cut_by(box, tree) > most_parts
+}
+
+// A bucket that's wholly in the box doesn't count, since it may just be an earlier row's.
+fn buckets_cut_by(box: [Span], tree: Tree) -> Size {
+  require box.size == tree.domain().size
+
+  tree.parts(box).count(part => not tree.is_whole(part))
 }
 
 fn is_far(box: [Span], from: [Span]) -> Bool {

@@ -220,3 +220,19 @@ test "a few rows just beside a load don't spread it out" {
 
   expect_within(histogram, line(5000, 5009), 3000, percent: 1)
 }
+
+// The first rows keep a bucket each, since those that they replace have almost no records.
+test "a part's rows end up in it, even if its first rows each took a bucket" {
+  set_time_limit(120s)
+  columns = each(2, 4, 8)
+  others = each(1, 10)
+  var histogram = Histogram.new(List.filled(columns, line(0, 9999)[0]), budget: 100, memory: 4)
+  for at in 0..100 {
+    histogram.learn(List.filled(columns, line(10 * at, 10 * at + 9)[0]), others * (1 + at % 2))
+  }
+
+  var rng = random.new(1)
+  rows = draw_rows(edit rng, List.filled(columns, 5000), :anywhere, count: 500)
+  insert_each(edit histogram, rows)
+  expect_within(histogram, box_around(rows), 500, percent: 10)
+}
