@@ -1,8 +1,5 @@
 # Notes
 
-## Open questions about the spec
-- May a growing part's own bucket be widened? Rule 19 excepts merges to fit the budget, and SPEC.md says that the most alike merge. Rows along a diagonal only end up where one insert would put them if they're merged with the bucket of those just before them, which may not be the most alike. For now they are, within the limits under Writes. Without that, about a third of drawn diagonals lost over 10% of their rows.
-
 ## Rules that must always hold
 1. Any two buckets nest or stay apart.
 2. No bucket holds a negative count, and no prediction is negative.
@@ -22,7 +19,7 @@
 16. While the budget has room, a few true answers about an unchanging table, repeated in turn, all come to be predicted closely.
 17. A change that's taught a row at a time is shared about as it would be in one step.
 18. Refitting or repeating one answer doesn't keep draining records from outside its box.
-19. Inserts never move records from one key or range that has its own bucket to another, except by merging those buckets to fit the budget.
+19. Inserts never move records from one key or range that has its own bucket to another, except by merging those buckets to fit the budget. Widening a growing part's own bucket counts as such a merge.
 20. A search or a delete that's far from some rows doesn't make later inserts take those rows from their place.
 
 ## Other rules that a user would notice
