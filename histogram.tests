@@ -300,6 +300,16 @@ test "a run has as many answers as the memory holds, counting the one that start
   expect histogram.total() == if repeats == 7 { 1061 } else { 1011 }
 }
 
+test "a run outlasts the size" {
+  (count, total) = each((211, 1050), (210, 1000))
+  var histogram = three_buckets(budget: 3)
+  histogram.set_size(1000)
+  histogram.learn(line(20, 29), count)
+  histogram.clear_size()
+  histogram.learn(line(0, 9), 150)
+  expect histogram.total() == total
+}
+
 test "feedback that's refused doesn't start a run" {
   var histogram = three_buckets(budget: 3)
   expect histogram.learn(line(20, 29), 1 << 53) fails CountError.too_many_records
@@ -475,6 +485,15 @@ test "a new answer is reconciled with earlier ones" {
   histogram.learn(line(0, 39), 550)
   expect histogram.predict(line(0, 39)).count == 550
   expect (histogram.predict(line(0, 59)).count - 600).abs() <= 15
+}
+
+test "the answer that's about to be forgotten is still refitted" {
+  var histogram = Histogram.new(line(0, 99), budget: 10, memory: 1)
+  histogram.learn(line(0, 59), 600)
+  histogram.learn(line(40, 99), 60)
+  expect histogram.predict(line(0, 59)) == Prediction { count: 600, support: 0.2 }
+  expect histogram.predict(line(40, 99)) == Prediction { count: 60, support: 1.0 }
+  expect histogram.total() == 600
 }
 
 test "where answers can't all be true, a newer one wins over an older" {

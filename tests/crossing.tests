@@ -73,3 +73,19 @@ test "however a band is repeated and refitted, the table only loses about what i
 
   expect histogram.predict(crossed).count >= least
 }
+
+test "only 128 forgotten answers are recognized when they're repeated" {
+  (others, total) = each((128, 392_000), (129, 384_160))
+  height = line(0, 999)
+  low_band = line(0, 999) + line(0, 19)
+  var histogram = Histogram.new(line(0, 9999) + height, budget: 3, memory: 1)
+  histogram.learn(line(0, 499) + height, 100_000)
+  histogram.learn(line(500, 999) + height, 300_000)
+  histogram.learn(line(5000, 5000) + height, 0)
+  histogram.learn(low_band, 0)
+  expect histogram.total() == 392_000
+
+  for at in 0..others { histogram.learn(line(500 + at, 519 + at) + height, 0) }
+  histogram.learn(low_band, 0)
+  expect histogram.total() == total
+}

@@ -1,6 +1,6 @@
 // Checks rows that are inserted one at a time into a full histogram.
 
-import histogram { Histogram, Span }
+import histogram { CountError, Histogram, Span }
 import random
 import ../demo/sample { Sample }
 import ./examples { expect_within, full, line }
@@ -124,11 +124,15 @@ test "rows that have found their place aren't spread out by later ones elsewhere
 fn full_and_uneven(others: Int) -> Histogram {
   var histogram = Histogram.new(line(0, 9999), budget: 11, memory: 1)
   histogram.learn(line(1000, 9999), others)
-  for at in 0..10 {
-    histogram.learn(line(100 * at, 100 * at + 99), 5000 + 1000 * at)
-  }
-
+  teach_ten_ranges(edit histogram)
   histogram
+}
+
+// Teaches 95,000 records in 0 to 999. `rest` has the spans of any other columns.
+fn teach_ten_ranges(edit histogram: Histogram, rest: [Span] = []) {
+  for at in 0..10 {
+    histogram.learn(line(100 * at, 100 * at + 99) + rest, 5000 + 1000 * at)
+  }
 }
 
 type Elsewhere = search | delete | same_size
@@ -235,4 +239,71 @@ test "a part's rows end up in it, even if its first rows each took a bucket" {
   rows = draw_rows(edit rng, List.filled(columns, 5000), :anywhere, count: 500)
   insert_each(edit histogram, rows)
   expect_within(histogram, box_around(rows), 500, percent: 10)
+}
+
+// Has a full budget and 104,000 records, with one at each point from 1,000 to 9,999.
+fn full_and_wide() -> Histogram {
+  var histogram = Histogram.new(line(0, 19_999), budget: 12, memory: 1)
+  histogram.learn(line(1000, 9999), 9000)
+  teach_ten_ranges(edit histogram)
+  expect histogram.buckets().size == 12 and histogram.total() == 104_000
+  histogram
+}
+
+// Inserts 400 rows at 5,000, makes a call, and inserts 400 more. Returns the prediction for 5,000.
+// 400 rows aren't worth a bucket, but 800 are.
+fn two_loads_around(call: fn(edit Histogram)) -> Int {
+  var histogram = full_and_wide()
+  for _ in 0..400 { histogram.insert(line(5000, 5000), 1) }
+  call(edit histogram)
+  for _ in 0..400 { histogram.insert(line(5000, 5000), 1) }
+  histogram.predict(line(5000, 5000)).count
+}
+
+test "a call that changes nothing doesn't restart the count of rows" {
+  key = line(5000, 5000)
+  expect two_loads_around(histogram => histogram.set_size(104_400)) == 801
+  expect two_loads_around(histogram => histogram.widen(line(5, 5))) == 801
+  expect two_loads_around(histogram => histogram.set_budget(12)) == 801
+  expect two_loads_around(histogram => {
+    expect histogram.learn(key, -1) fails CountError.negative
+  }) == 801
+
+  expect two_loads_around(histogram => histogram.delete(key, 0)) == 801
+  expect two_loads_around(histogram => histogram.learn(key, 1)) == 801
+}
+
+test "a new size, a widening and a budget that merges restart the count of rows" {
+  expect two_loads_around(histogram => histogram.set_size(104_401)) == 1
+  expect two_loads_around(histogram => histogram.widen(line(20_000, 20_000))) == 1
+  expect two_loads_around(histogram => histogram.set_budget(11)) == 1
+}
+
+test "rows are only gathered if they're within a quarter of the domain" {
+  (width, predicted) = each((4800, 10_800), (5400, 9000))
+  var histogram = full_and_wide()
+  for row in 0..6000 {
+    histogram.insert(box_around([[1000 + 137 * row % width]]), 1)
+  }
+
+  expect histogram.predict(line(1000, 999 + width)).count == predicted
+  expect histogram.total() == 110_000
+}
+
+test "a bucket of gathered rows is widened for the next ones, and an answer's isn't" {
+  (is_taught, in_large, in_small) = each((false, 1200, 533), (true, 800, 800))
+  small = line(5000, 5079) + line(5000, 5079)
+  large = line(5000, 5119) + line(5000, 5119)
+  var histogram = Histogram.new(line(0, 9999) + line(0, 9999), budget: 11, memory: 1)
+  teach_ten_ranges(edit histogram, rest: line(0, 9999))
+  if is_taught { histogram.learn(small, 800) }
+
+  first = if is_taught { 5080 } else { 5000 }
+  for x in first..=5119 {
+    for _ in 0..10 { histogram.insert(box_around([[x, x]]), 1) }
+  }
+
+  expect histogram.predict(large).count == in_large
+  expect histogram.predict(small).count == in_small
+  expect histogram.total() == 96_200
 }
