@@ -382,6 +382,7 @@ spec fn Histogram.has_written(self, before: Histogram, box: [Span], change: Int)
     }
 }
 
+// Makes a whole insert, or a whole delete if `change` is negative.
 fn Histogram.write(edit self, box: [Span], change: Int) {
   proved require @tree.is_within_domain(box) and 0 <= @tree.exact_total() + change <= max_records
 
@@ -390,7 +391,13 @@ fn Histogram.write(edit self, box: [Span], change: Int) {
     merging.shrink_to(edit @tree, @budget)
     @streaks.interrupt(box)
   } else {
-    @streaks.insert(edit @tree, box, change, @budget, @rounding)
+    writing.insert(edit @tree, box, change, @budget, @rounding)
+    is_check_due = @streaks.note_insert(@tree, box, change, @budget)
+    merging.shrink_to(edit @tree, @budget)
+    if is_check_due {
+      @streaks.gather_due(edit @tree, @budget)
+      merging.shrink_to(edit @tree, @budget)
+    }
   }
 
   @rounding = @rounding.next()

@@ -5,10 +5,8 @@
 // remembers which buckets have the latest rows, and every so often gathers those of one bucket into
 // a new one inside it. If they aren't worth that yet, the next merge spreads them again.
 
-import ./apportion { Rounding }
 import ./boxes { Span }
-import ./merging
-import ./tree { Bucket, Tree, max_records }
+import ./tree { Bucket, Tree }
 import ./writing
 
 // A check may carve and merge buckets, so there's only one for every few inserts.
@@ -85,21 +83,11 @@ pub fn Streaks.interrupt(edit self, box: [Span]) {
   @streaks.retain(streak => boxes.are_apart(streak.rows.box, box) and is_far(box, streak.rows.box))
 }
 
-// Inserts some rows, and merges buckets to fit the budget.
-pub fn Streaks.insert(
-  edit self,
-  edit tree: Tree,
-  box: [Span],
-  count: Int,
-  budget: Int,
-  rounding: Rounding,
-) {
-  proved require tree.is_within_domain(box) and 0 <= count <= max_records - tree.exact_total()
-  proved require budget >= 1 and @have_columns(box.size)
-  claim tree.exact_total() == (old tree).exact_total() + count and tree.buckets.size <= budget
-  claim tree.domain() == (old tree).domain() and @have_columns(box.size)
-
-  writing.insert(edit tree, box, count, budget, rounding)
+// Takes note of an insert, before any bucket is merged to make room for it. Returns true if it's
+// time for a check.
+pub fn Streaks.note_insert(edit self, tree: Tree, box: [Span], count: Int, budget: Int) -> Bool {
+  proved require box.size == tree.domain().size and @have_columns(box.size)
+  claim @have_columns(box.size)
 
   // Only a merge can spread rows, so there's nothing to start or check without one. But if their
   // bucket has a streak, a later merge would spread them along with it.
@@ -108,19 +96,23 @@ pub fn Streaks.insert(
       streak.rows.add(Rows { box, count: F64(count), inserts: 1.0 })
     }
 
-    return
+    return false
   }
 
   @start(tree, box, count)
-  merging.shrink_to(edit tree, budget)
   @inserts = (@inserts + 1) % inserts_per_check
-  if @inserts == 0 {
-    for outgrown in @check(edit tree, budget) {
-      index = tree.smallest_around(outgrown)
-      if index > 0 { tree.fold(index) }  // It's never the first, but that isn't proved.
-    }
+  @inserts == 0
+}
 
-    merging.shrink_to(edit tree, budget)
+// Gathers any rows that are due. This may go over the budget.
+pub fn Streaks.gather_due(edit self, edit tree: Tree, budget: Int) {
+  proved require @have_columns(tree.domain().size)
+  claim tree.exact_total() == (old tree).exact_total() and tree.domain() == (old tree).domain()
+  claim @have_columns(tree.domain().size)
+
+  for outgrown in @check(edit tree, budget) {
+    index = tree.smallest_around(outgrown)
+    if index > 0 { tree.fold(index) }  // It's never the first, but that isn't proved.
   }
 }
 
