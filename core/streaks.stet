@@ -6,40 +6,18 @@
 // a new one inside it. If they aren't worth that yet, the next merge spreads them again.
 
 import ./boxes { Span }
+import ./rows { Rows, inserts_per_check, is_far, is_scattered }
 import ./tree { Bucket, Tree }
 import ./writing
 
-// A check may carve and merge buckets, so there's only one for every few inserts.
-const inserts_per_check = 4
-
-// This share of a part's rows may wait to be gathered.
-const tolerance = 0.03
-
-// Rows are scattered if the box around them has more than this share of the domain, or cuts through
-// more than this many buckets.
-const most_of_domain = 0.25
-const most_parts = 32
+// An insert that reaches into more buckets than this starts no streaks.
+const most_streaks_per_insert = 32
 
 // A check looks at every streak, so only this many of the latest are kept.
-const most_streaks = 8 * most_parts
+const most_streaks = 256
 
-// Some rows are narrower or denser than others if they're so by more than this factor, in some
-// column.
-const contrast = 1.5
-
-// A box is far from another if taking it in would widen some column by more than this factor.
-const far_factor = 3.0
-
-// Some inserted rows. An insert that reaches into several buckets gives each a share, so the counts
-// needn't be whole.
-type Rows {
-  // The smallest box around them.
-  box: List<Span>,
-  count: F64,
-  // How many of them have been gathered before, and how many inserts the others came in.
-  tried: F64 = 0.0,
-  inserts: F64 = 0.0,
-}
+// Rows in this many buckets may be a busy range and a new area, however far apart they are.
+const most_homes_far_apart = 2
 
 // Rows that came to one bucket, one after another. No row is in two streaks.
 type Streak {
@@ -122,7 +100,7 @@ fn Streaks.start(edit self, tree: Tree, box: [Span], count: Int) {
   claim @have_columns(box.size)
 
   parts = tree.parts(box)
-  if parts.size > most_parts { return }
+  if parts.size > most_streaks_per_insert { return }
 
   held = tree.estimate(parts)
   for part in parts {
@@ -157,8 +135,7 @@ fn Streaks.check(edit self, edit tree: Tree, budget: Int) -> List<List<Span>> {
     around = boxes.hull(around else streak.rows.box, streak.rows.box)
   }
 
-  // Two buckets may be a busy range and a new part, however far apart they are.
-  if homes.size > 2 and around is some(box) and is_scattered(box, tree) {
+  if homes.size > most_homes_far_apart and around is some(box) and is_scattered(box, tree) {
     @streaks.retain(streak => streak.is_checked)
     return []
   }
@@ -254,7 +231,7 @@ fn Streaks.simplify(edit self, home: [Span], tree: Tree) {
   tails = @tails(home)
   var outer: Size? = none
   for at, tail in tails {
-    if outer is some(start) and not is_wider(tails[start].rows.box, tail.rows.box, contrast) {
+    if outer is some(start) and not tail.rows.is_narrower_than(tails[start].rows) {
       @streaks.edit_two(tails[at - 1].first, tail.first, (earlier, later) => {
         later.take_over(edit earlier)
       })
@@ -306,9 +283,7 @@ fn Streaks.around_placed(self, box: [Span]) -> List<Span> {
   var around = copy box
   for streak in @streaks {
     if not boxes.cross(streak.home, around) or is_far(streak.home, box) { continue }
-    if not is_wider(streak.home, streak.rows.box, contrast) {
-      around = boxes.hull(around, streak.home)
-    }
+    if streak.rows.fills(streak.home) { around = boxes.hull(around, streak.home) }
   }
 
   around
@@ -337,13 +312,9 @@ fn Streaks.extend_gathered(
   if index == 0 or tree.buckets[index].box != gathered { return none }
   if tree.buckets[tree.parent_of(index)].box != home { return none }
 
-  held = F64(tree.buckets[index].count)
   for tail in tails {
-    if tail.rows.tried < tolerance * held or is_far(tail.rows.box, gathered) { continue }
-
-    // In each column, they have to be about as dense as the bucket's own.
+    if not tail.rows.carries_on_from(tree.buckets[index]) { continue }
     box = boxes.hull(gathered, tail.rows.box)
-    if is_wider(box, gathered, 1.0 + contrast * tail.rows.count / held) { continue }
     if tree.find_crossing(box) is none and @gather(edit tree, home, tail, box, budget) {
       return gathered
     }
@@ -379,7 +350,7 @@ fn Streaks.gather(
   last_hole = part.index + (tree.buckets.size - size)
   for streak in take @streaks.split_off(tail.first) {
     if streak.home == home {
-      @streaks.append(streak.rows.divide(tree, part.index, last_hole))
+      @streaks.append(divide(streak.rows, tree, part.index, last_hole))
     } else {
       @streaks.push(streak)
     }
@@ -389,70 +360,17 @@ fn Streaks.gather(
 }
 
 // Divides rows that were just gathered among the bucket at `parent` and its new holes, by volume.
-fn Rows.divide(self, tree: Tree, parent: Size, last_hole: Int) -> List<Streak> {
-  proved require @box.size == tree.domain().size and parent < tree.buckets.size
-  claim every streak in result { streak.has_columns(@box.size) }
+fn divide(gathered: Rows, tree: Tree, parent: Size, last_hole: Int) -> List<Streak> {
+  proved require gathered.box.size == tree.domain().size and parent < tree.buckets.size
+  claim every streak in result { streak.has_columns(gathered.box.size) }
 
-  parts = tree.parts(@box).filter(part => parent <= part.index <= last_hole)
+  parts = tree.parts(gathered.box).filter(part => parent <= part.index <= last_hole)
   volume = parts.sum(part => part.volume.to_float())
   parts.map(part => {
     home = tree.buckets[part.index].box
-    count = @count * (part.volume.to_float() / volume)
-    rows = Rows { box: boxes.intersection(home, @box), count, tried: count }
+    count = gathered.count * (part.volume.to_float() / volume)
+    rows = Rows { box: boxes.intersection(home, gathered.box), count, tried: count }
     if part.index == parent { return Streak { rows, home, is_checked: true } }
     Streak { rows, home, source: tree.buckets[parent].box, is_gathered: true, is_checked: true }
   })
-}
-
-fn Rows.add(edit self, other: Rows) {
-  require other.box.size == @box.size
-  claim @box.size == old @box.size
-
-  if not boxes.contains(@box, other.box) { @box = boxes.hull(@box, other.box) }
-  @count += other.count
-  @tried += other.tried
-  @inserts += other.inserts
-}
-
-// Each part may take a merge, as each insert does, so tries are spaced out to keep their cost low.
-fn Rows.is_due(self, box: [Span], tree: Tree) -> Bool {
-  proved require box.size == tree.domain().size
-
-  if @count - @tried < tolerance * @count or @inserts < F64(inserts_per_check) { return false }
-  @inserts >= F64(inserts_per_check * buckets_cut_by(box, tree))
-}
-
-// This goes by single columns. By volume, the end of a diagonal would be denser than all of it.
-fn Rows.is_denser_than(self, outer: Rows) -> Bool {
-  require outer.box.size == @box.size
-
-  is_wider(outer.box, @box, contrast * outer.count / @count)
-}
-
-fn is_scattered(box: [Span], tree: Tree) -> Bool {
-  require box.size == tree.domain().size
-
-  boxes.volume_of(box).fraction_of(boxes.volume_of(tree.domain())) > most_of_domain
-    or buckets_cut_by(box, tree) > most_parts
-}
-
-// A bucket that's wholly in the box doesn't count, since it may just be an earlier row's.
-fn buckets_cut_by(box: [Span], tree: Tree) -> Size {
-  require box.size == tree.domain().size
-
-  tree.parts(box).count(part => not tree.is_whole(part))
-}
-
-fn is_far(box: [Span], from: [Span]) -> Bool {
-  require box.size == from.size
-
-  any axis in 0..box.size {
-    boxes.covering_span(box[axis], from[axis]).float_width() > far_factor * from[axis].float_width()
-  }
-}
-
-fn is_wider(box: [Span], than: [Span], times: F64) -> Bool {
-  require box.size == than.size
-
-  any axis in 0..box.size { box[axis].float_width() > times * than[axis].float_width() }
 }
