@@ -9,6 +9,7 @@ must terminate
 
 import ./core/apportion { Rounding }
 import ./core/boxes
+import ./core/gathering
 import ./core/history { Answer, History }
 import ./core/learning
 import ./core/merging
@@ -395,7 +396,7 @@ fn Histogram.write(edit self, box: [Span], change: Int) {
     is_check_due = @streaks.note_insert(@tree, box, change, @budget)
     merging.shrink_to(edit @tree, @budget)
     if is_check_due {
-      @streaks.gather_due(edit @tree, @budget)
+      gathering.check(edit @tree, edit @streaks, @budget)
       merging.shrink_to(edit @tree, @budget)
     }
   }

@@ -1,14 +1,9 @@
-// Finds a place for rows that are inserted one after another, and leaves alone those that have one.
-//
-// With a full budget, a single row is nearly always the cheapest thing to merge, so it's spread
-// over the bucket that it fell in. But many rows in one small part are worth a bucket. So this
-// remembers which buckets have the latest rows, and every so often gathers those of one bucket into
-// a new one inside it. If they aren't worth that yet, the next merge spreads them again.
+// Remembers which buckets have the latest inserted rows, and follows those buckets through merges.
+// It never changes a bucket. gathering.stet uses it to give the rows a bucket of their own.
 
 import ./boxes { Span }
 import ./rows { Rows, inserts_per_check, is_far, is_scattered }
 import ./tree { Bucket, Tree }
-import ./writing
 
 // An insert that reaches into more buckets than this starts no streaks.
 const most_streaks_per_insert = 32
@@ -82,18 +77,6 @@ pub fn Streaks.note_insert(edit self, tree: Tree, box: [Span], count: Int, budge
   @inserts == 0
 }
 
-// Gathers any rows that are due. This may go over the budget.
-pub fn Streaks.gather_due(edit self, edit tree: Tree, budget: Int) {
-  proved require @have_columns(tree.domain().size)
-  claim tree.exact_total() == (old tree).exact_total() and tree.domain() == (old tree).domain()
-  claim @have_columns(tree.domain().size)
-
-  for outgrown in @check(edit tree, budget) {
-    index = tree.smallest_around(outgrown)
-    if index > 0 { tree.fold(index) }  // It's never the first, but that isn't proved.
-  }
-}
-
 // Starts a streak in each bucket that an insert reached into, before any of them is merged.
 fn Streaks.start(edit self, tree: Tree, box: [Span], count: Int) {
   proved require box.size == tree.domain().size and @have_columns(box.size)
@@ -114,15 +97,11 @@ fn Streaks.start(edit self, tree: Tree, box: [Span], count: Int) {
   if @streaks.size > most_streaks { @streaks.remove_range(0, @streaks.size - most_streaks) }
 }
 
-// Checks each bucket that has unchecked streaks, unless those are scattered. This only carves,
-// and may go over the budget. Returns the boxes of any buckets that are to merge with their
-// parents.
-fn Streaks.check(edit self, edit tree: Tree, budget: Int) -> List<List<Span>> {
+// Returns the home of each unchecked streak. If those streaks are scattered, it ends them instead.
+pub fn Streaks.homes_to_check(edit self, tree: Tree) -> List<List<Span>> {
   proved require @have_columns(tree.domain().size)
-  claim tree.exact_total() == (old tree).exact_total() and tree.domain() == (old tree).domain()
-  claim tree.refines(old tree)
   claim @have_columns(tree.domain().size)
-  claim every box in result { box.size == tree.domain().size }
+  claim every home in result { home.size == tree.domain().size }
 
   var homes = List<List<Span>>(), around: List<Span>? = none
   for edit streak in @streaks {
@@ -140,12 +119,7 @@ fn Streaks.check(edit self, edit tree: Tree, budget: Int) -> List<List<Span>> {
     return []
   }
 
-  var outgrown = List<List<Span>>()
-  for home in homes {
-    if @check_bucket(edit tree, home, budget) is some(box) { outgrown.push(box) }
-  }
-
-  outgrown
+  homes
 }
 
 fn Streak.follow_merges(edit self, tree: Tree) {
@@ -170,40 +144,33 @@ fn Streak.follow_merges(edit self, tree: Tree) {
 
 fn density(bucket: Bucket) -> F64 { F64(bucket.count) / bucket.own_volume.to_float() }
 
-// Gathers some of one bucket's rows, if any are due. Returns what `extend_gathered` does.
-fn Streaks.check_bucket(edit self, edit tree: Tree, home: [Span], budget: Int) -> List<Span>? {
-  proved require home.size == tree.domain().size and @have_columns(home.size)
-  claim tree.exact_total() == (old tree).exact_total() and tree.domain() == (old tree).domain()
-  claim tree.refines(old tree)
-  claim @have_columns(home.size) and if result is some(box) { box.size == home.size }
-
+pub fn Streaks.has_enough_unchecked(self, home: [Span]) -> Bool {
   // The latest row may have kept a bucket of its own, for now.
-  unchecked = @streaks.count(streak => not streak.is_checked and streak.home == home)
-  if unchecked < inserts_per_check - 1 { return none }
+  @streaks.count(streak => not streak.is_checked and streak.home == home) >= inserts_per_check - 1
+}
+
+// Marks each of a bucket's streaks as checked, including those that a merge has brought to it.
+pub fn Streaks.mark_checked(edit self, home: [Span], tree: Tree) {
+  proved require home.size == tree.domain().size and @have_columns(home.size)
+  claim @have_columns(home.size)
 
   for edit streak in @streaks {
     if not boxes.contains(home, streak.home) { continue }
     if streak.home != home { streak.follow_merges(tree) }
     if streak.home == home { streak.is_checked = true }
   }
-
-  @simplify(home, tree)
-  tails = @tails(home)
-  outgrown = @extend_gathered(edit tree, home, tails, budget)
-  if outgrown is none { @gather_densest(edit tree, home, tails, budget) }
-  outgrown
 }
 
-// Nothing says when the rows in a part began. So each of a bucket's streaks starts a tail, which
+// Nothing says when the rows in an area began. So each of a bucket's streaks starts a tail, which
 // has its rows and those of all that bucket's later streaks.
-type Tail { first: Size, rows: Rows }
+pub data Tail { first: Size, rows: Rows }
 
-spec fn Streaks.has_tail(self, tail: Tail, columns: Int) -> Bool {
+pub spec fn Streaks.has_tail(self, tail: Tail, columns: Int) -> Bool {
   tail.first < @streaks.size and tail.rows.box.size == columns
 }
 
 // The longest is first.
-fn Streaks.tails(self, home: [Span]) -> List<Tail> {
+pub fn Streaks.tails(self, home: [Span]) -> List<Tail> {
   proved require @have_columns(home.size)
   claim every tail in result { @has_tail(tail, home.size) }
   claim every at in 1..result.size { result[at - 1].first < result[at].first }
@@ -224,7 +191,7 @@ fn Streaks.tails(self, home: [Span]) -> List<Tail> {
 
 // Ends each of a bucket's streaks whose tail is scattered. Each of the others is joined to the
 // next, unless that starts a narrower tail.
-fn Streaks.simplify(edit self, home: [Span], tree: Tree) {
+pub fn Streaks.simplify(edit self, home: [Span], tree: Tree) {
   proved require @have_columns(home.size) and tree.domain().size == home.size
   claim @have_columns(home.size)
 
@@ -258,25 +225,9 @@ fn Streak.take_over(edit self, edit earlier: Streak) {
   }
 }
 
-// Gathers the shortest tail that's due and in a part of its own, or else the longest if it's due.
-fn Streaks.gather_densest(edit self, edit tree: Tree, home: [Span], tails: [Tail], budget: Int) {
-  proved require home.size == tree.domain().size and @have_columns(home.size)
-  proved require every tail in tails { @has_tail(tail, home.size) }
-  claim tree.exact_total() == (old tree).exact_total() and tree.domain() == (old tree).domain()
-  claim tree.refines(old tree)
-  claim @have_columns(home.size)
-
-  for at, tail in reverse tails {
-    rows = tail.rows
-    if at > 0 and not rows.is_denser_than(tails[at - 1].rows) { continue }
-    box = @around_placed(rows.box)
-    if rows.is_due(box, tree) and @gather(edit tree, home, tail, box, budget) { return }
-  }
-}
-
 // Widens a box to take in each nearby bucket that it crosses, if that just holds a streak. Carving
-// around those would cut a part into slivers, each with too few rows to be worth a bucket.
-fn Streaks.around_placed(self, box: [Span]) -> List<Span> {
+// around those would cut an area into slivers, each with too few rows to be worth a bucket.
+pub fn Streaks.around_placed(self, box: [Span]) -> List<Span> {
   proved require @have_columns(box.size)
   claim result.size == box.size
 
@@ -289,74 +240,39 @@ fn Streaks.around_placed(self, box: [Span]) -> List<Span> {
   around
 }
 
-// Rows along a diagonal are never just beside the bucket of those before them, so no merge would
-// join them to it. If they carry on from the bucket that was gathered last, and weren't worth their
-// own, this gathers them in a box around that bucket, and returns its box so that the two can
-// merge.
-fn Streaks.extend_gathered(
-  edit self,
-  edit tree: Tree,
-  home: [Span],
-  tails: [Tail],
-  budget: Int,
-) -> List<Span>? {
-  proved require home.size == tree.domain().size and @have_columns(home.size)
-  proved require every tail in tails { @has_tail(tail, home.size) }
-  claim tree.exact_total() == (old tree).exact_total() and tree.domain() == (old tree).domain()
-  claim tree.refines(old tree)
-  claim @have_columns(home.size) and if result is some(box) { box.size == home.size }
-  claim result is not none or identical(self, old self)
-
-  gathered = try @streaks.last_where(streak => streak.is_gathered)?.home
-  index = tree.smallest_around(gathered)
-  if index == 0 or tree.buckets[index].box != gathered { return none }
-  if tree.buckets[tree.parent_of(index)].box != home { return none }
-
-  for tail in tails {
-    if not tail.rows.carries_on_from(tree.buckets[index]) { continue }
-    box = boxes.hull(gathered, tail.rows.box)
-    if tree.find_crossing(box) is none and @gather(edit tree, home, tail, box, budget) {
-      return gathered
+// Returns the box of the bucket that was gathered last, unless it's known to have been merged.
+pub fn Streaks.last_gathered_home(self) -> [Span]? {
+  claim if result is some(home) {
+    every columns: Int {
+      if @have_columns(columns) { home.size == columns }
     }
   }
 
-  none
+  streak = try @streaks.last_where(streak => streak.is_gathered)
+  streak.home[..]
 }
 
-// Carves `box` out of a tail's bucket, with the tail's rows. Returns false if it has all of that
-// bucket's own region, or none.
-fn Streaks.gather(
+// Takes note that a tail's rows were gathered, from the bucket at `parent` into those after it, up
+// to `last_hole`.
+pub fn Streaks.note_gathered(
   edit self,
-  edit tree: Tree,
   home: [Span],
   tail: Tail,
-  box: [Span],
-  budget: Int,
-) -> Bool {
-  proved require box.size == home.size == tree.domain().size and @have_columns(home.size)
-  proved require @has_tail(tail, home.size)
-  claim tree.exact_total() == (old tree).exact_total() and tree.domain() == (old tree).domain()
-  claim tree.refines(old tree)
+  tree: Tree,
+  parent: Size,
+  last_hole: Int,
+) {
+  proved require home.size == tree.domain().size and @have_columns(home.size)
+  proved require @has_tail(tail, home.size) and parent < tree.buckets.size
   claim @have_columns(home.size)
-  claim result or identical(self, old self)
 
-  part = tree.parts(box).first_where(part => tree.buckets[part.index].box == home) else return false
-  if tree.is_whole(part) { return false }
-
-  size = tree.buckets.size
-  writing.gather(edit tree, box, part, tail.rows.count, budget)
-
-  // The new buckets come right after the one that they're carved from.
-  last_hole = part.index + (tree.buckets.size - size)
   for streak in take @streaks.split_off(tail.first) {
     if streak.home == home {
-      @streaks.append(divide(streak.rows, tree, part.index, last_hole))
+      @streaks.append(divide(streak.rows, tree, parent, last_hole))
     } else {
       @streaks.push(streak)
     }
   }
-
-  true
 }
 
 // Divides rows that were just gathered among the bucket at `parent` and its new holes, by volume.
