@@ -14,15 +14,17 @@ const most_streaks = 256
 // Rows in this many buckets may be a busy range and a new area, however far apart they are.
 const most_homes_far_apart = 2
 
-// Rows that came to one bucket, one after another. No row is in two streaks.
+// Rows that came to one bucket, one after another. That bucket is their home, and no row is in two
+// streaks.
 type Streak {
   rows: Rows,
-  // That bucket's box. If it has since been merged, they're in the smallest bucket around this.
+  // The home's box. If it has since been merged, they're in the smallest bucket around this.
   home: List<Span>,
-  // The box of that bucket's parent, until the bucket is first merged.
+  // The box of the home's parent, until the home is first merged.
   source: List<Span>? = none,
-  // Whether that bucket was carved to gather these rows.
+  // Whether the home was carved to gather these rows.
   is_gathered: Bool = false,
+  // Whether a check has looked at these rows.
   is_checked: Bool = false,
 }
 
@@ -162,7 +164,7 @@ pub fn Streaks.mark_checked(edit self, home: [Span], tree: Tree) {
 }
 
 // Nothing says when the rows in an area began. So each of a bucket's streaks starts a tail, which
-// has its rows and those of all that bucket's later streaks.
+// has its rows and those of all that bucket's later streaks. `first` is that streak's position.
 pub data Tail { first: Size, rows: Rows }
 
 pub spec fn Streaks.has_tail(self, tail: Tail, columns: Int) -> Bool {
@@ -196,29 +198,30 @@ pub fn Streaks.simplify(edit self, home: [Span], tree: Tree) {
   claim @have_columns(home.size)
 
   tails = @tails(home)
-  var outer: Size? = none
-  for at, tail in tails {
-    if outer is some(start) and not tail.rows.is_narrower_than(tails[start].rows) {
-      @streaks.edit_two(tails[at - 1].first, tail.first, (earlier, later) => {
-        later.take_over(edit earlier)
-      })
-    } else if outer is none and is_scattered(tail.rows.box, tree) {
-      @streaks[tail.first].rows.count = 0.0
-    } else {
+  var outer = tails.find_where(tail => not is_scattered(tail.rows.box, tree)) else tails.size
+  var ended = tails[..outer].map(tail => tail.first)
+  for at in outer + 1..tails.size {
+    if tails[at].rows.is_narrower_than(tails[outer].rows) {
       outer = at
+    } else {
+      earlier = tails[at - 1].first
+      @streaks.edit_two(earlier, tails[at].first, (from, to) => to.take_in(from))
+      ended.push(earlier)
     }
   }
 
-  @streaks.retain(streak => streak.rows.count > 0.0)
+  // A streak has no rows if its home got none of an insert, or a merge has put them all in place.
+  for at in reverse 0..@streaks.size {
+    has_rows = @streaks[at].rows.count > 0.0
+    if ended.has(at) or not has_rows { _ = @streaks.remove(at) }
+  }
 }
 
-// This leaves `earlier` with no rows.
-fn Streak.take_over(edit self, edit earlier: Streak) {
+fn Streak.take_in(edit self, earlier: Streak) {
   proved require @has_columns(@home.size) and earlier.has_columns(@home.size)
-  claim @has_columns(old @home.size) and earlier.has_columns(old @home.size)
+  claim @has_columns(old @home.size)
 
   @rows.add(earlier.rows)
-  earlier.rows.count = 0.0
   if earlier.is_gathered {
     @is_gathered = true
     @source = earlier.source
