@@ -11,13 +11,15 @@ import ./core/apportion { Rounding }
 import ./core/boxes
 import ./core/gathering
 import ./core/history { Answer, History }
-import ./core/learning
 import ./core/merging
 import ./core/nesting
 import ./core/points { encloses, has_points }
+import ./core/refitting
 import ./core/regions
+import ./core/restoring
 import ./core/sizing
 import ./core/streaks { Streaks }
+import ./core/teaching
 import ./core/tree { Tree }
 import ./core/widening
 import ./core/writing
@@ -191,7 +193,7 @@ pub fn Histogram.learn(edit self, box: [Span], count: Int) fails WrongDimensions
   }
 
   // During a run, no other bucket makes up a gain or loss just because the budget is full.
-  claim if shows_change or old @run_left > 0 { learning.restore_total never called }
+  claim if shows_change or old @run_left > 0 { restoring.restore_total never called }
 
   // Feedback that could be true is only refused if the total would be too large, and that takes
   // counts that come near the limit.
@@ -424,7 +426,7 @@ fn Histogram.corrected_tree(self, answer: Answer, is_in_run: Bool) -> Tree fails
 
   var next = copy @tree
   repeated = @history.repeated_error(answer)
-  learning.teach(edit next, answer.box, answer.count, @budget, repeated)
+  teaching.teach(edit next, answer.box, answer.count, @budget, repeated)
 
   // If there's no room to carve all of a box, refitting it makes the carved pieces make up for the
   // others. Once those are merged back, each repeat would have moved the total after all.
@@ -437,9 +439,9 @@ fn Histogram.corrected_tree(self, answer: Answer, is_in_run: Bool) -> Tree fails
   if @size is some(size) {
     sizing.reconcile(edit next, answers, size, except)
   } else {
-    learning.reconcile(edit next, answers, except) catch _ { fail :too_many_records }
+    refitting.reconcile(edit next, answers, except) catch _ { fail :too_many_records }
     if next.buckets.size >= @budget and not is_in_run {
-      learning.restore_total(edit next, @tree.total(), answer.box, answers)
+      restoring.restore_total(edit next, @tree.total(), answer.box, answers)
     }
   }
 

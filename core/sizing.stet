@@ -3,8 +3,9 @@
 import ./apportion { Rounding, apportion, portion_of, scale }
 import ./boxes { Span }
 import ./history { Answer }
-import ./learning
 import ./nesting
+import ./refitting
+import ./sharing
 import ./tree { Tree, max_records }
 
 // Says whether each bucket is less than 1 from its share of the new total, if it had a share.
@@ -36,8 +37,8 @@ pub fn resize(edit tree: Tree, size: Int, rounding: Rounding) {
   }
 }
 
-// Refits the buckets as `learning.reconcile` does, but ends each pass by bringing the total back to
-// `size`. That leaves the last answer's box alone if it can, so that answer still has the last
+// Refits the buckets as `refitting.reconcile` does, but ends each pass by bringing the total back
+// to `size`. That leaves the last answer's box alone if it can, so that answer still has the last
 // word.
 pub fn reconcile(edit tree: Tree, answers: [Answer], size: Int, except: [Span]?) {
   require answers.size >= 1
@@ -46,12 +47,12 @@ pub fn reconcile(edit tree: Tree, answers: [Answer], size: Int, except: [Span]?)
   claim tree.exact_total() == size and tree.domain() == (old tree).domain()
 
   sources = [unsearched_nearby(tree, answers), shares_outside(tree, answers.last_items(1))]
-  for _ in 0..max(1, learning.refits_to_settle / answers.size) {
+  for _ in 0..max(1, refitting.refits_to_settle / answers.size) {
     var has_changed = false
     for answer in answers {
       if except is some(box) and box == answer.box { continue }
       if tree.total() > max_records { make_up(edit tree, size, sources) }
-      if learning.refit(edit tree, answer.box, answer.count) { has_changed = true }
+      if refitting.refit(edit tree, answer.box, answer.count) { has_changed = true }
     }
 
     if not has_changed and tree.total() == size { return }
@@ -122,10 +123,10 @@ fn make_up_from(edit tree: Tree, size: Int, shares: [F64]) {
 
   if indexes.is_empty() { return }
 
-  // As in `learning.weights`, one record's weight is spread evenly, so that empty buckets can fill.
+  // As in `sharing.weights`, one record's weight is spread evenly, so that empty buckets can fill.
   weights = indexes.map(index => {
     shares[index] * (tree.unrounded(index) + tree.buckets[index].own_volume.to_float() / volume)
   })
 
-  learning.spread(edit tree, indexes, weights, max(size - tree.total(), -offered))
+  sharing.spread(edit tree, indexes, weights, max(size - tree.total(), -offered))
 }

@@ -203,7 +203,7 @@ pub fn Tree.predict(self, box: [Span]) -> Size {
   proved require box.size == @domain().size
 
   // Each part is proved to be no more than its region, so an estimate is between 0 and the total.
-  // The prover can't follow that through floats, so learning.tests checks it before this clamp.
+  // The prover can't follow that through floats, so refitting.tests checks it before this clamp.
   @estimate(@parts(box)).round().to_int_clamped(0, max_records)
 }
 

@@ -2,10 +2,12 @@
 
 import ./apportion { Rounding, apportion, combine, portion_of, take_from, take_in_turn }
 import ./boxes { Span }
-import ./learning
+import ./carving
 import ./nesting
 import ./points { disjoint, encloses }
+import ./records { Records }
 import ./regions
+import ./sharing
 import ./tree { Bucket, Part, Tree, are_in_order, max_records, records_among }
 
 pub fn insert(edit tree: Tree, box: [Span], count: Int, budget: Int, rounding: Rounding) {
@@ -23,7 +25,7 @@ pub fn insert(edit tree: Tree, box: [Span], count: Int, budget: Int, rounding: R
 
   parts = tree.parts(box)
   held = records_in(tree, parts)
-  weights = learning.weights(parts, parts.map(part => tree.estimate_of(part)))
+  weights = sharing.weights(parts, parts.map(part => tree.estimate_of(part)))
   added = apportion(count, weights, rounding)
   grown = combine(held, added)
   replace_records(edit tree, parts, held, grown)
@@ -79,13 +81,7 @@ pub fn gather(edit tree: Tree, box: [Span], part: Part, rows: F64, budget: Int) 
   count = held - portion_of(others, 1.0 - part.share)
 
   proof tree.has_at_most_own_volume(part.index, box)
-  learning.carve_part(
-    edit tree,
-    box,
-    part,
-    learning.Records { count, unrounded: F64(count) },
-    budget,
-  )
+  carving.carve_part(edit tree, box, part, Records { count, unrounded: F64(count) }, budget)
 }
 
 // Says whether a delete took nothing from outside any bucket around `box` that had enough records,
@@ -334,8 +330,8 @@ fn carve_parts(edit tree: Tree, box: [Span], parts: [Part], records: [Int], budg
 
     proof tree.has_at_most_own_volume(part.index, box)
     if not tree.is_whole(part) {
-      portion = learning.Records { count: records[at], unrounded: F64(records[at]) }
-      learning.carve_part(edit tree, box, part, portion, budget)
+      portion = Records { count: records[at], unrounded: F64(records[at]) }
+      carving.carve_part(edit tree, box, part, portion, budget)
     }
 
     prove every index, around in (old tree).buckets {
