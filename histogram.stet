@@ -436,13 +436,9 @@ fn Histogram.corrected_tree(self, answer: Answer, is_in_run: Bool) -> Tree fails
   // That disturbed what earlier answers taught, and its new buckets may let them fit better.
   var answers = @history.still_holding(after: answer)
   answers.push(answer)
-  if @size is some(size) {
-    sizing.reconcile(edit next, answers, size, except)
-  } else {
-    refitting.reconcile(edit next, answers, except) catch _ { fail :too_many_records }
-    if next.buckets.size >= @budget and not is_in_run {
-      restoring.restore_total(edit next, @tree.total(), answer.box, answers)
-    }
+  refitting.reconcile(edit next, answers, @size, except) catch _ { fail :too_many_records }
+  if @size is none and next.buckets.size >= @budget and not is_in_run {
+    restoring.restore_total(edit next, @tree.total(), answer.box, answers)
   }
 
   merging.shrink_to(edit next, @budget)

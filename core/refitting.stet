@@ -4,12 +4,13 @@
 import ./boxes { Span }
 import ./history { Answer }
 import ./sharing
+import ./sizing { KnownSize }
 import ./tree { Part, Tree, max_records }
 
 pub data TooManyRecords {}
 
 // About how many refits `reconcile` may spend on a short list of answers.
-pub const refits_to_settle = 128
+const refits_to_settle = 128
 
 // The records' worth of weight that a refit for more records shares equally among a box's buckets.
 const equal_weight = 0.5
@@ -20,41 +21,57 @@ const most_to_add = 2.0
 
 // Refits the buckets to some answers in turn, so that the last has the last word. Each refit
 // disturbs the others, so if there are only a few, this goes over them until nothing changes. It
-// leaves out any for the box `except`.
-pub fn reconcile(edit tree: Tree, answers: [Answer], except: [Span]? = none) fails TooManyRecords {
+// leaves out any for the box `except`. If the size is known, each pass ends with the total at it.
+pub fn reconcile(edit tree: Tree, answers: [Answer], size: Int? = none, except: [Span]? = none)
+    fails TooManyRecords {
   require answers.size >= 1
+  proved require if size is some(rows) { 0 <= rows <= max_records }
   proved require every answer in answers { answer.is_within(tree.domain()) }
   claim if succeeds { tree.exact_total() <= max_records }
+  claim if size is some(rows) { succeeds and tree.exact_total() == rows }
 
   spec told = answers.sum(answer => answer.count)
   claim if (old tree).exact_total() + refits_to_settle * told <= max_records { succeeds }
   claim tree.domain() == (old tree).domain()
 
-  check_total(tree)
+  known = size.map(rows => KnownSize.new(rows, tree, answers))
   for pass in 0..max(1, refits_to_settle / answers.size) {
-    invariant tree.exact_total() <= (old tree).exact_total() + pass * told
+    invariant size is not none or tree.exact_total() <= (old tree).exact_total() + pass * told
+    invariant pass == 0 or size is none or tree.exact_total() == size
 
     proof mul_monotonic(pass + 1, refits_to_settle, told)
     var has_changed = false
     for at, answer in answers {
-      invariant tree.exact_total()
-        <= (old tree).exact_total() + pass * told + answers[..at].sum(done => done.count)
+      invariant size is not none
+        or tree.exact_total()
+          <= (old tree).exact_total() + pass * told + answers[..at].sum(done => done.count)
 
       if except is some(box) and box == answer.box { continue }
+      keep_within_limit(edit tree, known)
       if refit(edit tree, answer.box, answer.count) { has_changed = true }
-      check_total(tree)
     }
 
-    if not has_changed { return }
+    if known is some(target) and tree.total() != target.size {
+      target.make_up(edit tree)
+      has_changed = true
+    }
+
+    if not has_changed { break }
   }
+
+  keep_within_limit(edit tree, known)
 }
 
-fn check_total(tree: Tree) fails TooManyRecords {
-  if tree.total() > max_records { fail TooManyRecords {} }
+// A total that's too large is brought back to a known size, and is otherwise refused.
+fn keep_within_limit(edit tree: Tree, known: KnownSize?) fails TooManyRecords {
+  proved require if known is some(target) { target.suits(tree) }
+
+  if tree.total() <= max_records { return }
+  if known is some(target) { target.make_up(edit tree) } else { fail TooManyRecords {} }
 }
 
 // Moves the buckets' counts toward an answer, without carving any. Returns false if none moved.
-pub fn refit(edit tree: Tree, box: [Span], count: Int) -> Bool {
+fn refit(edit tree: Tree, box: [Span], count: Int) -> Bool {
   proved require 0 <= count <= max_records and tree.exact_total() <= max_records
   proved require tree.is_within_domain(box)
   claim tree.exact_total() <= (old tree).exact_total() + count

@@ -4,7 +4,6 @@ import ./apportion { Rounding, apportion, portion_of, scale }
 import ./boxes { Span }
 import ./history { Answer }
 import ./nesting
-import ./refitting
 import ./sharing
 import ./tree { Tree, max_records }
 
@@ -37,27 +36,37 @@ pub fn resize(edit tree: Tree, size: Int, rounding: Rounding) {
   }
 }
 
-// Refits the buckets as `refitting.reconcile` does, but ends each pass by bringing the total back
-// to `size`. That leaves the last answer's box alone if it can, so that answer still has the last
-// word.
-pub fn reconcile(edit tree: Tree, answers: [Answer], size: Int, except: [Span]?) {
-  require answers.size >= 1
+// A known size, and where the gains and losses of some answers are made up so as to keep it. A
+// source is a share of each bucket, and each makes up what those before it couldn't.
+pub type KnownSize { pub readonly size: Int, sources: List<List<F64>> }
+
+pub spec fn KnownSize.suits(self, tree: Tree) -> Bool {
+  0 <= @size <= max_records and every shares in @sources { shares.size == tree.buckets.size }
+}
+
+// Neither source has any of the last answer's box, so that answer still has the last word.
+pub fn KnownSize.new(size: Int, tree: Tree, answers: [Answer]) -> KnownSize {
   proved require 0 <= size <= max_records
   proved require every answer in answers { answer.is_within(tree.domain()) }
-  claim tree.exact_total() == size and tree.domain() == (old tree).domain()
+  claim result.size == size and result.suits(tree)
 
-  sources = [unsearched_nearby(tree, answers), shares_outside(tree, answers.last_items(1))]
-  for _ in 0..max(1, refitting.refits_to_settle / answers.size) {
-    var has_changed = false
-    for answer in answers {
-      if except is some(box) and box == answer.box { continue }
-      if tree.total() > max_records { make_up(edit tree, size, sources) }
-      if refitting.refit(edit tree, answer.box, answer.count) { has_changed = true }
-    }
-
-    if not has_changed and tree.total() == size { return }
-    make_up(edit tree, size, sources)
+  KnownSize {
+    size,
+    sources: [unsearched_nearby(tree, answers), shares_outside(tree, answers.last_items(1))],
   }
+}
+
+// Brings the total to the size. After the sources, the last resort is all of every bucket.
+pub fn KnownSize.make_up(self, edit tree: Tree) {
+  proved require @suits(tree)
+  claim tree.exact_total() == @size and nesting.have_same_layout(old tree.buckets, tree.buckets)
+
+  for shares in @sources {
+    if tree.total() == @size { return }
+    make_up_from(edit tree, @size, shares)
+  }
+
+  resize(edit tree, @size, apportion.to_nearest)
 }
 
 // Returns the unsearched share of each bucket that an answer overlaps, and 0 for the others.
@@ -89,21 +98,6 @@ fn shares_outside(tree: Tree, answers: [Answer]) -> List<F64> {
   }
 
   shares
-}
-
-// Brings the total to `size`. A source is a share of each bucket, and each makes up what those
-// before it couldn't. The last resort is all of every bucket.
-fn make_up(edit tree: Tree, size: Int, sources: [List<F64>]) {
-  proved require 0 <= size <= max_records
-  proved require every shares in sources { shares.size == tree.buckets.size }
-  claim tree.exact_total() == size and nesting.have_same_layout(old tree.buckets, tree.buckets)
-
-  for shares in sources {
-    if tree.total() == size { return }
-    make_up_from(edit tree, size, shares)
-  }
-
-  resize(edit tree, size, apportion.to_nearest)
 }
 
 // Brings the total to `size`, or as near as it can with just these shares of the buckets.
