@@ -425,17 +425,14 @@ fn Histogram.corrected_tree(self, answer: Answer, is_in_run: Bool) -> Tree fails
   claim if @size is some(size) { succeeds and result.exact_total() == size }
 
   var next = copy @tree
-  repeated = @history.repeated_error(answer)
-  teaching.teach(edit next, answer.box, answer.count, @budget, repeated)
-
-  // If there's no room to carve all of a box, refitting it makes the carved pieces make up for the
-  // others. Once those are merged back, each repeat would have moved the total after all.
-  is_stuck = repeated > 0.5 and next.predict(answer.box) != answer.count
-  except: [Span]? = if is_stuck { answer.box[..] } else { none }
+  repeat = @history.repeat_of(answer)
+  teaching.teach(edit next, answer.box, answer.count, @budget, repeat)
 
   // That disturbed what earlier answers taught, and its new buckets may let them fit better.
   var answers = @history.still_holding(after: answer)
   answers.push(answer)
+  is_stuck = repeat.is_stuck(next, answer.box, answer.count)
+  except: [Span]? = if is_stuck { answer.box[..] } else { none }
   refitting.reconcile(edit next, answers, @size, except) catch _ { fail :too_many_records }
   if @size is none and next.buckets.size >= @budget and not is_in_run {
     restoring.restore_total(edit next, @tree.total(), answer.box, answers)

@@ -2,6 +2,7 @@
 
 import ./boxes { Span }
 import ./points { disjoint, encloses, has_points }
+import ./repeats { Repeat }
 import ./tree { Tree, max_records }
 
 // An answer is outdated once its count is no longer known to be true. It then only counts toward
@@ -170,13 +171,13 @@ fn keep_overestimate(edit kept: List<Answer>, take forgotten: Answer) {
   }
 }
 
-// Returns the share of a wrong prediction's error that the last answer for its box already told.
-// That answer may be outdated, since a write doesn't give back what it took from the total.
-pub fn History.repeated_error(self, answer: Answer) -> F64 {
+// Compares a wrong prediction with the last answer for its box. That answer may be outdated, since
+// a write doesn't give back what it took from the total.
+pub fn History.repeat_of(self, answer: Answer) -> Repeat {
   last = @answers.last_where(earlier => earlier.box == answer.box)
     else @overestimates.first_where(earlier => earlier.box == answer.box)
-    else return 0.0
-  (F64(answer.predicted - last.count) / F64(answer.predicted - answer.count)).clamp(0.0, 1.0)
+    else return repeats.first_time
+  Repeat.new(answer.predicted, answer.count, earlier: last.count)
 }
 
 // Brings the answers up to date with a write. `change` is negative for a delete.

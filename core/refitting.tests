@@ -2,6 +2,7 @@
 // follow floats. This checks that those clamps have nothing to hide, such as a NaN.
 
 import ./merging
+import ./repeats
 import ./teaching
 
 type Edge = Int where 0 <= it <= 5
@@ -51,7 +52,7 @@ test "floats are in range before they're clamped" (
       predicted_now: 0,
     })
 
-    teaching.teach(edit tree, corners.box(), (1 << scale) - 1, budget)
+    teaching.teach(edit tree, corners.box(), (1 << scale) - 1, budget, repeats.first_time)
     reconcile(edit tree, answers.last_items(4)) catch TooManyRecords(_) { return }
     merging.shrink_to(edit tree, budget)
 

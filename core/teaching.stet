@@ -4,6 +4,7 @@ import ./apportion { apportion, move_to }
 import ./boxes { Span }
 import ./carving
 import ./records { Records }
+import ./repeats { Repeat }
 import ./sharing
 import ./tree { Part, Tree, max_records }
 
@@ -11,8 +12,7 @@ import ./tree { Part, Tree, max_records }
 const sliver_share = 0.01
 
 // Gives a box `count` records, and carves buckets that fit it. This may go over the budget.
-// `repeated` is the share of the box's error that an earlier answer already told.
-pub fn teach(edit tree: Tree, box: [Span], count: Int, budget: Int, repeated: F64 = 0.0) {
+pub fn teach(edit tree: Tree, box: [Span], count: Int, budget: Int, repeat: Repeat) {
   proved require 0 <= count <= max_records and tree.exact_total() <= max_records
   proved require tree.is_within_domain(box)
   claim tree.exact_total() <= (old tree).exact_total() + count
@@ -36,7 +36,7 @@ pub fn teach(edit tree: Tree, box: [Span], count: Int, budget: Int, repeated: F6
     if tree.is_whole(part) {
       tree.set_count(part.index, portion.count, portion.unrounded)
     } else {
-      outside = records_outside(tree, part, portion, is_only_part: parts.size == 1, repeated)
+      outside = records_outside(tree, part, portion, is_only_part: parts.size == 1, repeat)
       tree.set_count(
         part.index,
         outside.count + portion.count,
@@ -52,20 +52,19 @@ pub fn teach(edit tree: Tree, box: [Span], count: Int, budget: Int, repeated: F6
 // If the box is all in one bucket, the answer says where that bucket's records are, so the rest
 // keeps what's left. The same goes for a sliver, or a bucket would grow each time that one was
 // carved from it and merged back. Otherwise the portion is only a guess, which mustn't disturb the
-// rest. But an error that's repeated is there because the part was merged back, so the rest makes
-// up for that. If it didn't, each repeat would move the total again.
+// rest, except as far as it's a repeat.
 fn records_outside(
   tree: Tree,
   part: Part,
   portion: Records,
   is_only_part: Bool,
-  repeated: F64,
+  repeat: Repeat,
 ) -> Records {
   proved require part.index < tree.buckets.size and portion.count >= 0
   claim 0 <= result.count <= tree.buckets[part.index].count
 
   held = Records { count: tree.buckets[part.index].count, unrounded: tree.unrounded(part.index) }
-  if is_only_part or part.share < sliver_share or repeated == 1.0 {
+  if is_only_part or part.share < sliver_share or repeat.is_whole() {
     return Records {
       count: max(held.count - portion.count, 0),
       unrounded: max(held.unrounded - portion.unrounded, 0.0),
@@ -73,7 +72,7 @@ fn records_outside(
   }
 
   in_part = held.unrounded * part.share
-  unrounded = max(held.unrounded - in_part + repeated * (in_part - portion.unrounded), 0.0)
+  unrounded = max(held.unrounded - in_part + repeat.made_up(in_part - portion.unrounded), 0.0)
 
   // The bucket's fraction can take that beyond its count.
   Records { count: unrounded.round().to_int_clamped(0, held.count), unrounded }
