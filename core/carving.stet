@@ -1,11 +1,10 @@
 // How a box gets buckets of its own, for an answer or for a write. This may go over the budget.
 
-import ./apportion { portion_of }
 import ./boxes { Span }
 import ./points { encloses }
 import ./records { Records }
 import ./regions { own_points_in }
-import ./tree { Part, Tree }
+import ./tree { Part, Tree, are_in_order }
 
 // Once the budget is used up, each hole has to be paid for by a merge, and carving more than this
 // from one bucket was measured to take longer without predicting better.
@@ -59,14 +58,55 @@ pub fn carve_part(edit tree: Tree, box: [Span], part: Part, portion: Records, bu
       continue
     }
 
-    share = volume.fraction_of(volume_left)
-    hole = Records { count: portion_of(left.count, share), unrounded: left.unrounded * share }
+    hole = left.portion(volume.fraction_of(volume_left))
 
     // The piece is in the box, so the bucket keeps the points that it has outside.
     proof regions.larger_box_has_more(tree.buckets, part.index, box, piece)
-    tree.carve(part.index, piece, hole.count, fraction: hole.unrounded - F64(hole.count))
+    tree.carve(part.index, piece, hole)
     holes += 1
-    left = Records { count: left.count - hole.count, unrounded: left.unrounded - hole.unrounded }
+    left = left.minus(hole)
     volume_left = volume_left.minus(volume)
+  }
+}
+
+// Carves each part out of its bucket with a whole number of records, as a write does. Only a part
+// that takes several holes leaves any fractions.
+pub fn carve_parts(edit tree: Tree, box: [Span], parts: [Part], counts: [Int], budget: Int) {
+  proved require box.size == tree.domain().size
+  proved require counts.size == parts.size and are_in_order(parts)
+  proved require every at, part in parts {
+    tree.is_part_of(part, box) and 0 <= counts[at] <= tree.buckets[part.index].count
+  }
+
+  claim tree.exact_total() == (old tree).exact_total() and tree.domain() == (old tree).domain()
+  claim tree.refines(old tree) and tree.buckets.size >= old tree.buckets.size
+  claim every around in (old tree).buckets {
+    if encloses(around.box, box) { tree.is_like_outside(old tree, around.box) }
+  }
+
+  // Carving from a bucket moves only those after it, so going backward keeps the positions right.
+  for at, part in reverse parts {
+    invariant every around in (old tree).buckets {
+      if encloses(around.box, box) { tree.is_like_outside(old tree, around.box) }
+    }
+
+    invariant every left in 0..at {
+      tree.buckets[parts[left].index].box == (old tree).buckets[parts[left].index].box
+    }
+
+    invariant every left in 0..at {
+      tree.is_part_of(parts[left], box) and counts[left] <= tree.buckets[parts[left].index].count
+    }
+
+    proof tree.has_at_most_own_volume(part.index, box)
+    if not tree.is_whole(part) {
+      carve_part(edit tree, box, part, Records.whole(counts[at]), budget)
+    }
+
+    prove every index, around in (old tree).buckets {
+      if encloses(around.box, box) { tree.is_like_outside(old tree, around.box) }
+    } by {
+      regions.owner_is_within((old tree).buckets, part.index, box, index)
+    }
   }
 }

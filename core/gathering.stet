@@ -7,10 +7,11 @@
 //
 // streaks.stet remembers which buckets have the latest rows, and rows.stet says when they're ready.
 
+import ./apportion { portion_of }
 import ./boxes { Span }
+import ./carving
 import ./streaks { Streaks, Tail }
-import ./tree { Bucket, Tree }
-import ./writing
+import ./tree { Bucket, Part, Tree }
 
 // Gathers any rows that are due. This may go over the budget.
 pub fn check(edit tree: Tree, edit streaks: Streaks, budget: Int) {
@@ -139,10 +140,23 @@ fn gather(
   if tree.is_whole(part) { return false }
 
   size = tree.buckets.size
-  writing.gather(edit tree, box, part, tail.rows.count, budget)
+  count = count_with_rows(tree, part, tail.rows.count)
+  carving.carve_parts(edit tree, box, [part], [count], budget)
 
   // The new buckets come right after the one that they're carved from.
   last_hole = part.index + (tree.buckets.size - size)
   streaks.note_gathered(home, tail, tree, parent: part.index, last_hole)
   true
+}
+
+// Returns how many of a bucket's records are in a part, given that `rows` of them are known to be.
+// The part also has its share of the others.
+fn count_with_rows(tree: Tree, part: Part, rows: F64) -> Int {
+  proved require part.index < tree.buckets.size
+  claim 0 <= result <= tree.buckets[part.index].count
+
+  // An answer or a delete elsewhere may have left the bucket fewer records than that.
+  held = tree.buckets[part.index].count
+  others = held - rows.round().to_int_clamped(0, held)
+  held - portion_of(others, 1.0 - part.share)
 }

@@ -7,6 +7,7 @@ import ./apportion { portion_of }
 import ./boxes { Span }
 import ./nesting
 import ./points { encloses }
+import ./records { Records }
 import ./regions { own_points_in }
 import ./tree { Tree }
 
@@ -185,7 +186,7 @@ fn apply_join(edit tree: Tree, join: Join) {
   tree.fold(join.second)
   proof tree.has_at_most_own_volume(join.first, join.box)
   tree.fold(join.first)
-  tree.carve(parent, join.box, count)
+  tree.carve(parent, join.box, Records.whole(count))
 }
 
 fn merge_cost(regions: [Region]) -> F64 {

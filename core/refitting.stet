@@ -131,5 +131,6 @@ fn refit_weights(tree: Tree, parts: [Part], is_growing: Bool) -> List<F64> {
   claim result.size == parts.size
 
   equal = if is_growing { equal_weight / F64(parts.size) } else { 0.0 }
-  sharing.weights(parts, parts.map(part => (tree.unrounded(part.index) + equal) * part.share))
+  held = parts.map(part => (tree.records_of(part.index).unrounded + equal) * part.share)
+  sharing.weights(parts, held)
 }

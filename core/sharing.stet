@@ -2,6 +2,7 @@
 
 import ./apportion { apportion, move_to }
 import ./nesting
+import ./records { Records }
 import ./tree { Part, Tree, max_records }
 
 // An answer or an insert doesn't say where in its box the records are, so they go where they're
@@ -27,7 +28,7 @@ pub fn spread(edit tree: Tree, indexes: [Size], shares: [F64], change: Int) {
 
   // Their records are pooled and dealt out again, so that a bucket gets one more once its fractions
   // have come to that.
-  before = indexes.map(index => tree.unrounded(index))
+  before = indexes.map(index => tree.records_of(index).unrounded)
   var pooled = 0
   for index in indexes {
     invariant pooled >= 0 and tree.exact_total() + pooled == (old tree).exact_total()
@@ -42,6 +43,7 @@ pub fn spread(edit tree: Tree, indexes: [Size], shares: [F64], change: Int) {
   for at, index in indexes {
     invariant tree.exact_total() + pooled == (old tree).exact_total() + portions[..at].sum()
 
-    tree.set_count(index, tree.buckets[index].count + portions[at], unrounded: after[at])
+    count = tree.buckets[index].count + portions[at]
+    tree.set_records(index, Records { count, unrounded: after[at] })
   }
 }

@@ -119,7 +119,8 @@ fn make_up_from(edit tree: Tree, size: Int, shares: [F64]) {
 
   // As in `sharing.weights`, one record's weight is spread evenly, so that empty buckets can fill.
   weights = indexes.map(index => {
-    shares[index] * (tree.unrounded(index) + tree.buckets[index].own_volume.to_float() / volume)
+    held = tree.records_of(index).unrounded
+    shares[index] * (held + tree.buckets[index].own_volume.to_float() / volume)
   })
 
   sharing.spread(edit tree, indexes, weights, max(size - tree.total(), -offered))

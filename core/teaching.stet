@@ -22,7 +22,12 @@ pub fn teach(edit tree: Tree, box: [Span], count: Int, budget: Int, repeat: Repe
 
   // Fractions that a delete has left in an empty box say nothing about where new records are.
   is_empty = tree.estimate(parts) == 0.0
-  held = parts.map(part => if is_empty { 0.0 } else { tree.unrounded(part.index) * part.share })
+  held = parts.map(part => if is_empty {
+    0.0
+  } else {
+    tree.records_of(part.index).unrounded * part.share
+  })
+
   due = move_to(held, sharing.weights(parts, held), count)
   portions = apportion(count, due)
 
@@ -34,14 +39,10 @@ pub fn teach(edit tree: Tree, box: [Span], count: Int, budget: Int, repeat: Repe
     proof tree.has_at_most_own_volume(part.index, box)
     portion = Records { count: portions[at], unrounded: due[at] }
     if tree.is_whole(part) {
-      tree.set_count(part.index, portion.count, portion.unrounded)
+      tree.set_records(part.index, portion)
     } else {
       outside = records_outside(tree, part, portion, is_only_part: parts.size == 1, repeat)
-      tree.set_count(
-        part.index,
-        outside.count + portion.count,
-        outside.unrounded + portion.unrounded,
-      )
+      tree.set_records(part.index, outside.plus(portion))
       carving.carve_part(edit tree, box, part, portion, budget)
     }
   }
@@ -63,12 +64,10 @@ fn records_outside(
   proved require part.index < tree.buckets.size and portion.count >= 0
   claim 0 <= result.count <= tree.buckets[part.index].count
 
-  held = Records { count: tree.buckets[part.index].count, unrounded: tree.unrounded(part.index) }
+  held = tree.records_of(part.index)
   if is_only_part or part.share < sliver_share or repeat.is_whole() {
-    return Records {
-      count: max(held.count - portion.count, 0),
-      unrounded: max(held.unrounded - portion.unrounded, 0.0),
-    }
+    left = held.minus(portion)
+    return Records { count: max(left.count, 0), unrounded: max(left.unrounded, 0.0) }
   }
 
   in_part = held.unrounded * part.share

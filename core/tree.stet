@@ -3,6 +3,7 @@
 import ./boxes { Span }
 import ./nesting
 import ./points { encloses, has_points, shared_points }
+import ./records { Records }
 import ./regions { kept_points_in, own_points_in }
 import ./volume { Volume }
 
@@ -17,8 +18,8 @@ pub type Bucket {
   // The position of the smallest bucket around this one. Only the first bucket has none.
   pub readonly parent: Size?,
   internal own_volume: Volume,
-  // What rounding has kept out of `count`, which may be below 0. Only learning uses it, so that
-  // shares of less than a record add up.
+  // What rounding has kept out of `count`. It's stored apart, so that it stays when only the count
+  // is set. Other modules read and write the two together, as `Records`.
   internal fraction: F64 = 0.0,
 }
 
@@ -261,27 +262,44 @@ pub spec fn Tree.has_same_regions(self, other: Tree) -> Bool {
     and every at, bucket in @buckets { identical(bucket.own_volume, other.buckets[at].own_volume) }
 }
 
-// Returns a bucket's count as it would be if records could be split.
-pub fn Tree.unrounded(self, index: Size) -> F64 {
+// Returns a bucket's count, and what that would be if records could be split.
+pub fn Tree.records_of(self, index: Size) -> Records {
   proved require index < @buckets.size
 
-  max(F64(@buckets[index].count) + @buckets[index].fraction, 0.0)
+  count = @buckets[index].count
+  Records { count, unrounded: max(F64(count) + @buckets[index].fraction, 0.0) }
 }
 
-// The bucket keeps the fraction that it had, unless it's told what `count` was rounded from.
-pub fn Tree.set_count(edit self, index: Size, count: Int, unrounded: F64? = none) {
+pub fn Tree.set_records(edit self, index: Size, records: Records) {
+  proved require index < @buckets.size and records.count >= 0
+  proved require @exact_total() - @buckets[index].count + records.count <= 2 * max_records
+  claim @has_new_count(old self, index, records.count)
+
+  @buckets[index].count = records.count
+  @buckets[index].fraction = records.fraction()
+  proof regions.same_layout_keeps_volumes(old @buckets, @buckets)
+}
+
+// The bucket keeps the fraction that it had.
+pub fn Tree.set_count(edit self, index: Size, count: Int) {
   proved require index < @buckets.size and count >= 0
   proved require @exact_total() - @buckets[index].count + count <= 2 * max_records
-  claim @exact_total() == (old self).exact_total() - (old @buckets)[index].count + count
-  claim @buckets.size == old @buckets.size and @buckets[index].count == count
-  claim identical(@buckets[index].own_volume, (old @buckets)[index].own_volume)
-  claim @domain() == (old self).domain()
-  claim every box: List<Span> { @starts_like(old self, @buckets.size, box) }
-  claim @counts_like(old self, index) and @has_same_regions(old self)
+  claim @has_new_count(old self, index, count)
 
   @buckets[index].count = count
-  if unrounded is some(records) { @buckets[index].fraction = records - F64(count) }
   proof regions.same_layout_keeps_volumes(old @buckets, @buckets)
+}
+
+// Says whether this is `before` with another count for the bucket at `index`.
+pub spec fn Tree.has_new_count(self, before: Tree, index: Size, count: Int) -> Bool {
+  index < @buckets.size == before.buckets.size
+    and @buckets[index].count == count
+    and @exact_total() == before.exact_total() - before.buckets[index].count + count
+    and identical(@buckets[index].own_volume, before.buckets[index].own_volume)
+    and @domain() == before.domain()
+    and (every box: List<Span> { @starts_like(before, @buckets.size, box) })
+    and @counts_like(before, index)
+    and @has_same_regions(before)
 }
 
 pub fn Tree.counts(self) -> List<Int> { @buckets.map(bucket => bucket.count) }
@@ -356,14 +374,14 @@ pub fn Tree.smallest_around(self, box: [Span]) -> Size {
   0
 }
 
-// Makes a new bucket inside `parent`, and moves `count` and `fraction` of the parent's records to
-// it. It goes right after its parent, and adopts the parent's children that are inside it.
-pub fn Tree.carve(edit self, parent: Size, box: [Span], count: Int, fraction: F64 = 0.0) {
-  proved require parent < @buckets.size and 0 <= count <= @buckets[parent].count
+// Makes a new bucket inside `parent`, and moves `records` from the parent to it. It goes right
+// after its parent, and adopts the parent's children that are inside it.
+pub fn Tree.carve(edit self, parent: Size, box: [Span], records: Records) {
+  proved require parent < @buckets.size and 0 <= records.count <= @buckets[parent].count
   proved require @has_place_for(box) and encloses(@buckets[parent].box, box)
   proved require 0 < own_points_in(@buckets, parent, box) < @buckets[parent].own_volume.value()
   claim @buckets.size == old @buckets.size + 1 and @exact_total() == (old self).exact_total()
-  claim @buckets[parent].count == old @buckets[parent].count - count
+  claim @buckets[parent].count == old @buckets[parent].count - records.count
   claim @domain() == (old self).domain() and @buckets[parent].box == old @buckets[parent].box
   claim every other: List<Span> { @starts_like(old self, parent, other) }
   claim @counts_like(old self, parent) and @is_like_outside(old self, @buckets[parent].box)
@@ -400,10 +418,11 @@ pub fn Tree.carve(edit self, parent: Size, box: [Span], count: Int, fraction: F6
     }
   }
 
-  @buckets[parent].count -= count
+  fraction = records.fraction()
+  @buckets[parent].count -= records.count
   @buckets[parent].fraction -= fraction
   @buckets[parent].own_volume = @buckets[parent].own_volume.minus(own_volume)
-  @buckets.insert(hole, Bucket { box, count, parent, own_volume, fraction })
+  @buckets.insert(hole, Bucket { box, count: records.count, parent, own_volume, fraction })
 
   proof nesting.carving_keeps_nesting(before, @buckets, parent, box)
   proof regions.carving_keeps_volumes(before, @buckets, parent, box)

@@ -1,11 +1,10 @@
 // How an insert or a delete changes the buckets. Either may go over the budget.
 
-import ./apportion { Rounding, apportion, combine, portion_of, take_from, take_in_turn }
+import ./apportion { Rounding, apportion, combine, take_from, take_in_turn }
 import ./boxes { Span }
 import ./carving
 import ./nesting
 import ./points { disjoint, encloses }
-import ./records { Records }
 import ./regions
 import ./sharing
 import ./tree { Bucket, Part, Tree, are_in_order, max_records, records_among }
@@ -44,7 +43,7 @@ pub fn insert(edit tree: Tree, box: [Span], count: Int, budget: Int, rounding: R
     )
   }
 
-  carve_parts(edit tree, box, parts, grown, budget)
+  carving.carve_parts(edit tree, box, parts, grown, budget)
 }
 
 // If the counts that changed are all within a box, it has all of the change. If none is, it has
@@ -65,23 +64,6 @@ proof fn changes_fall_on_one_side(before: [Bucket], after: [Bucket], box: [Span]
   if 0 < before.size == after.size {
     changes_fall_on_one_side(before[..before.size - 1], after[..after.size - 1], box, is_within)
   }
-}
-
-// Carves a part out of its bucket, given that `rows` of the bucket's records are known to be in it.
-// It also gets its share of the others.
-pub fn gather(edit tree: Tree, box: [Span], part: Part, rows: F64, budget: Int) {
-  proved require box.size == tree.domain().size and tree.is_part_of(part, box)
-  proved require not tree.is_whole(part)
-  claim tree.exact_total() == (old tree).exact_total() and tree.domain() == (old tree).domain()
-  claim part.index < tree.buckets.size and tree.refines(old tree)
-
-  // An answer or a delete elsewhere may have left the bucket fewer records than that.
-  held = tree.buckets[part.index].count
-  others = held - rows.round().to_int_clamped(0, held)
-  count = held - portion_of(others, 1.0 - part.share)
-
-  proof tree.has_at_most_own_volume(part.index, box)
-  carving.carve_part(edit tree, box, part, Records { count, unrounded: F64(count) }, budget)
 }
 
 // Says whether a delete took nothing from outside any bucket around `box` that had enough records,
@@ -120,7 +102,7 @@ pub fn delete(edit tree: Tree, box: [Span], count: Int, budget: Int, rounding: R
   }
 
   proof emptying_first_stays_nearby(old tree, tree, box, count)
-  if in_box > 0 { carve_parts(edit tree, box, parts, left, budget) }
+  if in_box > 0 { carving.carve_parts(edit tree, box, parts, left, budget) }
 }
 
 fn take_nearest(edit tree: Tree, box: [Span], parts: [Part], count: Int, rounding: Rounding) {
@@ -296,48 +278,5 @@ fn replace_records(edit tree: Tree, parts: [Part], before: [Int], after: [Int]) 
     }
 
     tree.set_count(part.index, tree.buckets[part.index].count - before[at] + after[at])
-  }
-}
-
-// Carves each part out of its bucket with its `records`, so that the rest of the bucket keeps its
-// own.
-fn carve_parts(edit tree: Tree, box: [Span], parts: [Part], records: [Int], budget: Int) {
-  proved require box.size == tree.domain().size
-  proved require records.size == parts.size and are_in_order(parts)
-  proved require every at, part in parts {
-    tree.is_part_of(part, box) and 0 <= records[at] <= tree.buckets[part.index].count
-  }
-
-  claim tree.exact_total() == (old tree).exact_total() and tree.domain() == (old tree).domain()
-  claim tree.refines(old tree)
-  claim every around in (old tree).buckets {
-    if encloses(around.box, box) { tree.is_like_outside(old tree, around.box) }
-  }
-
-  // Carving from a bucket moves only those after it, so going backward keeps the positions right.
-  for at, part in reverse parts {
-    invariant every around in (old tree).buckets {
-      if encloses(around.box, box) { tree.is_like_outside(old tree, around.box) }
-    }
-
-    invariant every left in 0..at {
-      tree.buckets[parts[left].index].box == (old tree).buckets[parts[left].index].box
-    }
-
-    invariant every left in 0..at {
-      tree.is_part_of(parts[left], box) and records[left] <= tree.buckets[parts[left].index].count
-    }
-
-    proof tree.has_at_most_own_volume(part.index, box)
-    if not tree.is_whole(part) {
-      portion = Records { count: records[at], unrounded: F64(records[at]) }
-      carving.carve_part(edit tree, box, part, portion, budget)
-    }
-
-    prove every index, around in (old tree).buckets {
-      if encloses(around.box, box) { tree.is_like_outside(old tree, around.box) }
-    } by {
-      regions.owner_is_within((old tree).buckets, part.index, box, index)
-    }
   }
 }
