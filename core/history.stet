@@ -1,4 +1,7 @@
-// The last few answers, and what was predicted for each, both before it was learned and now.
+// The last few answers, and what was predicted for each, both before it was learned and now. It
+// also keeps a little of some forgotten ones, so that their repeats can be recognized.
+//
+// The spec functions here restate what the code does on purpose, so that each checks the other.
 
 import ./boxes { Span }
 import ./points { disjoint, encloses, has_points }
@@ -33,7 +36,15 @@ pub spec fn Answer.is_current(self, tree: Tree) -> Bool {
     and if not @is_outdated and tree.predict(@box) returns count { @predicted_now == count }
 }
 
-// How many forgotten answers are kept, so that their repeats can be recognized.
+// What's kept of a forgotten answer that was predicted too high.
+data Overestimate {
+  box: List<Span>,
+  // The count of the last answer for the box that has been forgotten.
+  count: Size,
+  // How many records too high the first one was predicted.
+  excess: Int,
+}
+
 const most_overestimates = 128
 
 pub type History {
@@ -42,7 +53,7 @@ pub type History {
   pub readonly answers: List<Answer>,
   // The forgotten answers that were predicted too high by the most records, one for each box. A
   // search that's seldom repeated would otherwise lower the total each time.
-  overestimates: List<Answer> = [],
+  overestimates: List<Overestimate> = [],
 }
   claim @answers.size <= @capacity and @capacity >= 1
 
@@ -158,15 +169,19 @@ pub fn History.record(edit self, take answer: Answer) {
   @answers.push(answer)
 }
 
-fn keep_overestimate(edit kept: List<Answer>, take forgotten: Answer) {
-  if edit kept.first_where(answer => answer.box == forgotten.box) is some(same) {
-    same.count = forgotten.count
+fn keep_overestimate(edit kept: List<Overestimate>, take forgotten: Answer) {
+  Answer { box, count, found, predicted, .. } = take forgotten
+  if edit kept.first_where(overestimate => overestimate.box == box) is some(same) {
+    same.count = count
     return
   }
 
-  if forgotten.predicted > forgotten.found { kept.push(forgotten) }
+  if predicted > found {
+    kept.push(Overestimate { box, count, excess: predicted - found })
+  }
+
   if kept.size > most_overestimates
-      and kept.find_min_by(answer => answer.predicted - answer.found) is some(least) {
+      and kept.find_min_by(overestimate => overestimate.excess) is some(least) {
     _ = kept.swap_remove(least)
   }
 }
@@ -174,10 +189,10 @@ fn keep_overestimate(edit kept: List<Answer>, take forgotten: Answer) {
 // Compares a wrong prediction with the last answer for its box. That answer may be outdated, since
 // a write doesn't give back what it took from the total.
 pub fn History.repeat_of(self, answer: Answer) -> Repeat {
-  last = @answers.last_where(earlier => earlier.box == answer.box)
-    else @overestimates.first_where(earlier => earlier.box == answer.box)
+  last_count = @answers.last_where(earlier => earlier.box == answer.box)?.count
+    else @overestimates.first_where(earlier => earlier.box == answer.box)?.count
     else return repeats.first_time
-  Repeat.new(answer.predicted, answer.count, earlier: last.count)
+  Repeat.new(answer.predicted, answer.count, earlier: last_count)
 }
 
 // Brings the answers up to date with a write. `change` is negative for a delete.
