@@ -1,3 +1,6 @@
+// Arithmetic that divides a number of records into shares, without losing any to rounding. It knows
+// nothing of buckets. records.stet says which calls use a `Rounding`, and which keep fractions.
+
 // What's added to a share, from 0 up to 1, before its fraction is dropped.
 pub data Rounding { offset: F64 }
 

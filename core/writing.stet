@@ -1,4 +1,7 @@
-// How an insert or a delete changes the buckets. Either may go over the budget.
+// How an insert or a delete changes the buckets. Either may go over the budget, so
+// `Histogram.write` merges afterward.
+
+part writing_proofs
 
 import ./apportion { Rounding, apportion, combine, take_from, take_in_turn }
 import ./boxes { Span }
@@ -9,6 +12,7 @@ import ./regions
 import ./sharing
 import ./tree { Bucket, Part, Tree, are_in_order, max_records, records_among }
 
+// Shares the records among the box's parts, and carves each part out of its bucket.
 pub fn insert(edit tree: Tree, box: [Span], count: Int, budget: Int, rounding: Rounding) {
   proved require tree.is_within_domain(box) and 0 <= count <= max_records - tree.exact_total()
   claim tree.exact_total() == (old tree).exact_total() + count
@@ -28,42 +32,8 @@ pub fn insert(edit tree: Tree, box: [Span], count: Int, budget: Int, rounding: R
   added = apportion(count, weights, rounding)
   grown = combine(held, added)
   replace_records(edit tree, parts, held, grown)
-  proof parts_are_within(old tree, parts, box)
-  proof parts_are_outside(old tree, parts, box)
-  prove every bucket in (old tree).buckets {
-    gain = tree.records_within(bucket.box) - (old tree).records_within(bucket.box)
-    (if encloses(bucket.box, box) { gain == count })
-      and (if disjoint(bucket.box, box) { gain == 0 })
-  } by {
-    changes_fall_on_one_side(
-      (old tree).buckets,
-      tree.buckets,
-      bucket.box,
-      encloses(bucket.box, box),
-    )
-  }
-
+  proof gains_are_in_place(old tree, tree, parts, box, count)
   carving.carve_parts(edit tree, box, parts, grown, budget)
-}
-
-// If the counts that changed are all within a box, it has all of the change. If none is, it has
-// none.
-proof fn changes_fall_on_one_side(before: [Bucket], after: [Bucket], box: [Span], is_within: Bool) {
-  decreases before.size
-  claim if nesting.have_same_layout(before, after) and every at, bucket in before {
-    after[at].count == bucket.count or encloses(box, bucket.box) == is_within
-  } {
-    records_among(after, box) - records_among(before, box)
-      == if is_within {
-        after.sum(bucket => bucket.count) - before.sum(bucket => bucket.count)
-      } else {
-        0
-      }
-  }
-
-  if 0 < before.size == after.size {
-    changes_fall_on_one_side(before[..before.size - 1], after[..after.size - 1], box, is_within)
-  }
 }
 
 // Says whether a delete took nothing from outside any bucket around `box` that had enough records,
@@ -105,6 +75,7 @@ pub fn delete(edit tree: Tree, box: [Span], count: Int, budget: Int, rounding: R
   if in_box > 0 { carving.carve_parts(edit tree, box, parts, left, budget) }
 }
 
+// Takes `count` records that a delete's box isn't thought to hold.
 fn take_nearest(edit tree: Tree, box: [Span], parts: [Part], count: Int, rounding: Rounding) {
   proved require tree.is_within_domain(box) and 0 < count <= tree.exact_total()
   proved require every part in parts { tree.is_part_of(part, box) }
@@ -113,53 +84,6 @@ fn take_nearest(edit tree: Tree, box: [Span], parts: [Part], count: Int, roundin
 
   turns = turns_to_give(tree, box, parts)
   tree.set_counts(take_in_turn(tree.counts(), turns, count, rounding))
-}
-
-// Says whether counts have only fallen, and none has outside a bucket around `box` unless that
-// bucket and those inside it are now empty.
-spec fn empties_inside_first(before: Tree, after: Tree, box: [Span]) -> Bool {
-  after.has_same_regions(before)
-    and (every at, bucket in after.buckets { bucket.count <= before.buckets[at].count })
-    and every around in before.buckets {
-      every at, bucket in before.buckets {
-        if encloses(around.box, box) and not encloses(around.box, bucket.box) {
-          after.buckets[at].count == bucket.count or are_empty_within(after.buckets, around.box)
-        }
-      }
-    }
-}
-
-spec fn are_empty_within(buckets: [Bucket], box: [Span]) -> Bool {
-  every bucket in buckets { bucket.count == 0 or not encloses(box, bucket.box) }
-}
-
-proof fn parts_are_within(tree: Tree, parts: [Part], box: [Span]) {
-  require every part in parts { tree.is_part_of(part, box) }
-  claim every part in parts {
-    every at, around in tree.buckets {
-      if encloses(around.box, box) { encloses(around.box, tree.buckets[part.index].box) }
-    }
-  } by {
-    regions.owner_is_within(tree.buckets, part.index, box, at)
-  }
-}
-
-proof fn parts_are_outside(tree: Tree, parts: [Part], box: [Span]) {
-  require every part in parts { tree.is_part_of(part, box) }
-  claim every part in parts {
-    every apart in tree.buckets {
-      if disjoint(apart.box, box) { not encloses(apart.box, tree.buckets[part.index].box) }
-    }
-  } by {
-    regions.owner_meets_box(tree.buckets, part.index, box)
-  }
-}
-
-// A bucket that had enough records can only have been emptied if the delete took nothing else.
-proof fn emptying_first_stays_nearby(before: Tree, after: Tree, box: [Span], count: Int) {
-  require empties_inside_first(before, after, box)
-  require after.exact_total() == before.exact_total() - count
-  claim stays_nearby(before, after, box, count)
 }
 
 // Says when each bucket gives up its records to a delete. Turn 0 is for those that the box reaches
@@ -180,7 +104,7 @@ fn turns_to_give(tree: Tree, box: [Span], parts: [Part]) -> List<Size> {
 
   proof parts_are_within(tree, parts, box)
   var turns = List<Size>()
-  for index, around in smallest_around(tree, box) {
+  for index, around in common_ancestors(tree, box) {
     // A smaller bucket comes later, so this counts from the end.
     turn_inside = 2 * (tree.buckets.size - around)
     turns.push(if index == around { turn_inside - 1 } else { turn_inside })
@@ -191,7 +115,7 @@ fn turns_to_give(tree: Tree, box: [Span], parts: [Part]) -> List<Size> {
 }
 
 // Returns, for each bucket, the position of the smallest that contains both it and `box`.
-fn smallest_around(tree: Tree, box: [Span]) -> List<Size> {
+fn common_ancestors(tree: Tree, box: [Span]) -> List<Size> {
   proved require tree.is_within_domain(box)
   claim result.size == tree.buckets.size
   claim every index, smallest in result {
