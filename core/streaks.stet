@@ -199,22 +199,24 @@ pub fn Streaks.simplify(edit self, home: [Span], tree: Tree) {
 
   tails = @tails(home)
   var outer = tails.find_where(tail => not is_scattered(tail.rows.box, tree)) else tails.size
-  var ended = tails[..outer].map(tail => tail.first)
+  var is_ended = List.filled_by(tails.size, at => at < outer)
   for at in outer + 1..tails.size {
     if tails[at].rows.is_narrower_than(tails[outer].rows) {
       outer = at
     } else {
-      earlier = tails[at - 1].first
-      @streaks.edit_two(earlier, tails[at].first, (from, to) => to.take_in(from))
-      ended.push(earlier)
+      @streaks.edit_two(tails[at - 1].first, tails[at].first, (from, to) => to.take_in(from))
+      is_ended[at - 1] = true
     }
   }
 
-  // A streak has no rows if its home got none of an insert, or a merge has put them all in place.
-  for at in reverse 0..@streaks.size {
-    has_rows = @streaks[at].rows.count > 0.0
-    if ended.has(at) or not has_rows { _ = @streaks.remove(at) }
+  for at, tail in reverse tails {
+    invariant at == 0 or tails[at - 1].first < @streaks.size
+
+    if is_ended[at] { _ = @streaks.remove(tail.first) }
   }
+
+  // A streak has no rows if its home got none of an insert, or a merge has put them all in place.
+  @streaks.retain(streak => streak.rows.count > 0.0)
 }
 
 fn Streak.take_in(edit self, earlier: Streak) {
