@@ -1,4 +1,5 @@
 import ./core/grid { rectangle, whole }
+import ./tests/helpers { counts, expect_prediction, line, point, three_buckets }
 
 test "records are spread evenly until more is known" {
   var histogram = Histogram.new(whole(), budget: 10)
@@ -98,8 +99,6 @@ test "a sliver of a huge domain keeps its records" {
   expect histogram.predict([Span { high: 49 }, Span {}, Span {}]).count == 50
 }
 
-fn line(low: Int, high: Int) -> List<Span> { [Span { low, high }] }
-
 fn outline(histogram: Histogram) -> List<(List<Span>, Int)> {
   histogram.buckets().map(bucket => (bucket.box, bucket.count))
 }
@@ -149,7 +148,7 @@ fn total_after_emptying(width: Int) -> Int {
   var histogram = Histogram.new(line(0, 19_999), budget: 10, memory: 1)
   histogram.learn(line(0, 9_999), 10_000)
   histogram.learn(line(10_000, 19_999), 10_000)
-  histogram.learn(line(0, 0), 1)  // This pushes the others out, so that they aren't refitted.
+  histogram.learn(point(0), 1)  // This pushes the others out, so that they aren't refitted.
   histogram.learn(line(10_000 - width, 9_999 + width), 0)
   histogram.total()
 }
@@ -162,7 +161,7 @@ test "a box that takes in less than 1% of each bucket moves records, and doesn't
 test "an answer that there's no room for doesn't add up when it's repeated" {
   var histogram = Histogram.new(line(0, 999_999), budget: 1)
   histogram.learn(line(0, 999_999), 1000)
-  for _ in 0..500 { histogram.learn(line(7, 7), 900) }
+  for _ in 0..500 { histogram.learn(point(7), 900) }
   expect histogram.total() == 1000
 }
 
@@ -170,7 +169,7 @@ test "three answers that there's no room for don't add up when they take turns" 
   var histogram = Histogram.new(line(0, 999_999), budget: 2)
   histogram.learn(line(0, 999_999), 2700)
   for _ in 0..200 {
-    histogram.learn(line(8, 8), 0)
+    histogram.learn(point(8), 0)
     histogram.learn(line(5, 6), 1700)
     histogram.learn(line(0, 9), 2700)
   }
@@ -179,22 +178,10 @@ test "three answers that there's no room for don't add up when they take turns" 
   expect histogram.total() < 2 * 2700
 }
 
-// Makes three buckets: 100 records at 0 to 9, 200 at 20 to 29, and 700 in the rest of 0 to 999. The
-// answers that taught it are forgotten.
-fn three_buckets(budget: Budget) -> Histogram {
-  var histogram = Histogram.new(line(0, 999), budget, memory: 8)
-  histogram.learn(line(0, 999), 1000)
-  histogram.learn(line(0, 9), 100)
-  for _ in 0..8 { histogram.learn(line(20, 29), 200) }
-  histogram
-}
-
-fn counts(histogram: Histogram) -> List<Int> { histogram.buckets().map(bucket => bucket.count) }
-
 // Fills a memory of up to 8 with answers that change nothing, so that the next contradicts none.
 fn forget_answers(edit histogram: Histogram) {
   for _ in 0..8 {
-    histogram.learn(line(999, 999), histogram.predict(line(999, 999)).count)
+    histogram.learn(point(999), histogram.predict(point(999)).count)
   }
 }
 
@@ -321,7 +308,7 @@ test "answers that differ by a record show no change, so they don't add up" {
   var histogram = Histogram.new(line(0, 999_999), budget: 2)
   histogram.learn(line(0, 999_999), 2700)
   for turn in 0..200 {
-    histogram.learn(line(8, 8), 0)
+    histogram.learn(point(8), 0)
     histogram.learn(line(5, 6), 1700)
     histogram.learn(line(0, 9), 2700 + turn % 2)
   }
@@ -448,29 +435,23 @@ test "an answer that a later one contradicts supports nothing" {
   expect histogram.predict(line(0, 9)).support == 0.0
 }
 
-fn is_near(support: F64, expected: F64) -> Bool { (support - expected).abs() < 1e-12 }
-
 test "an answer that there's no room for gives little support" {
   var histogram = Histogram.new(line(0, 999), budget: 1)
   histogram.learn(line(0, 999), 1000)
-  for _ in 0..3 { histogram.learn(line(5, 5), 900) }
+  for _ in 0..3 { histogram.learn(point(5), 900) }
 
-  prediction = histogram.predict(line(5, 5))
-  expect prediction.count == 1 and is_near(prediction.support, 3.0 / 900.0 + 1.0 / 1000.0)
+  expect_prediction(histogram, point(5), 1, support: 3.0 / 900.0 + 1.0 / 1000.0)
 }
 
 test "support follows the buckets when a smaller budget merges them" {
   var histogram = Histogram.new(line(0, 99), budget: 10)
   histogram.learn(line(0, 99), 1000)
   histogram.learn(line(0, 9), 400)
-  expect histogram.predict(line(0, 9)).count == 400
-  expect is_near(histogram.predict(line(0, 9)).support, 1.1)
+  expect_prediction(histogram, line(0, 9), 400, support: 1.1)
 
   histogram.set_budget(1)
-  expect histogram.predict(line(0, 9)).count == 100
-  expect is_near(histogram.predict(line(0, 9)).support, 0.35)
-  expect histogram.predict(line(0, 4)).count == 50
-  expect is_near(histogram.predict(line(0, 4)).support, 0.175)
+  expect_prediction(histogram, line(0, 9), 100, support: 0.35)
+  expect_prediction(histogram, line(0, 4), 50, support: 0.175)
 }
 
 test "a new answer is reconciled with earlier ones" {

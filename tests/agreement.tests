@@ -3,12 +3,12 @@
 
 import histogram { Histogram, Span }
 import random
-import ./examples { expect_within, line }
+import ./helpers { Heap, count_in, expect_within, line, point }
 
 fn widened_to(high: Int) -> Histogram {
   var histogram = Histogram.new(line(0, 999), budget: 100)
   histogram.learn(line(0, 999), 20_000)
-  histogram.widen(line(high, high))
+  histogram.widen(point(high))
   histogram
 }
 
@@ -57,16 +57,6 @@ test "open-ended searches find the new days" {
   }
 
   expect_within(histogram, line(1000, 1099), 2000, percent: 10)
-}
-
-// Some records that are all at one point.
-data Heap { point: List<Int>, records: Int }
-
-fn count_in(heaps: [Heap], box: [Span]) -> Int {
-  heaps.sum(heap => {
-    is_inside = every axis, span in box { span.low <= heap.point[axis] <= span.high }
-    if is_inside { heap.records } else { 0 }
-  })
 }
 
 // The heaps and the ends of the searches are all below this, in every column.

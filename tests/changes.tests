@@ -1,11 +1,10 @@
 // Checks a full histogram of a table that changes, while most of the table is never searched.
 
 import histogram { CountError, Histogram, Span, max_records }
+import ./helpers { line, point }
 
 type Place = Int where 0 <= it <= 5
 type Small = Int where 1 <= it <= 6
-
-fn line(low: Int, high: Int) -> List<Span> { [Span { low, high }] }
 
 type Thousands = Int where 0 <= it <= 9
 
@@ -13,7 +12,7 @@ type Thousands = Int where 0 <= it <= 9
 type Change = set_to(Place, Thousands) | purge(Place, Place)
 
 fn search_each_place(edit histogram: Histogram, rows: [Int]) {
-  for place, count in rows { histogram.learn(line(place, place), count) }
+  for place, count in rows { histogram.learn(point(place), count) }
 }
 
 test "records that nobody touches stay as they were while the others change" (
@@ -98,7 +97,7 @@ test "a full histogram's total moves as a roomy one's does in a run, and else st
 ) {
   var histogram = Histogram.new(line(0, 999_999_999), budget, memory), model = Model { memory }
   histogram.learn([Span {}], 1_000_000)
-  for _ in 0..memory { histogram.learn(line(100, 100), 0) }  // This pushes that answer out.
+  for _ in 0..memory { histogram.learn(point(100), 0) }  // This pushes that answer out.
 
   for step in steps {
     match step {
@@ -112,10 +111,7 @@ test "a full histogram's total moves as a roomy one's does in a run, and else st
         expect_total_after(edit histogram, edit model, answer)
       }
       :refuse(place) => {
-        expect histogram.learn(
-          line(place, place),
-          max_records + 1,
-        ) fails CountError.too_many_records
+        expect histogram.learn(point(place), max_records + 1) fails CountError.too_many_records
       }
       :ignore => histogram.learn(line(-9, -1), 0)
       :set_budget(next) => histogram.set_budget(next)

@@ -2,7 +2,7 @@
 
 import histogram { Histogram, Span }
 import random
-import ./examples { line }
+import ./helpers { line, point }
 
 fn slice(at: Int) -> List<Span> { line(10 * at, 10 * at + 9) + line(0, 999) }
 
@@ -50,8 +50,8 @@ test "however a band is repeated and refitted, the table only loses about what i
   if rng.chance(0.3) { histogram.set_budget(100) }
 
   // The other answers are about a point that's too dense to be merged with a slice.
-  point = line(999, 999) + line(999, 999)
-  histogram.learn(point, 500_000)
+  dense = point(999) + point(999)
+  histogram.learn(dense, 500_000)
 
   low = rng.below(500)
   box = line(0, 199) + line(low, low + [10, 50, 100, 300, 500][rng.below(5)])
@@ -63,9 +63,9 @@ test "however a band is repeated and refitted, the table only loses about what i
     histogram.learn(box, count + rng.below(2))
     match Between.all[rng.below(Between.all.size)] {
       :nothing => {}
-      :refit => histogram.learn(point, 500_001 + round)
-      :forget => for more in 0..20 { histogram.learn(point, 500_000 + more) }
-      :start_run => for found in [600_000, 500_000] { histogram.learn(point, found) }
+      :refit => histogram.learn(dense, 500_001 + round)
+      :forget => for more in 0..20 { histogram.learn(dense, 500_000 + more) }
+      :start_run => for found in [600_000, 500_000] { histogram.learn(dense, found) }
       :write => histogram.insert(slice(5), 1)
       :lower_budget => histogram.set_budget(20)
     }
@@ -81,7 +81,7 @@ test "only 128 forgotten answers are recognized when they're repeated" {
   var histogram = Histogram.new(line(0, 9999) + height, budget: 3, memory: 1)
   histogram.learn(line(0, 499) + height, 100_000)
   histogram.learn(line(500, 999) + height, 300_000)
-  histogram.learn(line(5000, 5000) + height, 0)
+  histogram.learn(point(5000) + height, 0)
   histogram.learn(low_band, 0)
   expect histogram.total() == 392_000
 

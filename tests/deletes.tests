@@ -1,7 +1,7 @@
 // Examples of deletes of more than their box is thought to hold.
 
 import histogram { CountError, Histogram, Span }
-import ./examples { counts, expect_prediction, line }
+import ./helpers { counts, expect_prediction, line, point }
 
 // Has `lower` records in the lower half of a million points, and the rest of 3,000 in the upper.
 fn two_halves(budget: Int = 10, lower: Int = 1000) -> Histogram {
@@ -32,7 +32,7 @@ test "rows that are deleted one at a time come out of their own half, and make n
   is_size_known = each(false, true)
   var histogram = two_halves()
   if is_size_known { histogram.set_size(3000) }
-  for point in 0..500_000 by 500 { histogram.delete(line(point, point), 1) }
+  for at in 0..500_000 by 500 { histogram.delete(point(at), 1) }
 
   expect halves(histogram) == [0, 2000] and counts(histogram) == [2000, 0]
   expect_prediction(histogram, line(0, 499_999), 0, support: 1.5)
@@ -40,9 +40,9 @@ test "rows that are deleted one at a time come out of their own half, and make n
 
 test "rows that are updated within a half stay in it" {
   var histogram = two_halves(budget: each(2, 10, 100))
-  for point in 0..500_000 by 500 {
-    histogram.delete(line(point, point), 1)
-    histogram.insert(line(point + 1, point + 1), 1)
+  for at in 0..500_000 by 500 {
+    histogram.delete(point(at), 1)
+    histogram.insert(point(at + 1), 1)
   }
 
   expect halves(histogram) == [1000, 2000]
@@ -50,13 +50,13 @@ test "rows that are updated within a half stay in it" {
 
 test "a half can be emptied one row at a time when the budget is full" {
   var histogram = two_halves(budget: 2, lower: 2000)
-  for point in 0..500_000 by 250 { histogram.delete(line(point, point), 1) }
+  for at in 0..500_000 by 250 { histogram.delete(point(at), 1) }
   expect halves(histogram) == [0, 1000]
 }
 
 test "a purge that's reported row by row thins its whole bucket, unlike one reported by its box" {
   var by_row = two_halves(), by_box = two_halves()
-  for point in 0..250_000 by 500 { by_row.delete(line(point, point), 1) }
+  for at in 0..250_000 by 500 { by_row.delete(point(at), 1) }
   by_box.delete(line(0, 249_999), 500)
 
   quarters = [(0, 249_999), (250_000, 499_999)]
@@ -66,19 +66,19 @@ test "a purge that's reported row by row thins its whole bucket, unlike one repo
 
 test "a bucket's own records are used up before those of a bucket inside it" {
   var histogram = two_halves()
-  for _ in 0..100 { histogram.delete(line(700_000, 700_000), 1) }
+  for _ in 0..100 { histogram.delete(point(700_000), 1) }
   expect halves(histogram) == [1000, 1900] and histogram.buckets().size == 2
 
-  histogram.delete(line(700_000, 700_000), 2000)
+  histogram.delete(point(700_000), 2000)
   expect halves(histogram) == [900, 0]
-  expect histogram.delete(line(700_000, 700_000), 901) fails CountError.more_than_total
+  expect histogram.delete(point(700_000), 901) fails CountError.more_than_total
 }
 
 test "rows that are deleted one at a time come from a bucket's children in proportion" {
   var histogram = two_halves()
   histogram.learn(line(0, 99_999), 750)
   histogram.learn(line(100_000, 199_999), 250)
-  for _ in 0..400 { histogram.delete(line(400_000, 400_000), 1) }
+  for _ in 0..400 { histogram.delete(point(400_000), 1) }
 
   expect halves(histogram) == [600, 2000]
   expect (histogram.predict(line(0, 99_999)).count - 450).abs() <= 2

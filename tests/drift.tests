@@ -4,16 +4,7 @@
 import histogram { Histogram, Span }
 import random
 import ../demo/sample { Sample }
-
-// Some records that are all at one point.
-data Heap { point: List<Int>, records: Int }
-
-fn count_in(heaps: [Heap], box: [Span]) -> Int {
-  heaps.sum(heap => {
-    is_inside = every axis, span in box { span.low <= heap.point[axis] <= span.high }
-    if is_inside { heap.records } else { 0 }
-  })
-}
+import ./helpers { Heap, count_in }
 
 // The heaps and the searches are all in this 8 by 8 corner of the domain.
 const corner = 8

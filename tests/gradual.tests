@@ -2,7 +2,7 @@
 
 import histogram { Histogram, Span }
 import ../core/grid { Corners, points, rectangle, whole }
-import ./examples { expect_within, line }
+import ./helpers { expect_within, line }
 
 // Has 5,000 records at 0 to 999, and none at 1,000 to 9,999.
 fn mostly_empty() -> Histogram {

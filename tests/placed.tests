@@ -2,9 +2,7 @@
 
 import histogram { Histogram, Span }
 import random
-import ./examples { expect_within, full, line }
-
-fn point(at: Int) -> List<Span> { line(at, at) }
+import ./helpers { expect_within, full, line, point }
 
 fn stray(number: Int) -> List<Span> { point(5100 + 137 * number % 900) }
 

@@ -1,7 +1,7 @@
 // Examples of a table whose size is known.
 
 import histogram { CountError, Histogram, Span, max_records }
-import ./examples { counts, expect_prediction, line, take_orders, two_buckets }
+import ./helpers { counts, expect_prediction, line, point, take_orders, two_buckets }
 
 test "a size scales the buckets, and holds the total until it's cleared" {
   var histogram = two_buckets()
@@ -51,15 +51,15 @@ test "with a known size, new orders aren't taken from the old ones either" {
 }
 
 test "one bucket keeps the size, all the way up to 2^53" {
-  point = line(5, 5) + line(5, 5)
+  place = point(5) + point(5)
   var histogram = Histogram.new(line(0, 999) + line(0, 999), budget: 1)
   histogram.set_size(1000)
-  for _ in 0..3 { histogram.learn(point, 900) }
+  for _ in 0..3 { histogram.learn(place, 900) }
   expect histogram.total() == 1000
 
-  histogram.insert(point, max_records - 1000)
+  histogram.insert(place, max_records - 1000)
   expect histogram.total() == max_records and histogram.size == max_records
-  expect histogram.insert(point, 1) fails CountError.too_many_records
+  expect histogram.insert(place, 1) fails CountError.too_many_records
 }
 
 test "an answer that fits the largest size isn't refused for making too many records" {
@@ -122,9 +122,9 @@ test "the planner in README.md" {
   var orders = Histogram.new(line(0, 999), budget: 100)
   orders.set_size(20_000)
   orders.learn(line(0, 499), 20_000)
-  orders.insert(line(500, 500), 100)
+  orders.insert(point(500), 100)
   orders.delete(line(0, 99), 4_000)
-  orders.delete(line(499, 499), 1)
-  orders.insert(line(501, 501), 1)
+  orders.delete(point(499), 1)
+  orders.insert(point(501), 1)
   expect orders.predict([Span { low: 500 }]).count == 101 and orders.total() == 16_100
 }

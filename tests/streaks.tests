@@ -3,13 +3,13 @@
 import histogram { CountError, Histogram, Span }
 import random
 import ../demo/sample { Sample }
-import ./examples { expect_within, full, line }
+import ./helpers { expect_within, full, line, point }
 
 test "rows that are inserted one at a time end up where they were put" {
   (low, high, rows_each) = each((1000, 1099, 100), (5000, 5000, 10_000), (1000, 1999, 1))
   var histogram = full()
   for day in low..=high {
-    for _ in 0..rows_each { histogram.insert(line(day, day), 1) }
+    for _ in 0..rows_each { histogram.insert(point(day), 1) }
   }
 
   rows = (high - low + 1) * rows_each
@@ -26,7 +26,7 @@ fn box_around(rows: [List<Int>]) -> List<Span> {
 }
 
 fn insert_each(edit histogram: Histogram, rows: [List<Int>]) {
-  for row in rows { histogram.insert(box_around([row]), 1) }
+  for row in rows { histogram.insert(row.flat_map(at => point(at)), 1) }
 }
 
 // How the rows of a part follow each other. Days rise in the first column, and are anywhere in the
@@ -110,13 +110,13 @@ test "rows that have found their place aren't spread out by later ones elsewhere
   is_batch = each(false, true)
   var histogram = full()
   if is_batch {
-    histogram.insert(line(5000, 5000), 1000)
+    histogram.insert(point(5000), 1000)
   } else {
-    for _ in 0..1000 { histogram.insert(line(5000, 5000), 1) }
+    for _ in 0..1000 { histogram.insert(point(5000), 1) }
   }
 
-  for step in 0..300 { histogram.insert(box_around([[5100 + step * 137 % 900]]), 1) }
-  expect_within(histogram, line(5000, 5000), 1000, percent: 5)
+  for step in 0..300 { histogram.insert(point(5100 + step * 137 % 900), 1) }
+  expect_within(histogram, point(5000), 1000, percent: 5)
 }
 
 // Has a full budget, in which no merge misplaces fewer than 1,000 records. 1,000 to 9,999 has
@@ -141,10 +141,10 @@ test "calls about other places don't keep rows from their own" {
   between = each(Elsewhere.all)
   var histogram = full_and_uneven(others: each(0, 900))
   for row in 0..2000 {
-    histogram.insert(box_around([[5000 + row * 37 % 100]]), 1)
+    histogram.insert(point(5000 + row * 37 % 100), 1)
     match between {
       :search => histogram.learn(line(0, 99), 5000 + row % 2)
-      :delete => histogram.delete(line(950, 950), 1)
+      :delete => histogram.delete(point(950), 1)
       :same_size => histogram.set_size(histogram.total())
     }
   }
@@ -157,9 +157,9 @@ test "rows that are updated in place aren't gathered as if they were new" {
   var histogram = full_and_uneven(others: 3000)
   before = histogram.predict(line(5000, 5999)).count
   for row in 0..2000 {
-    point = box_around([[5000 + row * stride % 1000]])
-    histogram.delete(point, 1)
-    histogram.insert(point, 1)
+    place = point(5000 + row * stride % 1000)
+    histogram.delete(place, 1)
+    histogram.insert(place, 1)
   }
 
   expect_within(histogram, line(5000, 5999), before, percent: 1)
@@ -169,8 +169,8 @@ test "rows that were joined to the day before aren't gathered as if they'd been 
   var histogram = full_and_uneven(others: 0)
   histogram.insert(line(2000, 2999), 10_000)
   for day in 3000..3100 {
-    histogram.insert(line(day, day), 10)
-    histogram.delete(line(950, 950), 1)
+    histogram.insert(point(day), 10)
+    histogram.delete(point(950), 1)
   }
 
   expect_within(histogram, line(3000, 3099), 1000, percent: 5)
@@ -178,19 +178,19 @@ test "rows that were joined to the day before aren't gathered as if they'd been 
 
 test "rows that a search no longer finds aren't gathered later" {
   var histogram = full_and_uneven(others: 900)
-  for _ in 0..400 { histogram.insert(line(5000, 5000), 1) }
+  for _ in 0..400 { histogram.insert(point(5000), 1) }
   histogram.learn(line(4000, 5999), 200)
-  for _ in 0..200 { histogram.insert(line(5000, 5000), 1) }
-  expect histogram.predict(line(5000, 5000)).count <= 201
+  for _ in 0..200 { histogram.insert(point(5000), 1) }
+  expect histogram.predict(point(5000)).count <= 201
 }
 
 test "rows in a busy key or range don't keep a new part's rows from their place" {
-  busy = each(line(20, 20), line(20, 29))
+  busy = each(point(20), line(20, 29))
   var histogram = full()
   histogram.learn(busy, 3000)
   for row in 0..1000 {
-    histogram.insert(box_around([[busy[0].low + row % (busy[0].high - busy[0].low + 1)]]), 1)
-    histogram.insert(box_around([[7000 + row * 37 % 100]]), 1)
+    histogram.insert(point(busy[0].low + row % (busy[0].high - busy[0].low + 1)), 1)
+    histogram.insert(point(7000 + row * 37 % 100), 1)
   }
 
   expect histogram.predict(busy).count == 4000
@@ -207,8 +207,8 @@ test "rows in a band across many buckets end up in the band" {
   band = line(100, 399) + line(500, 509)
   before = histogram.predict(band).count
   for row in 0..3000 / rows_each {
-    point = box_around([[100 + row * 137 % 300, 500 + row / 7 % 10]])
-    histogram.insert(if rows_each == 1 { point[..] } else { band[..] }, rows_each)
+    place = point(100 + row * 137 % 300) + point(500 + row / 7 % 10)
+    histogram.insert(if rows_each == 1 { place[..] } else { band[..] }, rows_each)
   }
 
   expect_within(histogram, band, before + 3000, percent: 3)
@@ -217,9 +217,9 @@ test "rows in a band across many buckets end up in the band" {
 test "a few rows just beside a load don't spread it out" {
   (low, high) = each((5010, 5019), (5020, 5025), (5100, 5999))
   var histogram = full_and_uneven(others: 0)
-  for row in 0..3000 { histogram.insert(box_around([[5000 + row % 10]]), 1) }
+  for row in 0..3000 { histogram.insert(point(5000 + row % 10), 1) }
   for row in 0..300 {
-    histogram.insert(box_around([[low + row * 37 % (high - low + 1)]]), 1)
+    histogram.insert(point(low + row * 37 % (high - low + 1)), 1)
   }
 
   expect_within(histogram, line(5000, 5009), 3000, percent: 1)
@@ -254,16 +254,16 @@ fn full_and_wide() -> Histogram {
 // 400 rows aren't worth a bucket, but 800 are.
 fn two_loads_around(call: fn(edit Histogram)) -> Int {
   var histogram = full_and_wide()
-  for _ in 0..400 { histogram.insert(line(5000, 5000), 1) }
+  for _ in 0..400 { histogram.insert(point(5000), 1) }
   call(edit histogram)
-  for _ in 0..400 { histogram.insert(line(5000, 5000), 1) }
-  histogram.predict(line(5000, 5000)).count
+  for _ in 0..400 { histogram.insert(point(5000), 1) }
+  histogram.predict(point(5000)).count
 }
 
 test "a call that changes nothing doesn't restart the count of rows" {
-  key = line(5000, 5000)
+  key = point(5000)
   expect two_loads_around(histogram => histogram.set_size(104_400)) == 801
-  expect two_loads_around(histogram => histogram.widen(line(5, 5))) == 801
+  expect two_loads_around(histogram => histogram.widen(point(5))) == 801
   expect two_loads_around(histogram => histogram.set_budget(12)) == 801
   expect two_loads_around(histogram => {
     expect histogram.learn(key, -1) fails CountError.negative
@@ -275,16 +275,14 @@ test "a call that changes nothing doesn't restart the count of rows" {
 
 test "a new size, a widening and a budget that merges restart the count of rows" {
   expect two_loads_around(histogram => histogram.set_size(104_401)) == 1
-  expect two_loads_around(histogram => histogram.widen(line(20_000, 20_000))) == 1
+  expect two_loads_around(histogram => histogram.widen(point(20_000))) == 1
   expect two_loads_around(histogram => histogram.set_budget(11)) == 1
 }
 
 test "rows are only gathered if they're within a quarter of the domain" {
   (width, predicted) = each((4800, 10_800), (5400, 9000))
   var histogram = full_and_wide()
-  for row in 0..6000 {
-    histogram.insert(box_around([[1000 + 137 * row % width]]), 1)
-  }
+  for row in 0..6000 { histogram.insert(point(1000 + 137 * row % width), 1) }
 
   expect histogram.predict(line(1000, 999 + width)).count == predicted
   expect histogram.total() == 110_000
@@ -300,7 +298,7 @@ test "a bucket of gathered rows is widened for the next ones, and an answer's is
 
   first = if is_taught { 5080 } else { 5000 }
   for x in first..=5119 {
-    for _ in 0..10 { histogram.insert(box_around([[x, x]]), 1) }
+    for _ in 0..10 { histogram.insert(point(x) + point(x), 1) }
   }
 
   expect histogram.predict(large).count == in_large

@@ -1,13 +1,13 @@
 // Examples of widening the domain.
 
 import histogram { CountError, DomainError, Histogram, Span, WrongDimensions }
-import ./examples { counts, expect_prediction, line, two_buckets }
+import ./helpers { counts, expect_prediction, line, point, two_buckets }
 
 fn domain_of(histogram: Histogram) -> [Span] { histogram.buckets()[0].box }
 
 fn widened_to_199() -> Histogram {
   var histogram = two_buckets()
-  histogram.widen(line(199, 199))
+  histogram.widen(point(199))
   histogram
 }
 
@@ -25,7 +25,7 @@ test "an insert past the domain is accepted once it's widened" {
   var histogram = two_buckets()
   expect histogram.insert(line(150, 159), 50) fails CountError.outside_domain
 
-  histogram.widen(line(199, 199))
+  histogram.widen(point(199))
   histogram.insert(line(150, 159), 50)
   expect histogram.predict(line(150, 159)).count == 50
   expect histogram.predict(line(160, 199)).count == 0
@@ -57,7 +57,7 @@ test "the low end can grow, and a box that's empty or within the domain changes 
 test "each column grows at its own end" {
   var histogram = Histogram.new(line(0, 9) + line(0, 9), budget: 10)
   histogram.learn(line(0, 9) + line(0, 9), 100)
-  histogram.widen(line(19, 19) + line(-10, -10))
+  histogram.widen(point(19) + point(-10))
   expect domain_of(histogram) == line(0, 19) + line(-10, 9)
   expect_prediction(histogram, line(5, 14) + line(-5, 4), 25, support: 1.0 / 7.0)
   expect histogram.predict(line(10, 19) + line(-10, 9)).count == 0
@@ -72,7 +72,7 @@ test "a known size stays, and is now that of the new domain" {
   histogram.set_size(1000)
   expect histogram.learn(line(0, 99), 900) fails CountError.contradicts_size
 
-  histogram.widen(line(199, 199))
+  histogram.widen(point(199))
   expect histogram.size == 1000
   expect histogram.learn(line(0, 199), 900) fails CountError.contradicts_size
   histogram.learn(line(0, 99), 900)
@@ -82,7 +82,7 @@ test "a known size stays, and is now that of the new domain" {
 test "a remembered answer keeps its box as it was clipped" {
   var histogram = two_buckets()
   histogram.learn(line(90, 150), 100)
-  histogram.widen(line(199, 199))
+  histogram.widen(point(199))
   expect_prediction(histogram, line(90, 99), 100, support: 1.1)
   expect_prediction(histogram, line(100, 150), 0, support: 0.0)
 }
@@ -109,9 +109,9 @@ test "the limit of 10^300 points is on the new domain, and not on the box" {
   digits = List.filled(299, Span { low: 0, high: 9 })
   origin = List.filled(299, Span { low: 0, high: 0 })
   var histogram = Histogram.new(line(0, 4) + digits, budget: 10)
-  expect histogram.widen(line(10, 10) + origin) fails DomainError.too_large
+  expect histogram.widen(point(10) + origin) fails DomainError.too_large
 
-  histogram.widen(line(9, 9) + origin)
+  histogram.widen(point(9) + origin)
   expect domain_of(histogram) == line(0, 9) + digits
 }
 
@@ -123,7 +123,7 @@ test "a full histogram merges its two most alike buckets, and the new part is st
 
   // Sharing the first bucket with a single new point would misplace fewer records.
   high = each(100, 199)
-  histogram.widen(line(high, high))
+  histogram.widen(point(high))
   expect counts(histogram) == [0, 600, 400]
   expect_prediction(histogram, line(0, 99), 1000, support: 1.1 + 0.1 * 67.0 / 120.0)
 }
@@ -131,7 +131,7 @@ test "a full histogram merges its two most alike buckets, and the new part is st
 test "an empty first bucket grows, so that even a full histogram keeps every prediction" {
   var histogram = widened_to_199()
   histogram.set_budget(each(3, 10))
-  for high in 200..300 { histogram.widen(line(high, high)) }
+  for high in 200..300 { histogram.widen(point(high)) }
 
   expect domain_of(histogram) == line(0, 299) and counts(histogram) == [0, 600, 400]
   expect_prediction(histogram, line(0, 9), 400, support: 1.1)
@@ -140,7 +140,7 @@ test "an empty first bucket grows, so that even a full histogram keeps every pre
 test "with a budget of 1, the records are spread over the new domain" {
   var histogram = two_buckets()
   histogram.set_budget(1)
-  histogram.widen(line(199, 199))
+  histogram.widen(point(199))
   expect domain_of(histogram) == line(0, 199) and counts(histogram) == [1000]
   expect_prediction(histogram, line(0, 99), 500, support: 0.5 + 0.1 * 50.0 / 400.0)
 }
@@ -149,6 +149,6 @@ test "the growing table in README.md" {
   var orders = Histogram.new(line(0, 999), budget: 100)
   orders.set_size(20_000)
   orders.widen(line(1_000, 1_364))
-  orders.insert(line(1_000, 1_000), 1)
+  orders.insert(point(1_000), 1)
   expect orders.predict([Span { low: 900 }]).count == 2001 and orders.total() == 20_001
 }

@@ -1,7 +1,7 @@
 // Examples of inserts and deletes.
 
 import histogram { CountError, Histogram, Span, WrongDimensions, max_records }
-import ./examples { counts, expect_prediction, line, take_orders, two_buckets }
+import ./helpers { counts, expect_prediction, line, point, take_orders, three_buckets, two_buckets }
 
 test "an insert stays in its box, and moves the answers around it" {
   var histogram = two_buckets()
@@ -30,11 +30,7 @@ test "an insert among empty buckets is spread evenly" {
 }
 
 test "an insert neither starts a run, nor makes the next answer seem to show a change" {
-  var histogram = Histogram.new(line(0, 999), budget: 3, memory: 8)
-  histogram.learn(line(0, 999), 1000)
-  histogram.learn(line(0, 9), 100)
-  for _ in 0..8 { histogram.learn(line(20, 29), 200) }
-
+  var histogram = three_buckets(budget: 3)
   histogram.insert(line(20, 29), 1000)
   expect histogram.total() == 2000
   expect histogram.predict(line(100, 999)).count == 643
@@ -124,13 +120,13 @@ test "purged records that are reported don't move to the rest of the table" {
 
 test "an answer that an insert would take past 2^53 is outdated" {
   var histogram = Histogram.new(line(0, 99), budget: 10)
-  histogram.learn(line(5, 5), max_records - 1)
+  histogram.learn(point(5), max_records - 1)
   histogram.delete(line(50, 99), 10)
 
-  histogram.insert(line(5, 5), 1)
-  expect histogram.predict(line(5, 5)).support > 0.99
-  histogram.insert(line(5, 5), 1)
-  expect histogram.predict(line(5, 5)).support == 0.0
+  histogram.insert(point(5), 1)
+  expect histogram.predict(point(5)).support > 0.99
+  histogram.insert(point(5), 1)
+  expect histogram.predict(point(5)).support == 0.0
 }
 
 test "a delete that can't be true is refused, and one of no records is ignored" {
@@ -160,7 +156,7 @@ fn expect_regions_near(histogram: Histogram, expected: [Int]) {
 }
 
 test "records that are deleted one at a time still come from the buckets in proportion" {
-  box = each(line(0, 3999), line(3500, 3500))
+  box = each(line(0, 3999), point(3500))
   var histogram = three_regions()
   for _ in 0..2000 { histogram.delete(box, 1) }
   expect_regions_near(histogram, [4000, 2400, 1600, 0])

@@ -1,14 +1,26 @@
-// What the examples share.
+// What the tests share: boxes, histograms to start from, and checks of a prediction.
 
 import histogram { Histogram, Span }
 
 pub fn line(low: Int, high: Int) -> List<Span> { [Span { low, high }] }
+
+pub fn point(at: Int) -> List<Span> { line(at, at) }
 
 // Has 400 records at 0 to 9, and 600 at 10 to 99.
 pub fn two_buckets() -> Histogram {
   var histogram = Histogram.new(line(0, 99), budget: 10)
   histogram.learn(line(0, 99), 1000)
   histogram.learn(line(0, 9), 400)
+  histogram
+}
+
+// Makes three buckets: 100 records at 0 to 9, 200 at 20 to 29, and 700 in the rest of 0 to 999. The
+// answers that taught it are forgotten.
+pub fn three_buckets(budget: Int) -> Histogram {
+  var histogram = Histogram.new(line(0, 999), budget, memory: 8)
+  histogram.learn(line(0, 999), 1000)
+  histogram.learn(line(0, 9), 100)
+  for _ in 0..8 { histogram.learn(line(20, 29), 200) }
   histogram
 }
 
@@ -39,4 +51,14 @@ pub fn take_orders(edit histogram: Histogram) {
     first = max(day - 6, 500)
     histogram.learn(line(first, day), 100 * (day - first + 1))
   }
+}
+
+// Some records that are all at one point.
+pub data Heap { point: List<Int>, records: Int }
+
+pub fn count_in(heaps: [Heap], box: [Span]) -> Int {
+  heaps.sum(heap => {
+    is_inside = every axis, span in box { span.low <= heap.point[axis] <= span.high }
+    if is_inside { heap.records } else { 0 }
+  })
 }
