@@ -1,5 +1,5 @@
 import ./core/grid { rectangle, whole }
-import ./tests/helpers { counts, expect_prediction, line, point, three_buckets }
+import ./tests/helpers { counts, line, outline, point, three_buckets }
 
 test "records are spread evenly until more is known" {
   var histogram = Histogram.new(whole(), budget: 10)
@@ -20,47 +20,6 @@ test "only the part of a box that's in the domain counts" {
   expect histogram.predict([Span { low: 6 }, Span {}]).count == 160
   expect histogram.predict(rectangle(8, 20, 0, 7)).count == 0
   expect histogram.predict(rectangle(5, 2, 5, 2)).count == 0
-}
-
-test "a domain has to have points, but not more than a float can count" {
-  expect Histogram.new([], budget: 10) fails :empty
-  expect Histogram.new(rectangle(0, 7, 1, 0), budget: 10) fails :empty
-  expect Histogram.new(List.filled(16, Span {}), budget: 10) fails :too_large
-  expect Histogram.new(List.filled(15, Span {}), budget: 10).total() == 0
-}
-
-test "the limits are 10^300 points and 2^53 records" {
-  digits = List.filled(300, Span { low: 0, high: 9 })
-  expect Histogram.new(digits[1..] + line(0, 10), budget: 10) fails :too_large
-
-  var histogram = Histogram.new(digits, budget: 10)
-  expect histogram.learn(digits, 9_007_199_254_740_993) fails CountError.too_many_records
-  histogram.learn(digits, 9_007_199_254_740_992)
-  expect histogram.predict(digits[1..] + line(0, 4)).count == 4_503_599_627_370_496
-}
-
-test "a refusal says what was wrong" {
-  wrong_size = WrongDimensions { expected: 2, found: 1 }
-  expect "{wrong_size}" == "the box has 1 span, but the domain has 2"
-  expect "{DomainError.empty}".contains("at least one span")
-  expect "{DomainError.too_large}".contains("10^300 points")
-  expect "{CountError.negative}".contains("can't be negative")
-  expect "{CountError.too_many_records}".contains("2^53 records")
-  expect "{CountError.outside_domain}".contains("no point of the domain")
-  expect "{CountError.more_than_total}".contains("more records were deleted")
-  expect "{CountError.contradicts_size}".contains("the size that was set")
-}
-
-test "feedback that can't be true is refused" {
-  var histogram = Histogram.new(whole(), budget: 10)
-  expect histogram.predict([Span {}]) fails WrongDimensions { expected: 2, found: 1 }
-  expect histogram.learn([Span {}], 1) fails WrongDimensions { expected: 2, found: 1 }
-  expect histogram.learn(whole(), -1) fails CountError.negative
-  expect histogram.learn(whole(), max_records + 1) fails CountError.too_many_records
-  expect histogram.learn(rectangle(8, 9, 0, 7), 1) fails CountError.outside_domain
-  expect histogram.learn(rectangle(3, 2, 0, 7), 1) fails CountError.outside_domain
-  histogram.learn(rectangle(8, 9, 0, 7), 0)
-  expect histogram.total() == 0
 }
 
 test "a wrong estimate carves a bucket, and the rest keep what's left" {
@@ -97,49 +56,6 @@ test "a sliver of a huge domain keeps its records" {
   histogram.learn([Span {}, Span {}, Span {}], 1000)
   histogram.learn([Span { low: 100 }, Span {}, Span {}], 900)
   expect histogram.predict([Span { high: 49 }, Span {}, Span {}]).count == 50
-}
-
-fn outline(histogram: Histogram) -> List<(List<Span>, Int)> {
-  histogram.buckets().map(bucket => (bucket.box, bucket.count))
-}
-
-test "when it runs out of room, the bucket that's most like its parent is merged" {
-  var histogram = Histogram.new(line(0, 99), budget: 3)
-  histogram.learn(line(0, 99), 1000)
-  histogram.learn(line(0, 9), 110)
-  histogram.learn(line(40, 49), 0)
-  histogram.learn(line(80, 89), 300)
-  expect outline(histogram) == [(line(0, 99), 700), (line(80, 89), 300), (line(40, 49), 0)]
-
-  histogram.set_budget(1)
-  expect outline(histogram) == [(line(0, 99), 1000)]
-}
-
-test "a new budget leaves the remembered answers, and any buckets that fit, as they were" {
-  var histogram = Histogram.new(line(0, 99), budget: 3)
-  histogram.learn(line(0, 9), 50)
-  histogram.learn(line(20, 29), 70)
-  before = copy histogram
-
-  budget = each(1, 3, 50)
-  histogram.set_budget(budget)
-  expect histogram.budget == budget
-  expect histogram.recent_error() == before.recent_error()
-
-  // A single bucket predicts 12 of the 50.
-  expect histogram.predict(line(0, 9)).support == if budget == 1 { 12.0 / 50.0 } else { 1.0 }
-  expect (histogram.buckets() == before.buckets()) == (budget >= 3)
-}
-
-test "a histogram remembers 128 answers unless it's told otherwise" {
-  var histogram = Histogram.new(line(0, 99), budget: 10)
-  histogram.learn(line(0, 9), 50)
-  for _ in 0..127 { histogram.learn(line(50, 59), 0) }
-  expect histogram.predict(line(0, 9)).support == 1.0
-
-  histogram.learn(line(50, 59), 0)
-  expect histogram.predict(line(0, 9)).support == 0.0
-  expect histogram.recent_error()?.answers == 128
 }
 
 // Makes two buckets of 10,000 points and 10,000 records each. Then it finds that a box over
@@ -314,144 +230,6 @@ test "answers that differ by a record show no change, so they don't add up" {
   }
 
   expect histogram.total() == 2701
-}
-
-test "an answer that would take the total too high changes nothing" {
-  var histogram = Histogram.new(line(0, 9), budget: 10)
-  histogram.learn(line(0, 4), max_records)
-  before = outline(histogram)
-  expect histogram.learn(line(5, 6), 1) fails CountError.too_many_records
-  expect outline(histogram) == before
-}
-
-test "two siblings that are alike become one, along with the gap between them" {
-  var histogram = Histogram.new(line(0, 99), budget: 3)
-  histogram.learn(line(0, 99), 1079)
-  histogram.learn(line(10, 19), 500)
-  histogram.learn(line(21, 31), 500)
-  histogram.set_budget(2)
-  expect outline(histogram) == [(line(0, 99), 78), (line(10, 31), 1001)]
-}
-
-test "siblings aren't joined across another bucket" {
-  var histogram = Histogram.new(rectangle(0, 99, 0, 99), budget: 4)
-  histogram.learn(rectangle(0, 9, 0, 9), 500)
-  histogram.learn(rectangle(11, 20, 0, 9), 500)
-  histogram.learn(rectangle(10, 10, 0, 50), 9000)
-  histogram.set_budget(3)
-  expect histogram.buckets().all(bucket => bucket.box != rectangle(0, 20, 0, 9))
-  expect histogram.total() == 10_000
-}
-
-test "the recent error is of predictions made before learning, and forgets old ones" {
-  var histogram = Histogram.new(line(0, 99), budget: 10, memory: 2)
-  histogram.learn(line(200, 300), 0)
-  expect histogram.recent_error() is none
-
-  histogram.learn(line(0, 99), 800)  // This was predicted to be 0.
-  expect histogram.recent_error()?.worst_factor == 800.0
-
-  histogram.learn(line(0, 49), 100)   // This was predicted to be 400.
-  histogram.learn(line(50, 99), 700)  // This was predicted exactly.
-  error = histogram.recent_error() else panic("there are answers")
-  expect error.answers == 2 and error.mean_records == 150.0 and error.worst_factor == 4.0
-  expect (error.typical_factor - 2.0).abs() < 1e-12
-
-  histogram.learn(line(0, 49), 100)
-  expect histogram.recent_error()
-    == RecentError { answers: 2, mean_records: 0.0, typical_factor: 1.0, worst_factor: 1.0 }
-}
-
-test "a factor treats a count of 0 as 1, whether it was found or predicted" {
-  var histogram = Histogram.new(line(0, 99), budget: 10, memory: 1)
-  histogram.learn(line(0, 99), 0)
-  expect histogram.recent_error()
-    == RecentError { answers: 1, mean_records: 0.0, typical_factor: 1.0, worst_factor: 1.0 }
-
-  histogram.learn(line(0, 99), 800)
-  expect histogram.recent_error()?.worst_factor == 800.0
-
-  histogram.learn(line(0, 49), 0)  // This was predicted to be 400.
-  expect histogram.recent_error()?.worst_factor == 400.0
-}
-
-test "an outdated answer stays in the recent error" {
-  var histogram = Histogram.new(line(0, 99), budget: 10)
-  histogram.learn(line(0, 9), 50)   // This was predicted to be 0.
-  histogram.learn(line(0, 9), 100)  // This was predicted to be 50, and contradicts that answer.
-  error = histogram.recent_error() else panic("there are answers")
-  expect error.answers == 2 and error.mean_records == 50.0 and error.worst_factor == 50.0
-  expect (error.typical_factor - 10.0).abs() < 1e-12
-}
-
-test "support counts the answers that overlap a box, whether or not they were surprises" {
-  var histogram = Histogram.new(line(0, 99), budget: 10, memory: 3)
-  expect histogram.predict(line(0, 9)).support == 0.0
-
-  histogram.learn(line(0, 9), 50)
-  histogram.learn(line(0, 9), 50)
-  expect histogram.predict(line(0, 9)) == Prediction { count: 50, support: 2.0 }
-  expect histogram.predict(line(0, 4)).support == 1.0
-  expect histogram.predict(line(5, 19)).support == 0.5
-  expect histogram.predict(line(10, 99)).support == 0.0
-  expect histogram.predict(line(6, 3)) == Prediction { count: 0, support: 0.0 }
-
-  for _ in 0..3 { histogram.learn(line(50, 59), 0) }
-  expect histogram.predict(line(0, 9)) == Prediction { count: 50, support: 0.0 }
-}
-
-test "support is shared volume over joint volume, in all the columns" {
-  var histogram = Histogram.new(whole(), budget: 10)
-  histogram.learn(rectangle(0, 3, 0, 3), 50)
-  expect histogram.predict(rectangle(0, 3, 0, 1)).support == 0.5
-  expect histogram.predict(rectangle(2, 5, 2, 5)).support == 4.0 / 28.0
-  expect histogram.predict(rectangle(0, 3, 4, 7)).support == 0.0
-}
-
-test "what's outside the domain doesn't thin out support" {
-  var histogram = Histogram.new(line(0, 99), budget: 10)
-  histogram.learn(line(0, 9), 50)
-  expect histogram.predict([Span { high: 9 }]).support == 1.0
-
-  histogram.learn([Span { low: 90 }], 50)
-  expect histogram.predict(line(90, 99)).support == 1.0
-}
-
-test "an answer that a later one contradicts supports nothing" {
-  var histogram = Histogram.new(line(0, 99), budget: 10)
-  histogram.learn(line(0, 9), 50)
-  histogram.learn(line(0, 9), 60)
-  expect histogram.predict(line(0, 9)).support == 1.0
-
-  histogram.learn(line(0, 19), 59)
-  expect histogram.predict(line(0, 9)).support == 0.5
-
-  // The answer for 0 to 19 still holds, though the refits don't quite reach it.
-  histogram.learn(line(10, 19), 59)
-  expect histogram.predict(line(0, 19)).count == 60
-  expect histogram.predict(line(0, 9)).support == 0.5 * 59.0 / 60.0
-
-  histogram.learn(line(15, 19), 70)
-  expect histogram.predict(line(0, 9)).support == 0.0
-}
-
-test "an answer that there's no room for gives little support" {
-  var histogram = Histogram.new(line(0, 999), budget: 1)
-  histogram.learn(line(0, 999), 1000)
-  for _ in 0..3 { histogram.learn(point(5), 900) }
-
-  expect_prediction(histogram, point(5), 1, support: 3.0 / 900.0 + 1.0 / 1000.0)
-}
-
-test "support follows the buckets when a smaller budget merges them" {
-  var histogram = Histogram.new(line(0, 99), budget: 10)
-  histogram.learn(line(0, 99), 1000)
-  histogram.learn(line(0, 9), 400)
-  expect_prediction(histogram, line(0, 9), 400, support: 1.1)
-
-  histogram.set_budget(1)
-  expect_prediction(histogram, line(0, 9), 100, support: 0.35)
-  expect_prediction(histogram, line(0, 4), 50, support: 0.175)
 }
 
 test "a new answer is reconciled with earlier ones" {

@@ -33,6 +33,10 @@ pub fn full(memory: Int = 128) -> Histogram {
 
 pub fn counts(histogram: Histogram) -> List<Int> { histogram.buckets().map(bucket => bucket.count) }
 
+pub fn outline(histogram: Histogram) -> List<(List<Span>, Int)> {
+  histogram.buckets().map(bucket => (bucket.box, bucket.count))
+}
+
 pub fn expect_prediction(histogram: Histogram, box: [Span], count: Int, support: F64) {
   prediction = histogram.predict(box)
   expect prediction.count == count
