@@ -4,7 +4,27 @@
 import histogram { Histogram, Span }
 import random
 import ../demo/sample { Sample }
-import ./helpers { Heap, count_in }
+import ./helpers { Heap, count_in, line, point }
+
+test "an answer that there's no room for doesn't add up when it's repeated" {
+  var histogram = Histogram.new(line(0, 999_999), budget: 1)
+  histogram.learn(line(0, 999_999), 1000)
+  for _ in 0..500 { histogram.learn(point(7), 900) }
+  expect histogram.total() == 1000
+}
+
+test "three answers that there's no room for don't add up when they take turns" {
+  var histogram = Histogram.new(line(0, 999_999), budget: 2)
+  histogram.learn(line(0, 999_999), 2700)
+  for _ in 0..200 {
+    histogram.learn(point(8), 0)
+    histogram.learn(line(5, 6), 1700)
+    histogram.learn(line(0, 9), 2700)
+  }
+
+  // The table's size is forgotten after 128 answers, and then no search covers the rest.
+  expect histogram.total() < 2 * 2700
+}
 
 // The heaps and the searches are all in this 8 by 8 corner of the domain.
 const corner = 8

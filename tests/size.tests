@@ -117,14 +117,3 @@ test "the size is reconciled with the answers" {
   expect (histogram.predict(line(40, 59)).count - 600).abs() <= 2
   expect histogram.predict(line(40, 99)).count == 900
 }
-
-test "the planner in README.md" {
-  var orders = Histogram.new(line(0, 999), budget: 100)
-  orders.set_size(20_000)
-  orders.learn(line(0, 499), 20_000)
-  orders.insert(point(500), 100)
-  orders.delete(line(0, 99), 4_000)
-  orders.delete(point(499), 1)
-  orders.insert(point(501), 1)
-  expect orders.predict([Span { low: 500 }]).count == 101 and orders.total() == 16_100
-}

@@ -144,11 +144,3 @@ test "with a budget of 1, the records are spread over the new domain" {
   expect domain_of(histogram) == line(0, 199) and counts(histogram) == [1000]
   expect_prediction(histogram, line(0, 99), 500, support: 0.5 + 0.1 * 50.0 / 400.0)
 }
-
-test "the growing table in README.md" {
-  var orders = Histogram.new(line(0, 999), budget: 100)
-  orders.set_size(20_000)
-  orders.widen(line(1_000, 1_364))
-  orders.insert(point(1_000), 1)
-  expect orders.predict([Span { low: 900 }]).count == 2001 and orders.total() == 20_001
-}

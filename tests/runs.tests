@@ -1,7 +1,76 @@
-// Checks a full histogram of a table that changes, while most of the table is never searched.
+// Checks the run that starts when an answer shows that the table has changed. The budget is full,
+// and most of the table is never searched.
 
 import histogram { CountError, Histogram, Span, max_records }
-import ./helpers { line, point }
+import ./helpers { line, point, three_buckets }
+
+// Returns the prediction for 100 to 999, which starts as 643, and the total.
+fn rest_and_total_after(count: Int) -> (Int, Int) {
+  var histogram = three_buckets(budget: 3)
+  histogram.learn(line(20, 29), count)
+  (histogram.predict(line(100, 999)).count, histogram.total())
+}
+
+test "a gain or loss that an answer shows stays where it happened" {
+  expect rest_and_total_after(1200) == (643, 2000)
+  expect rest_and_total_after(0) == (643, 800)
+}
+
+test "it takes more than 1% of the total to show a change" {
+  expect rest_and_total_after(210) == (634, 1000)
+  expect rest_and_total_after(211) == (643, 1011)
+}
+
+test "a run has as many answers as the memory holds, counting the one that starts it" {
+  repeats = each(7, 8)
+  var histogram = three_buckets(budget: 3)
+  for _ in 0..repeats { histogram.learn(line(20, 29), 211) }
+  histogram.learn(line(0, 9), 150)
+  expect histogram.total() == if repeats == 7 { 1061 } else { 1011 }
+}
+
+test "a run outlasts the size" {
+  (count, total) = each((211, 1050), (210, 1000))
+  var histogram = three_buckets(budget: 3)
+  histogram.set_size(1000)
+  histogram.learn(line(20, 29), count)
+  histogram.clear_size()
+  histogram.learn(line(0, 9), 150)
+  expect histogram.total() == total
+}
+
+test "feedback that's refused doesn't start a run" {
+  var histogram = three_buckets(budget: 3)
+  expect histogram.learn(line(20, 29), 1 << 53) fails CountError.too_many_records
+  histogram.learn(line(0, 9), 150)
+  expect histogram.total() == 1000
+}
+
+test "answers that differ by a record show no change, so they don't add up" {
+  var histogram = Histogram.new(line(0, 999_999), budget: 2)
+  histogram.learn(line(0, 999_999), 2700)
+  for turn in 0..200 {
+    histogram.learn(point(8), 0)
+    histogram.learn(line(5, 6), 1700)
+    histogram.learn(line(0, 9), 2700 + turn % 2)
+  }
+
+  expect histogram.total() == 2701
+}
+
+test "records that are purged don't turn up in the half that was never searched" {
+  var histogram = Histogram.new(line(0, 1999), budget: 21)
+  histogram.learn(line(0, 1999), 20_000)
+  for _ in 0..10 {
+    for at in 0..20 {
+      histogram.learn(line(at * 50, at * 50 + 49), if at % 2 == 0 { 100 } else { 900 })
+    }
+  }
+
+  histogram.learn(line(0, 999), 0)
+  expect histogram.predict(line(1000, 1999)).count == 10_000
+  expect histogram.total() == 10_000
+}
 
 type Place = Int where 0 <= it <= 5
 type Small = Int where 1 <= it <= 6
