@@ -300,7 +300,7 @@ pub fn Histogram.clear_size(edit self) {
   @size = none
 }
 
-// Widens the domain to the smallest box around both it and `box`. The new part starts with no
+// Widens the domain to the smallest box around both it and `box`. The new area starts with no
 // records, unless the budget is 1. If the budget is full, two of the old buckets may have to merge.
 pub fn Histogram.widen(edit self, box: [Span]) fails WrongDimensions | DomainError {
   spec before = (old @tree).domain()

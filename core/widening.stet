@@ -26,7 +26,7 @@ pub fn widen(edit tree: Tree, domain: [Span], budget: Int) {
     tree.surround(domain)
     tree.fold(1)
   } else {
-    // Merging afterward could fold the old first bucket into the new one, and fill the new part.
+    // Merging afterward could fold the old first bucket into the new one, and fill the new area.
     merging.shrink_to(edit tree, budget - 1)
     prove every at, bucket in tree.buckets { encloses(tree.domain(), bucket.box) } by {
       nesting.first_encloses(tree.buckets, at)

@@ -1,4 +1,4 @@
-// Checks that the buckets come to agree with true answers, even where that takes records in a part
+// Checks that the buckets come to agree with true answers, even where that takes records in an area
 // that was thought to be empty.
 
 import histogram { Histogram, Span }
@@ -12,7 +12,7 @@ fn widened_to(high: Int) -> Histogram {
   histogram
 }
 
-test "a new part gets the records that the old part can't have" {
+test "a new area gets the records that the old area can't have" {
   var histogram = widened_to(1499)
   for _ in 0..10 {
     histogram.learn(line(0, 999), 20_000)
@@ -23,7 +23,7 @@ test "a new part gets the records that the old part can't have" {
   expect_within(histogram, line(1000, 1499), 10_000, percent: 1)
 }
 
-test "a part that starts empty fills without widening too" {
+test "an area that starts empty fills without widening too" {
   var histogram = Histogram.new(line(0, 1099), budget: 100)
   for _ in 0..100 {
     histogram.learn(line(0, 999), 20_000)
@@ -34,7 +34,7 @@ test "a part that starts empty fills without widening too" {
   expect_within(histogram, line(1000, 1099), 2000, percent: 1)
 }
 
-test "a small empty part fills under a known size" {
+test "a small empty area fills under a known size" {
   var histogram = Histogram.new(line(0, 999_999), budget: 100)
   histogram.set_size(1300)
   answers = [(line(0, 999_999), 1300), (line(0, 89), 300), (line(30, 99), 1200)]

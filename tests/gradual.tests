@@ -12,7 +12,7 @@ fn mostly_empty() -> Histogram {
   histogram
 }
 
-test "a count that wobbles doesn't fill an empty part" {
+test "a count that wobbles doesn't fill an empty area" {
   var histogram = mostly_empty()
   for _ in 0..5000 {
     histogram.learn(line(0, 9999), 5001)
@@ -22,7 +22,7 @@ test "a count that wobbles doesn't fill an empty part" {
   expect histogram.predict(line(1000, 9999)).count <= 20
 }
 
-test "growth that's taught a row at a time doesn't go to an empty part" {
+test "growth that's taught a row at a time doesn't go to an empty area" {
   var histogram = mostly_empty()
   for count in 5001..=7000 { histogram.learn(line(0, 9999), count) }
   expect histogram.predict(line(1000, 9999)).count <= 20

@@ -31,6 +31,22 @@ pub fn full(memory: Int = 128) -> Histogram {
   histogram
 }
 
+// Has a full budget, in which no merge misplaces fewer than 1,000 records. 1,000 to 9,999 has
+// `others` records, and no buckets of its own.
+pub fn full_and_uneven(others: Int) -> Histogram {
+  var histogram = Histogram.new(line(0, 9999), budget: 11, memory: 1)
+  histogram.learn(line(1000, 9999), others)
+  teach_ten_ranges(edit histogram)
+  histogram
+}
+
+// Teaches 95,000 records in 0 to 999. `rest` has the spans of any other columns.
+pub fn teach_ten_ranges(edit histogram: Histogram, rest: [Span] = []) {
+  for at in 0..10 {
+    histogram.learn(line(100 * at, 100 * at + 99) + rest, 5000 + 1000 * at)
+  }
+}
+
 pub fn counts(histogram: Histogram) -> List<Int> { histogram.buckets().map(bucket => bucket.count) }
 
 pub fn outline(histogram: Histogram) -> List<(List<Span>, Int)> {

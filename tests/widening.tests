@@ -11,7 +11,7 @@ fn widened_to_199() -> Histogram {
   histogram
 }
 
-test "the new part has no records, and the old part keeps its own" {
+test "the new area has no records, and the old area keeps its own" {
   histogram = widened_to_199()
   expect domain_of(histogram) == line(0, 199) and histogram.total() == 1000
   expect histogram.recent_error() == two_buckets().recent_error()
@@ -33,7 +33,7 @@ test "an insert past the domain is accepted once it's widened" {
   expect histogram.total() == 1050
 }
 
-test "an answer for the new part takes nothing from the old" {
+test "an answer for the new area takes nothing from the old" {
   var histogram = widened_to_199()
   histogram.learn(line(100, 199), 300)
   expect histogram.predict(line(0, 99)).count == 1000 and histogram.total() == 1300
@@ -115,7 +115,7 @@ test "the limit of 10^300 points is on the new domain, and not on the box" {
   expect domain_of(histogram) == line(0, 9) + digits
 }
 
-test "a full histogram merges its two most alike buckets, and the new part is still empty" {
+test "a full histogram merges its two most alike buckets, and the new area is still empty" {
   var histogram = two_buckets()
   histogram.learn(line(90, 99), 120)
   histogram.set_budget(3)

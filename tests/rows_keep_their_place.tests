@@ -2,7 +2,7 @@
 
 import histogram { Histogram, Span }
 import random
-import ./helpers { expect_within, full, line, point }
+import ./helpers { expect_within, full, full_and_uneven, line, point }
 
 fn stray(number: Int) -> List<Span> { point(5100 + 137 * number % 900) }
 
@@ -48,10 +48,10 @@ test "rows keep their place, whatever is later inserted, deleted or searched far
 
   var loads = List<(List<Span>, Int)>()
   for low in starts {
-    part = line(low, low + [0, 9, 99, 499][rng.below(4)])
+    area = line(low, low + [0, 9, 99, 499][rng.below(4)])
     rows = rng.between(300, 600)
-    for _ in 0..rows { histogram.insert(draw_box(edit rng, part), 1) }
-    loads.push((part, rows))
+    for _ in 0..rows { histogram.insert(draw_box(edit rng, area), 1) }
+    loads.push((area, rows))
     for (loaded, count) in loads { expect_within(histogram, loaded, count, percent: 10) }
 
     for _ in 0..rng.below(3) {
@@ -163,4 +163,28 @@ test "a row inside a key or range that has a bucket counts for it, and for no ot
 
     expect taught.map(box => histogram.predict(box).count) == counts
   }
+}
+
+test "rows that have found their place aren't spread out by later ones elsewhere" {
+  is_batch = each(false, true)
+  var histogram = full()
+  if is_batch {
+    histogram.insert(point(5000), 1000)
+  } else {
+    for _ in 0..1000 { histogram.insert(point(5000), 1) }
+  }
+
+  for step in 0..300 { histogram.insert(point(5100 + step * 137 % 900), 1) }
+  expect_within(histogram, point(5000), 1000, percent: 5)
+}
+
+test "a few rows just beside a load don't spread it out" {
+  (low, high) = each((5010, 5019), (5020, 5025), (5100, 5999))
+  var histogram = full_and_uneven(others: 0)
+  for row in 0..3000 { histogram.insert(point(5000 + row % 10), 1) }
+  for row in 0..300 {
+    histogram.insert(point(low + row * 37 % (high - low + 1)), 1)
+  }
+
+  expect_within(histogram, line(5000, 5009), 3000, percent: 1)
 }

@@ -1,9 +1,9 @@
-// Checks rows that are inserted one at a time into a full histogram.
+// Checks how rows that are inserted one at a time into a full histogram come to have a bucket.
 
 import histogram { CountError, Histogram, Span }
 import random
 import ../demo/sample { Sample }
-import ./helpers { expect_within, full, line, point }
+import ./helpers { expect_within, full, full_and_uneven, line, point, teach_ten_ranges }
 
 test "rows that are inserted one at a time end up where they were put" {
   (low, high, rows_each) = each((1000, 1099, 100), (5000, 5000, 10_000), (1000, 1999, 1))
@@ -29,7 +29,7 @@ fn insert_each(edit histogram: Histogram, rows: [List<Int>]) {
   for row in rows { histogram.insert(row.flat_map(at => point(at)), 1) }
 }
 
-// How the rows of a part follow each other. Days rise in the first column, and are anywhere in the
+// How the rows of an area follow each other. Days rise in the first column, and are anywhere in the
 // others.
 type Order = one_point | anywhere | rising | falling | days | every_tenth_day
 
@@ -78,7 +78,7 @@ fn shortfall(edit histogram: Histogram, edit rng: random.Rng, order: Order) -> I
 
 // The seeds are fixed because this isn't a law. Rows that are only just worth a bucket together
 // can miss it.
-test "rows in one small part end up about where one insert of them all would put them" {
+test "rows in one small area end up about where one insert of them all would put them" {
   set_time_limit(120s)
   order = each(Order.one_point, :anywhere, :rising, :falling, :days)
   var rng = random.new(each(0..30))
@@ -86,9 +86,9 @@ test "rows in one small part end up about where one insert of them all would put
   expect shortfall(edit histogram, edit rng, order) <= 100
 }
 
-// README.md gives the two causes of the misses: an earlier row just beside the part, and days with
+// README.md gives the two causes of the misses: an earlier row just beside the area, and days with
 // gaps between them that are each just worth a bucket.
-test "earlier rows and gaps seldom keep a part's rows from their place" {
+test "earlier rows and gaps seldom keep an area's rows from their place" {
   set_time_limit(120s)
   var shortfalls = List<Int>()
   for seed in 0..100 {
@@ -104,35 +104,6 @@ test "earlier rows and gaps seldom keep a part's rows from their place" {
 
   expect shortfalls.count(missing => missing > 100) <= shortfalls.size / 20
   expect shortfalls.sum() <= 25 * shortfalls.size
-}
-
-test "rows that have found their place aren't spread out by later ones elsewhere" {
-  is_batch = each(false, true)
-  var histogram = full()
-  if is_batch {
-    histogram.insert(point(5000), 1000)
-  } else {
-    for _ in 0..1000 { histogram.insert(point(5000), 1) }
-  }
-
-  for step in 0..300 { histogram.insert(point(5100 + step * 137 % 900), 1) }
-  expect_within(histogram, point(5000), 1000, percent: 5)
-}
-
-// Has a full budget, in which no merge misplaces fewer than 1,000 records. 1,000 to 9,999 has
-// `others` records, and no buckets of its own.
-fn full_and_uneven(others: Int) -> Histogram {
-  var histogram = Histogram.new(line(0, 9999), budget: 11, memory: 1)
-  histogram.learn(line(1000, 9999), others)
-  teach_ten_ranges(edit histogram)
-  histogram
-}
-
-// Teaches 95,000 records in 0 to 999. `rest` has the spans of any other columns.
-fn teach_ten_ranges(edit histogram: Histogram, rest: [Span] = []) {
-  for at in 0..10 {
-    histogram.learn(line(100 * at, 100 * at + 99) + rest, 5000 + 1000 * at)
-  }
 }
 
 type Elsewhere = search | delete | same_size
@@ -184,7 +155,7 @@ test "rows that a search no longer finds aren't gathered later" {
   expect histogram.predict(point(5000)).count <= 201
 }
 
-test "rows in a busy key or range don't keep a new part's rows from their place" {
+test "rows in a busy key or range don't keep a new area's rows from their place" {
   busy = each(point(20), line(20, 29))
   var histogram = full()
   histogram.learn(busy, 3000)
@@ -214,19 +185,8 @@ test "rows in a band across many buckets end up in the band" {
   expect_within(histogram, band, before + 3000, percent: 3)
 }
 
-test "a few rows just beside a load don't spread it out" {
-  (low, high) = each((5010, 5019), (5020, 5025), (5100, 5999))
-  var histogram = full_and_uneven(others: 0)
-  for row in 0..3000 { histogram.insert(point(5000 + row % 10), 1) }
-  for row in 0..300 {
-    histogram.insert(point(low + row * 37 % (high - low + 1)), 1)
-  }
-
-  expect_within(histogram, line(5000, 5009), 3000, percent: 1)
-}
-
 // The first rows keep a bucket each, since those that they replace have almost no records.
-test "a part's rows end up in it, even if its first rows each took a bucket" {
+test "an area's rows end up in it, even if its first rows each took a bucket" {
   set_time_limit(120s)
   columns = each(2, 4, 8)
   others = each(1, 10)
